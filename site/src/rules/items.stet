@@ -1,0 +1,39 @@
+// One physical copy of a tool. The code calls it an item, since `copy` is one of Stet's words.
+import ./basics { Day, MemberId }
+
+// `until` is the last day on which the member can collect the copy.
+pub data Hold { member: MemberId, until: Day, is_told: Bool = false }
+pub data Loan { member: MemberId, since: Day, due: Day }
+pub data Repair { since: Day, missing: List<Text>, fault: Text? }
+
+// A copy has one Place, so it can never be in two at once.
+pub type Place = shelf | set_aside(Hold) | lent(Loan) | repair(Repair)
+
+pub data Item { pieces: List<Text>, place: Place = :shelf }
+
+// What a volunteer saw: the pieces that they checked off, and anything wrong with the tool.
+pub data Inspection { found: List<Text>, fault: Text? = none }
+
+pub fn Item.holder(self) -> MemberId? {
+  if @place is :set_aside(hold) { hold.member } else { none }
+}
+
+pub fn Item.borrower(self) -> MemberId? {
+  if @place is :lent(loan) { loan.member } else { none }
+}
+
+pub fn Loan.is_overdue(self, today: Day) -> Bool { @due < today }
+
+// Where a copy goes once its pieces have been checked off.
+pub fn Item.place_after(self, inspection: Inspection, today: Day) -> Place {
+  spec is_complete = every piece in @pieces { inspection.found.has(piece) }
+  claim if is_complete and inspection.fault is none {
+    result is :shelf
+  } else {
+    result is :repair(_)
+  }
+
+  missing = @pieces.filter(piece => not inspection.found.has(piece))
+  if missing.is_empty() and inspection.fault is none { return :shelf }
+  :repair(Repair { since: today, missing, fault: inspection.fault })
+}
