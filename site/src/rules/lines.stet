@@ -1,0 +1,65 @@
+// The waiting list for one kind of tool.
+import ./basics { Day, MemberId }
+
+pub type Pause =
+  | until_resumed
+  | until(Day)          // The wait is active again on this day.
+  | missed_pickup(Day)  // This was the last day to collect a copy.
+
+pub data Wait { member: MemberId, since: Day, pause: Pause? = none }
+
+// Nobody is in a line twice.
+pub type Line { pub readonly waits: List<Wait> }
+  claim every later in 0..@waits.size {
+    every earlier in 0..later { @waits[earlier].member != @waits[later].member }
+  }
+
+pub fn Line.new() -> Line { Line { waits: [] } }
+
+pub fn Line.has(self, member: MemberId) -> Bool { @waits.any(wait => wait.member == member) }
+
+// Whether the member is in the line and hasn't paused.
+pub fn Line.has_active(self, member: MemberId) -> Bool {
+  @waits.any(wait => wait.member == member and wait.pause is none)
+}
+
+// Whether both lines have the same people in the same places.
+pub spec fn same_order(a: Line, b: Line) -> Bool {
+  a.waits.size == b.waits.size
+    and every i in 0..a.waits.size { a.waits[i].member == b.waits[i].member }
+}
+
+// A newcomer goes to the back, and someone who's already waiting stays where they are.
+pub fn Line.join(edit self, member: MemberId, today: Day) {
+  claim if old @has(member) {
+    @waits == old @waits
+  } else {
+    @waits == old @waits + [Wait { member, since: today }]
+  }
+
+  if not @has(member) { @waits.push(Wait { member, since: today }) }
+}
+
+pub fn Line.leave(edit self, member: MemberId) {
+  claim @waits == (old @waits).filter(wait => wait.member != member)
+
+  @waits.retain(wait => wait.member != member)
+}
+
+// Pauses the member's wait, or resumes it if `pause` is none. Everyone keeps their place.
+pub fn Line.set_pause(edit self, member: MemberId, pause: Pause?) {
+  claim same_order(self, old self)
+  claim every i, wait in old @waits {
+    @waits[i].pause == if wait.member == member { pause } else { wait.pause }
+  }
+
+  if @waits.find_where(wait => wait.member == member) is some(i) { @waits[i].pause = pause }
+}
+
+pub fn Line.end_pauses(edit self, today: Day) {
+  claim same_order(self, old self)
+
+  for edit wait in @waits {
+    if wait.pause is some(:until(day)) and day <= today { wait.pause = none }
+  }
+}
