@@ -14,12 +14,12 @@ pub data Item { pieces: List<Text>, place: Place = :shelf }
 // What a volunteer saw: the pieces that they checked off, and anything wrong with the tool.
 pub data Inspection { found: List<Text>, fault: Text? = none }
 
-pub fn Item.holder(self) -> MemberId? {
-  if @place is :set_aside(hold) { hold.member } else { none }
+pub fn Place.holder(self) -> MemberId? {
+  if self is :set_aside(hold) { hold.member } else { none }
 }
 
-pub fn Item.borrower(self) -> MemberId? {
-  if @place is :lent(loan) { loan.member } else { none }
+pub fn Place.borrower(self) -> MemberId? {
+  if self is :lent(loan) { loan.member } else { none }
 }
 
 pub fn Loan.is_overdue(self, today: Day) -> Bool { @due < today }

@@ -1,0 +1,76 @@
+// Decides who gets each free copy, and passes uncollected ones down the line.
+import ./basics { Day, MemberId }
+import ./items { Hold }
+import ./kinds { Kind }
+import ./lines { Line, same_order }
+
+// Whether no copy sits on the shelf while an eligible member goes without.
+pub fn is_shared_out(kind: Kind, cleared: Set<MemberId>) -> Bool {
+  kind.stock.items.all((_, item) => item.place is not :shelf)
+    or kind.line.waits.all(wait => not kind.is_unserved(wait, cleared))
+}
+
+// Whether a hold still stands: it hasn't run out, and its member hasn't paused or left the line.
+pub fn is_current(hold: Hold, line: Line, today: Day) -> Bool {
+  today <= hold.until and line.has_active(hold.member)
+}
+
+pub fn are_all_current(kind: Kind, today: Day) -> Bool {
+  kind.stock.items.all((_, item) => {
+    if item.place is :set_aside(hold) { is_current(hold, kind.line, today) } else { true }
+  })
+}
+
+// Someone who didn't collect in time keeps their place. Their wait is paused, or the copy would
+// come straight back to them.
+pub fn pause_no_shows(edit kind: Kind, today: Day) {
+  claim same_order(kind.line, old kind.line) and identical(kind.stock.items, old kind.stock.items)
+
+  for _, item in kind.stock.items {
+    if item.place is :set_aside(hold) and hold.until < today {
+      kind.line.set_pause(hold.member, :missed_pickup(hold.until))
+    }
+  }
+}
+
+// Frees each copy whose hold no longer stands, and no other.
+pub fn release(edit kind: Kind, today: Day) {
+  claim are_all_current(kind, today)
+  claim identical(kind.line, old kind.line)
+  claim every number, item in old kind.stock.items {
+    if item.place is :set_aside(hold) and not is_current(hold, kind.line, today) {
+      kind.stock.items.get(number)?.place == :shelf
+    } else {
+      kind.stock.items.get(number) == item
+    }
+  }
+
+  kind.stock.keep_holds(hold => is_current(hold, kind.line, today))
+}
+
+// Sets the shelf's copies aside for the eligible members who are nearest the front.
+pub fn offer(edit kind: Kind, cleared: Set<MemberId>, until: Day) {
+  spec waits = (old kind).line.waits
+  claim identical(kind.line, old kind.line)
+  claim is_shared_out(kind, cleared)
+
+  // Whoever gets a copy is eligible, and no eligible member ahead of them is left without one.
+  claim every i, wait in waits {
+    if kind.stock.has_hold_for(wait.member) and not (old kind).stock.has_hold_for(wait.member) {
+      wait.pause is none
+        and cleared.has(wait.member)
+        and every ahead in 0..i { not kind.is_unserved(waits[ahead], cleared) }
+    }
+  }
+
+  // A copy that's lent, in repair or promised to someone else is never given away.
+  claim every number, item in old kind.stock.items {
+    item.place is :shelf or kind.stock.items.get(number) == item
+  }
+
+  for wait in kind.line.waits {
+    if not kind.is_unserved(wait, cleared) { continue }
+    number = kind.stock.first_on_shelf() else return
+    kind.stock.move(number, :set_aside(Hold { member: wait.member, until }))
+  }
+}

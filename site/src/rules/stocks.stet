@@ -1,0 +1,50 @@
+// All the copies of one kind of tool.
+import ./basics { MemberId }
+import ./items { Hold, Item, Place }
+
+// Each copy is kept under the number that's painted on it.
+pub type Stock { pub readonly items: Map<Int, Item>, next_number: Int }
+  claim every number, _ in @items { number < @next_number }
+  // Nobody has two copies set aside.
+  claim every m, a in @items {
+    every n, b in @items {
+      m == n or a.place.holder() is none or a.place.holder() != b.place.holder()
+    }
+  }
+
+pub fn Stock.new() -> Stock { Stock { items: Map(), next_number: 1 } }
+
+pub fn Stock.has_hold_for(self, member: MemberId) -> Bool {
+  @items.any((_, item) => item.place.holder() == member)
+}
+
+pub fn Stock.is_lent_to(self, member: MemberId) -> Bool {
+  @items.any((_, item) => item.place.borrower() == member)
+}
+
+pub fn Stock.first_on_shelf(self) -> Int? {
+  for number, item in @items {
+    if item.place is :shelf { return number }
+  }
+
+  none
+}
+
+pub fn Stock.add(edit self, pieces: List<Text>) {
+  @items[@next_number] = Item { pieces }
+  @next_number += 1
+}
+
+pub fn Stock.move(edit self, number: Int, place: Place) {
+  proved require @items.has(number)
+  proved require if place is :set_aside(hold) { not @has_hold_for(hold.member) }
+
+  @items[number].place = place
+}
+
+// Puts every other copy that's set aside back on the shelf.
+pub fn Stock.keep_holds(edit self, should_keep: pure fn(Hold) -> Bool) {
+  for _, edit item in @items {
+    if item.place is :set_aside(hold) and not should_keep(hold) { item.place = :shelf }
+  }
+}
