@@ -1,4 +1,4 @@
-import ./helpers { ann, bo, cy }
+import ./helpers { ann, bo, cy, everyone }
 import ./kinds { Details }
 
 fn drills(count: Int) -> Kind {
@@ -7,8 +7,6 @@ fn drills(count: Int) -> Kind {
   for member in [ann, bo, cy] { kind.line.join(member, 0) }
   kind
 }
-
-fn everyone() -> Set<MemberId> { Set.of([ann, bo, cy]) }
 
 fn holders(kind: Kind) -> List<MemberId> {
   kind.stock.items.values().filter_map(item => item.place.holder())

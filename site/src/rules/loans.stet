@@ -1,0 +1,52 @@
+// Lending a copy, renewing it and taking it back.
+import ./basics { Day, MemberId }
+import ./items { Inspection, Loan }
+import ./kinds { Kind }
+import ./refusals { Refusal }
+
+pub fn lend(edit kind: Kind, number: Int, member: MemberId, today: Day) {
+  spec was = (old kind).stock.items.get(number)?.place
+  claim succeeds == (was is some(place) and (place is :shelf or place.holder() == member))
+  claim if succeeds { kind.stock.is_lent_to(member) and not kind.line.has(member) }
+
+  item = kind.stock.items.get(number) else fail Refusal.gone
+  if item.place is not :shelf and item.place.holder() != member { fail Refusal.not_available }
+  kind.stock.move(number, :lent(Loan { member, since: today, due: today + kind.details.loan_days }))
+  kind.line.leave(member)
+}
+
+// Why a loan can't be renewed, or none if it can. Other copies that are out on loan count for
+// nothing, since nobody can be sure that they'll come back on time.
+pub fn renewal_refusal(kind: Kind, loan: Loan, cleared: Set<MemberId>, today: Day) -> Refusal? {
+  if kind.line.waits.any(wait => kind.is_unserved(wait, cleared)) { return :others_waiting }
+  if loan.due >= today + kind.details.loan_days { return :full_period_left }
+  none
+}
+
+// A renewal runs from today, so renewing twice gains nothing.
+pub fn renew(edit kind: Kind, number: Int, member: MemberId, cleared: Set<MemberId>, today: Day) {
+  loan = loan_to(kind, number, member) else fail Refusal.not_lent
+  if renewal_refusal(kind, loan, cleared, today) is some(refusal) { fail refusal }
+  kind.stock.move(number, :lent(Loan { ..loan, due: today + kind.details.loan_days }))
+}
+
+pub fn take_back(edit kind: Kind, number: Int, member: MemberId, seen: Inspection, today: Day) {
+  if loan_to(kind, number, member) is none { fail Refusal.not_lent }
+  kind.stock.move(number, kind.stock.items[number].place_after(seen, today))
+}
+
+// Checks over a copy that's in the library, to send it for repair or to bring it back from there.
+pub fn inspect(edit kind: Kind, number: Int, seen: Inspection, today: Day) {
+  item = kind.stock.items.get(number) else fail Refusal.gone
+  match (item.place, item.place_after(seen, today)) {
+    (:lent(_), _) => fail Refusal.not_in_library
+    (:set_aside(_), :shelf) => {}
+    (:repair(repair), _) => kind.stock.move(number, item.place_after(seen, repair.since))
+    (_, place) => kind.stock.move(number, place)
+  }
+}
+
+fn loan_to(kind: Kind, number: Int, member: MemberId) -> Loan? {
+  :lent(loan) = (try kind.stock.items.get(number)).place else return none
+  if loan.member == member { loan } else { none }
+}

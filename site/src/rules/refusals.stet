@@ -1,0 +1,17 @@
+// Every reason that the desk can have for saying no.
+pub table Refusal      | message: Str {
+  gone                 | "That record isn't there any more."
+  name_taken           | "That name is already in use."
+  not_in_good_standing | "They can't borrow while they're suspended or have something overdue."
+  suspended            | "Their membership is suspended."
+  not_available        | "That copy isn't free for them to take."
+  not_lent             | "That copy isn't on loan to them."
+  not_in_library       | "That copy is out on loan."
+  others_waiting       | "That would leave an eligible member waiting without a copy."
+  full_period_left     | "This loan already has a full period to run."
+  already_waiting      | "They're already in this line."
+  already_borrowing    | "They already have one of these on loan."
+  not_waiting          | "They aren't in this line."
+  pause_already_over   | "Choose a day after today."
+  still_in_use         | "That still has copies, loans or places in line."
+}
