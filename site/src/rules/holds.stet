@@ -1,8 +1,9 @@
 // Decides who gets each free copy, and passes uncollected ones down the line.
-import ./basics { Day, MemberId }
+import ./basics { Day, MemberId, Period }
 import ./items { Hold }
 import ./kinds { Kind }
 import ./lines { Line, same_order }
+import ./stocks { same_loans_and_repairs }
 
 // Whether no copy sits on the shelf while an eligible member goes without.
 pub fn is_shared_out(kind: Kind, cleared: Set<MemberId>) -> Bool {
@@ -21,9 +22,21 @@ pub fn are_all_current(kind: Kind, today: Day) -> Bool {
   })
 }
 
+// Brings one kind's holds up to date.
+pub fn settle(edit kind: Kind, cleared: Set<MemberId>, today: Day, pickup_days: Period) {
+  claim is_shared_out(kind, cleared) and are_all_current(kind, today)
+  claim same_order(kind.line, old kind.line)
+  claim same_loans_and_repairs(kind.stock, old kind.stock)
+
+  kind.line.end_pauses(today)
+  pause_no_shows(edit kind, today)
+  release(edit kind, today)
+  offer(edit kind, cleared, today + pickup_days)
+}
+
 // Someone who didn't collect in time keeps their place. Their wait is paused, or the copy would
 // come straight back to them.
-pub fn pause_no_shows(edit kind: Kind, today: Day) {
+fn pause_no_shows(edit kind: Kind, today: Day) {
   claim same_order(kind.line, old kind.line) and identical(kind.stock.items, old kind.stock.items)
 
   for _, item in kind.stock.items {
@@ -34,8 +47,9 @@ pub fn pause_no_shows(edit kind: Kind, today: Day) {
 }
 
 // Frees each copy whose hold no longer stands, and no other.
-pub fn release(edit kind: Kind, today: Day) {
+fn release(edit kind: Kind, today: Day) {
   claim are_all_current(kind, today)
+  claim same_loans_and_repairs(kind.stock, old kind.stock)
   claim identical(kind.line, old kind.line)
   claim every number, item in old kind.stock.items {
     if item.place is :set_aside(hold) and not is_current(hold, kind.line, today) {
@@ -53,6 +67,10 @@ pub fn offer(edit kind: Kind, cleared: Set<MemberId>, until: Day) {
   spec waits = (old kind).line.waits
   claim identical(kind.line, old kind.line)
   claim is_shared_out(kind, cleared)
+  claim same_loans_and_repairs(kind.stock, old kind.stock)
+  claim every day: Day {
+    if day <= until and are_all_current(old kind, day) { are_all_current(kind, day) }
+  }
 
   // Whoever gets a copy is eligible, and no eligible member ahead of them is left without one.
   claim every i, wait in waits {

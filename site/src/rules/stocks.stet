@@ -1,5 +1,5 @@
 // All the copies of one kind of tool.
-import ./basics { MemberId }
+import ./basics { Day, MemberId }
 import ./items { Hold, Item, Place }
 
 // Each copy is kept under the number that's painted on it.
@@ -22,12 +22,28 @@ pub fn Stock.is_lent_to(self, member: MemberId) -> Bool {
   @items.any((_, item) => item.place.borrower() == member)
 }
 
+pub fn Stock.has_overdue(self, member: MemberId, today: Day) -> Bool {
+  @items.any(
+    (_, item) => item.place is :lent(loan) and loan.member == member and loan.is_overdue(today)
+  )
+}
+
 pub fn Stock.first_on_shelf(self) -> Int? {
   for number, item in @items {
     if item.place is :shelf { return number }
   }
 
   none
+}
+
+// Whether two stocks differ only in which of their complete, free copies are set aside.
+pub spec fn same_loans_and_repairs(a: Stock, b: Stock) -> Bool {
+  (every number, item in a.items {
+    item.place is :shelf | :set_aside(_) or b.items.get(number) == item
+  })
+    and every number, item in b.items {
+      item.place is :shelf | :set_aside(_) or a.items.get(number) == item
+    }
 }
 
 pub fn Stock.add(edit self, pieces: List<Text>) {

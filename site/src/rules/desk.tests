@@ -1,0 +1,54 @@
+import ./helpers { ann, ask, bo, busy_desk, complete, cy, di, drill, ladder, place_of, small_desk }
+import ./items { Hold, Inspection }
+import ./records { Member }
+
+test "a returned copy passes over a paused member, who gets the next one after resuming" {
+  var desk = busy_desk()
+  ask(edit desk, drill, [:pause(bo, none), :take_back(1, ann, complete()), :resume(bo)])
+  expect place_of(desk, drill, 1) == :set_aside(Hold { member: cy, until: 3 })
+  ask(edit desk, drill, [:lend(1, cy), :take_back(1, cy, complete())])
+  expect place_of(desk, drill, 1).holder() == bo
+}
+
+test "an incomplete copy goes to nobody until it's mended" {
+  var desk = busy_desk()
+  ask(edit desk, drill, [:take_back(1, ann, Inspection { found: [] })])
+  expect place_of(desk, drill, 1) is :repair(_)
+  ask(edit desk, drill, [:inspect(1, complete())])
+  expect place_of(desk, drill, 1).holder() == bo
+}
+
+test "a copy passes on at once if its member pauses or leaves" {
+  var desk = busy_desk()
+  ask(edit desk, drill, [:take_back(1, ann, complete()), :pause(bo, 9), :leave(cy)])
+  expect place_of(desk, drill, 1).holder() == di
+}
+
+test "after the desk has been shut for weeks, only one person has missed their turn" {
+  var desk = busy_desk()
+  ask(edit desk, drill, [:take_back(1, ann, complete())])
+  desk.apply(:turn_to(30))
+  expect place_of(desk, drill, 1) == :set_aside(Hold { member: cy, until: 33 })
+}
+
+test "returning an overdue ladder makes its borrower eligible for the drill" {
+  var desk = small_desk()
+  ask(edit desk, ladder, [:lend(1, bo)])
+  ask(edit desk, drill, [:lend(1, ann), :join(bo)])
+  desk.apply(:turn_to(3))
+  ask(edit desk, drill, [:renew(1, ann), :take_back(1, ann, complete())])
+  expect place_of(desk, drill, 1) == :shelf
+  expect ask(edit desk, drill, [:lend(1, bo)]) fails :not_in_good_standing
+  ask(edit desk, ladder, [:take_back(1, bo, complete())])
+  expect place_of(desk, drill, 1).holder() == bo
+}
+
+test "mistakes are refused" {
+  var desk = busy_desk()
+  expect ask(edit desk, drill, [:join(bo)]) fails :already_waiting
+  expect ask(edit desk, drill, [:join(ann)]) fails :already_borrowing
+  expect ask(edit desk, drill, [:pause(bo, 0)]) fails :pause_already_over
+  expect ask(edit desk, ladder, [:resume(bo)]) fails :not_waiting
+  expect desk.apply(:add_member(Member { name: "ANN" })) fails :name_taken
+  expect desk == busy_desk()
+}

@@ -1,0 +1,34 @@
+// Everything that the library has on file. desk.stet says what must always be true of it.
+import ./basics { Day, KindId, MemberId, Period }
+import ./kinds { Kind }
+
+pub data Member { name: Text, contact: Text = "", is_suspended: Bool = false }
+
+pub data Records {
+  today: Day,
+  // A copy can be collected on the day that it's set aside, and for this many days after.
+  pickup_days: Period = 3,
+  members: Map<MemberId, Member> = Map(),
+  kinds: Map<KindId, Kind> = Map(),
+  next_id: Int = 1,
+}
+
+pub fn Records.has_overdue(self, member: MemberId) -> Bool {
+  @kinds.any((_, kind) => kind.stock.has_overdue(member, @today))
+}
+
+pub fn Records.may_borrow(self, member: MemberId) -> Bool {
+  @members.get(member)?.is_suspended == false and not @has_overdue(member)
+}
+
+// All the members who may borrow.
+pub fn Records.cleared(self) -> Set<MemberId> {
+  claim every id: MemberId { result.has(id) == @may_borrow(id) }
+
+  var cleared = Set<MemberId>()
+  for id, _ in @members {
+    if @may_borrow(id) { cleared.add(id) }
+  }
+
+  cleared
+}
