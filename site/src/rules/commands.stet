@@ -1,7 +1,7 @@
 // What a volunteer can do at the desk, and the direct effect of each. None of these sets a copy
 // aside, which the desk does for itself afterward.
-import unicode
-import ./basics { Day, KindId, MemberId }
+import ./basics { Day, KindId, MemberId, Period }
+import ./filing
 import ./items { Inspection }
 import ./kinds { Details, Kind }
 import ./loans
@@ -10,8 +10,13 @@ import ./refusals { Refusal }
 
 pub type Command =
   | turn_to(Day)
+  | set_pickup_days(Period)
   | add_member(Member)
+  | change_member(MemberId, Member)
+  | remove_member(MemberId)
   | add_kind(Details, pieces: List<Text>, count: Int)
+  | change_kind(KindId, Details)
+  | remove_kind(KindId)
   | for_kind(KindId, Request)
 
 // A command about one kind of tool. `number` is a copy's.
@@ -24,12 +29,21 @@ pub type Request =
   | renew(number: Int, MemberId)
   | take_back(number: Int, MemberId, Inspection)
   | inspect(number: Int, Inspection)
+  | mark_told(MemberId, is_told: Bool)
+  | add_item(pieces: List<Text>)
+  | set_pieces(number: Int, pieces: List<Text>)
+  | retire(number: Int)
 
 pub fn carry_out(edit records: Records, command: Command) {
   match command {
     :turn_to(day) => records.today = day
-    :add_member(member) => add_member(edit records, member)
-    :add_kind(details, pieces, count) => add_kind(edit records, details, pieces, count)
+    :set_pickup_days(days) => records.pickup_days = days
+    :add_member(member) => filing.add_member(edit records, member)
+    :change_member(id, member) => filing.change_member(edit records, id, member)
+    :remove_member(id) => filing.remove_member(edit records, id)
+    :add_kind(details, pieces, count) => filing.add_kind(edit records, details, pieces, count)
+    :change_kind(id, details) => filing.change_kind(edit records, id, details)
+    :remove_kind(id) => filing.remove_kind(edit records, id)
     :for_kind(id, request) => {
       var kind = copy records.kinds.get(id) else fail Refusal.gone
       answer(edit kind, request, records)
@@ -51,6 +65,10 @@ fn answer(edit kind: Kind, request: Request, records: Records) {
     :renew(number, member) => loans.renew(edit kind, number, member, records.cleared(), today)
     :take_back(number, member, seen) => loans.take_back(edit kind, number, member, seen, today)
     :inspect(number, seen) => loans.inspect(edit kind, number, seen, today)
+    :mark_told(member, is_told) => kind.stock.mark_told(member, is_told)
+    :add_item(pieces) => kind.stock.add(pieces)
+    :set_pieces(number, pieces) => kind.stock.set_pieces(number, pieces)
+    :retire(number) => kind.stock.retire(number)
   }
 }
 
@@ -68,25 +86,3 @@ fn refusal_for(kind: Kind, request: Request, records: Records) -> Refusal? {
     else => none
   }
 }
-
-fn add_member(edit records: Records, member: Member) {
-  if records.members.any((_, other) => is_same_name(other.name, member.name)) {
-    fail Refusal.name_taken
-  }
-
-  records.members[MemberId(records.next_id)] = member
-  records.next_id += 1
-}
-
-fn add_kind(edit records: Records, details: Details, pieces: List<Text>, count: Int) {
-  if records.kinds.any((_, other) => is_same_name(other.details.name, details.name)) {
-    fail Refusal.name_taken
-  }
-
-  var kind = Kind { details }
-  for _ in 0..count { kind.stock.add(pieces) }
-  records.kinds[KindId(records.next_id)] = kind
-  records.next_id += 1
-}
-
-fn is_same_name(a: Str, b: Str) -> Bool { unicode.name_key(a) == unicode.name_key(b) }

@@ -13,5 +13,6 @@ pub table Refusal      | message: Str {
   already_borrowing    | "They already have one of these on loan."
   not_waiting          | "They aren't in this line."
   pause_already_over   | "Choose a day after today."
-  still_in_use         | "That still has copies, loans or places in line."
+  member_is_active     | "Check in their tools and take them out of their lines first."
+  kind_is_wanted       | "Check in its copies and empty its line first."
 }

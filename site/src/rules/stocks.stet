@@ -1,6 +1,7 @@
 // All the copies of one kind of tool.
 import ./basics { Day, MemberId }
 import ./items { Hold, Item, Place }
+import ./refusals { Refusal }
 
 // Each copy is kept under the number that's painted on it.
 pub type Stock { pub readonly items: Map<Int, Item>, next_number: Int }
@@ -28,6 +29,14 @@ pub fn Stock.has_overdue(self, member: MemberId, today: Day) -> Bool {
   )
 }
 
+pub fn Stock.number_held_for(self, member: MemberId) -> Int? {
+  for number, item in @items {
+    if item.place.holder() == member { return number }
+  }
+
+  none
+}
+
 pub fn Stock.first_on_shelf(self) -> Int? {
   for number, item in @items {
     if item.place is :shelf { return number }
@@ -49,6 +58,23 @@ pub spec fn same_loans_and_repairs(a: Stock, b: Stock) -> Bool {
 pub fn Stock.add(edit self, pieces: List<Text>) {
   @items[@next_number] = Item { pieces }
   @next_number += 1
+}
+
+pub fn Stock.retire(edit self, number: Int) {
+  item = @items.get(number) else fail Refusal.gone
+  if item.place is :lent(_) { fail Refusal.not_in_library }
+  @items.retain((other, _) => other != number)
+}
+
+pub fn Stock.set_pieces(edit self, number: Int, pieces: List<Text>) {
+  edit item = @items.get(number) else fail Refusal.gone
+  item.pieces = pieces
+  if edit item.place is :repair(repair) { repair.missing.retain(piece => pieces.has(piece)) }
+}
+
+pub fn Stock.mark_told(edit self, member: MemberId, is_told: Bool) {
+  number = @number_held_for(member) else return
+  if edit @items[number].place is :set_aside(hold) { hold.is_told = is_told }
 }
 
 pub fn Stock.move(edit self, number: Int, place: Place) {

@@ -1,0 +1,67 @@
+// Adding, correcting and removing the records of members and tools.
+import unicode
+import ./basics { KindId, MemberId }
+import ./kinds { Details, Kind }
+import ./records { Member, Records }
+import ./refusals { Refusal }
+
+pub fn add_member(edit records: Records, member: Member) {
+  id = MemberId(records.next_id)
+  check_member_name(records, id, member.name)
+  records.members[id] = member
+  records.next_id += 1
+}
+
+pub fn change_member(edit records: Records, id: MemberId, member: Member) {
+  if not records.members.has(id) { fail Refusal.gone }
+  check_member_name(records, id, member.name)
+  records.members[id] = member
+}
+
+pub fn remove_member(edit records: Records, id: MemberId) {
+  if not records.members.has(id) { fail Refusal.gone }
+  if records.kinds.any((_, kind) => kind.line.has(id) or kind.stock.is_lent_to(id)) {
+    fail Refusal.member_is_active
+  }
+
+  records.members.retain((other, _) => other != id)
+}
+
+pub fn add_kind(edit records: Records, details: Details, pieces: List<Text>, count: Int) {
+  id = KindId(records.next_id)
+  check_kind_name(records, id, details.name)
+  var kind = Kind { details }
+  for _ in 0..count { kind.stock.add(pieces) }
+  records.kinds[id] = kind
+  records.next_id += 1
+}
+
+pub fn change_kind(edit records: Records, id: KindId, details: Details) {
+  if not records.kinds.has(id) { fail Refusal.gone }
+  check_kind_name(records, id, details.name)
+  records.kinds[id].details = details
+}
+
+pub fn remove_kind(edit records: Records, id: KindId) {
+  kind = records.kinds.get(id) else fail Refusal.gone
+  if not kind.line.waits.is_empty() or kind.stock.items.any((_, item) => item.place is :lent(_)) {
+    fail Refusal.kind_is_wanted
+  }
+
+  records.kinds.retain((other, _) => other != id)
+}
+
+// Volunteers pick members and tools by name, so no two may share one.
+fn check_member_name(records: Records, id: MemberId, name: Str) {
+  if records.members.any((other, member) => other != id and is_same_name(member.name, name)) {
+    fail Refusal.name_taken
+  }
+}
+
+fn check_kind_name(records: Records, id: KindId, name: Str) {
+  if records.kinds.any((other, kind) => other != id and is_same_name(kind.details.name, name)) {
+    fail Refusal.name_taken
+  }
+}
+
+fn is_same_name(a: Str, b: Str) -> Bool { unicode.name_key(a) == unicode.name_key(b) }

@@ -1,0 +1,41 @@
+import ./helpers { ann, ask, bo, busy_desk, complete, cy, drill, ladder, place_of, small_desk }
+import ./items { Hold, Inspection, Repair }
+
+test "a record that a loan or a wait depends on can't be removed" {
+  var desk = busy_desk()
+  expect desk.apply(:remove_member(ann)) fails :member_is_active
+  expect desk.apply(:remove_member(bo)) fails :member_is_active
+  expect desk.apply(:remove_kind(drill)) fails :kind_is_wanted
+  expect ask(edit desk, drill, [:retire(1)]) fails :not_in_library
+  desk.apply(:remove_kind(ladder))
+  expect desk.records.kinds.keys() == [drill]
+}
+
+test "a member can keep their own name, but can't take another's" {
+  var desk = small_desk()
+  desk.apply(:change_member(ann, Member { name: "Ann", contact: "555-0100" }))
+  expect desk.apply(:change_member(ann, Member { name: "bo" })) fails :name_taken
+}
+
+test "a new copy goes straight to the line, and a retired one's number isn't used again" {
+  var desk = busy_desk()
+  ask(edit desk, drill, [:add_item([]), :retire(2), :add_item([])])
+  expect desk.records.kinds[drill].stock.items.keys() == [1, 3]
+  expect place_of(desk, drill, 3).holder() == bo
+}
+
+test "a suspended member is passed over, and can't renew" {
+  var desk = busy_desk()
+  ask(edit desk, ladder, [:lend(1, bo)])
+  desk.apply(:turn_to(1))
+  desk.apply(:change_member(bo, Member { name: "Bo", is_suspended: true }))
+  ask(edit desk, drill, [:take_back(1, ann, complete()), :mark_told(cy, true)])
+  expect place_of(desk, drill, 1) == :set_aside(Hold { member: cy, until: 4, is_told: true })
+  expect ask(edit desk, ladder, [:renew(1, bo)]) fails :suspended
+}
+
+test "a piece that's struck off is no longer missing, but the copy still needs checking" {
+  var desk = busy_desk()
+  ask(edit desk, drill, [:take_back(1, ann, Inspection { found: [] }), :set_pieces(1, ["Cord"])])
+  expect place_of(desk, drill, 1) == :repair(Repair { since: 0, missing: [], fault: none })
+}
