@@ -5,6 +5,7 @@ import ./filing
 import ./items { Inspection }
 import ./kinds { Details, Kind }
 import ./loans
+import ./promises
 import ./records { Member, Records }
 import ./refusals { Refusal }
 
@@ -35,6 +36,26 @@ pub type Request =
   | retire(number: Int)
 
 pub fn carry_out(edit records: Records, command: Command) {
+  proved require promises.is_next_id_unused(records)
+  claim promises.is_next_id_unused(records)
+  claim promises.no_loan_was_lost(old records, records, command)
+  claim every id, kind in records.kinds {
+    if (old records).kinds.get(id) is some(earlier) { has_no_new_hold(earlier, kind) }
+  }
+
+  claim if command is not :for_kind(_, :join(_) | :leave(_) | :lend(_, _)) {
+    promises.everyone_kept_their_place(old records, records)
+  }
+
+  claim if command is :for_kind(id, :renew(number, member)) {
+    succeeds == promises.may_renew(old records, id, number, member)
+  }
+
+  claim if succeeds
+      and command is :for_kind(id, :take_back(number, _, seen) | :inspect(number, seen)) {
+    promises.was_sorted(old records, records, id, number, seen)
+  }
+
   match command {
     :turn_to(day) => records.today = day
     :set_pickup_days(days) => records.pickup_days = days
@@ -53,6 +74,8 @@ pub fn carry_out(edit records: Records, command: Command) {
 }
 
 fn answer(edit kind: Kind, request: Request, records: Records) {
+  claim has_no_new_hold(old kind, kind)
+
   if refusal_for(kind, request, records) is some(refusal) { fail refusal }
   today = records.today
   match request {
@@ -84,5 +107,11 @@ fn refusal_for(kind: Kind, request: Request, records: Records) -> Refusal? {
     :lend(_, member) if not records.may_borrow(member) => :not_in_good_standing
     :renew(_, member) if records.members.get(member)?.is_suspended == true => :suspended
     else => none
+  }
+}
+
+spec fn has_no_new_hold(before: Kind, after: Kind) -> Bool {
+  every member: MemberId {
+    if after.stock.has_hold_for(member) { before.stock.has_hold_for(member) }
   }
 }

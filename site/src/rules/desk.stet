@@ -2,19 +2,38 @@
 import ./basics { Day, MemberId }
 import ./commands { Command }
 import ./holds
+import ./lines { same_order }
 import ./promises
 import ./records { Records }
+import ./stocks { same_loans_and_repairs }
 
 pub type Desk { pub readonly records: Records }
   // No copy is on the shelf while an eligible member waits without one.
   claim every _, kind in @records.kinds { promises.has_no_idle_copy(@records, kind) }
   // No copy stays set aside past its last day, or for someone who has paused or left the line.
   claim every _, kind in @records.kinds { holds.are_all_current(kind, @records.today) }
+  claim promises.is_next_id_unused(@records)
 
 pub fn Desk.new(today: Day) -> Desk { Desk { records: Records { today } } }
 
 pub fn Desk.apply(edit self, command: Command) {
   claim if fails { identical(self, old self) }
+  claim promises.nobody_jumped(old @records, @records)
+  claim promises.no_loan_was_lost(old @records, @records, command)
+
+  // Only joining, leaving and collecting change a line. Pausing and missing a pickup don't.
+  claim if command is not :for_kind(_, :join(_) | :leave(_) | :lend(_, _)) {
+    promises.everyone_kept_their_place(old @records, @records)
+  }
+
+  claim if command is :for_kind(id, :renew(number, member)) {
+    succeeds == promises.may_renew(old @records, id, number, member)
+  }
+
+  claim if succeeds
+      and command is :for_kind(id, :take_back(number, _, seen) | :inspect(number, seen)) {
+    promises.was_sorted(old @records, @records, id, number, seen)
+  }
 
   var next = copy @records
   commands.carry_out(edit next, command)
@@ -24,9 +43,16 @@ pub fn Desk.apply(edit self, command: Command) {
 // Brings every line up to date. A change to one kind of tool can matter to all the others, as when
 // someone returns an overdue drill and so becomes eligible for a ladder.
 fn settled(records: Records) -> Records {
-  claim result.today == records.today
+  claim identical(result, Records { ..records, kinds: result.kinds })
   claim every _, kind in result.kinds { promises.has_no_idle_copy(result, kind) }
   claim every _, kind in result.kinds { holds.are_all_current(kind, records.today) }
+  claim promises.nobody_jumped(records, result)
+  claim every id, _ in result.kinds { records.kinds.has(id) }
+  claim every id, kind in records.kinds {
+    result.kinds.get(id) is some(later)
+      and same_order(later.line, kind.line)
+      and same_loans_and_repairs(later.stock, kind.stock)
+  }
 
   cleared = records.cleared()
   var next = records

@@ -11,6 +11,17 @@ pub fn is_shared_out(kind: Kind, cleared: Set<MemberId>) -> Bool {
     or kind.line.waits.all(wait => not kind.is_unserved(wait, cleared))
 }
 
+// Whoever has just been given a copy is eligible, and nobody eligible ahead of them is unserved.
+pub spec fn served_in_order(before: Kind, after: Kind, cleared: Set<MemberId>) -> Bool {
+  every i, wait in after.line.waits {
+    if after.stock.has_hold_for(wait.member) and not before.stock.has_hold_for(wait.member) {
+      wait.pause is none
+        and cleared.has(wait.member)
+        and every ahead in 0..i { not after.is_unserved(after.line.waits[ahead], cleared) }
+    }
+  }
+}
+
 // Whether a hold still stands: it hasn't run out, and its member hasn't paused or left the line.
 pub fn is_current(hold: Hold, line: Line, today: Day) -> Bool {
   today <= hold.until and line.has_active(hold.member)
@@ -25,6 +36,7 @@ pub fn are_all_current(kind: Kind, today: Day) -> Bool {
 // Brings one kind's holds up to date.
 pub fn settle(edit kind: Kind, cleared: Set<MemberId>, today: Day, pickup_days: Period) {
   claim is_shared_out(kind, cleared) and are_all_current(kind, today)
+  claim served_in_order(old kind, kind, cleared)
   claim same_order(kind.line, old kind.line)
   claim same_loans_and_repairs(kind.stock, old kind.stock)
 
@@ -64,7 +76,6 @@ fn release(edit kind: Kind, today: Day) {
 
 // Sets the shelf's copies aside for the eligible members who are nearest the front.
 pub fn offer(edit kind: Kind, cleared: Set<MemberId>, until: Day) {
-  spec waits = (old kind).line.waits
   claim identical(kind.line, old kind.line)
   claim is_shared_out(kind, cleared)
   claim same_loans_and_repairs(kind.stock, old kind.stock)
@@ -72,14 +83,7 @@ pub fn offer(edit kind: Kind, cleared: Set<MemberId>, until: Day) {
     if day <= until and are_all_current(old kind, day) { are_all_current(kind, day) }
   }
 
-  // Whoever gets a copy is eligible, and no eligible member ahead of them is left without one.
-  claim every i, wait in waits {
-    if kind.stock.has_hold_for(wait.member) and not (old kind).stock.has_hold_for(wait.member) {
-      wait.pause is none
-        and cleared.has(wait.member)
-        and every ahead in 0..i { not kind.is_unserved(waits[ahead], cleared) }
-    }
-  }
+  claim served_in_order(old kind, kind, cleared)
 
   // A copy that's lent, in repair or promised to someone else is never given away.
   claim every number, item in old kind.stock.items {

@@ -1,7 +1,10 @@
 // What the desk promises its members. Only claims use these. They repeat some of the code on
 // purpose, so that a slip there can't also change what's claimed.
+import ./basics { KindId, MemberId }
+import ./commands { Command }
+import ./items { Inspection }
 import ./kinds { Kind }
-import ./lines { Wait }
+import ./lines { Wait, same_order }
 import ./records { Records }
 
 fn is_eligible(records: Records, wait: Wait) -> Bool {
@@ -15,4 +18,70 @@ fn goes_without(records: Records, kind: Kind, wait: Wait) -> Bool {
 pub fn has_no_idle_copy(records: Records, kind: Kind) -> Bool {
   kind.stock.items.all((_, item) => item.place is not :shelf)
     or kind.line.waits.all(wait => not goes_without(records, kind, wait))
+}
+
+// Whoever has just been given a copy is eligible, and nobody eligible ahead of them goes without.
+pub spec fn nobody_jumped(before: Records, after: Records) -> Bool {
+  every id, kind in after.kinds {
+    if before.kinds.get(id) is some(earlier) {
+      every i, wait in kind.line.waits {
+        if kind.stock.has_hold_for(wait.member) and not earlier.stock.has_hold_for(wait.member) {
+          is_eligible(after, wait)
+            and every ahead in 0..i { not goes_without(after, kind, kind.line.waits[ahead]) }
+        }
+      }
+    }
+  }
+}
+
+pub spec fn everyone_kept_their_place(before: Records, after: Records) -> Bool {
+  every id, kind in before.kinds {
+    if after.kinds.get(id) is some(later) {
+      same_order(later.line, kind.line)
+    } else {
+      kind.line.waits.is_empty()
+    }
+  }
+}
+
+pub spec fn may_renew(records: Records, id: KindId, number: Int, member: MemberId) -> Bool {
+  records.kinds.get(id) is some(kind)
+    and kind.stock.items.get(number)?.place is some(:lent(loan))
+    and loan.member == member
+    and loan.due < records.today + kind.details.loan_days
+    and records.members.get(member)?.is_suspended != true
+    and every wait in kind.line.waits { not goes_without(records, kind, wait) }
+}
+
+// A copy that's been checked over is in repair just when it has a fault or a piece wasn't found.
+pub spec fn was_sorted(
+  before: Records,
+  after: Records,
+  id: KindId,
+  number: Int,
+  seen: Inspection,
+) -> Bool {
+  before.item(id, number) is some(item)
+    and after.item(id, number) is some(checked)
+    and (checked.place is :repair(_))
+      == (seen.fault is not none or any piece in item.pieces { not seen.found.has(piece) })
+}
+
+// A loan stays just as it is until that copy is renewed or taken back.
+pub spec fn no_loan_was_lost(before: Records, after: Records, command: Command) -> Bool {
+  every id, kind in before.kinds {
+    every number, item in kind.stock.items {
+      if item.place is :lent(_) and after.item(id, number)?.place != item.place {
+        command is :for_kind(asked, :renew(n, _) | :take_back(n, _, _))
+          and asked == id
+          and n == number
+      }
+    }
+  }
+}
+
+// A new record can never take the place of one that's on file.
+pub fn is_next_id_unused(records: Records) -> Bool {
+  records.members.all((id, _) => Int(id) < records.next_id)
+    and records.kinds.all((id, _) => Int(id) < records.next_id)
 }

@@ -1,5 +1,6 @@
 // Everything that the library has on file. desk.stet says what must always be true of it.
 import ./basics { Day, KindId, MemberId, Period }
+import ./items { Item }
 import ./kinds { Kind }
 
 pub data Member { name: Text, contact: Text = "", is_suspended: Bool = false }
@@ -11,6 +12,10 @@ pub data Records {
   members: Map<MemberId, Member> = Map(),
   kinds: Map<KindId, Kind> = Map(),
   next_id: Int = 1,
+}
+
+pub fn Records.item(self, kind: KindId, number: Int) -> read Item? {
+  (try @kinds.get(kind)).stock.items.get(number)
 }
 
 pub fn Records.has_overdue(self, member: MemberId) -> Bool {

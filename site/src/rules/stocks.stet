@@ -47,12 +47,13 @@ pub fn Stock.first_on_shelf(self) -> Int? {
 
 // Whether two stocks differ only in which of their complete, free copies are set aside.
 pub spec fn same_loans_and_repairs(a: Stock, b: Stock) -> Bool {
-  (every number, item in a.items {
-    item.place is :shelf | :set_aside(_) or b.items.get(number) == item
-  })
-    and every number, item in b.items {
-      item.place is :shelf | :set_aside(_) or a.items.get(number) == item
-    }
+  carries_over(a, b) and carries_over(b, a)
+}
+
+spec fn carries_over(from: Stock, to: Stock) -> Bool {
+  every number, item in from.items {
+    to.items.get(number) is some(other) and (item.place is :shelf | :set_aside(_) or other == item)
+  }
 }
 
 pub fn Stock.add(edit self, pieces: List<Text>) {
