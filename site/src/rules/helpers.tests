@@ -12,7 +12,7 @@ pub const di = MemberId(4)
 pub const drill = KindId(5)
 pub const ladder = KindId(6)
 
-pub fn everyone() -> Set<MemberId> { Set.of([ann, bo, cy]) }
+pub fn everyone() -> Set<MemberId> { Set.of([ann, bo, cy, di]) }
 
 // On day 0 there are four members, one drill that's lent for 7 days, and two ladders lent for 2.
 pub fn small_desk() -> Desk {

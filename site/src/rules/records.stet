@@ -37,3 +37,8 @@ pub fn Records.cleared(self) -> Set<MemberId> {
 
   cleared
 }
+
+// Those in one line who may borrow.
+pub fn Records.cleared_in(self, kind: Kind) -> Set<MemberId> {
+  Set.of(kind.line.waits.map(wait => wait.member).filter(member => @may_borrow(member)))
+}

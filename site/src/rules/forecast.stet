@@ -1,0 +1,56 @@
+// Works out when each waiting member should get a copy, if from today everyone collects at once and
+// returns on time. Copies in repair are left out, since nobody knows when they'll be mended.
+import ./basics { Day, MemberId }
+import ./items { Place }
+import ./kinds { Kind }
+import ./lines { Wait }
+
+// A loan that's expected to happen.
+pub data Turn { key member: MemberId, number: Int, from: Day, to: Day }
+
+pub fn turns(kind: Kind, cleared: Set<MemberId>, today: Day) -> List<Turn> {
+  days = kind.details.loan_days
+  var found = List<Turn>(), free = List<(Int, Day)>()
+  for number, item in kind.stock.items {
+    if free_on(item.place, days, today) is some(day) { free.push((number, day)) }
+    if item.place.holder() is some(member) {
+      found.push(Turn { member, number, from: today, to: today + days })
+    }
+  }
+
+  var ready = kind.line.waits
+    .filter(wait => cleared.has(wait.member) and not kind.stock.has_hold_for(wait.member))
+    .filter_map(wait => (wait.member, try ready_on(wait, today)))
+  loop {
+    first_free = free.map(((_, day)) => day).min() else return found
+    first_ready = ready.map(((_, day)) => day).min() else return found
+    from = max(first_free, first_ready)
+    number = take_first(edit free, from)
+    found.push(Turn { member: take_first(edit ready, from), number, from, to: from + days })
+    free.push((number, from + days))
+  }
+}
+
+fn free_on(place: Place, loan_days: Int, today: Day) -> Day? {
+  match place {
+    :shelf => today
+    :set_aside(_) => today + loan_days
+    :lent(loan) => max(loan.due, today)
+    :repair(_) => none
+  }
+}
+
+fn ready_on(wait: Wait, today: Day) -> Day? {
+  match wait.pause {
+    none => today
+    some(:until(day)) => day
+    some(:until_resumed | :missed_pickup(_)) => none
+  }
+}
+
+// Removes the first entry whose day has come.
+fn take_first<T>(edit entries: List<(T, Day)>, today: Day) -> T {
+  at = entries.find_where(((_, day)) => day <= today) else panic("no entry's day has come")
+  (value, _) = entries.remove(at)
+  value
+}

@@ -1,0 +1,41 @@
+// Where each member of a line stands, and why.
+import ./basics { Day, MemberId }
+import ./forecast
+import ./items { Hold }
+import ./kinds { Kind }
+import ./lines { Pause, Wait }
+import ./records { Records }
+
+pub type Status =
+  | ready(number: Int, Hold)
+  | paused(Pause)
+  | suspended
+  | overdue
+  | waiting(turn: Int)  // Turn 1 gets the next copy.
+
+// `place` counts everyone in the line, from 1.
+pub data Position { key member: MemberId, place: Int, since: Day, status: Status, expected: Day? }
+
+pub fn in_line(records: Records, kind: Kind) -> List<Position> {
+  cleared = records.cleared_in(kind)
+  turns = forecast.turns(kind, cleared, records.today)
+  var found = List<Position>(), next_turn = 1
+  for i, wait in kind.line.waits {
+    status = status_of(records, kind, wait, next_turn)
+    if status is :waiting(_) { next_turn += 1 }
+    expected = turns.first_where(turn => turn.member == wait.member)?.from
+    found.push(Position { member: wait.member, place: i + 1, since: wait.since, status, expected })
+  }
+
+  found
+}
+
+fn status_of(records: Records, kind: Kind, wait: Wait, next_turn: Int) -> Status {
+  for number, item in kind.stock.items {
+    if item.place is :set_aside(hold) and hold.member == wait.member { return :ready(number, hold) }
+  }
+
+  if wait.pause is some(pause) { return :paused(pause) }
+  if records.may_borrow(wait.member) { return :waiting(next_turn) }
+  if records.members.get(wait.member)?.is_suspended == false { :overdue } else { :suspended }
+}
