@@ -39,3 +39,9 @@ fn status_of(records: Records, kind: Kind, wait: Wait, next_turn: Int) -> Status
   if records.may_borrow(wait.member) { return :waiting(next_turn) }
   if records.members.get(wait.member)?.is_suspended == false { :overdue } else { :suspended }
 }
+
+// Those ahead of a member who aren't eligible, and so don't hold them up.
+pub fn passed_over(line: [Position], member: MemberId) -> List<Position> {
+  at = line.find_where(position => position.member == member) else return []
+  line[..at].filter(position => position.status is :paused(_) | :suspended | :overdue)
+}

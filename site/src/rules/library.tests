@@ -1,0 +1,43 @@
+import ./helpers { ann, bo, busy_desk, complete, cy, di, drill }
+import ./items { Inspection }
+
+fn logged(commands: [Command]) -> List<Text> {
+  var library = Library { desk: busy_desk() }
+  for command in commands { library.apply(command) }
+  library.log.map(entry => entry.note.text)
+}
+
+test "the log follows a copy down the line" {
+  expect logged([
+    :for_kind(drill, :pause(bo, 20)),
+    :for_kind(drill, :take_back(1, ann, complete())),
+    :for_kind(drill, :mark_told(cy, true)),
+    :turn_to(3),
+    :turn_to(4),
+    :for_kind(drill, :leave(di)),
+    :turn_to(20),
+  ])
+    == [
+      "Bo paused their wait for Drill.",
+      "Ann returned Drill #1, complete.",
+      "Drill #1 is set aside for Cy until Sun, Jan 4, passing over Bo (paused).",
+      "Cy was told that Drill is ready.",
+      "Cy didn't collect Drill, so their wait is paused.",
+      "Drill #1 is set aside for Di until Thu, Jan 8, passing over Bo (paused) and Cy (missed a pickup).",
+      "Di left the line for Drill.",
+      "Drill #1 goes back on the shelf.",
+      "Bo is waiting for Drill again.",
+      "Drill #1 is set aside for Bo until Sat, Jan 24.",
+    ]
+}
+
+test "the log says why a copy went for repair" {
+  expect logged([:for_kind(drill, :take_back(1, ann, Inspection { found: [], fault: "Smokes" }))])
+    == ["Ann returned Drill #1, which is in repair (Missing: Battery · Smokes)."]
+}
+
+test "a full log drops its oldest entry" {
+  var library = Library { desk: Desk(0) }
+  for _ in 0..=max_entries { library.apply(:set_pickup_days(2)) }
+  expect library.log.size == 2000 and library.log[0].serial == 2
+}
