@@ -1,4 +1,5 @@
 // The library's records, and the promises that they always keep. Every change goes through `apply`.
+import json { Json }
 import ./basics { Day, MemberId }
 import ./commands { Command }
 import ./holds
@@ -13,6 +14,8 @@ pub type Desk { pub readonly records: Records }
   // No copy stays set aside past its last day, or for someone who has paused or left the line.
   claim every _, kind in @records.kinds { holds.are_all_current(kind, @records.today) }
   claim promises.is_next_id_unused(@records)
+
+pub Desk is Json
 
 pub fn Desk.new(today: Day) -> Desk { Desk { records: Records { today } } }
 

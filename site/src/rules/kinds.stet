@@ -6,19 +6,17 @@ import ./stocks { Stock }
 pub type Picture =
   | toolbox
   | drill
+  | saw
+  | sander
   | hammer
   | wrench
-  | saw
-  | axe
-  | shovel
-  | shears
   | ladder
   | roller
   | washer
-  | ruler
-  | fan
-  | plug
-  | bike
+  | mower
+  | wheelbarrow
+  | spade
+  | axe
   | tent
 
 pub data Details { name: Text, picture: Picture = :toolbox, loan_days: Period = 7 }

@@ -1,4 +1,5 @@
 // A desk with its logbook. This is what's saved, backed up and undone.
+import json { Json }
 import ./commands { Command }
 import ./desk { Desk }
 import ./logbook { Entry, Note }
@@ -7,6 +8,8 @@ import ./logbook { Entry, Note }
 pub const max_entries = 2000
 
 pub data Library { desk: Desk, log: List<Entry> = [] }
+
+pub Library is Json
 
 // Returns what was written in the log.
 pub fn Library.apply(edit self, command: Command) -> ignorable List<Note> {

@@ -1,4 +1,5 @@
 // The waiting list for one kind of tool.
+import json { Json }
 import ./basics { Day, MemberId }
 
 pub type Pause =
@@ -13,6 +14,8 @@ pub type Line { pub readonly waits: List<Wait> }
   claim every later in 0..@waits.size {
     every earlier in 0..later { @waits[earlier].member != @waits[later].member }
   }
+
+pub Line is Json
 
 pub fn Line.new() -> Line { Line { waits: [] } }
 

@@ -1,4 +1,5 @@
 // All the copies of one kind of tool.
+import json { Json }
 import ./basics { Day, MemberId }
 import ./items { Hold, Item, Place }
 import ./refusals { Refusal }
@@ -12,6 +13,8 @@ pub type Stock { pub readonly items: Map<Int, Item>, next_number: Int }
       m == n or a.place.holder() is none or a.place.holder() != b.place.holder()
     }
   }
+
+pub Stock is Json
 
 pub fn Stock.new() -> Stock { Stock { items: Map(), next_number: 1 } }
 
