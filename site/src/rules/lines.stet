@@ -11,6 +11,7 @@ pub data Wait { member: MemberId, since: Day, pause: Pause? = none }
 
 // Nobody is in a line twice.
 pub type Line { pub readonly waits: List<Wait> }
+  // allow(slow-guard): A line is no longer than a neighborhood.
   claim every later in 0..@waits.size {
     every earlier in 0..later { @waits[earlier].member != @waits[later].member }
   }

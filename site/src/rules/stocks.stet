@@ -8,6 +8,7 @@ import ./refusals { Refusal }
 pub type Stock { pub readonly items: Map<Int, Item>, next_number: Int }
   claim every number, _ in @items { number < @next_number }
   // Nobody has two copies set aside.
+  // allow(slow-guard): A library has a few copies of each tool.
   claim every m, a in @items {
     every n, b in @items {
       m == n or a.place.holder() is none or a.place.holder() != b.place.holder()
