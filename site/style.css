@@ -43,3 +43,44 @@ h1 { font-size: 1.9rem; overflow-wrap: anywhere; }
 .at-aside { --fill: #f7c23c; --on-fill: #3a2a00; }
 .at-lent { --fill: #b9d3ee; --on-fill: #173352; }
 .at-repair { --fill: #bd3b2a; --on-fill: #fff; }
+
+.halves {
+  display: grid;
+  grid-template-columns: repeat(auto-fit, minmax(min(27rem, 100%), 1fr));
+  gap: 1rem;
+  align-items: start;
+}
+
+.panel {
+  min-width: 0;
+  padding: 1rem 1.15rem;
+  border: 1px solid var(--border);
+  border-radius: 12px;
+  background: var(--card);
+}
+
+.panel > :first-child { margin-bottom: 0.5rem; }
+
+.count {
+  margin-left: 0.25rem;
+  padding: 0.1rem 0.55rem;
+  border-radius: 1rem;
+  background: var(--fill, var(--secondary));
+  color: var(--on-fill, inherit);
+  font: 700 0.8rem var(--font-sans);
+  vertical-align: 0.1em;
+}
+
+.title-link { color: inherit; font-weight: 600; text-decoration: none; }
+.title-link:hover { text-decoration: underline; }
+
+.rows { margin: 0; padding: 0; outline: none; list-style: none; }
+.rows > li { display: flex; flex-wrap: wrap; align-items: center; gap: 0.4rem 0.8rem; margin: 0; padding: 0.65rem 0; }
+.rows > li + li { border-top: 1px solid var(--border); }
+.rows .about { flex: 1 1 11rem; min-width: 0; overflow-wrap: anywhere; }
+.rows .about p { margin: 0; color: var(--muted-foreground); font-size: 0.85rem; }
+.rows .about p a { text-decoration: none; }
+.rows .about p a:hover { text-decoration: underline; }
+
+.buttons { display: flex; align-items: center; gap: 0.3rem; margin-left: auto; }
+.buttons label { margin-right: 0.3rem; font-size: 0.85rem; }

@@ -2,6 +2,7 @@
 import calls { CallError }
 import ./views/layout { Layout }
 import ./views/pegboard
+import ./views/today
 
 view NotFound(error: CallError) at else in Layout {
   <title>"Not found · Lending Desk"</title>

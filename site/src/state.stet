@@ -3,7 +3,9 @@ import json { Json }
 import locale
 import storage
 import ./rules/basics { Day }
+import ./rules/commands { Command }
 import ./rules/library { Library }
+import ./rules/logbook { Note }
 import ./rules/sample
 
 data Practice { library: Library, days_skipped: Int = 0 }
@@ -18,6 +20,8 @@ pub live today = @records.today
 
 // These are in the order of their names.
 pub live kind_ids = by_name(@records.kinds.map((id, kind) => (id, kind.details.name)))
+
+pub fn apply(command: Command) -> List<Note> { @practice.change(it => it.library.apply(command)) }
 
 fn by_name<T: Copy + Owned>(take named: List<(T, Text)>) -> List<T> {
   locale.sort_by(edit named, ((_, name)) => name)

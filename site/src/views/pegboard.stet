@@ -49,15 +49,19 @@ view Tools(edit search: Text = "") at "/tools" in Layout {
   }
 }
 
-pub view Legend() {
+pub view Legend(has_counts: Bool = true) {
   live places = state.records.kinds.values()
     .flat_map(kind => kind.stock.items.map((_, item) => whereabouts(item.place)))
 
-  <ul class="legend end" aria-label="Copies in the whole library">
+  <ul class="legend end" aria-label="What the tags mean">
     for place in Whereabouts.all {
       <li>
         <span class="swatch at-{place.name}"></span>
-        "{@places.count(it => it == place)} {place.label.lower_ascii()}"
+        if has_counts {
+          "{@places.count(it => it == place)} {place.label.lower_ascii()}"
+        } else {
+          {place.label}
+        }
       </li>
     }
   </ul>

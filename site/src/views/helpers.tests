@@ -1,0 +1,9 @@
+// Page tests begin on Monday, March 1, 2027, with the library that rules/sample.stet describes.
+import test_tabs { BrowserTab, css }
+
+// Each row under a selector, as "title: where it is".
+pub fn rows(tab: BrowserTab, within: Str) -> List<Text> {
+  titles = tab.texts(css("{within} .title-link"))
+  places = tab.texts(css("{within} .place"))
+  List.filled_by(titles.size, i => "{titles[i]}: {places[i]}")
+}

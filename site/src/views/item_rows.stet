@@ -1,0 +1,107 @@
+// A copy as a row in a list, with where it is and what can be done with it there.
+import ../counter
+import ../rules/agenda { ItemId }
+import ../rules/items { Hold, Loan, Place }
+import ../rules/words
+import ../state
+import ./links { KindLink, MemberLink }
+import ./pictures { ToolPicture }
+
+pub view ItemList(ids: [ItemId], empty: Str) {
+  if ids.is_empty() { <p class="muted">{empty}</p> }
+  <ul class="rows" tabindex="-1">
+    for id in ids key (id.kind, id.number) {
+      kind = state.records.kinds.get(id.kind) else continue
+      item = kind.stock.items.get(id.number) else continue
+      tag = words.tag(kind, id.number)
+      <li>
+        <ToolPicture picture={kind.details.picture}/>
+        <div class="about">
+          <KindLink id={id.kind}>{tag}</KindLink>
+          <PlaceLine place={item.place}/>
+        </div>
+        <div class="buttons"><PlaceButtons id={id} tag={tag} place={item.place}/></div>
+      </li>
+    }
+  </ul>
+}
+
+pub view PlaceLine(place: Place) {
+  <p class="place">
+    match place {
+      :shelf => "On the shelf"
+      :set_aside(hold) => <HoldLine hold={hold}/>
+      :lent(loan) => <LoanLine loan={loan}/>
+      :repair(
+        repair
+      ) => "{words.trouble(repair)} · in repair since {words.when(repair.since, state.today)}"
+    }
+  </p>
+}
+
+view HoldLine(hold: Hold) {
+  "For " <MemberLink id={hold.member}/> " · "
+  if hold.until == state.today {
+    <b class="warning">"last day today"</b>
+  } else {
+    "until {words.when(hold.until, state.today)}"
+  }
+  if not state.records.may_borrow(hold.member) { " · " <b class="danger">"can't borrow yet"</b> }
+
+  contact = state.records.members.get(hold.member)?.contact else ""
+
+  if not hold.is_told and not contact.is_empty() { " · tell them at {contact}" }
+}
+
+view LoanLine(loan: Loan) {
+  "With " <MemberLink id={loan.member}/> " · "
+  if loan.is_overdue(state.today) {
+    <b class="danger">"{words.days(state.today - loan.due)} overdue"</b>
+  } else if loan.due == state.today {
+    <b class="warning">"due today"</b>
+  } else {
+    "due {words.when(loan.due, state.today)}"
+  }
+}
+
+pub view PlaceButtons(id: ItemId, tag: Str, place: Place) {
+  match place {
+    :set_aside(hold) => <HoldButtons id={id} tag={tag} hold={hold}/>
+    else => {}
+  }
+}
+
+view HoldButtons(id: ItemId, tag: Str, hold: Hold) {
+  <label>
+    <input
+      type="checkbox"
+      aria-label="Told about {tag}"
+      checked={hold.is_told}
+      on.change={counter.ask(id.kind, :mark_told(hold.member, checked))}
+    />
+    "Told"
+  </label>
+  <RowButton
+    label="Pass on"
+    subject={tag}
+    is_quiet={true}
+    on.press={counter.ask(id.kind, :pause(hold.member, none))}
+  />
+  <RowButton
+    label="Hand over"
+    subject={tag}
+    on.press={counter.ask(id.kind, :lend(id.number, hold.member))}
+  />
+}
+
+// A press changes the list, so the second half of a double click would land on someone else's row.
+pub view RowButton(label: Str, subject: Str, is_quiet: Bool = false, on.press) {
+  <button
+    class="small"
+    class.ghost={is_quiet}
+    aria-label="{label} {subject}"
+    on.click={if event.click_count < 2 { on.press() }}
+  >
+    {label}
+  </button>
+}

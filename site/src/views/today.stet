@@ -1,0 +1,62 @@
+// The first screen, with all that a volunteer has to see to on their shift.
+import ../rules/agenda { ItemId }
+import ../rules/records { Records }
+import ../rules/words
+import ../state
+import ./item_rows { ItemList }
+import ./layout { Layout }
+import ./pegboard { Legend, Pegboard, Whereabouts }
+
+view Today() at "/" in Layout {
+  live wanted = state.kind_ids.filter(id => not state.records.kinds[id].line.waits.is_empty())
+
+  <title>"Lending Desk"</title>
+  <header>
+    <hgroup>
+      <h1>{words.date(state.today, "%A, %B %-d")}</h1>
+      <p>{summary(state.records)}</p>
+    </hgroup>
+  </header>
+  if not @wanted.is_empty() {
+    <div class="stack">
+      <div class="row"><h2>"In demand"</h2><Legend has_counts={false}/></div>
+      <Pegboard ids={@wanted}/>
+    </div>
+  }
+  <div class="halves">
+    <div class="stack">
+      <Tray
+        place={:aside}
+        ids={agenda.pickups(state.records)}
+        empty="Nothing is waiting to be collected."
+      />
+      <Tray place={:repair} ids={agenda.repairs(state.records)} empty="The repair bench is clear."/>
+    </div>
+    <Tray place={:lent} ids={agenda.loans(state.records)} empty="Nothing is out on loan."/>
+  </div>
+}
+
+view Tray(place: Whereabouts, ids: [ItemId], empty: Str) {
+  <section class="panel tray at-{place.name}">
+    <h2>{place.label} " " <span class="count">"{ids.size}"</span></h2>
+    <ItemList ids={ids} empty={empty}/>
+  </section>
+}
+
+fn summary(records: Records) -> Text {
+  due = agenda.count(records, place => place is :lent(loan) and loan.due == records.today)
+  overdue = agenda.count(records, place => place is :lent(loan) and loan.is_overdue(records.today))
+  untold = agenda.count(records, place => place is :set_aside(hold) and not hold.is_told)
+
+  var parts = List<Text>()
+  if due > 0 {
+    parts.push("{due.with_noun("tool", "tools")} due back today")
+  }
+
+  if overdue > 0 { parts.push("{overdue.with_noun("tool", "tools")} overdue") }
+  if untold > 0 {
+    parts.push("{untold.with_noun("pickup", "pickups")} to tell someone about")
+  }
+
+  if parts.is_empty() { "All quiet. Nothing is due today." } else { "{words.list(parts)}." }
+}

@@ -1,0 +1,48 @@
+import test_tabs { css, open_tab }
+import ./helpers { rows }
+
+with test_tabs
+
+test "the first screen lists every copy that's off the shelf, with the most pressing first" {
+  tab = open_tab("/")
+  expect tab.texts(css("h1")) == ["Monday, March 1"]
+  expect tab.is_visible("1 tool due back today, 1 tool overdue and 1 pickup to tell someone about.")
+  expect tab.texts(css(".tray h2")) == ["Set aside 2", "In repair 2", "Lent 8"]
+  expect tab.texts(css(".plate strong"))
+    == ["Circular saw", "Cordless drill", "Family tent", "Pressure washer", "Step ladder"]
+  expect rows(tab, ".at-aside") == [
+    "Pressure washer #1: For Rosa Delgado · last day today",
+    "Step ladder #1: For Sam Rivers · until Thu, Mar 4 · tell them at 555-0176",
+  ]
+  expect rows(tab, ".at-repair") == [
+    "Cordless drill #3: Missing: Charger · in repair since Sat, Feb 27",
+    "Circular saw #2: Blade guard sticks · in repair since yesterday",
+  ]
+  expect rows(tab, ".at-lent") == [
+    "Circular saw #1: With Hal Lindqvist · 3 days overdue",
+    "Cordless drill #1: With Tomás Silva · due today",
+    "Pressure washer #2: With June Okafor · due tomorrow",
+    "Step ladder #2: With Dev Patel · due tomorrow",
+    "Cordless drill #2: With Edith Moore · due Wed, Mar 3",
+    "Orbital sander #1: With Rosa Delgado · due Thu, Mar 4",
+    "Family tent #1: With Dev Patel · due Fri, Mar 5",
+    "Wheelbarrow #1: With Priya Nair · due Sun, Mar 7",
+  ]
+}
+
+test "a copy that's handed over is lent, and stays so after a reload" {
+  tab = open_tab("/")
+  tab.click("Hand over Pressure washer #1")
+  tab.click("Told about Step ladder #1")
+  tab.reload()
+  expect rows(tab, ".at-lent").has("Pressure washer #1: With Rosa Delgado · due Fri, Mar 5")
+  expect rows(tab, ".at-aside") == ["Step ladder #1: For Sam Rivers · until Thu, Mar 4"]
+}
+
+test "a double click passes a copy on only once, to someone who hasn't been told yet" {
+  tab = open_tab("/")
+  tab.double_click("Pass on Pressure washer #1")
+  expect rows(tab, ".at-aside")[0]
+    == "Pressure washer #1: For Amira Haddad · until Thu, Mar 4 · tell them at 555-0142"
+  expect not tab.is_checked("Told about Pressure washer #1")
+}
