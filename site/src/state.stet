@@ -6,6 +6,7 @@ import ./rules/basics { Day }
 import ./rules/commands { Command }
 import ./rules/library { Library }
 import ./rules/logbook { Note }
+import ./rules/records { Records }
 import ./rules/sample
 
 data Practice { library: Library, days_skipped: Int = 0 }
@@ -22,6 +23,13 @@ pub live today = @records.today
 pub live kind_ids = by_name(@records.kinds.map((id, kind) => (id, kind.details.name)))
 
 pub fn apply(command: Command) -> List<Note> { @practice.change(it => it.library.apply(command)) }
+
+// The records as a command would leave them, or none if it would be refused.
+pub fn preview(command: Command) -> Records? {
+  var desk = copy @open_library.desk
+  desk.apply(command) catch _ { return none }
+  desk.records
+}
 
 fn by_name<T: Copy + Owned>(take named: List<(T, Text)>) -> List<T> {
   locale.sort_by(edit named, ((_, name)) => name)

@@ -37,3 +37,15 @@ pub fn Item.place_after(self, inspection: Inspection, today: Day) -> Place {
   if missing.is_empty() and inspection.fault is none { return :shelf }
   :repair(Repair { since: today, missing, fault: inspection.fault })
 }
+
+// What's known of a copy before it's checked. Nothing counts as found on one that has been out.
+pub fn Item.last_seen(self) -> Inspection {
+  match @place {
+    :shelf | :set_aside(_) => Inspection { found: @pieces }
+    :lent(_) => Inspection { found: [] }
+    :repair(repair) => Inspection {
+      found: @pieces.filter(piece => not repair.missing.has(piece)),
+      fault: repair.fault,
+    }
+  }
+}

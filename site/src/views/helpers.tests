@@ -7,3 +7,5 @@ pub fn rows(tab: BrowserTab, within: Str) -> List<Text> {
   places = tab.texts(css("{within} .place"))
   List.filled_by(titles.size, i => "{titles[i]}: {places[i]}")
 }
+
+pub fn verdict(tab: BrowserTab) -> List<Text> { tab.texts(css(".verdict > *")) }

@@ -4,6 +4,7 @@ import ../rules/agenda { ItemId }
 import ../rules/items { Hold, Loan, Place }
 import ../rules/words
 import ../state
+import ./dialogs
 import ./links { KindLink, MemberLink }
 import ./pictures { ToolPicture }
 
@@ -67,8 +68,18 @@ view LoanLine(loan: Loan) {
 pub view PlaceButtons(id: ItemId, tag: Str, place: Place) {
   match place {
     :set_aside(hold) => <HoldButtons id={id} tag={tag} hold={hold}/>
-    else => {}
+    :lent(loan) => <LoanButtons id={id} tag={tag} loan={loan}/>
+    :repair(_) => <RowButton
+      label="Check over"
+      subject={tag}
+      on.press={dialogs.open(:check_in(id, none))}
+    />
+    :shelf => {}
   }
+}
+
+view LoanButtons(id: ItemId, tag: Str, loan: Loan) {
+  <RowButton label="Check in" subject={tag} on.press={dialogs.open(:check_in(id, loan.member))}/>
 }
 
 view HoldButtons(id: ItemId, tag: Str, hold: Hold) {

@@ -2,6 +2,7 @@
 import icons { Icon }
 import router
 import widgets/toasts
+import ./dialogs { OpenDialog }
 
 pub view Layout(children: view()) {
   <div class="shell side">
@@ -12,6 +13,7 @@ pub view Layout(children: view()) {
       </nav>
     </header>
     <main class="flow">children()</main>
+    <OpenDialog/>
     <toasts.ToastList/>
   </div>
 }

@@ -1,0 +1,55 @@
+import test_tabs { css, open_tab }
+import ./helpers { rows, verdict }
+
+with test_tabs
+
+test "a complete drill is set aside for the first eligible member, as the dialog said" {
+  tab = open_tab("/")
+  tab.click("Check in Cordless drill #1")
+  for piece in ["Battery", "Charger", "Bit set", "Case"] { tab.click(piece) }
+  expect verdict(tab) == [
+    "For Priya Nair",
+    "They have until Thu, Mar 4 to collect it.",
+    "It passes over Marcus Webb (paused) and Hal Lindqvist (has a tool overdue).",
+  ]
+  tab.click("Set it aside")
+  expect rows(tab, ".at-aside")
+    .has("Cordless drill #1: For Priya Nair · until Thu, Mar 4 · tell them at 555-0105")
+}
+
+test "a piece that's checked off by mistake can be unchecked" {
+  tab = open_tab("/")
+  tab.click("Check in Family tent #1")
+  for piece in ["Poles", "Pegs", "Rain fly", "Pegs"] { tab.click(piece) }
+  tab.click("Send for repair")
+  expect rows(tab, ".at-repair").has("Family tent #1: Missing: Pegs · in repair since today")
+}
+
+test "an abandoned check-in changes nothing, and leaves no ticks for the next" {
+  tab = open_tab("/")
+  tab.click("Check in Cordless drill #1")
+  tab.click("Battery")
+  tab.press("escape")
+  tab.click("Check in Cordless drill #2")
+  expect not tab.is_checked("Battery")
+  tab.click("Cancel")
+  expect rows(tab, ".at-lent").size == 8
+}
+
+test "a fault stands until someone says that it's mended" {
+  tab = open_tab("/")
+  tab.click("Check over Circular saw #2")
+  expect verdict(tab) == ["To the repair bench", "Blade guard sticks"]
+  tab.click("Something is wrong with it")
+  expect verdict(tab)[0] == "For Tomás Silva"
+  tab.click("Set it aside")
+  expect rows(tab, ".at-repair").size == 1
+}
+
+test "two volunteers can't both check in the same copy" {
+  (first, second) = (open_tab("/"), open_tab("/"))
+  for tab in [first, second] { tab.click("Check in Wheelbarrow #1") }
+  expect verdict(first) == ["Back on the shelf", "Nobody is waiting for one."]
+  first.click("Put it on the shelf")
+  expect second.is_visible("This copy has been dealt with in another tab.")
+}

@@ -1,0 +1,72 @@
+// Which dialog is open, and the parts that the dialogs share.
+import router
+import widgets/dialog
+import ../counter
+import ../rules/agenda { ItemId }
+import ../rules/basics { MemberId }
+import ../rules/commands { Command }
+import ../state
+import ./check_in { CheckIn }
+import ./pegboard { Whereabouts }
+
+pub type Form = | check_in(ItemId, borrower: MemberId?)
+
+var current: Form? = none
+var problem = ""
+
+pub fn open(form: Form) {
+  @current = form
+  @problem = ""
+}
+
+pub fn close() { @current = none }
+
+// Closes the dialog if the desk accepts the command, and otherwise shows why it didn't.
+pub fn submit(command: Command) {
+  notes = state.apply(command) catch refusal {
+    @problem = refusal.message
+    return
+  }
+
+  counter.announce(notes)
+  close()
+}
+
+task close_on_leaving {
+  restart on router.url
+
+  close()
+}
+
+pub view OpenDialog() {
+  match @current {
+    none => {}
+    some(:check_in(id, borrower)) => <CheckIn id={id} borrower={borrower}/>
+  }
+}
+
+// A click outside doesn't close this, so that a slip of the hand loses nothing.
+pub view Frame(title: Str, on.submit, children: view()) {
+  <dialog.AlertDialog aria-label={title} on.close={close()}>
+    <form class="stack" on.submit={on.submit()} on.input={@problem = ""}>
+      <h2>{title}</h2>
+      children()
+    </form>
+  </dialog.AlertDialog>
+}
+
+pub view Footer(cancel: Str = "Cancel", children: view()) {
+  if not @problem.is_empty() { <p class="alert danger" role="alert">{@problem}</p> }
+  <footer>
+    <button type="button" on.click={close()}>{cancel}</button>
+    children()
+  </footer>
+}
+
+// What the desk has decided, drawn as the paper tag that would be tied to the tool.
+pub view Verdict(color: Whereabouts, heading: Str, children: view()) {
+  <div class="verdict at-{color.name}" role="status">
+    <strong>{heading}</strong>
+    children()
+  </div>
+}
