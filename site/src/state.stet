@@ -7,6 +7,7 @@ import ./rules/commands { Command }
 import ./rules/library { Library }
 import ./rules/logbook { Note }
 import ./rules/records { Records }
+import ./rules/refusals { Refusal }
 import ./rules/sample
 
 data Practice { library: Library, days_skipped: Int = 0 }
@@ -24,11 +25,13 @@ pub live kind_ids = by_name(@records.kinds.map((id, kind) => (id, kind.details.n
 
 pub fn apply(command: Command) -> List<Note> { @practice.change(it => it.library.apply(command)) }
 
-// The records as a command would leave them, or none if it would be refused.
-pub fn preview(command: Command) -> Records? {
+pub type Outcome = accepted(Records) | refused(Refusal)
+
+// Tries a command on a copy of the desk, so that a dialog can say what it would do.
+pub fn preview(command: Command) -> Outcome {
   var desk = copy @open_library.desk
-  desk.apply(command) catch _ { return none }
-  desk.records
+  desk.apply(command) catch refusal { return :refused(refusal) }
+  :accepted(desk.records)
 }
 
 fn by_name<T: Copy + Owned>(take named: List<(T, Text)>) -> List<T> {

@@ -34,7 +34,7 @@ pub view CheckIn(id: ItemId, borrower: MemberId?) {
     if @has_fault {
       <label>"What's wrong?" <input value={edit @fault}/></label>
     }
-    if @outcome is some(after) and after.item(id.kind, id.number) is some(checked) {
+    if @outcome is :accepted(after) and after.item(id.kind, id.number) is some(checked) {
       <Destination after={after} id={id} place={checked.place}/>
       <Footer><button class="primary">{button_label(checked.place)}</button></Footer>
     } else {

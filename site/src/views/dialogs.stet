@@ -8,8 +8,9 @@ import ../rules/commands { Command }
 import ../state
 import ./check_in { CheckIn }
 import ./pegboard { Whereabouts }
+import ./renewal { Renewal }
 
-pub type Form = | check_in(ItemId, borrower: MemberId?)
+pub type Form = check_in(ItemId, borrower: MemberId?) | renewal(ItemId, MemberId)
 
 var current: Form? = none
 var problem = ""
@@ -42,6 +43,7 @@ pub view OpenDialog() {
   match @current {
     none => {}
     some(:check_in(id, borrower)) => <CheckIn id={id} borrower={borrower}/>
+    some(:renewal(id, borrower)) => <Renewal id={id} borrower={borrower}/>
   }
 }
 

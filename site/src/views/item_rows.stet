@@ -79,6 +79,12 @@ pub view PlaceButtons(id: ItemId, tag: Str, place: Place) {
 }
 
 view LoanButtons(id: ItemId, tag: Str, loan: Loan) {
+  <RowButton
+    label="Renew"
+    subject={tag}
+    is_quiet={true}
+    on.press={dialogs.open(:renewal(id, loan.member))}
+  />
   <RowButton label="Check in" subject={tag} on.press={dialogs.open(:check_in(id, loan.member))}/>
 }
 
