@@ -24,3 +24,16 @@ pub fn announce(notes: [Note]) {
   rest = if shown.size < notes.size { " The logbook has the rest." } else { "" }
   toasts.show(shown.map(note => note.text).join(" ") + rest, duration: 4s * shown.size)
 }
+
+pub fn undo() {
+  if state.undo_step() is some(note) { toasts.show("Undone: {note.text}") }
+}
+
+task follow_calendar {
+  restart on state.is_practice
+
+  loop {
+    announce(state.catch_up())
+    await sleep(1m)
+  }
+}

@@ -1,37 +1,106 @@
-// The open library, which is saved in the browser. Views read it here.
+// The open library, which is saved in the browser. Views read it here, and change it by `apply`.
 import json { Json }
 import locale
 import storage
+import extra/undo
 import ./rules/basics { Day }
 import ./rules/commands { Command }
+import ./rules/desk { Desk }
 import ./rules/library { Library }
 import ./rules/logbook { Note }
 import ./rules/records { Records }
 import ./rules/refusals { Refusal }
 import ./rules/sample
 
-data Practice { library: Library, days_skipped: Int = 0 }
-Practice is Json
+// Only the practice library ever skips days.
+data Saved { library: Library, days_skipped: u16 = 0 }
+Saved is Json
 
+pub type Outcome = accepted(Records) | refused(Refusal)
+
+var first_own = Saved { library: Library { desk: Desk(calendar_day()) } }
 var first_practice = new_practice()
-live practice = storage.slot("practice", @first_practice)
+var history = undo.History<Saved>.new(max_steps: 30)
 
-pub live open_library = @practice.value.library
+// Undo is forgotten when another tab saves, since it would erase that tab's work.
+live own = storage.slot("library", @first_own, area: :unsent, on.outside_change: @history.clear())
+live practice = storage.slot("practice", @first_practice, on.outside_change: @history.clear())
+live mode = storage.slot("is_practice", true, area: :unsent, on.outside_change: @history.clear())
+live saved = if @is_practice { @practice.value } else { @own.value }
+
+pub live is_practice = @mode.value
+pub live days_skipped = @saved.days_skipped
+pub live open_library = @saved.library
 pub live records = @open_library.desk.records
 pub live today = @records.today
+pub live can_undo = @history.can_undo()
 
 // These are in the order of their names.
 pub live kind_ids = by_name(@records.kinds.map((id, kind) => (id, kind.details.name)))
 
-pub fn apply(command: Command) -> List<Note> { @practice.change(it => it.library.apply(command)) }
-
-pub type Outcome = accepted(Records) | refused(Refusal)
+pub fn apply(command: Command) -> List<Note> {
+  // The computer may have slept through midnight.
+  overnight = catch_up()
+  step(it => it.library.apply(command)) + overnight
+}
 
 // Tries a command on a copy of the desk, so that a dialog can say what it would do.
 pub fn preview(command: Command) -> Outcome {
-  var desk = copy @open_library.desk
-  desk.apply(command) catch refusal { return :refused(refusal) }
-  :accepted(desk.records)
+  var trial = copy @open_library.desk
+  trial.apply(command) catch refusal { return :refused(refusal) }
+  :accepted(trial.records)
+}
+
+// Turns the desk to the calendar's day.
+pub fn catch_up() -> List<Note> {
+  day = calendar_day()
+  if @today == day + @days_skipped { return [] }
+  @history.clear()
+  change(it => it.follow_calendar(day))
+}
+
+pub fn skip_day() -> List<Note> {
+  if not @is_practice { return [] }
+  day = calendar_day()
+  step(it => {
+    it.days_skipped += 1
+    it.follow_calendar(day)
+  })
+}
+
+// Returns what the log said about the step that was undone.
+pub fn undo_step() -> Note? {
+  if @is_practice { @practice.read_again() } else { @own.read_again() }
+  var earlier = copy @saved
+  if not @history.undo(edit earlier) { return none }
+  last_kept = earlier.library.log.last()?.serial else 0
+  undone = copy @open_library.log.first_where(entry => entry.serial > last_kept)?.note
+  change(it => it = copy earlier)
+  undone
+}
+
+pub fn set_practice(is_on: Bool) {
+  @mode.set(is_on)
+  @history.clear()
+}
+
+// Makes a change that Undo can take back.
+fn step<R: Owned, E>(make_change: pure fn(edit Saved) -> R fails E) -> R fails E {
+  (before, answer) = change(it => {
+    earlier = copy it
+    (earlier, make_change(edit it))
+  })
+
+  @history.record(before)
+  answer
+}
+
+fn change<R: Owned, E>(make_change: pure fn(edit Saved) -> R fails E) -> R fails E {
+  if @is_practice { @practice.change(make_change) } else { @own.change(make_change) }
+}
+
+fn Saved.follow_calendar(edit self, day: Day) -> List<Note> {
+  @library.apply(:turn_to(day + @days_skipped)) catch _ { panic("no day is refused") }
 }
 
 fn by_name<T: Copy + Owned>(take named: List<(T, Text)>) -> List<T> {
@@ -43,7 +112,7 @@ fn calendar_day() -> Day {
   (locale.local_date(Clock.now()) else panic("the device's clock has no date")).day_number()
 }
 
-fn new_practice() -> Practice {
+fn new_practice() -> Saved {
   made = sample.practice_library(calendar_day()) catch _ { panic("the sample breaks a rule") }
-  Practice { library: made }
+  Saved { library: made }
 }

@@ -34,7 +34,7 @@ pub fn submit(command: Command) {
 }
 
 task close_on_leaving {
-  restart on router.url
+  restart on router.url, state.is_practice
 
   close()
 }

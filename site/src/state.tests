@@ -1,0 +1,62 @@
+import test_tabs { css, open_blank_tab, open_tab, wait }
+import ./views/helpers { rows }
+
+with test_tabs
+
+const for_rosa = "Pressure washer #1: For Rosa Delgado · last day today"
+const for_amira = "Pressure washer #1: For Amira Haddad · until Fri, Mar 5 · tell them at 555-0142"
+
+test "an uncollected tool passes down the line at the library's own midnight" {
+  tab = open_blank_tab()
+  tab.set_time_zone("Asia/Tokyo")  // It's six in the evening there.
+  tab.visit("/")
+  wait(5h + 58m)
+  expect rows(tab, ".at-aside").has(for_rosa)
+  wait(4m)
+  expect rows(tab, ".at-aside").has(for_amira)
+}
+
+test "it also passes on while the page is closed" {
+  tab = open_tab("/")
+  tab.click("Told about Step ladder #1")
+  tab.close()
+  wait(24h)
+  expect rows(open_tab("/"), ".at-aside").has(for_amira)
+}
+
+test "Undo takes back one step at a time, along with what the desk decided" {
+  tab = open_tab("/")
+  tab.click("Hand over Step ladder #1")
+  tab.click("Skip a day")
+  expect rows(tab, ".at-aside") == [for_amira]
+  tab.click("Undo")
+  expect rows(tab, ".at-aside") == [for_rosa]
+  tab.click("Undo")
+  expect tab.is_visible("Undone: Sam Rivers borrowed Step ladder #1, due Sat, Mar 6.")
+  expect rows(tab, ".at-aside").size == 2 and tab.is_disabled("Undo")
+}
+
+test "two tabs keep each other's work, which neither can undo" {
+  (first, second) = (open_tab("/"), open_tab("/"))
+  first.click("Hand over Step ladder #1")
+  second.click("Hand over Pressure washer #1")
+  expect rows(first, ".at-lent").size == 10 and first.is_disabled("Undo")
+}
+
+test "neither Undo nor a stale button overwrites a change that this tab hasn't heard of yet" {
+  (tab, other) = (open_tab("/"), open_tab("/", browser: "other"))
+  other.click("Pass on Pressure washer #1")
+  tab.click("Told about Step ladder #1")
+  theirs = other.stored(:local, "practice")
+  tab.store(:local, "practice", theirs, is_heard: false)
+  tab.click(each("Undo", "Hand over Pressure washer #1"))
+  expect tab.stored(:local, "practice") == theirs
+}
+
+test "days skipped in practice don't reach the real library" {
+  tab = open_tab("/")
+  tab.click("Skip a day")
+  tab.click("Open my own library")
+  expect tab.texts(css("h1")) == ["Monday, March 1"]
+  expect tab.is_disabled("Undo") and not tab.is_visible("Skip a day")
+}
