@@ -84,3 +84,13 @@ h1 { font-size: 1.9rem; overflow-wrap: anywhere; }
 
 .buttons { display: flex; align-items: center; gap: 0.3rem; margin-left: auto; }
 .buttons label { margin-right: 0.3rem; font-size: 0.85rem; }
+
+.copies .rows .about .place { color: inherit; font-size: inherit; }
+
+.portrait { --picture-size: 4.5rem; display: flex; flex: 1 1 16rem; align-items: center; gap: 1rem; }
+.portrait .avatar { width: 3.75rem; height: 3.75rem; font-size: 1.35rem; }
+
+.picker input { width: 100%; }
+.picker [role="listbox"] { height: 17rem; margin-top: 0.5rem; overflow-y: auto; }
+.picker [role="option"] { display: flex; justify-content: space-between; gap: 1rem; }
+.picker [role="option"] small { flex: 1; text-align: right; }

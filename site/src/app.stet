@@ -3,6 +3,7 @@ import calls { CallError }
 import ./views/layout { Layout }
 import ./views/pegboard
 import ./views/today
+import ./views/tool_page
 
 view NotFound(error: CallError) at else in Layout {
   <title>"Not found · Lending Desk"</title>

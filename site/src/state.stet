@@ -36,6 +36,7 @@ pub live today = @records.today
 pub live can_undo = @history.can_undo()
 
 // These are in the order of their names.
+pub live member_ids = by_name(@records.members.map((id, member) => (id, member.name)))
 pub live kind_ids = by_name(@records.kinds.map((id, kind) => (id, kind.details.name)))
 
 pub fn apply(command: Command) -> List<Note> {

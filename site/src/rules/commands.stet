@@ -96,7 +96,7 @@ fn answer(edit kind: Kind, request: Request, records: Records) {
 }
 
 // What stands in the way of the member who's asking. Where the copy is may still refuse them.
-fn refusal_for(kind: Kind, request: Request, records: Records) -> Refusal? {
+pub fn refusal_for(kind: Kind, request: Request, records: Records) -> Refusal? {
   match request {
     :join(member) if not records.members.has(member) => :gone
     :join(member) if kind.line.has(member) => :already_waiting

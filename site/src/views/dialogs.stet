@@ -3,14 +3,21 @@ import router
 import widgets/dialog
 import ../counter
 import ../rules/agenda { ItemId }
-import ../rules/basics { MemberId }
+import ../rules/basics { KindId, MemberId }
 import ../rules/commands { Command }
 import ../state
 import ./check_in { CheckIn }
 import ./pegboard { Whereabouts }
+import ./pickers { JoinPicker, LendPicker }
 import ./renewal { Renewal }
+import ./waits { PauseForm }
 
-pub type Form = check_in(ItemId, borrower: MemberId?) | renewal(ItemId, MemberId)
+pub type Form =
+  | check_in(ItemId, borrower: MemberId?)
+  | renewal(ItemId, MemberId)
+  | lend(ItemId)
+  | join(KindId)
+  | pause(KindId, MemberId)
 
 var current: Form? = none
 var problem = ""
@@ -44,6 +51,9 @@ pub view OpenDialog() {
     none => {}
     some(:check_in(id, borrower)) => <CheckIn id={id} borrower={borrower}/>
     some(:renewal(id, borrower)) => <Renewal id={id} borrower={borrower}/>
+    some(:lend(id)) => <LendPicker id={id}/>
+    some(:join(id)) => <JoinPicker id={id}/>
+    some(:pause(id, member)) => <PauseForm id={id} member={member}/>
   }
 }
 

@@ -1,6 +1,10 @@
 // Page tests begin on Monday, March 1, 2027, with the library that rules/sample.stet describes.
 import test_tabs { BrowserTab, css }
 
+pub const drill_page = "/tools/13"
+pub const washer_page = "/tools/14"
+pub const mower_page = "/tools/17"
+
 // Each row under a selector, as "title: where it is".
 pub fn rows(tab: BrowserTab, within: Str) -> List<Text> {
   titles = tab.texts(css("{within} .title-link"))
@@ -9,3 +13,8 @@ pub fn rows(tab: BrowserTab, within: Str) -> List<Text> {
 }
 
 pub fn verdict(tab: BrowserTab) -> List<Text> { tab.texts(css(".verdict > *")) }
+
+pub fn pick(tab: BrowserTab, field: Str, typed: Str) {
+  tab.type(field, typed)
+  tab.press("enter")
+}

@@ -74,7 +74,7 @@ pub view PlaceButtons(id: ItemId, tag: Str, place: Place) {
       subject={tag}
       on.press={dialogs.open(:check_in(id, none))}
     />
-    :shelf => {}
+    :shelf => <RowButton label="Lend" subject={tag} on.press={dialogs.open(:lend(id))}/>
   }
 }
 

@@ -1,0 +1,90 @@
+// Dialogs that pair a member with a tool, for a loan or a place in line.
+import text_search
+import widgets/combobox { Combobox }
+import ../rules/agenda { ItemId }
+import ../rules/basics { KindId, MemberId }
+import ../rules/commands { Request }
+import ../rules/refusals { Refusal }
+import ../rules/words
+import ../state
+import ./dialogs { Footer, Frame }
+
+const max_listed = 50
+
+type Choice { name: Text, kind: KindId, request: Request }
+
+pub view LendPicker(id: ItemId) {
+  kind = state.records.kinds.get(id.kind) else return
+
+  <Picker
+    title="Lend {words.tag(kind, id.number)}"
+    label="Member"
+    choices={for_each_member(id.kind, member => :lend(id.number, member))}
+  />
+}
+
+pub view JoinPicker(id: KindId) {
+  kind = state.records.kinds.get(id) else return
+
+  <Picker
+    title="Join the line for {kind.details.name}"
+    label="Member"
+    choices={for_each_member(id, member => :join(member))}
+  />
+}
+
+view Picker(title: Str, label: Str, choices: [Choice]) {
+  var typed = ""
+  live matches = choices.filter(choice => text_search.contains(choice.name, @typed.trim()))
+  live listed = copy @matches[..min(@matches.size, max_listed)]
+
+  <Frame title={title}>
+    if choices.is_empty() {
+      <p class="empty">"There are no {label.lower_ascii()}s yet. Add one first."</p>
+    } else {
+      <div class="picker">
+        <Combobox
+          aria-label={label}
+          placeholder="Type a name"
+          mode={:always_open}
+          text={@typed}
+          options={@listed}
+          disabled={@listed.filter(choice => choice.refusal() is not none)}
+          on.input={@typed = value}
+          on.pick={dialogs.submit(:for_kind(value.kind, value.request))}
+        >
+          view row(choice) {
+            <span>{choice.name}</span> <small>{choice.hint()}</small>
+          }
+        </Combobox>
+        if @matches.size > max_listed {
+          <small class="muted">"Keep typing to find the rest."</small>
+        }
+      </div>
+    }
+    <Footer/>
+  </Frame>
+}
+
+fn for_each_member(kind: KindId, request_for: fn(MemberId) -> Request) -> List<Choice> {
+  state.member_ids.map(id => Choice {
+    name: words.name(state.records, id),
+    kind,
+    request: request_for(id),
+  })
+}
+
+fn Choice.refusal(self) -> Refusal? {
+  kind = state.records.kinds.get(@kind) else return :gone
+  commands.refusal_for(kind, @request, state.records)
+}
+
+fn Choice.hint(self) -> Text {
+  if @refusal() is some(refusal) { return refusal.message }
+  kind = state.records.kinds[@kind]
+  if @request is :join(_) {
+    return "Joins the line, {words.ordinal(kind.line.waits.size + 1)}"
+  }
+
+  "Borrows until {words.when(state.today + kind.details.loan_days, state.today)}"
+}

@@ -1,0 +1,49 @@
+import test_tabs { css, open_tab, role }
+import ./helpers { drill_page, mower_page, pick, rows, washer_page }
+
+with test_tabs
+
+test "the line shows who's passed over, and when the others can expect a copy" {
+  expect rows(open_tab(drill_page), ".line") == [
+    "Marcus Webb: Paused until Sun, Mar 7",
+    "Hal Lindqvist: Passed over while a tool is overdue",
+    "Priya Nair: Next up · expected today",
+    "June Okafor: 2nd up · expected Wed, Mar 3",
+    // Marcus is back in time to take the one on the 8th.
+    "Wen Zhao: 3rd up · expected Wed, Mar 10",
+  ]
+}
+
+test "a pause gives up the copy but keeps the place, and ends on its date" {
+  tab = open_tab(washer_page)
+  tab.click("Pause Rosa Delgado")
+  expect tab.is_visible("They'll give up the copy that's set aside for them.")
+  tab.type("Back on", "2027-03-01")
+  tab.click("Pause the wait")
+  expect tab.is_visible("Choose a day after today.")
+  tab.type("Back on", "2027-03-02")
+  tab.click("Pause the wait")
+  expect rows(tab, ".line")[..2]
+    == ["Rosa Delgado: Paused until tomorrow", "Amira Haddad: #1 is set aside until Thu, Mar 4"]
+  tab.click("Skip a day")
+  expect rows(tab, ".line")[0] == "Rosa Delgado: Next up · expected today"
+}
+
+test "someone who leaves and joins again goes to the back" {
+  tab = open_tab(washer_page)
+  tab.click("Remove Amira Haddad")
+  tab.click("Join the line")
+  pick(tab, "Member", "amira")
+  expect tab.texts(css(".line .title-link")) == ["Rosa Delgado", "Priya Nair", "Amira Haddad"]
+}
+
+test "a copy on the shelf is lent, but not to someone with a tool overdue" {
+  tab = open_tab(mower_page)
+  tab.click("Lend Lawn mower #1")
+  pick(tab, "Member", "hal")
+  expect tab.has_text(role(:option), "have something overdue")
+  pick(tab, "Member", "tomas")
+  expect tab.texts(css(".copies .place")) == ["With Tomás Silva · due Thu, Mar 4"]
+}
+
+test "an address with no tool says so" { expect open_tab("/tools/99").is_visible("See all tools") }
