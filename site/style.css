@@ -40,9 +40,9 @@ h1 { font-size: 1.9rem; overflow-wrap: anywhere; }
 
 /* Each of a copy's four places has the same color wherever it's drawn. */
 .at-shelf { --fill: #2c7a4b; --on-fill: #fff; }
-.at-aside { --fill: #f7c23c; --on-fill: #3a2a00; }
-.at-lent { --fill: #b9d3ee; --on-fill: #173352; }
-.at-repair { --fill: #bd3b2a; --on-fill: #fff; }
+.at-aside, .stage-aside { --fill: #f7c23c; --on-fill: #3a2a00; }
+.at-lent, .stage-lent { --fill: #b9d3ee; --on-fill: #173352; }
+.at-repair, .stage-late { --fill: #bd3b2a; --on-fill: #fff; }
 
 .halves {
   display: grid;

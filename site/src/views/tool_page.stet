@@ -12,6 +12,7 @@ import ./item_rows { PlaceButtons, PlaceLine }
 import ./layout { Layout }
 import ./pegboard { Tag }
 import ./pictures { ToolPicture }
+import ./timeline { Timeline }
 import ./waits { WaitButtons }
 
 view ToolPage(number: Int) at "/tools/{number}" in Layout {
@@ -35,6 +36,7 @@ view ToolPage(number: Int) at "/tools/{number}" in Layout {
       <Copies id={id} kind={kind}/>
       <WaitingLine id={id} kind={kind}/>
     </div>
+    <Timeline kind={kind}/>
   } else {
     <title>"No such tool · Lending Desk"</title>
     <p class="empty">"This library has no such tool." <a href="/tools">"See all tools"</a></p>

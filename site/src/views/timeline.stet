@@ -1,0 +1,105 @@
+// A chart with a lane for each copy, showing who has it now and who should have it next.
+import ../rules/basics { Day, MemberId }
+import ../rules/forecast
+import ../rules/kinds { Kind }
+import ../rules/records { Records }
+import ../rules/words
+import ../state
+import ./pegboard { Tag }
+
+// A little of the past is shown, so that a loan that ends today still has a bar.
+const days_behind = 3
+const least_days_ahead = 7
+const most_ticks = 7
+
+table Stage | label: Str {
+  lent      | "has it"
+  late      | "is late with it"
+  aside     | "can have it"
+  expected  | "should have it"
+}
+
+type Bar { number: Int, member: MemberId, from: Day, to: Day, stage: Stage }
+type Span { first: Int, last: Int }
+
+pub view Timeline(kind: Kind) {
+  live bars = bars_for(state.records, kind)
+  live span = span_of(@bars, state.today)
+
+  if @bars.is_empty() { return }
+  <section class="panel">
+    <hgroup>
+      <h2>"Who has it next"</h2>
+      <p>"Dashed turns are a forecast, for if everyone collects at once and returns on time."</p>
+    </hgroup>
+    <div class="scroller">
+      <div class="chart">
+        <div class="axis">
+          for day in ticks(@span, state.today) {
+            <span style.left="{@span.percent(day)}%">
+              if day == state.today { <b>"Today"</b> } else { {words.date(day, "%b %-d")} }
+            </span>
+          }
+        </div>
+        for number, item in kind.stock.items {
+          <Tag number={number} place={item.place}/>
+          <div class="lane" data-copy="{number}">
+            for day in ticks(@span, state.today) { <i style.left="{@span.percent(day)}%"></i> }
+            if item.place is :repair(_) {
+              <span class="mending">"In repair, so not counted on"</span>
+            }
+            for i, bar in @bars if bar.number == number key i { <BarLink bar={bar} span={@span}/> }
+          </div>
+        }
+      </div>
+    </div>
+  </section>
+}
+
+view BarLink(bar: Bar, span: Span) {
+  live name = words.name(state.records, bar.member)
+
+  <a
+    class="bar stage-{bar.stage.name}"
+    href="/members/{Int(bar.member)}"
+    title="{@name} {bar.stage.label}: {words.date(bar.from)} to {words.date(bar.to)}"
+    style.left="{span.percent(bar.from)}%"
+    style.right="{100.0 - span.percent(bar.to)}%"
+  >
+    {@name}
+  </a>
+}
+
+fn bars_for(records: Records, kind: Kind) -> List<Bar> {
+  var bars = List<Bar>()
+  for number, item in kind.stock.items {
+    :lent(loan) = item.place else continue
+    stage: Stage = if loan.is_overdue(records.today) { :late } else { :lent }
+    bars.push(Bar {
+      number,
+      member: loan.member,
+      from: loan.since,
+      to: max(loan.due, records.today),
+      stage,
+    })
+  }
+
+  for turn in forecast.turns(kind, records.cleared_in(kind), records.today) {
+    stage: Stage = if kind.stock.has_hold_for(turn.member) { :aside } else { :expected }
+    bars.push(Bar { number: turn.number, member: turn.member, from: turn.from, to: turn.to, stage })
+  }
+
+  bars
+}
+
+fn span_of(bars: [Bar], today: Day) -> Span {
+  latest = bars.map(bar => bar.to).max() else today
+  Span { first: today - days_behind, last: max(latest, today + least_days_ahead) }
+}
+
+fn Span.percent(self, day: Int) -> F64 { 100.0 * F64(max(day - @first, 0)) / F64(@last - @first) }
+
+fn ticks(span: Span, today: Day) -> List<Day> {
+  step = (span.last - today).ceil_div(most_ticks)
+  List.filled_by((span.last - today).ceil_div(step), i => today + i * step)
+}

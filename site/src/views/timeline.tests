@@ -1,0 +1,26 @@
+import test_tabs { css, open_tab }
+import ./helpers { drill_page, mower_page }
+
+with test_tabs
+
+test "each lane has its borrower, and then those who should follow" {
+  tab = open_tab(drill_page)
+  expect tab.texts(css("[data-copy='1'] .bar")) == ["Tomás Silva", "Priya Nair", "Marcus Webb"]
+  expect tab.texts(css("[data-copy='2'] .bar")) == ["Edith Moore", "June Okafor", "Wen Zhao"]
+  expect tab.texts(css("[data-copy='3']")) == ["In repair, so not counted on"]
+  tab.visit(mower_page)
+  expect tab.count(css(".lane")) == 0
+}
+
+test "a bar lies over its own days" {
+  tab = open_tab(drill_page)
+  lane = tab.bounding_box(css("[data-copy='2']"))
+  june = tab.bounding_box(css(".bar", text: "June Okafor"))
+  tick = tab.bounding_box(css(".axis span", text: "Mar 10"))
+
+  // The chart has the 19 days from February 26 to March 17, and June's turn is March 3 to 10.
+  day = lane.width / 19.0
+  expect (june.x - (lane.x + 5.0 * day)).abs() < 2.0
+  expect (june.x + june.width - (lane.x + 12.0 * day)).abs() < 2.0
+  expect (tick.x + tick.width / 2.0 - (lane.x + 12.0 * day)).abs() < 2.0
+}
