@@ -60,6 +60,7 @@ h1 { font-size: 1.9rem; overflow-wrap: anywhere; }
 }
 
 .panel > :first-child { margin-bottom: 0.5rem; }
+main > .panel { margin-top: 1rem; }
 
 .count {
   margin-left: 0.25rem;

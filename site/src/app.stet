@@ -1,6 +1,7 @@
 // The rules are in rules/, the saved library is in state.stet, and each screen is in views/.
 import calls { CallError }
 import ./views/layout { Layout }
+import ./views/member_page
 import ./views/pegboard
 import ./views/today
 import ./views/tool_page

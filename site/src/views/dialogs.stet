@@ -8,7 +8,7 @@ import ../rules/commands { Command }
 import ../state
 import ./check_in { CheckIn }
 import ./pegboard { Whereabouts }
-import ./pickers { JoinPicker, LendPicker }
+import ./pickers { JoinPicker, LendPicker, ToolPicker }
 import ./renewal { Renewal }
 import ./waits { PauseForm }
 
@@ -17,6 +17,7 @@ pub type Form =
   | renewal(ItemId, MemberId)
   | lend(ItemId)
   | join(KindId)
+  | borrow(MemberId)
   | pause(KindId, MemberId)
 
 var current: Form? = none
@@ -53,6 +54,7 @@ pub view OpenDialog() {
     some(:renewal(id, borrower)) => <Renewal id={id} borrower={borrower}/>
     some(:lend(id)) => <LendPicker id={id}/>
     some(:join(id)) => <JoinPicker id={id}/>
+    some(:borrow(member)) => <ToolPicker member={member}/>
     some(:pause(id, member)) => <PauseForm id={id} member={member}/>
   }
 }

@@ -4,6 +4,8 @@ import test_tabs { BrowserTab, css }
 pub const drill_page = "/tools/13"
 pub const washer_page = "/tools/14"
 pub const mower_page = "/tools/17"
+pub const hal_page = "/members/4"
+pub const priya_page = "/members/8"
 
 // Each row under a selector, as "title: where it is".
 pub fn rows(tab: BrowserTab, within: Str) -> List<Text> {

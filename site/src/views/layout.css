@@ -3,7 +3,7 @@
   flex-wrap: wrap;
   align-items: center;
   gap: 0.5rem;
-  margin-bottom: 0.75rem;
+  margin-bottom: 1.4rem;
   padding: 0.45rem 0.5rem 0.45rem 0.9rem;
   border-radius: 10px;
   background: var(--selected);

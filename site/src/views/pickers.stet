@@ -33,6 +33,14 @@ pub view JoinPicker(id: KindId) {
   />
 }
 
+pub view ToolPicker(member: MemberId) {
+  <Picker
+    title="A tool for {words.name(state.records, member)}"
+    label="Tool"
+    choices={state.kind_ids.map(id => borrow_or_wait(id, member))}
+  />
+}
+
 view Picker(title: Str, label: Str, choices: [Choice]) {
   var typed = ""
   live matches = choices.filter(choice => text_search.contains(choice.name, @typed.trim()))
@@ -74,6 +82,23 @@ fn for_each_member(kind: KindId, request_for: fn(MemberId) -> Request) -> List<C
   })
 }
 
+fn borrow_or_wait(id: KindId, member: MemberId) -> Choice {
+  kind = state.records.kinds[id]
+  free = if kind.stock.has_hold_for(member) {
+    kind.stock.number_held_for(member)
+  } else {
+    kind.stock.first_on_shelf()
+  }
+
+  request: Request = if free is some(number) and state.records.may_borrow(member) {
+    :lend(number, member)
+  } else {
+    :join(member)
+  }
+
+  Choice { name: kind.details.name, kind: id, request }
+}
+
 fn Choice.refusal(self) -> Refusal? {
   kind = state.records.kinds.get(@kind) else return :gone
   commands.refusal_for(kind, @request, state.records)
@@ -82,9 +107,6 @@ fn Choice.refusal(self) -> Refusal? {
 fn Choice.hint(self) -> Text {
   if @refusal() is some(refusal) { return refusal.message }
   kind = state.records.kinds[@kind]
-  if @request is :join(_) {
-    return "Joins the line, {words.ordinal(kind.line.waits.size + 1)}"
-  }
-
-  "Borrows until {words.when(state.today + kind.details.loan_days, state.today)}"
+  :lend(number, _) = @request else return "Waits, {words.ordinal(kind.line.waits.size + 1)} in line"
+  "Borrows #{number} until {words.when(state.today + kind.details.loan_days, state.today)}"
 }

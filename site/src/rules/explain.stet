@@ -1,0 +1,90 @@
+// Explains a member's position, in words that a volunteer can read out to them.
+import ./basics { Day, MemberId }
+import ./kinds { Kind }
+import ./lines { Pause }
+import ./positions { Position }
+import ./records { Records }
+import ./words
+
+pub data Explanation { headline: Text, reasons: List<Text> }
+
+pub fn position_of(records: Records, kind: Kind, line: [Position], mine: Position) -> Explanation {
+  place = words.ordinal(mine.place)
+  kept = "You keep your place, {place} in line."
+  match mine.status {
+    :ready(number, hold) => {
+      var reasons: List<Text> = [
+        "Copy #{number} is set aside for you. The last day to collect it is {words.when(hold.until, records.today)}.",
+        "After that it passes down the line, and your wait is paused.",
+      ]
+      if not records.may_borrow(mine.member) {
+        reasons.push("You can't take it while {obstacle(records, mine.member)}.")
+      }
+
+      Explanation { headline: "Ready to collect", reasons }
+    }
+    :paused(pause) => Explanation {
+      headline: "Paused",
+      reasons: [pause_reason(pause, records.today), kept],
+    }
+    :suspended | :overdue => Explanation {
+      headline: "Passed over for now",
+      reasons: ["Copies pass over you while {obstacle(records, mine.member)}.", kept],
+    }
+    :waiting(turn) => Explanation {
+      headline: if turn == 1 { "Next up" } else { "{words.ordinal(turn)} up" },
+      reasons: who_is_ahead(records, line, mine) + [outlook(kind, mine.expected, records.today)],
+    }
+  }
+}
+
+// Why a member who may not borrow can't.
+fn obstacle(records: Records, member: MemberId) -> Text {
+  if records.members.get(member)?.is_suspended != false { return "your membership is suspended" }
+  late = records.kinds.values().filter(kind => kind.stock.has_overdue(member, records.today))
+  "your {words.list(late.map(kind => kind.details.name))} {is_or_are(late.size)} overdue"
+}
+
+fn pause_reason(pause: Pause, today: Day) -> Text {
+  match pause {
+    :until_resumed => "Copies pass over you until you resume."
+    :until(day) => "Copies pass over you until {words.when(day, today)}."
+    :missed_pickup(day) => "A copy was kept for you until {words.when(day, today)}, but wasn't collected. Resume when you're ready."
+  }
+}
+
+fn who_is_ahead(records: Records, line: [Position], mine: Position) -> List<Text> {
+  var reasons: List<Text> = ["You're {words.ordinal(mine.place)} in line."]
+  ahead = line[..mine.place - 1]
+  rivals = ahead.filter(it => it.status is :waiting(_)).map(it => words.name(records, it.member))
+  others = ahead.filter(it => it.status is not :waiting(_))
+  if not rivals.is_empty() {
+    reasons.push("{words.list(rivals)} {is_or_are(rivals.size)} served before you.")
+  }
+
+  if not others.is_empty() {
+    reasons.push(
+      "{words.with_reasons(records, others)} {is_or_are(others.size)} ahead, but not in your way for now."
+    )
+  }
+
+  reasons
+}
+
+fn outlook(kind: Kind, expected: Day?, today: Day) -> Text {
+  if kind.stock.items.is_empty() { return "The library has no copy at the moment." }
+  day = expected else return "Every copy is in repair, so there's no date yet."
+  if kind.stock.items.any((_, item) => item.place is :lent(loan) and loan.is_overdue(today)) {
+    return "If what's overdue comes back today, your turn should come {on(day, today)}."
+  }
+
+  "If everyone is on time, your turn comes {on(day, today)}."
+}
+
+fn on(day: Day, today: Day) -> Text {
+  if day <= today + 1 { words.when(day, today) } else { "on {words.when(day, today)}" }
+}
+
+fn is_or_are(count: Int) -> Str {
+  if count == 1 { "is" } else { "are" }
+}
