@@ -95,3 +95,6 @@ main > .panel { margin-top: 1rem; }
 .picker [role="listbox"] { height: 17rem; margin-top: 0.5rem; overflow-y: auto; }
 .picker [role="option"] { display: flex; justify-content: space-between; gap: 1rem; }
 .picker [role="option"] small { flex: 1; text-align: right; }
+
+.person { display: inline-flex; align-items: center; gap: 0.6rem; }
+dialog footer .danger { order: -1; margin-right: auto; }

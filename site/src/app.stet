@@ -2,6 +2,7 @@
 import calls { CallError }
 import ./views/layout { Layout }
 import ./views/member_page
+import ./views/members
 import ./views/pegboard
 import ./views/today
 import ./views/tool_page

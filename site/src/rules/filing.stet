@@ -53,12 +53,14 @@ pub fn remove_kind(edit records: Records, id: KindId) {
 
 // Volunteers pick members and tools by name, so no two may share one.
 fn check_member_name(records: Records, id: MemberId, name: Str) {
+  if name.is_blank() { fail Refusal.name_blank }
   if records.members.any((other, member) => other != id and is_same_name(member.name, name)) {
     fail Refusal.name_taken
   }
 }
 
 fn check_kind_name(records: Records, id: KindId, name: Str) {
+  if name.is_blank() { fail Refusal.name_blank }
   if records.kinds.any((other, kind) => other != id and is_same_name(kind.details.name, name)) {
     fail Refusal.name_taken
   }

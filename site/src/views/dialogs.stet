@@ -7,6 +7,7 @@ import ../rules/basics { KindId, MemberId }
 import ../rules/commands { Command }
 import ../state
 import ./check_in { CheckIn }
+import ./members { MemberForm }
 import ./pegboard { Whereabouts }
 import ./pickers { JoinPicker, LendPicker, ToolPicker }
 import ./renewal { Renewal }
@@ -19,6 +20,7 @@ pub type Form =
   | join(KindId)
   | borrow(MemberId)
   | pause(KindId, MemberId)
+  | member(MemberId?)
 
 var current: Form? = none
 var problem = ""
@@ -31,14 +33,15 @@ pub fn open(form: Form) {
 pub fn close() { @current = none }
 
 // Closes the dialog if the desk accepts the command, and otherwise shows why it didn't.
-pub fn submit(command: Command) {
+pub fn submit(command: Command) -> ignorable Bool {
   notes = state.apply(command) catch refusal {
     @problem = refusal.message
-    return
+    return false
   }
 
   counter.announce(notes)
   close()
+  true
 }
 
 task close_on_leaving {
@@ -56,6 +59,7 @@ pub view OpenDialog() {
     some(:join(id)) => <JoinPicker id={id}/>
     some(:borrow(member)) => <ToolPicker member={member}/>
     some(:pause(id, member)) => <PauseForm id={id} member={member}/>
+    some(:member(id)) => <MemberForm id={id}/>
   }
 }
 

@@ -25,6 +25,7 @@ view MemberPage(number: Int) at "/members/{number}" in Layout {
         <hgroup><h1>{member.name}</h1><p>{member.contact}</p></hgroup>
       </div>
       <div class="row">
+        <button on.click={dialogs.open(:member(id))}>"Edit"</button>
         <button class="primary" on.click={dialogs.open(:borrow(id))}>"Borrow or wait"</button>
       </div>
     </header>

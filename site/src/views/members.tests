@@ -1,0 +1,45 @@
+import test_tabs { css, open_tab }
+import ./helpers { priya_page }
+
+with test_tabs
+
+test "the table counts each member's loans, pickups and waits" {
+  tab = open_tab("/members")
+  expect tab.count(css("tbody .name")) == 12
+  tab.type(css("input[type=search]"), "rosa")
+  expect tab.texts(css("tbody td"))[1..] == ["555-0191", "May borrow", "1", "1", "2"]
+  tab.type(css("input[type=search]"), "hal")
+  expect tab.texts(css("tbody td"))[1..] == ["555-0163", "Tool overdue", "1", "0", "1"]
+}
+
+test "a new member needs a name of their own" {
+  tab = open_tab("/members")
+  tab.click("Add a member")
+  for (name, answer) in [
+    ("  ", "Enter a name."),
+    ("wen zhao ", "That name is already in use."),
+    (" Abe Ito", "Abe Ito became a member."),
+  ] {
+    tab.type("Full name", name)
+    tab.click("Save")
+    expect tab.is_visible(answer)
+  }
+
+  expect tab.texts(css("tbody .name"))[..2] == ["Abe Ito", "Amira Haddad"]
+}
+
+test "a member with a loan can be suspended, but not removed" {
+  tab = open_tab(priya_page)
+  for target in ["Edit", "Remove member"] { tab.click(target) }
+  expect tab.is_visible("Check in their tools and take them out of their lines first.")
+  for target in ["Membership is suspended", "Save"] { tab.click(target) }
+  expect tab.texts(css(".wait .badge")) == ["Passed over for now", "Passed over for now"]
+}
+
+test "a member who's removed by mistake can be brought back" {
+  tab = open_tab("/members/7")
+  for target in ["Edit", "Remove member"] { tab.click(target) }
+  expect tab.count(css("tbody .name")) == 11
+  tab.click("Undo")
+  expect tab.texts(css("tbody .name")).has("Noor Aziz")
+}
