@@ -11,6 +11,7 @@ import ./members { MemberForm }
 import ./pegboard { Whereabouts }
 import ./pickers { JoinPicker, LendPicker, ToolPicker }
 import ./renewal { Renewal }
+import ./tool_forms { ItemForm, KindForm }
 import ./waits { PauseForm }
 
 pub type Form =
@@ -21,6 +22,8 @@ pub type Form =
   | borrow(MemberId)
   | pause(KindId, MemberId)
   | member(MemberId?)
+  | kind(KindId?)
+  | item(KindId, number: Int?)
 
 var current: Form? = none
 var problem = ""
@@ -60,6 +63,8 @@ pub view OpenDialog() {
     some(:borrow(member)) => <ToolPicker member={member}/>
     some(:pause(id, member)) => <PauseForm id={id} member={member}/>
     some(:member(id)) => <MemberForm id={id}/>
+    some(:kind(id)) => <KindForm id={id}/>
+    some(:item(id, number)) => <ItemForm id={id} number={number}/>
   }
 }
 

@@ -4,6 +4,7 @@ import ../rules/basics { KindId }
 import ../rules/items { Place }
 import ../rules/kinds { Kind }
 import ../state
+import ./dialogs
 import ./layout { Layout }
 import ./pictures { ToolPicture }
 
@@ -32,6 +33,7 @@ view Tools(edit search: Text = "") at "/tools" in Layout {
     <hgroup>
       <h1>"Tools"</h1><p>"Each tag is one copy. Pick a tool to lend it, or to join its line."</p>
     </hgroup>
+    <button class="primary" on.click={dialogs.open(:kind(none))}>"Add a tool"</button>
   </header>
   if state.kind_ids.is_empty() {
     <p class="empty">"The pegboard is bare. Add your first tool."</p>

@@ -1,8 +1,11 @@
 // One kind of tool, with its copies and its line.
 import avatar { Avatar }
+import icons { Icon }
+import widgets/menus { Menu, MenuItem }
+import ../counter
 import ../rules/agenda { ItemId }
 import ../rules/basics { KindId }
-import ../rules/items { Item }
+import ../rules/items { Item, Place }
 import ../rules/kinds { Kind }
 import ../rules/positions { Position }
 import ../rules/words
@@ -29,6 +32,7 @@ view ToolPage(number: Int) at "/tools/{number}" in Layout {
         </hgroup>
       </div>
       <div class="row">
+        <button on.click={dialogs.open(:kind(id))}>"Edit"</button>
         <button class="primary" on.click={dialogs.open(:join(id))}>"Join the line"</button>
       </div>
     </header>
@@ -47,6 +51,9 @@ view Copies(id: KindId, kind: Kind) {
   <section class="panel copies">
     <div class="row">
       <h2>"Copies " <span class="count">"{kind.stock.items.size}"</span></h2>
+      <button class="small ghost end" on.click={dialogs.open(:item(id, none))}>
+        <Icon name={icons.plus}/>"Add a copy"
+      </button>
     </div>
     if kind.stock.items.is_empty() {
       <p class="muted">"The library has none of these at the moment."</p>
@@ -70,8 +77,22 @@ view CopyRow(id: ItemId, tag: Str, item: Item) {
     </div>
     <div class="buttons">
       <PlaceButtons id={id} tag={tag} place={item.place}/>
+      <CopyMenu id={id} tag={tag} place={item.place}/>
     </div>
   </li>
+}
+
+view CopyMenu(id: ItemId, tag: Str, place: Place) {
+  <Menu class="small ghost icon" aria-label="More for {tag}">
+    view label() { <Icon name={icons.ellipsis}/> }
+    <MenuItem on.click={dialogs.open(:item(id.kind, id.number))}>"Change its pieces"</MenuItem>
+    if place is :shelf | :set_aside(_) {
+      <MenuItem on.click={dialogs.open(:check_in(id, none))}>"Report a problem"</MenuItem>
+    }
+    if place is not :lent(_) {
+      <MenuItem on.click={counter.ask(id.kind, :retire(id.number))}>"Retire this copy"</MenuItem>
+    }
+  </Menu>
 }
 
 view WaitingLine(id: KindId, kind: Kind) {

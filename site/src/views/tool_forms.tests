@@ -1,0 +1,51 @@
+import test_tabs { css, open_tab }
+import ./helpers { drill_page, mower_page, rows }
+
+with test_tabs
+
+test "a new tool has its copies and pieces, even the piece with no comma after it" {
+  tab = open_tab("/tools")
+  tab.click("Add a tool")
+  tab.type("Name", "Tile cutter")
+  tab.click("saw")
+  tab.type("Days in a loan", "3")
+  tab.type("Copies", "2")
+  tab.paste("Loose pieces", "Tray, Guide, Tray,")
+  tab.type("Loose pieces", "Goggles")
+  tab.click("Save")
+  tab.click(css(".plate strong", text: "Tile cutter"))
+  expect tab.is_visible("2 free · lent for 3 days at a time")
+  expect tab.texts(css(".pieces")) == ["Tray, Guide, Goggles", "Tray, Guide, Goggles"]
+}
+
+test "a loan period that's blank or out of range isn't saved" {
+  tab = open_tab(mower_page)
+  tab.click("Edit")
+  tab.type("Days in a loan", each("", "0", "366", "soon"))
+  tab.click("Save")
+  tab.click("Cancel")
+  expect tab.is_visible("1 free · lent for 3 days at a time")
+}
+
+test "a donated copy has its own pieces, and goes straight to the line" {
+  tab = open_tab(drill_page)
+  tab.click("Add a copy")
+  tab.click("Remove: Case")
+  tab.click("Save")
+  expect tab.texts(css(".pieces"))[2..]
+    == ["Battery, Charger, Bit set, Case", "Battery, Charger, Bit set"]
+  expect rows(tab, ".line")[2] == "Priya Nair: #4 is set aside until Thu, Mar 4"
+  for target in ["More for Cordless drill #4", "Retire this copy"] { tab.click(target) }
+  expect rows(tab, ".line")[2] == "Priya Nair: Next up · expected today"
+}
+
+test "a copy that's found incomplete on the shelf goes for repair" {
+  tab = open_tab(mower_page)
+  for target in ["More for Lawn mower #1", "Report a problem", "Safety key", "Send for repair"] {
+    tab.click(target)
+  }
+
+  expect tab.texts(css(".copies .place")) == ["Missing: Safety key · in repair since today"]
+  for target in ["Edit", "Remove tool"] { tab.click(target) }
+  expect tab.count(css(".peg")) == 11
+}
