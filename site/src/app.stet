@@ -1,5 +1,6 @@
 // The rules are in rules/, the saved library is in state.stet, and each screen is in views/.
 import calls { CallError }
+import ./views/history
 import ./views/layout { Layout }
 import ./views/member_page
 import ./views/members

@@ -15,6 +15,7 @@ pub view Layout(children: view()) {
         <NavLink section="" label="Today" icon={icons.clipboard_check}/>
         <NavLink section="tools" label="Tools" icon={icons.wrench}/>
         <NavLink section="members" label="Members" icon={icons.users}/>
+        <NavLink section="logbook" label="Logbook" icon={icons.notebook_text}/>
       </nav>
       <div class="row">
         <button class="ghost" disabled={not state.can_undo} on.click={counter.undo()}>

@@ -8,6 +8,7 @@ import ../rules/positions { Position, Status }
 import ../rules/words
 import ../state
 import ./dialogs
+import ./history { Lately }
 import ./item_rows { ItemList }
 import ./layout { Layout }
 import ./links { KindLink }
@@ -40,7 +41,10 @@ view MemberPage(number: Int) at "/members/{number}" in Layout {
     }
     <div class="halves">
       <Waits member={id}/>
-      <div class="stack"><Belongings member={id}/></div>
+      <div class="stack">
+        <Belongings member={id}/>
+        <Lately entries={state.open_library.log.filter(entry => entry.note.member == id)}/>
+      </div>
     </div>
   } else {
     <title>"No such member · Lending Desk"</title>

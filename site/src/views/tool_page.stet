@@ -11,6 +11,7 @@ import ../rules/positions { Position }
 import ../rules/words
 import ../state
 import ./dialogs
+import ./history { Lately }
 import ./item_rows { PlaceButtons, PlaceLine }
 import ./layout { Layout }
 import ./pegboard { Tag }
@@ -41,6 +42,7 @@ view ToolPage(number: Int) at "/tools/{number}" in Layout {
       <WaitingLine id={id} kind={kind}/>
     </div>
     <Timeline kind={kind}/>
+    <Lately entries={state.open_library.log.filter(entry => entry.note.kind == id)}/>
   } else {
     <title>"No such tool · Lending Desk"</title>
     <p class="empty">"This library has no such tool." <a href="/tools">"See all tools"</a></p>
