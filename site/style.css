@@ -97,4 +97,6 @@ main > .panel { margin-top: 1rem; }
 .picker [role="option"] small { flex: 1; text-align: right; }
 
 .person { display: inline-flex; align-items: center; gap: 0.6rem; }
-dialog footer .danger { order: -1; margin-right: auto; }
+dialog footer .ghost.danger { order: -1; margin-right: auto; }
+.panel.stack { gap: 0.6rem; max-width: none; }
+.panel.stack > * { margin: 0; }

@@ -5,6 +5,7 @@ import ./views/layout { Layout }
 import ./views/member_page
 import ./views/members
 import ./views/pegboard
+import ./views/settings
 import ./views/today
 import ./views/tool_page
 

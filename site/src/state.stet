@@ -33,6 +33,7 @@ pub live days_skipped = @saved.days_skipped
 pub live open_library = @saved.library
 pub live records = @open_library.desk.records
 pub live today = @records.today
+pub live is_damaged = @own.is_unreadable
 pub live can_undo = @history.can_undo()
 
 // These are in the order of their names.
@@ -56,6 +57,9 @@ pub fn preview(command: Command) -> Outcome {
 pub fn catch_up() -> List<Note> {
   day = calendar_day()
   if @today == day + @days_skipped { return [] }
+
+  // Damaged records aren't saved over until a volunteer has had the chance to rescue them.
+  if @is_damaged and not @is_practice { return [] }
   @history.clear()
   change(it => it.follow_calendar(day))
 }
@@ -85,6 +89,26 @@ pub fn set_practice(is_on: Bool) {
   @history.clear()
 }
 
+pub fn reset_practice() {
+  @practice.set(new_practice())
+  @history.clear()
+}
+
+// The real library as text, whichever library is open.
+pub fn backup() -> Text {
+  if @is_damaged and Storage.get(:unsent, "library") is some(text) { return text }
+  json.encode(@own.value)
+}
+
+pub fn read_backup(text: Str) -> Library? { json.try_decode<Saved>(text)?.library }
+
+pub fn restore(restored: Library) {
+  var next = Saved { library: restored }
+  _ = next.follow_calendar(calendar_day())
+  @own.set(next)
+  set_practice(false)
+}
+
 // Makes a change that Undo can take back.
 fn step<R: Owned, E>(make_change: pure fn(edit Saved) -> R fails E) -> R fails E {
   (before, answer) = change(it => {
@@ -109,7 +133,7 @@ fn by_name<T: Copy + Owned>(take named: List<(T, Text)>) -> List<T> {
   named.map(((id, _)) => id)
 }
 
-fn calendar_day() -> Day {
+pub fn calendar_day() -> Day {
   (locale.local_date(Clock.now()) else panic("the device's clock has no date")).day_number()
 }
 

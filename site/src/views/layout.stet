@@ -5,6 +5,7 @@ import widgets/toasts
 import ../counter
 import ../rules/words
 import ../state
+import ./backups
 import ./dialogs { OpenDialog }
 
 pub view Layout(children: view()) {
@@ -12,10 +13,11 @@ pub view Layout(children: view()) {
     <header class="dark">
       <a class="brand" href="/"><Icon name={icons.hammer}/>"Lending Desk"</a>
       <nav>
-        <NavLink section="" label="Today" icon={icons.clipboard_check}/>
-        <NavLink section="tools" label="Tools" icon={icons.wrench}/>
-        <NavLink section="members" label="Members" icon={icons.users}/>
-        <NavLink section="logbook" label="Logbook" icon={icons.notebook_text}/>
+        <NavLink to="/" label="Today" icon={icons.clipboard_check}/>
+        <NavLink to="/tools" label="Tools" icon={icons.wrench}/>
+        <NavLink to="/members" label="Members" icon={icons.users}/>
+        <NavLink to="/logbook" label="Logbook" icon={icons.notebook_text}/>
+        <NavLink to="/settings" label="Settings" icon={icons.settings}/>
       </nav>
       <div class="row">
         <button class="ghost" disabled={not state.can_undo} on.click={counter.undo()}>
@@ -24,7 +26,7 @@ pub view Layout(children: view()) {
       </div>
     </header>
     <main class="flow">
-      if state.is_practice { <PracticeBar/> }
+      if state.is_practice { <PracticeBar/> } else if state.is_damaged { <DamageAlert/> }
       children()
     </main>
     <OpenDialog/>
@@ -32,8 +34,10 @@ pub view Layout(children: view()) {
   </div>
 }
 
-view NavLink(section: Str, label: Str, icon: icons.Drawing) {
-  <a href="/{section}" aria-current={if (router.segments().first() else "") == section { "page" }}>
+view NavLink(to: Href, label: Str, icon: icons.Drawing) {
+  live section = "/{router.segments().first() else ""}"
+
+  <a href={to} aria-current={if "{to}" == @section { "page" }}>
     <Icon name={icon}/>
     {label}
   </a>
@@ -54,6 +58,18 @@ view PracticeBar() {
     </button>
     <button class="small" on.click={switch_library()}>"Open my own library"</button>
   </aside>
+}
+
+view DamageAlert() {
+  <p class="alert danger" role="alert">
+    <span>
+      "Your saved library can't be read, so an empty one is shown. "
+      <button class="link" on.click={backups.download_backup()}>
+        "Download the damaged records"
+      </button>
+      " before you change anything, and then restore a backup in Settings."
+    </span>
+  </p>
 }
 
 pub fn switch_library() {

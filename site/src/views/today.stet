@@ -3,9 +3,11 @@ import ../rules/agenda { ItemId }
 import ../rules/records { Records }
 import ../rules/words
 import ../state
+import ./dialogs
 import ./item_rows { ItemList }
 import ./layout { Layout }
 import ./pegboard { Legend, Pegboard, Whereabouts }
+import ./pictures { ToolPicture }
 
 view Today() at "/" in Layout {
   live wanted = state.kind_ids.filter(id => not state.records.kinds[id].line.waits.is_empty())
@@ -17,6 +19,7 @@ view Today() at "/" in Layout {
       <p>{summary(state.records)}</p>
     </hgroup>
   </header>
+  if state.kind_ids.is_empty() or state.member_ids.is_empty() { <Welcome/> }
   if not @wanted.is_empty() {
     <div class="stack">
       <div class="row"><h2>"In demand"</h2><Legend has_counts={false}/></div>
@@ -34,6 +37,29 @@ view Today() at "/" in Layout {
     </div>
     <Tray place={:lent} ids={agenda.loans(state.records)} empty="Nothing is out on loan."/>
   </div>
+}
+
+view Welcome() {
+  <section class="panel portrait">
+    <ToolPicture picture={:toolbox}/>
+    <div class="stack">
+      <hgroup>
+        <h2>"Set up your library"</h2>
+        <p>"You can start lending as soon as you have one tool and one member."</p>
+      </hgroup>
+      <div class="row">
+        <button class.primary={state.kind_ids.is_empty()} on.click={dialogs.open(:kind(none))}>
+          "Add a tool"
+        </button>
+        <button
+          class.primary={not state.kind_ids.is_empty()}
+          on.click={dialogs.open(:member(none))}
+        >
+          "Add a member"
+        </button>
+      </div>
+    </div>
+  </section>
 }
 
 view Tray(place: Whereabouts, ids: [ItemId], empty: Str) {

@@ -1,0 +1,70 @@
+// Downloading the real library as a file, and restoring it from one.
+import browser
+import router
+import uploads { FileButton }
+import widgets/dialog
+import widgets/toasts
+import ../rules/library { Library }
+import ../rules/words
+import ../state
+
+pub view Backups() {
+  var offered: Library? = none
+
+  action open_backup(file: File) {
+    skip if running
+
+    @offered = state.read_backup(await Files.read_text(file) else "")
+    if @offered is none {
+      toasts.show("That file isn't a backup that can be read. Nothing was changed.", kind: :error)
+    }
+  }
+
+  <section class="panel stack">
+    <h2>"Backups"</h2>
+    <p class="muted">
+      "Your own library is kept only in this browser. Download a backup after each shift."
+    </p>
+    <div class="row">
+      <button on.click={download_backup()}>"Download a backup"</button>
+      <FileButton
+        accept=".json"
+        multiple={false}
+        on.files={for file in value { open_backup(file) }}
+      >
+        "Restore a backup"
+      </FileButton>
+    </div>
+  </section>
+  if @offered is some(library) {
+    <RestoreQuestion library={library} on.close={@offered = none}/>
+  }
+}
+
+pub fn download_backup() {
+  Files.download(
+    File([state.backup()], "lending-desk-{words.date(state.calendar_day(), "%F")}.json")
+  )
+}
+
+view RestoreQuestion(library: Library, on.close) {
+  members = library.desk.records.members.size.with_noun("member", "members")
+  kinds = library.desk.records.kinds.size.with_noun("kind of tool", "kinds of tool")
+
+  <dialog.AlertDialog aria-label="Replace your own library?" on.close={on.close()}>
+    <form
+      class="stack"
+      on.submit={
+        state.restore(library)
+        router.push("/")
+      }
+    >
+      <h2>"Replace your own library?"</h2>
+      <p>"The backup has {members} and {kinds}. This can't be undone."</p>
+      <footer>
+        <button type="button" on.click={on.close()}>"Cancel"</button>
+        <button class="danger">"Replace it"</button>
+      </footer>
+    </form>
+  </dialog.AlertDialog>
+}
