@@ -7,6 +7,7 @@ import ../rules/basics { KindId, MemberId }
 import ../rules/commands { Command }
 import ../state
 import ./check_in { CheckIn }
+import ./finder { Finder }
 import ./members { MemberForm }
 import ./pegboard { Whereabouts }
 import ./pickers { JoinPicker, LendPicker, ToolPicker }
@@ -24,6 +25,7 @@ pub type Form =
   | member(MemberId?)
   | kind(KindId?)
   | item(KindId, number: Int?)
+  | finder
 
 var current: Form? = none
 var problem = ""
@@ -65,6 +67,7 @@ pub view OpenDialog() {
     some(:member(id)) => <MemberForm id={id}/>
     some(:kind(id)) => <KindForm id={id}/>
     some(:item(id, number)) => <ItemForm id={id} number={number}/>
+    some(:finder) => <Finder/>
   }
 }
 

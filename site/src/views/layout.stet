@@ -1,6 +1,7 @@
 // The frame around every screen.
 import icons { Icon }
 import router
+import widgets/shortcuts
 import widgets/toasts
 import ../counter
 import ../rules/words
@@ -8,8 +9,17 @@ import ../state
 import ./backups
 import ./dialogs { OpenDialog }
 
+type Shortcut = find | undo
+
+const keys: List<shortcuts.Command<Shortcut>> = [
+  shortcuts.Command { id: Shortcut.find, label: "Find", keys: "/" },
+  shortcuts.Command { id: Shortcut.undo, label: "Undo", keys: "mod+z" },
+]
+
 pub view Layout(children: view()) {
-  <div class="shell side">
+  var listener = shortcuts.Listener()
+
+  <div class="shell side" on.keydown={if @listener.press(event, keys) is some(key) { run(key) }}>
     <header class="dark">
       <a class="brand" href="/"><Icon name={icons.hammer}/>"Lending Desk"</a>
       <nav>
@@ -20,7 +30,10 @@ pub view Layout(children: view()) {
         <NavLink to="/settings" label="Settings" icon={icons.settings}/>
       </nav>
       <div class="row">
-        <button class="ghost" disabled={not state.can_undo} on.click={counter.undo()}>
+        <button class="ghost" aria-keyshortcuts="/" on.click={run(:find)}>
+          <Icon name={icons.search}/>"Find"
+        </button>
+        <button class="ghost" disabled={not state.can_undo} on.click={run(:undo)}>
           <Icon name={icons.undo_2}/>"Undo"
         </button>
       </div>
@@ -32,6 +45,13 @@ pub view Layout(children: view()) {
     <OpenDialog/>
     <toasts.ToastList/>
   </div>
+}
+
+fn run(shortcut: Shortcut) {
+  match shortcut {
+    :find => dialogs.open(:finder)
+    :undo => counter.undo()
+  }
 }
 
 view NavLink(to: Href, label: Str, icon: icons.Drawing) {
