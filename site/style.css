@@ -35,7 +35,9 @@ body, .shell { background: var(--paper); }
   --muted-foreground: #b4c9c0;
   background: var(--sidebar);
 }
-.brand { font-family: var(--font-heading); }
+.shell > header .row { flex-wrap: nowrap; gap: 0; }
+.shell > header button { padding-inline: 0.55rem; }
+.brand { font-family: var(--font-heading); white-space: nowrap; }
 h1 { font-size: 1.9rem; overflow-wrap: anywhere; }
 
 /* Each of a copy's four places has the same color wherever it's drawn. */
@@ -46,12 +48,13 @@ h1 { font-size: 1.9rem; overflow-wrap: anywhere; }
 
 .halves {
   display: grid;
-  grid-template-columns: repeat(auto-fit, minmax(min(27rem, 100%), 1fr));
+  grid-template-columns: repeat(auto-fit, minmax(min(25rem, 100%), 1fr));
   gap: 1rem;
   align-items: start;
 }
 
 .panel {
+  --background: var(--card);
   min-width: 0;
   padding: 1rem 1.15rem;
   border: 1px solid var(--border);

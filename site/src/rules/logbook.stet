@@ -1,5 +1,6 @@
 // Writes down what a volunteer did, and what the desk then decided. The decisions are found by
 // comparing the records before and after, so the log can't tell a different story from the desk.
+import json { Json }
 import ./basics { Day, KindId, MemberId }
 import ./commands { Command, Request }
 import ./kinds { Kind }
@@ -11,6 +12,7 @@ pub type Topic = loans | pickups | lines | repairs | records
 
 pub data Note { topic: Topic, text: Text, member: MemberId? = none, kind: KindId? = none }
 pub data Entry { key serial: Int, day: Day, note: Note }
+pub Entry is Json
 
 pub fn notes(before: Records, after: Records, command: Command) -> List<Note> {
   var found = List<Note>()

@@ -1,4 +1,5 @@
 // Everything that the library has on file. desk.stet says what must always be true of it.
+import json { Json }
 import ./basics { Day, KindId, MemberId, Period }
 import ./items { Item }
 import ./kinds { Kind }
@@ -13,6 +14,8 @@ pub data Records {
   kinds: Map<KindId, Kind> = Map(),
   next_id: Int = 1,
 }
+
+pub Records is Json
 
 pub fn Records.item(self, kind: KindId, number: Int) -> read Item? {
   (try @kinds.get(kind)).stock.items.get(number)

@@ -89,7 +89,7 @@ view LoanButtons(id: ItemId, tag: Str, loan: Loan) {
 }
 
 view HoldButtons(id: ItemId, tag: Str, hold: Hold) {
-  <label>
+  <label data-tip="Have they been told that it's ready?">
     <input
       type="checkbox"
       aria-label="Told about {tag}"
@@ -100,6 +100,7 @@ view HoldButtons(id: ItemId, tag: Str, hold: Hold) {
   </label>
   <RowButton
     label="Pass on"
+    tip="Pauses their wait. They keep their place."
     subject={tag}
     is_quiet={true}
     on.press={counter.ask(id.kind, :pause(hold.member, none))}
@@ -112,10 +113,11 @@ view HoldButtons(id: ItemId, tag: Str, hold: Hold) {
 }
 
 // A press changes the list, so the second half of a double click would land on someone else's row.
-pub view RowButton(label: Str, subject: Str, is_quiet: Bool = false, on.press) {
+pub view RowButton(label: Str, subject: Str, is_quiet: Bool = false, tip: Str? = none, on.press) {
   <button
     class="small"
     class.ghost={is_quiet}
+    data-tip={tip}
     aria-label="{label} {subject}"
     on.click={if event.click_count < 2 { on.press() }}
   >

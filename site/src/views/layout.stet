@@ -3,6 +3,7 @@ import icons { Icon }
 import router
 import widgets/shortcuts
 import widgets/toasts
+import widgets/tooltips
 import ../counter
 import ../rules/words
 import ../state
@@ -43,6 +44,7 @@ pub view Layout(children: view()) {
       children()
     </main>
     <OpenDialog/>
+    <tooltips.Tooltips/>
     <toasts.ToastList/>
   </div>
 }

@@ -20,3 +20,9 @@
 .skipped :global(.avatar) { filter: grayscale(1); opacity: 0.55; }
 .mine { background: var(--card); box-shadow: 0 0 0 2px var(--ring); }
 .mine small { color: var(--foreground); font-weight: 700; }
+
+@media (max-width: 30rem) {
+  .queue { padding: 0.4rem; }
+  .queue :global(.picture) { display: none; }
+  .queue li { min-width: 3.3rem; }
+}

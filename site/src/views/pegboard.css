@@ -69,3 +69,15 @@
 .swatch { width: 0.75rem; height: 0.75rem; border-radius: 3px; background: var(--fill); }
 
 input[type="search"] { width: 16rem; }
+
+.strip {
+  grid-auto-columns: minmax(8.75rem, 11.5rem);
+  grid-auto-flow: column;
+  grid-template-columns: none;
+  overflow-x: auto;
+}
+
+@media (max-width: 30rem) {
+  .pegboard { --picture-size: 4rem; padding: 1rem 0.5rem; }
+  .legend { gap: 0.25rem 0.6rem; font-size: 0.8rem; }
+}

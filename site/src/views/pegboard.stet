@@ -69,8 +69,9 @@ pub view Legend(has_counts: Bool = true) {
   </ul>
 }
 
-pub view Pegboard(ids: [KindId]) {
-  <ul class="pegboard">
+// A strip has one row, which scrolls sideways.
+pub view Pegboard(ids: [KindId], is_strip: Bool = false) {
+  <ul class="pegboard" class.strip={is_strip}>
     for id in ids {
       kind = state.records.kinds.get(id) else continue
       <li><Peg id={id} kind={kind}/></li>

@@ -23,7 +23,7 @@ view Today() at "/" in Layout {
   if not @wanted.is_empty() {
     <div class="stack">
       <div class="row"><h2>"In demand"</h2><Legend has_counts={false}/></div>
-      <Pegboard ids={@wanted}/>
+      <Pegboard ids={@wanted} is_strip={true}/>
     </div>
   }
   <div class="halves">

@@ -12,6 +12,7 @@ pub view WaitButtons(kind: KindId, position: Position, subject: Str) {
   <div class="buttons">
     <RowButton
       label="Remove"
+      tip="They lose their place in line."
       subject={subject}
       is_quiet={true}
       on.press={counter.ask(kind, :leave(position.member))}

@@ -1,0 +1,83 @@
+import json
+import test_tabs { css, open_tab }
+import ./rules/basics { KindId, MemberId }
+import ./rules/items { Loan }
+import ./rules/kinds { Details, Kind }
+import ./rules/logbook { Entry, Note }
+import ./rules/records { Member, Records }
+import ./views/helpers { drill_page, priya_page, verdict, washer_page }
+
+with test_tabs
+
+test "each link in the frame opens its screen, in a full library and an empty one" {
+  tab = open_tab("/nowhere")
+  if each(false, true) { tab.click("Open my own library") }
+  for name in ["Tools", "Members", "Logbook", "Settings", "Today"] {
+    tab.click(css("nav a", text: name))
+    expect tab.texts(css("header [aria-current=page]")) == [name]
+    expect tab.title() == if name == "Today" { "Lending Desk" } else { "{name} · Lending Desk" }
+  }
+}
+
+test "every screen fits a phone" {
+  set_time_limit(120s)
+  tab = open_tab("/")
+  tab.resize(360, 740)
+  for address in [
+    "/",
+    "/tools",
+    drill_page,
+    washer_page,
+    "/members",
+    priya_page,
+    "/logbook",
+    "/settings",
+  ] {
+    tab.visit(address)
+    expect not tab.overflows_horizontally(css("html"))
+  }
+}
+
+test "nothing panics under random clicks and typing" {
+  set_time_limit(300s)
+  open_tab(each("/", drill_page, priya_page)).run_random_steps(80)
+}
+
+// There are 600 members, and 300 kinds of tool that each have three copies out and five in line.
+fn large_library() -> Text {
+  today = 20_878
+  var filed = Records { today, next_id: 900 }
+  for n in 0..600 { filed.members[MemberId(n)] = Member { name: "Member {n}" } }
+  for n in 0..300 {
+    var kind = Kind { details: Details { name: "Tool {n}" } }
+    for number in 1..=3 {
+      kind.stock.add(["Case"])
+      kind.stock.move(number, :lent(Loan {
+        member: MemberId(n + number),
+        since: today,
+        due: today + 7,
+      }))
+    }
+
+    for place in 0..5 { kind.line.join(MemberId(n + 100 + place), today) }
+    filed.kinds[KindId(600 + n)] = kind
+  }
+
+  log = List.filled_by(2000, serial => Entry {
+    serial,
+    day: today,
+    note: Note { topic: :loans, text: "Entry {serial}" },
+  })
+
+  `{"library":{"desk":{"records":` + json.encode(filed) + `},"log":` + json.encode(log) + `}}`
+}
+
+test "a copy is checked in at a large library" {
+  set_time_limit(120s)
+  tab = open_tab("/tools/607")
+  tab.store(:local, "practice", large_library())
+  for target in ["Check in Tool 7 #2", "Case"] { tab.click(target) }
+  expect verdict(tab)[0] == "For Member 107"
+  tab.click("Set it aside")
+  expect tab.texts(css(".line .place"))[0] == "#2 is set aside until Thu, Mar 4"
+}
