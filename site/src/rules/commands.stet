@@ -2,6 +2,7 @@
 // aside, which the desk does for itself afterward.
 import ./basics { Day, KindId, MemberId, Period }
 import ./filing
+import ./holds
 import ./items { Inspection }
 import ./kinds { Details, Kind }
 import ./loans
@@ -37,8 +38,10 @@ pub type Request =
 
 pub fn carry_out(edit records: Records, command: Command) {
   proved require promises.is_next_id_unused(records)
+  proved require every _, kind in records.kinds { holds.are_all_current(kind, records.today) }
   claim promises.is_next_id_unused(records)
   claim promises.no_loan_was_lost(old records, records, command)
+  claim promises.no_hold_was_cut_short(old records, records, command)
   claim every id, kind in records.kinds {
     if (old records).kinds.get(id) is some(earlier) { has_no_new_hold(earlier, kind) }
   }
@@ -75,6 +78,11 @@ pub fn carry_out(edit records: Records, command: Command) {
 
 fn answer(edit kind: Kind, request: Request, records: Records) {
   claim has_no_new_hold(old kind, kind)
+  claim every number, item in old kind.stock.items {
+    if item.place is :set_aside(hold) and (old kind).line.has_active(hold.member) {
+      promises.concerns(request, number, hold.member) or holds.still_holds(kind, number, hold)
+    }
+  }
 
   if refusal_for(kind, request, records) is some(refusal) { fail refusal }
   today = records.today

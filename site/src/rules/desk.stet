@@ -23,6 +23,7 @@ pub fn Desk.apply(edit self, command: Command) {
   claim if fails { identical(self, old self) }
   claim promises.nobody_jumped(old @records, @records)
   claim promises.no_loan_was_lost(old @records, @records, command)
+  claim promises.no_hold_was_cut_short(old @records, @records, command)
 
   // Only joining, leaving and collecting change a line. Pausing and missing a pickup don't.
   claim if command is not :for_kind(_, :join(_) | :leave(_) | :lend(_, _)) {
@@ -55,6 +56,7 @@ fn settled(records: Records) -> Records {
     result.kinds.get(id) is some(later)
       and same_order(later.line, kind.line)
       and same_loans_and_repairs(later.stock, kind.stock)
+      and holds.kept_current_holds(kind, later, records.today)
   }
 
   cleared = records.cleared()

@@ -33,12 +33,25 @@ pub fn are_all_current(kind: Kind, today: Day) -> Bool {
   })
 }
 
+pub spec fn still_holds(kind: Kind, number: Int, hold: Hold) -> Bool {
+  kind.stock.items.get(number)?.place == :set_aside(hold) and kind.line.has_active(hold.member)
+}
+
+pub spec fn kept_current_holds(before: Kind, after: Kind, today: Day) -> Bool {
+  every number, item in before.stock.items {
+    if item.place is :set_aside(hold) and is_current(hold, before.line, today) {
+      still_holds(after, number, hold)
+    }
+  }
+}
+
 // Brings one kind's holds up to date.
 pub fn settle(edit kind: Kind, cleared: Set<MemberId>, today: Day, pickup_days: Period) {
   claim is_shared_out(kind, cleared) and are_all_current(kind, today)
   claim served_in_order(old kind, kind, cleared)
   claim same_order(kind.line, old kind.line)
   claim same_loans_and_repairs(kind.stock, old kind.stock)
+  claim kept_current_holds(old kind, kind, today)
 
   kind.line.end_pauses(today)
   pause_no_shows(edit kind, today)
@@ -50,6 +63,7 @@ pub fn settle(edit kind: Kind, cleared: Set<MemberId>, today: Day, pickup_days: 
 // come straight back to them.
 fn pause_no_shows(edit kind: Kind, today: Day) {
   claim same_order(kind.line, old kind.line) and identical(kind.stock.items, old kind.stock.items)
+  claim kept_current_holds(old kind, kind, today)
 
   for _, item in kind.stock.items {
     if item.place is :set_aside(hold) and hold.until < today {

@@ -62,6 +62,9 @@ pub fn Line.set_pause(edit self, member: MemberId, pause: Pause?) {
 
 pub fn Line.end_pauses(edit self, today: Day) {
   claim same_order(self, old self)
+  claim every i, wait in old @waits {
+    if wait.pause is none { @waits[i].pause is none }
+  }
 
   for edit wait in @waits {
     if wait.pause is some(:until(day)) and day <= today { wait.pause = none }

@@ -1,7 +1,8 @@
 // What the desk promises its members. Only claims use these. They repeat some of the code on
 // purpose, so that a slip there can't also change what's claimed.
 import ./basics { KindId, MemberId }
-import ./commands { Command }
+import ./commands { Command, Request }
+import ./holds { still_holds }
 import ./items { Inspection }
 import ./kinds { Kind }
 import ./lines { Wait, same_order }
@@ -77,6 +78,28 @@ pub spec fn no_loan_was_lost(before: Records, after: Records, command: Command) 
           and n == number
       }
     }
+  }
+}
+
+// A copy stays set aside through its last day, unless the command is about it or its member.
+pub spec fn no_hold_was_cut_short(before: Records, after: Records, command: Command) -> Bool {
+  every id, kind in before.kinds {
+    every number, item in kind.stock.items {
+      if item.place is :set_aside(hold) and after.today <= hold.until {
+        (command is :for_kind(asked, request)
+            and asked == id
+            and concerns(request, number, hold.member))
+          or (after.kinds.get(id) is some(later) and still_holds(later, number, hold))
+      }
+    }
+  }
+}
+
+pub spec fn concerns(request: Request, number: Int, member: MemberId) -> Bool {
+  match request {
+    :leave(who) | :pause(who, _) | :lend(_, who) | :mark_told(who, _) => who == member
+    :inspect(which, _) | :retire(which) => which == number
+    else => false
   }
 }
 

@@ -26,6 +26,14 @@ pub fn Records.has_overdue(self, member: MemberId) -> Bool {
 }
 
 pub fn Records.may_borrow(self, member: MemberId) -> Bool {
+  spec is_punctual = every _, kind in @kinds {
+    every _, item in kind.stock.items {
+      if item.place is :lent(loan) and loan.member == member { @today <= loan.due }
+    }
+  }
+
+  claim result == (@members.get(member) is some(found) and not found.is_suspended and is_punctual)
+
   @members.get(member)?.is_suspended == false and not @has_overdue(member)
 }
 
