@@ -16,7 +16,19 @@ test "an uncollected tool passes down the line at the library's own midnight" {
   expect rows(tab, ".at-aside").has(for_amira)
 }
 
-test "it also passes on while the page is closed" {
+test "a press just after midnight is judged by the new day, before the screen has caught up" {
+  tab = open_blank_tab()
+  tab.set_time_zone("Asia/Tokyo")
+  tab.visit("/")
+  wait(30s)
+  tab.reload()  // The page now looks at the calendar on each half minute.
+  wait(6h - 20s)
+  expect rows(tab, ".at-aside").has(for_rosa)
+  tab.click("Hand over Pressure washer #1")
+  expect rows(tab, ".at-aside").has(for_amira)
+}
+
+test "a tool also passes on while the page is closed" {
   tab = open_tab("/")
   tab.click("Told about Step ladder #1")
   tab.close()

@@ -1,7 +1,7 @@
 // A copy as a row in a list, with where it is and what can be done with it there.
 import ../counter
 import ../rules/agenda { ItemId }
-import ../rules/items { Hold, Loan, Place }
+import ../rules/items { Hold, Loan, Place, Repair }
 import ../rules/words
 import ../state
 import ./dialogs
@@ -33,11 +33,13 @@ pub view PlaceLine(place: Place) {
       :shelf => "On the shelf"
       :set_aside(hold) => <HoldLine hold={hold}/>
       :lent(loan) => <LoanLine loan={loan}/>
-      :repair(
-        repair
-      ) => "{words.trouble(repair)} · in repair since {words.when(repair.since, state.today)}"
+      :repair(repair) => <RepairLine repair={repair}/>
     }
   </p>
+}
+
+view RepairLine(repair: Repair) {
+  "{words.trouble(repair)} · in repair since {words.when(repair.since, state.today)}"
 }
 
 view HoldLine(hold: Hold) {

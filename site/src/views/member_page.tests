@@ -50,3 +50,18 @@ test "a member borrows a tool that's free, and waits for one that isn't" {
   expect tab.texts(css(".belongings .title-link")) == ["Lawn mower #1", "Wheelbarrow #1"]
   expect tab.texts(css(".wait .title-link")) == ["Cordless drill", "Family tent", "Pressure washer"]
 }
+
+test "the picker says what each choice would do, and the page says when each wait began" {
+  tab = open_tab(priya_page)
+  expect tab.texts(css(".wait > small"))
+    == ["In line since Thu, Feb 25", "In line since Sat, Feb 27"]
+  tab.click("Borrow or wait")
+  expect tab.texts(css("[role=option] small"))[..6] == [
+    "Waits, 2nd in line",
+    "They're already in this line.",
+    "Waits, 2nd in line",
+    "Borrows #1 until Mon, Mar 15",
+    "Borrows #1 until Thu, Mar 4",
+    "Borrows #2 until Mon, Mar 8",
+  ]
+}

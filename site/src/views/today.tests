@@ -46,3 +46,15 @@ test "a double click passes a copy on only once, to someone who hasn't been told
     == "Pressure washer #1: For Amira Haddad · until Thu, Mar 4 · tell them at 555-0142"
   expect not tab.is_checked("Told about Pressure washer #1")
 }
+
+test "a member who falls overdue keeps their copy, but can't take it yet" {
+  tab = open_tab("/")
+  for target in ["Pass on Step ladder #1", "Skip a day", "Skip a day"] { tab.click(target) }
+  expect tab.is_visible(
+    "1 tool due back today, 4 tools overdue and 2 pickups to tell someone about."
+  )
+  tab.click("Hand over Step ladder #1")
+  expect tab.is_visible("They can't borrow while they're suspended or have something overdue.")
+  expect rows(tab, ".at-aside")[0]
+    .starts_with("Step ladder #1: For June Okafor · until tomorrow · can't borrow yet")
+}

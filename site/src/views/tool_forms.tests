@@ -49,3 +49,26 @@ test "a copy that's found incomplete on the shelf goes for repair" {
   for target in ["Edit", "Remove tool"] { tab.click(target) }
   expect tab.count(css(".peg")) == 11
 }
+
+test "each copy's pieces are changed apart from the others'" {
+  tab = open_tab(drill_page)
+  for (number, piece) in [(3, "Case"), (1, "Battery")] {
+    tab.click("More for Cordless drill #{number}")
+    tab.click("Change its pieces")
+    tab.click("Remove: {piece}")
+    tab.click("Save")
+  }
+
+  expect tab.texts(css(".pieces"))
+    == ["Charger, Bit set, Case", "Battery, Charger, Bit set, Case", "Battery, Charger, Bit set"]
+}
+
+test "a new loan period leaves the loans that are out as they were" {
+  tab = open_tab(drill_page)
+  before = tab.texts(css(".copies .place"))
+  tab.click("Edit")
+  tab.type("Days in a loan", "2")
+  tab.click("Save")
+  expect tab.is_visible("5 in line · lent for 2 days at a time")
+  expect tab.texts(css(".copies .place")) == before
+}

@@ -47,3 +47,10 @@ test "a copy on the shelf is lent, but not to someone with a tool overdue" {
 }
 
 test "an address with no tool says so" { expect open_tab("/tools/99").is_visible("See all tools") }
+
+test "copies stay on the shelf if the only member in line isn't eligible" {
+  tab = open_tab("/tools")
+  for target in [css(".plate strong", text: "Garden spade"), "Join the line"] { tab.click(target) }
+  pick(tab, "Member", "hal")
+  expect tab.is_visible("3 free · 1 in line · lent for 14 days at a time")
+}
