@@ -81,7 +81,7 @@ main > .panel { margin-top: 1rem; }
 .rows { margin: 0; padding: 0; outline: none; list-style: none; }
 .rows > li { display: flex; flex-wrap: wrap; align-items: center; gap: 0.4rem 0.8rem; margin: 0; padding: 0.65rem 0; }
 .rows > li + li { border-top: 1px solid var(--border); }
-.rows .about { flex: 1 1 11rem; min-width: 0; overflow-wrap: anywhere; }
+.rows .about { flex: 1 1 9rem; min-width: 0; overflow-wrap: anywhere; }
 .rows .about p { margin: 0; color: var(--muted-foreground); font-size: 0.85rem; }
 .rows .about p a { text-decoration: none; }
 .rows .about p a:hover { text-decoration: underline; }

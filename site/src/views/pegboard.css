@@ -79,5 +79,7 @@ input[type="search"] { width: 16rem; }
 
 @media (max-width: 30rem) {
   .pegboard { --picture-size: 4rem; padding: 1rem 0.5rem; }
+  /* Part of a third tool shows, as a sign that there are more. */
+  .strip { grid-auto-columns: 36%; }
   .legend { gap: 0.25rem 0.6rem; font-size: 0.8rem; }
 }
