@@ -13,6 +13,7 @@ pub type Desk { pub readonly records: Records }
   claim every _, kind in @records.kinds { promises.has_no_idle_copy(@records, kind) }
   // No copy stays set aside past its last day, or for someone who has paused or left the line.
   claim every _, kind in @records.kinds { holds.are_all_current(kind, @records.today) }
+  claim promises.has_no_expired_hold(@records)
   claim promises.is_next_id_unused(@records)
 
 pub Desk is Json

@@ -21,6 +21,14 @@ pub fn has_no_idle_copy(records: Records, kind: Kind) -> Bool {
     or kind.line.waits.all(wait => not goes_without(records, kind, wait))
 }
 
+pub fn has_no_expired_hold(records: Records) -> Bool {
+  records.kinds.all((_, kind) => {
+    not kind.stock.items.any(
+      (_, item) => item.place is :set_aside(hold) and hold.until < records.today
+    )
+  })
+}
+
 // Whoever has just been given a copy is eligible, and nobody eligible ahead of them goes without.
 pub spec fn nobody_jumped(before: Records, after: Records) -> Bool {
   every id, kind in after.kinds {
