@@ -1,6 +1,6 @@
 // Works out when each waiting member should get a copy, if from today everyone collects at once and
 // returns on time. Copies in repair are left out, since nobody knows when they'll be mended.
-import ./basics { Day, MemberId }
+import ./basics { Day, MemberId, Period, days_after }
 import ./items { Place }
 import ./kinds { Kind }
 import ./lines { Wait }
@@ -9,12 +9,15 @@ import ./lines { Wait }
 pub data Turn { key member: MemberId, number: Int, from: Day, to: Day }
 
 pub fn turns(kind: Kind, cleared: Set<MemberId>, today: Day) -> List<Turn> {
+  claim never panics
+  claim terminates
+
   days = kind.details.loan_days
   var found = List<Turn>(), free = List<(Int, Day)>()
   for number, item in kind.stock.items {
     if free_on(item.place, days, today) is some(day) { free.push((number, day)) }
     if item.place.holder() is some(member) {
-      found.push(Turn { member, number, from: today, to: today + days })
+      found.push(Turn { member, number, from: today, to: days_after(today, days) })
     }
   }
 
@@ -25,16 +28,17 @@ pub fn turns(kind: Kind, cleared: Set<MemberId>, today: Day) -> List<Turn> {
     first_free = free.map(((_, day)) => day).min() else return found
     first_ready = ready.map(((_, day)) => day).min() else return found
     from = max(first_free, first_ready)
+    to = days_after(from, days)
     number = take_first(edit free, from)
-    found.push(Turn { member: take_first(edit ready, from), number, from, to: from + days })
-    free.push((number, from + days))
+    found.push(Turn { member: take_first(edit ready, from), number, from, to })
+    free.push((number, to))
   }
 }
 
-fn free_on(place: Place, loan_days: Int, today: Day) -> Day? {
+fn free_on(place: Place, loan_days: Period, today: Day) -> Day? {
   match place {
     :shelf => today
-    :set_aside(_) => today + loan_days
+    :set_aside(_) => days_after(today, loan_days)
     :lent(loan) => max(loan.due, today)
     :repair(_) => none
   }

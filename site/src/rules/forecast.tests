@@ -41,3 +41,10 @@ test "the forecast comes true at the real desk if everyone is punctual" {
 
   expect collected == expected
 }
+
+test "a turn that begins near the end of the calendar ends with it" {
+  var desk = busy_desk()
+  ask(edit desk, drill, [:pause(bo, 2_932_896), :pause(cy, 2_932_890)])  // December 31 and 25, 9999
+  expect turns(desk.records.kinds[drill], everyone(), 0).map(it => (it.member, it.from, it.to))
+    == [(di, 7, 14), (cy, 2_932_890, 2_932_896), (bo, 2_932_896, 2_932_896)]
+}

@@ -12,6 +12,9 @@ const days_behind = 3
 const least_days_ahead = 7
 const most_ticks = 7
 
+// A turn that begins further off is left out, since it would squeeze the other bars to nothing.
+const most_days_ahead = 366
+
 table Stage | label: Str {
   lent      | "has it"
   late      | "is late with it"
@@ -85,6 +88,7 @@ fn bars_for(records: Records, kind: Kind) -> List<Bar> {
   }
 
   for turn in forecast.turns(kind, records.cleared_in(kind), records.today) {
+    if turn.from > records.today + most_days_ahead { continue }
     stage: Stage = if kind.stock.has_hold_for(turn.member) { :aside } else { :expected }
     bars.push(Bar { number: turn.number, member: turn.member, from: turn.from, to: turn.to, stage })
   }

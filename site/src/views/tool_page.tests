@@ -1,5 +1,5 @@
 import test_tabs { css, open_tab, role }
-import ./helpers { drill_page, mower_page, pick, rows, washer_page }
+import ./helpers { drill_page, mower_page, pick, rows, verdict, washer_page }
 
 with test_tabs
 
@@ -53,4 +53,22 @@ test "copies stay on the shelf if the only member in line isn't eligible" {
   for target in [css(".plate strong", text: "Garden spade"), "Join the line"] { tab.click(target) }
   pick(tab, "Member", "hal")
   expect tab.is_visible("3 free · 1 in line · lent for 14 days at a time")
+}
+
+test "a pause until the calendar's last day holds up neither the page nor the next check-in" {
+  tab = open_tab(drill_page)
+  tab.click("Pause Priya Nair")
+  tab.type("Back on", "9999-12-31")
+  tab.click("Pause the wait")
+  expect rows(tab, ".line")[2..4]
+    == ["Priya Nair: Paused until Dec 31, 9999", "June Okafor: Next up · expected today"]
+  expect tab.texts(css(".bar"))
+    == ["Tomás Silva", "June Okafor", "Marcus Webb", "Edith Moore", "Wen Zhao"]
+  for target in ["Check in Cordless drill #1", "Battery", "Charger", "Bit set", "Case"] {
+    tab.click(target)
+  }
+
+  expect verdict(tab)[0] == "For June Okafor"
+  tab.click("Set it aside")
+  expect rows(tab, ".line")[3] == "June Okafor: #1 is set aside until Thu, Mar 4"
 }
