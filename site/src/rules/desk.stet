@@ -21,6 +21,8 @@ pub Desk is Json
 pub fn Desk.new(today: Day) -> Desk { Desk { records: Records { today } } }
 
 pub fn Desk.apply(edit self, command: Command) {
+  claim never panics
+  claim terminates
   claim if fails { identical(self, old self) }
   claim promises.nobody_jumped(old @records, @records)
   claim promises.no_loan_was_lost(old @records, @records, command)

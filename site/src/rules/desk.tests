@@ -1,5 +1,7 @@
+import ./basics { last_day }
 import ./helpers { ann, ask, bo, busy_desk, complete, cy, di, drill, ladder, place_of, small_desk }
 import ./items { Hold, Inspection }
+import ./kinds { Details }
 import ./records { Member }
 
 test "a returned copy passes over a paused member, who gets the next one after resuming" {
@@ -51,4 +53,35 @@ test "mistakes are refused" {
   expect ask(edit desk, ladder, [:resume(bo)]) fails :not_waiting
   expect desk.apply(:add_member(Member { name: "ANN" })) fails :name_taken
   expect desk == busy_desk()
+}
+
+test "a loan, a renewal or a pickup that would outlast the calendar ends on its last day" {
+  var desk = small_desk()
+  ask(edit desk, ladder, [:lend(1, cy)])
+  desk.apply(:turn_to(last_day - 1))
+  ask(edit desk, ladder, [:renew(1, cy), :lend(2, di)])
+  for number in [1, 2] {
+    expect place_of(desk, ladder, number) is :lent(loan) and loan.due == last_day
+  }
+
+  expect ask(edit desk, ladder, [:renew(1, cy)]) fails :full_period_left
+  ask(edit desk, drill, [:join(bo)])
+  expect place_of(desk, drill, 1) == :set_aside(Hold { member: bo, until: last_day })
+}
+
+// Reads a desk back from its saved text, after one edit by hand.
+fn edited(desk: Desk, from: Str, to: Str) -> Desk? {
+  text = json.encode(desk)
+  expect text.contains(from)
+  json.try_decode<Desk>(text.replace(from, to))
+}
+
+test "records that have used every number refuse to add to them" {
+  largest = Int.max_value()
+  var no_ids = edited(small_desk(), `"next_id":7`, `"next_id":` + "{largest}") else panic("unread")
+  expect no_ids.apply(:add_member(Member { name: "Ed" })) fails :out_of_numbers
+  expect no_ids.apply(:add_kind(Details { name: "Saw" }, [], 1)) fails :out_of_numbers
+  var no_numbers =
+    edited(small_desk(), `"next_number":2`, `"next_number":` + "{largest}") else panic("unread")
+  expect ask(edit no_numbers, drill, [:add_item([])]) fails :out_of_numbers
 }

@@ -6,7 +6,7 @@ import ./records { Member, Records }
 import ./refusals { Refusal }
 
 pub fn add_member(edit records: Records, member: Member) {
-  id = MemberId(records.next_id)
+  id = MemberId(unused_id(records))
   check_member_name(records, id, member.name)
   records.members[id] = member
   records.next_id += 1
@@ -28,7 +28,7 @@ pub fn remove_member(edit records: Records, id: MemberId) {
 }
 
 pub fn add_kind(edit records: Records, details: Details, pieces: List<Text>, count: Int) {
-  id = KindId(records.next_id)
+  id = KindId(unused_id(records))
   check_kind_name(records, id, details.name)
   var kind = Kind { details }
   for _ in 0..count { kind.stock.add(pieces) }
@@ -49,6 +49,12 @@ pub fn remove_kind(edit records: Records, id: KindId) {
   }
 
   records.kinds.retain((other, _) => other != id)
+}
+
+// Only records that were edited by hand can have used every id.
+fn unused_id(records: Records) -> Int {
+  if records.next_id == Int.max_value() { fail Refusal.out_of_numbers }
+  records.next_id
 }
 
 // Volunteers pick members and tools by name, so no two may share one.

@@ -1,5 +1,5 @@
 // Decides who gets each free copy, and passes uncollected ones down the line.
-import ./basics { Day, MemberId, Period }
+import ./basics { Day, MemberId, Period, days_after }
 import ./items { Hold }
 import ./kinds { Kind }
 import ./lines { Line, same_order }
@@ -56,7 +56,7 @@ pub fn settle(edit kind: Kind, cleared: Set<MemberId>, today: Day, pickup_days: 
   kind.line.end_pauses(today)
   pause_no_shows(edit kind, today)
   release(edit kind, today)
-  offer(edit kind, cleared, today + pickup_days)
+  offer(edit kind, cleared, days_after(today, pickup_days))
 }
 
 // Someone who didn't collect in time keeps their place. Their wait is paused, or the copy would

@@ -1,5 +1,5 @@
 // Lending a copy, renewing it and taking it back.
-import ./basics { Day, MemberId }
+import ./basics { Day, MemberId, days_after }
 import ./items { Inspection, Loan }
 import ./kinds { Kind }
 import ./refusals { Refusal }
@@ -11,7 +11,8 @@ pub fn lend(edit kind: Kind, number: Int, member: MemberId, today: Day) {
 
   item = kind.stock.items.get(number) else fail Refusal.gone
   if item.place is not :shelf and item.place.holder() != member { fail Refusal.not_available }
-  kind.stock.move(number, :lent(Loan { member, since: today, due: today + kind.details.loan_days }))
+  due = days_after(today, kind.details.loan_days)
+  kind.stock.move(number, :lent(Loan { member, since: today, due }))
   kind.line.leave(member)
 }
 
@@ -19,7 +20,7 @@ pub fn lend(edit kind: Kind, number: Int, member: MemberId, today: Day) {
 // nothing, since nobody can be sure that they'll come back on time.
 pub fn renewal_refusal(kind: Kind, loan: Loan, cleared: Set<MemberId>, today: Day) -> Refusal? {
   if kind.line.waits.any(wait => kind.is_unserved(wait, cleared)) { return :others_waiting }
-  if loan.due >= today + kind.details.loan_days { return :full_period_left }
+  if loan.due >= days_after(today, kind.details.loan_days) { return :full_period_left }
   none
 }
 
@@ -27,7 +28,7 @@ pub fn renewal_refusal(kind: Kind, loan: Loan, cleared: Set<MemberId>, today: Da
 pub fn renew(edit kind: Kind, number: Int, member: MemberId, cleared: Set<MemberId>, today: Day) {
   loan = loan_to(kind, number, member) else fail Refusal.not_lent
   if renewal_refusal(kind, loan, cleared, today) is some(refusal) { fail refusal }
-  kind.stock.move(number, :lent(Loan { ..loan, due: today + kind.details.loan_days }))
+  kind.stock.move(number, :lent(Loan { ..loan, due: days_after(today, kind.details.loan_days) }))
 }
 
 pub fn take_back(edit kind: Kind, number: Int, member: MemberId, seen: Inspection, today: Day) {

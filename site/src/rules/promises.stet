@@ -1,6 +1,6 @@
 // What the desk promises its members. Only claims use these. They repeat some of the code on
 // purpose, so that a slip there can't also change what's claimed.
-import ./basics { KindId, MemberId }
+import ./basics { KindId, MemberId, last_day }
 import ./commands { Command, Request }
 import ./holds { still_holds }
 import ./items { Inspection }
@@ -57,7 +57,7 @@ pub spec fn may_renew(records: Records, id: KindId, number: Int, member: MemberI
   records.kinds.get(id) is some(kind)
     and kind.stock.items.get(number)?.place is some(:lent(loan))
     and loan.member == member
-    and loan.due < records.today + kind.details.loan_days
+    and loan.due < min(records.today + kind.details.loan_days, last_day)
     and records.members.get(member)?.is_suspended != true
     and every wait in kind.line.waits { not goes_without(records, kind, wait) }
 }

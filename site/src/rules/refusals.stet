@@ -16,4 +16,5 @@ pub table Refusal      | message: Str {
   pause_already_over   | "Choose a day after today."
   member_is_active     | "Check in their tools and take them out of their lines first."
   kind_is_wanted       | "Check in its copies and empty its line first."
+  out_of_numbers       | "These records have no number left for another."
 }

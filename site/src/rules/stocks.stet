@@ -61,6 +61,7 @@ spec fn carries_over(from: Stock, to: Stock) -> Bool {
 }
 
 pub fn Stock.add(edit self, pieces: List<Text>) {
+  if @next_number == Int.max_value() { fail Refusal.out_of_numbers }
   @items[@next_number] = Item { pieces }
   @next_number += 1
 }

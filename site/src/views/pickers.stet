@@ -2,7 +2,7 @@
 import text_search
 import widgets/combobox { Combobox }
 import ../rules/agenda { ItemId }
-import ../rules/basics { KindId, MemberId }
+import ../rules/basics { KindId, MemberId, days_after }
 import ../rules/commands { Request }
 import ../rules/refusals { Refusal }
 import ../rules/words
@@ -108,5 +108,6 @@ fn Choice.hint(self) -> Text {
   if @refusal() is some(refusal) { return refusal.message }
   kind = state.records.kinds[@kind]
   :lend(number, _) = @request else return "Waits, {words.ordinal(kind.line.waits.size + 1)} in line"
-  "Borrows #{number} until {words.when(state.today + kind.details.loan_days, state.today)}"
+  due = days_after(state.today, kind.details.loan_days)
+  "Borrows #{number} until {words.when(due, state.today)}"
 }

@@ -1,5 +1,5 @@
 // A chart with a lane for each copy, showing who has it now and who should have it next.
-import ../rules/basics { Day, MemberId }
+import ../rules/basics { Day, MemberId, last_day }
 import ../rules/forecast
 import ../rules/kinds { Kind }
 import ../rules/records { Records }
@@ -98,7 +98,8 @@ fn bars_for(records: Records, kind: Kind) -> List<Bar> {
 
 fn span_of(bars: [Bar], today: Day) -> Span {
   latest = bars.map(bar => bar.to).max() else today
-  Span { first: today - days_behind, last: max(latest, today + least_days_ahead) }
+  least = min(today + least_days_ahead, last_day + 1)
+  Span { first: today - days_behind, last: max(latest, least) }
 }
 
 fn Span.percent(self, day: Int) -> F64 { 100.0 * F64(max(day - @first, 0)) / F64(@last - @first) }

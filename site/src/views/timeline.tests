@@ -24,3 +24,8 @@ test "a bar lies over its own days" {
   expect (june.x + june.width - (lane.x + 12.0 * day)).abs() < 2.0
   expect (tick.x + tick.width / 2.0 - (lane.x + 12.0 * day)).abs() < 2.0
 }
+
+test "the axis stops at the calendar's last day" {
+  expect ticks(span_of([], last_day - 1), last_day - 1) == [last_day - 1, last_day]
+  expect ticks(span_of([], last_day), last_day) == [last_day]
+}
