@@ -41,6 +41,8 @@ pub fn carry_out(edit records: Records, command: Command) {
   proved require every _, kind in records.kinds { holds.are_all_current(kind, records.today) }
   claim promises.is_next_id_unused(records)
   claim promises.no_loan_was_lost(old records, records, command)
+  claim promises.no_repair_was_skipped(old records, records, command)
+  claim if succeeds { promises.no_copy_was_lost(old records, records, command) }
   claim promises.no_hold_was_cut_short(old records, records, command)
   claim every id, kind in records.kinds {
     if (old records).kinds.get(id) is some(earlier) { has_no_new_hold(earlier, kind) }

@@ -1,6 +1,6 @@
 import ./basics { last_day }
 import ./helpers { ann, ask, bo, busy_desk, complete, cy, di, drill, ladder, place_of, small_desk }
-import ./items { Hold, Inspection }
+import ./items { Hold, Inspection, Repair }
 import ./kinds { Details }
 import ./records { Member }
 
@@ -18,6 +18,20 @@ test "an incomplete copy goes to nobody until it's mended" {
   expect place_of(desk, drill, 1) is :repair(_)
   ask(edit desk, drill, [:inspect(1, complete())])
   expect place_of(desk, drill, 1).holder() == bo
+}
+
+test "a copy stays in repair while others are added, checked and retired" {
+  var desk = busy_desk()
+  ask(edit desk, drill, [:take_back(1, ann, Inspection { found: [], fault: "Smokes" })])
+  ask(edit desk, drill, [
+    :add_item([]),
+    :set_pieces(2, ["Battery"]),
+    :inspect(2, complete()),
+    :retire(2),
+  ])
+  desk.apply(:turn_to(400))
+  expect place_of(desk, drill, 1)
+    == :repair(Repair { since: 0, missing: ["Battery"], fault: "Smokes" })
 }
 
 test "a copy passes on at once if its member pauses or leaves" {

@@ -89,6 +89,43 @@ pub spec fn no_loan_was_lost(before: Records, after: Records, command: Command) 
   }
 }
 
+// A copy stays in repair until it's checked over, or leaves the library for good.
+pub spec fn no_repair_was_skipped(before: Records, after: Records, command: Command) -> Bool {
+  every id, kind in before.kinds {
+    every number, item in kind.stock.items {
+      if item.place is :repair(repair) and after.item(id, number) is some(later) {
+        match request_for(command, id) {
+          some(:inspect(which, _)) if which == number => true
+          // A piece that's struck off is no longer missing.
+          some(:set_pieces(which, _)) if which == number =>
+            later.place is :repair(kept) and kept.fault == repair.fault
+          else => later.place == item.place
+        }
+      }
+    }
+  }
+}
+
+// A copy stays on file just until it's retired or its tool is removed, and keeps its list of pieces
+// until that's changed.
+pub spec fn no_copy_was_lost(before: Records, after: Records, command: Command) -> Bool {
+  every id, kind in before.kinds {
+    every number, item in kind.stock.items {
+      pieces = after.item(id, number)?.pieces
+      match request_for(command, id) {
+        some(:retire(which)) if which == number => pieces is none
+        some(:set_pieces(which, listed)) if which == number => pieces == listed
+        else => if command == :remove_kind(id) { pieces is none } else { pieces == item.pieces }
+      }
+    }
+  }
+}
+
+// What a command asks of one kind of tool, if anything.
+spec fn request_for(command: Command, id: KindId) -> Request? {
+  if command is :for_kind(asked, request) and asked == id { request } else { none }
+}
+
 // A copy stays set aside through its last day, unless the command is about it or its member.
 pub spec fn no_hold_was_cut_short(before: Records, after: Records, command: Command) -> Bool {
   every id, kind in before.kinds {

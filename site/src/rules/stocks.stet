@@ -56,7 +56,9 @@ pub spec fn same_loans_and_repairs(a: Stock, b: Stock) -> Bool {
 
 spec fn carries_over(from: Stock, to: Stock) -> Bool {
   every number, item in from.items {
-    to.items.get(number) is some(other) and (item.place is :shelf | :set_aside(_) or other == item)
+    to.items.get(number) is some(other)
+      and other.pieces == item.pieces
+      and (item.place is :shelf | :set_aside(_) or other == item)
   }
 }
 
