@@ -52,6 +52,10 @@ pub fn carry_out(edit records: Records, command: Command) {
     promises.everyone_kept_their_place(old records, records)
   }
 
+  claim if succeeds {
+    promises.lines_changed_as_asked(old records, records, command)
+  }
+
   claim if command is :for_kind(id, :renew(number, member)) {
     succeeds == promises.may_renew(old records, id, number, member)
   }
@@ -79,6 +83,7 @@ pub fn carry_out(edit records: Records, command: Command) {
 }
 
 fn answer(edit kind: Kind, request: Request, records: Records) {
+  claim if succeeds { promises.is_line_after(old kind.line, request, kind.line) }
   claim has_no_new_hold(old kind, kind)
   claim every number, item in old kind.stock.items {
     if item.place is :set_aside(hold) and (old kind).line.has_active(hold.member) {

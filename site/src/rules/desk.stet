@@ -35,6 +35,10 @@ pub fn Desk.apply(edit self, command: Command) {
     promises.everyone_kept_their_place(old @records, @records)
   }
 
+  claim if succeeds {
+    promises.lines_changed_as_asked(old @records, @records, command)
+  }
+
   claim if command is :for_kind(id, :renew(number, member)) {
     succeeds == promises.may_renew(old @records, id, number, member)
   }

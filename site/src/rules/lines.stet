@@ -27,6 +27,9 @@ pub fn Line.has_active(self, member: MemberId) -> Bool {
   @waits.any(wait => wait.member == member and wait.pause is none)
 }
 
+// Who is in the line, from the front.
+pub spec fn members_of(line: Line) -> [MemberId] { line.waits.map(wait => wait.member) }
+
 // Whether both lines have the same people in the same places.
 pub spec fn same_order(a: Line, b: Line) -> Bool {
   a.waits.size == b.waits.size

@@ -5,7 +5,7 @@ import ./commands { Command, Request }
 import ./holds { still_holds }
 import ./items { Inspection }
 import ./kinds { Kind }
-import ./lines { Wait, same_order }
+import ./lines { Line, Wait, members_of, same_order }
 import ./records { Records }
 
 fn is_eligible(records: Records, wait: Wait) -> Bool {
@@ -50,6 +50,26 @@ pub spec fn everyone_kept_their_place(before: Records, after: Records) -> Bool {
     } else {
       kind.line.waits.is_empty()
     }
+  }
+}
+
+// Whoever joins goes to the back, and whoever leaves or borrows is taken out. Nobody else moves,
+// in that line or in any other, and a new tool's line is empty.
+pub spec fn lines_changed_as_asked(before: Records, after: Records, command: Command) -> Bool {
+  every id, kind in after.kinds {
+    if before.kinds.get(id) is some(earlier) {
+      is_line_after(earlier.line, request_for(command, id), kind.line)
+    } else {
+      kind.line.waits.is_empty()
+    }
+  }
+}
+
+pub spec fn is_line_after(before: Line, request: Request?, after: Line) -> Bool {
+  members_of(after) == match request {
+    some(:join(member)) => members_of(before) + [member]
+    some(:leave(member) | :lend(_, member)) => members_of(before).filter(other => other != member)
+    else => members_of(before)
   }
 }
 
