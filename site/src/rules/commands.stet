@@ -39,7 +39,10 @@ pub type Request =
 pub fn carry_out(edit records: Records, command: Command) {
   proved require promises.is_next_id_unused(records)
   proved require every _, kind in records.kinds { holds.are_all_current(kind, records.today) }
+  proved require promises.has_no_stranger(records)
   claim promises.is_next_id_unused(records)
+  claim promises.has_no_stranger(records)
+  claim promises.newcomers_have_nothing(old records, records)
   claim promises.no_loan_was_lost(old records, records, command)
   claim promises.no_repair_was_skipped(old records, records, command)
   claim if succeeds { promises.no_copy_was_lost(old records, records, command) }
@@ -85,6 +88,7 @@ pub fn carry_out(edit records: Records, command: Command) {
 fn answer(edit kind: Kind, request: Request, records: Records) {
   claim if succeeds { promises.is_line_after(old kind.line, request, kind.line) }
   claim has_no_new_hold(old kind, kind)
+  claim if promises.is_for_members(records, old kind) { promises.is_for_members(records, kind) }
   claim every number, item in old kind.stock.items {
     if item.place is :set_aside(hold) and (old kind).line.has_active(hold.member) {
       promises.concerns(request, number, hold.member) or holds.still_holds(kind, number, hold)

@@ -15,6 +15,7 @@ pub type Desk { pub readonly records: Records }
   claim every _, kind in @records.kinds { holds.are_all_current(kind, @records.today) }
   claim promises.has_no_expired_hold(@records)
   claim promises.is_next_id_unused(@records)
+  claim promises.has_no_stranger(@records)
 
 pub Desk is Json
 
@@ -25,6 +26,7 @@ pub fn Desk.apply(edit self, command: Command) {
   claim terminates
   claim if fails { identical(self, old self) }
   claim promises.nobody_jumped(old @records, @records)
+  claim promises.newcomers_have_nothing(old @records, @records)
   claim promises.no_loan_was_lost(old @records, @records, command)
   claim promises.no_repair_was_skipped(old @records, @records, command)
   claim if succeeds { promises.no_copy_was_lost(old @records, @records, command) }
@@ -60,6 +62,11 @@ fn settled(records: Records) -> Records {
   claim every _, kind in result.kinds { promises.has_no_idle_copy(result, kind) }
   claim every _, kind in result.kinds { holds.are_all_current(kind, records.today) }
   claim promises.nobody_jumped(records, result)
+  claim if promises.has_no_stranger(records) { promises.has_no_stranger(result) }
+  claim every member: MemberId {
+    if promises.has_nothing(records, member) { promises.has_nothing(result, member) }
+  }
+
   claim every id, _ in result.kinds { records.kinds.has(id) }
   claim every id, kind in records.kinds {
     result.kinds.get(id) is some(later)

@@ -99,3 +99,38 @@ test "records that have used every number refuse to add to them" {
     edited(small_desk(), `"next_number":2`, `"next_number":` + "{largest}") else panic("unread")
   expect ask(edit no_numbers, drill, [:add_item([])]) fails :out_of_numbers
 }
+
+// Ann has the drill, which Bo is waiting for. One ladder is set aside for Cy, and one is free.
+fn saved_desk() -> Desk {
+  var desk = small_desk()
+  ask(edit desk, drill, [:lend(1, ann), :join(bo)])
+  ask(edit desk, ladder, [:join(cy)])
+  desk
+}
+
+test "saved records read back, even after an edit that breaks no rule" {
+  expect json.try_decode<Desk>(json.encode(saved_desk())) == saved_desk()
+  expect edited(saved_desk(), `"member":1`, `"member":4`) is not none
+}
+
+test "saved records that break a rule aren't read" {
+  (from, to) = each(
+    // A loan, a wait and a pickup for member 7, who would be the next to be added.
+    (`"member":1`, `"member":7`),
+    (`"member":2`, `"member":7`),
+    (`"member":3`, `"member":7`),
+    // Bo is in the line twice.
+    (`{"member":2,"since":0}`, `{"member":2,"since":0},{"member":2,"since":0}`),
+    // The drill is on the shelf while Bo waits.
+    (`{"lent":{"member":1,"since":0,"due":7}}`, `"shelf"`),
+    // A second ladder is set aside for Cy, or one for Di, who isn't waiting.
+    (`"shelf"`, `{"set_aside":{"member":3,"until":3}}`),
+    (`"shelf"`, `{"set_aside":{"member":4,"until":3}}`),
+    // Cy's last day has passed.
+    (`"today":0`, `"today":4`),
+    // The next record would replace the ladders, or the next copy would replace the drill.
+    (`"next_id":7`, `"next_id":6`),
+    (`"next_number":2`, `"next_number":1`),
+  )
+  expect edited(saved_desk(), from, to) is none
+}

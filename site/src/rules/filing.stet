@@ -31,7 +31,12 @@ pub fn add_kind(edit records: Records, details: Details, pieces: List<Text>, cou
   id = KindId(unused_id(records))
   check_kind_name(records, id, details.name)
   var kind = Kind { details }
-  for _ in 0..count { kind.stock.add(pieces) }
+  for _ in 0..count {
+    invariant every _, item in kind.stock.items { item.place is :shelf }
+
+    kind.stock.add(pieces)
+  }
+
   records.kinds[id] = kind
   records.next_id += 1
 }

@@ -173,3 +173,29 @@ pub fn is_next_id_unused(records: Records) -> Bool {
   records.members.all((id, _) => Int(id) < records.next_id)
     and records.kinds.all((id, _) => Int(id) < records.next_id)
 }
+
+// Every loan, every wait and every copy that's set aside belongs to a member who's on file.
+pub fn has_no_stranger(records: Records) -> Bool {
+  records.kinds.all((_, kind) => is_for_members(records, kind))
+}
+
+pub fn is_for_members(records: Records, kind: Kind) -> Bool {
+  kind.line.waits.all(wait => records.members.has(wait.member))
+    and kind.stock.items.all((_, item) => match item.place {
+      :lent(loan) => records.members.has(loan.member)
+      :set_aside(hold) => records.members.has(hold.member)
+      :shelf | :repair(_) => true
+    })
+}
+
+// A new member inherits nobody's loan, pickup or place in line.
+pub spec fn newcomers_have_nothing(before: Records, after: Records) -> Bool {
+  every member, _ in after.members { before.members.has(member) or has_nothing(after, member) }
+}
+
+// A copy is only ever set aside for someone who's in its line.
+pub spec fn has_nothing(records: Records, member: MemberId) -> Bool {
+  every _, kind in records.kinds {
+    not kind.stock.is_lent_to(member) and not kind.line.has(member)
+  }
+}

@@ -62,6 +62,19 @@ test "a damaged library is reported, and can be downloaded as it is" {
   expect tab.downloads()[0].text() == "damaged"
 }
 
+test "records with a loan to an unknown member are neither restored nor opened" {
+  tab = own_library()
+  sound = tab.stored(:unsent, "library") else panic("nothing was saved")
+  orphaned = sound.replace(`"lent":{"member":2`, `"lent":{"member":3`)
+  choose_backup(tab, orphaned)
+  expect tab.has_text(css(".toast[data-kind=error]"), "Nothing was changed.")
+  expect tab.stored(:unsent, "library") == sound
+  tab.store(:unsent, "library", orphaned)
+  tab.reload()
+  tab.click("Download the damaged records")
+  expect tab.downloads()[0].text() == orphaned
+}
+
 test "a new pickup period applies to the next copy, and not to those already set aside" {
   tab = open_tab("/settings")
   pick(tab, "Days to collect", "1")
