@@ -40,6 +40,8 @@ pub fn carry_out(edit records: Records, command: Command) {
   proved require promises.is_next_id_unused(records)
   proved require every _, kind in records.kinds { holds.are_all_current(kind, records.today) }
   proved require promises.has_no_stranger(records)
+  proved require every _, kind in records.kinds { promises.has_no_waiting_borrower(kind) }
+  claim every _, kind in records.kinds { promises.has_no_waiting_borrower(kind) }
   claim promises.is_next_id_unused(records)
   claim promises.has_no_stranger(records)
   claim promises.newcomers_have_nothing(old records, records)
@@ -88,6 +90,7 @@ pub fn carry_out(edit records: Records, command: Command) {
 fn answer(edit kind: Kind, request: Request, records: Records) {
   claim if succeeds { promises.is_line_after(old kind.line, request, kind.line) }
   claim has_no_new_hold(old kind, kind)
+  claim if promises.has_no_waiting_borrower(old kind) { promises.has_no_waiting_borrower(kind) }
   claim if promises.is_for_members(records, old kind) { promises.is_for_members(records, kind) }
   claim every number, item in old kind.stock.items {
     if item.place is :set_aside(hold) and (old kind).line.has_active(hold.member) {

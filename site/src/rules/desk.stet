@@ -16,6 +16,9 @@ pub type Desk { pub readonly records: Records }
   claim promises.has_no_expired_hold(@records)
   claim promises.is_next_id_unused(@records)
   claim promises.has_no_stranger(@records)
+  // No pause outlasts its date, and nobody is in the line for a tool that they have on loan.
+  claim every _, kind in @records.kinds { promises.has_no_stale_pause(kind, @records.today) }
+  claim every _, kind in @records.kinds { promises.has_no_waiting_borrower(kind) }
 
 pub Desk is Json
 
@@ -58,9 +61,12 @@ pub fn Desk.apply(edit self, command: Command) {
 // Brings every line up to date. A change to one kind of tool can matter to all the others, as when
 // someone returns an overdue drill and so becomes eligible for a ladder.
 fn settled(records: Records) -> Records {
+  proved require every _, kind in records.kinds { promises.has_no_waiting_borrower(kind) }
+  claim every _, kind in result.kinds { promises.has_no_waiting_borrower(kind) }
   claim identical(result, Records { ..records, kinds: result.kinds })
   claim every _, kind in result.kinds { promises.has_no_idle_copy(result, kind) }
   claim every _, kind in result.kinds { holds.are_all_current(kind, records.today) }
+  claim every _, kind in result.kinds { promises.has_no_stale_pause(kind, records.today) }
   claim promises.nobody_jumped(records, result)
   claim if promises.has_no_stranger(records) { promises.has_no_stranger(result) }
   claim every member: MemberId {

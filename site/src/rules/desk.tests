@@ -111,6 +111,7 @@ fn saved_desk() -> Desk {
 test "saved records read back, even after an edit that breaks no rule" {
   expect json.try_decode<Desk>(json.encode(saved_desk())) == saved_desk()
   expect edited(saved_desk(), `"member":1`, `"member":4`) is not none
+  expect edited(saved_desk(), `"member":2,`, `"member":2,"pause":{"until":1},`) is not none
 }
 
 test "saved records that break a rule aren't read" {
@@ -121,6 +122,9 @@ test "saved records that break a rule aren't read" {
     (`"member":3`, `"member":7`),
     // Bo is in the line twice.
     (`{"member":2,"since":0}`, `{"member":2,"since":0},{"member":2,"since":0}`),
+    // Ann waits for the drill that she has, or Bo is still paused on the day that he's back.
+    (`"member":2`, `"member":1`),
+    (`{"member":2,"since":0}`, `{"member":2,"since":0,"pause":{"until":0}}`),
     // The drill is on the shelf while Bo waits.
     (`{"lent":{"member":1,"since":0,"due":7}}`, `"shelf"`),
     // A second ladder is set aside for Cy, or one for Di, who isn't waiting.

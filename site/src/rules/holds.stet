@@ -3,6 +3,7 @@ import ./basics { Day, MemberId, Period, days_after }
 import ./items { Hold }
 import ./kinds { Kind }
 import ./lines { Line, same_order }
+import ./promises
 import ./stocks { same_loans_and_repairs }
 
 // Whether no copy sits on the shelf while an eligible member goes without.
@@ -48,6 +49,8 @@ pub spec fn kept_current_holds(before: Kind, after: Kind, today: Day) -> Bool {
 // Brings one kind's holds up to date.
 pub fn settle(edit kind: Kind, cleared: Set<MemberId>, today: Day, pickup_days: Period) {
   claim is_shared_out(kind, cleared) and are_all_current(kind, today)
+  claim promises.has_no_stale_pause(kind, today)
+  claim if promises.has_no_waiting_borrower(old kind) { promises.has_no_waiting_borrower(kind) }
   claim served_in_order(old kind, kind, cleared)
   claim same_order(kind.line, old kind.line)
   claim same_loans_and_repairs(kind.stock, old kind.stock)
@@ -64,6 +67,9 @@ pub fn settle(edit kind: Kind, cleared: Set<MemberId>, today: Day, pickup_days: 
 fn pause_no_shows(edit kind: Kind, today: Day) {
   claim same_order(kind.line, old kind.line) and identical(kind.stock.items, old kind.stock.items)
   claim kept_current_holds(old kind, kind, today)
+  claim every i, wait in kind.line.waits {
+    wait.pause == (old kind).line.waits[i].pause or wait.pause is some(:missed_pickup(_))
+  }
 
   for _, item in kind.stock.items {
     if item.place is :set_aside(hold) and hold.until < today {

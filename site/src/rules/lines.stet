@@ -66,7 +66,8 @@ pub fn Line.set_pause(edit self, member: MemberId, pause: Pause?) {
 pub fn Line.end_pauses(edit self, today: Day) {
   claim same_order(self, old self)
   claim every i, wait in old @waits {
-    if wait.pause is none { @waits[i].pause is none }
+    has_ended = wait.pause is some(:until(day)) and day <= today
+    if has_ended { @waits[i].pause is none } else { @waits[i].pause == wait.pause }
   }
 
   for edit wait in @waits {

@@ -1,6 +1,6 @@
 // What the desk promises its members. Only claims use these. They repeat some of the code on
 // purpose, so that a slip there can't also change what's claimed.
-import ./basics { KindId, MemberId, last_day }
+import ./basics { Day, KindId, MemberId, last_day }
 import ./commands { Command, Request }
 import ./holds { still_holds }
 import ./items { Inspection }
@@ -27,6 +27,14 @@ pub fn has_no_expired_hold(records: Records) -> Bool {
       (_, item) => item.place is :set_aside(hold) and hold.until < records.today
     )
   })
+}
+
+pub fn has_no_stale_pause(kind: Kind, today: Day) -> Bool {
+  not kind.line.waits.any(wait => wait.pause is some(:until(day)) and day <= today)
+}
+
+pub fn has_no_waiting_borrower(kind: Kind) -> Bool {
+  kind.stock.items.all((_, item) => not (item.place is :lent(loan) and kind.line.has(loan.member)))
 }
 
 // Whoever has just been given a copy is eligible, and nobody eligible ahead of them goes without.
