@@ -9,6 +9,9 @@ import ./words
 pub data Explanation { headline: Text, reasons: List<Text> }
 
 pub fn position_of(records: Records, kind: Kind, line: [Position], mine: Position) -> Explanation {
+  claim (result.headline == "Next up") == (mine.status == :waiting(1))
+  claim (result.headline == "Ready to collect") == (mine.status is :ready(_, _))
+
   place = words.ordinal(mine.place)
   kept = "You keep your place, {place} in line."
   match mine.status {

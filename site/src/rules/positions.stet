@@ -4,6 +4,7 @@ import ./forecast
 import ./items { Hold }
 import ./kinds { Kind }
 import ./lines { Pause, Wait }
+import ./promises { goes_without, is_next_up }
 import ./records { Records }
 
 pub type Status =
@@ -17,10 +18,33 @@ pub type Status =
 pub data Position { key member: MemberId, place: Int, since: Day, status: Status, expected: Day? }
 
 pub fn in_line(records: Records, kind: Kind) -> List<Position> {
+  claim never panics
+  claim terminates
+  claim result.size == kind.line.waits.size
+  claim every i, wait in kind.line.waits {
+    result[i].member == wait.member and result[i].place == i + 1 and result[i].since == wait.since
+  }
+
+  claim every i, position in result { is_true(position.status, records, kind, i) }
+
+  // `Desk.apply` claims that the member who's next up gets the next copy.
+  claim every i, position in result {
+    (position.status == :waiting(1)) == is_next_up(records, kind, i)
+  }
+
   cleared = records.cleared_in(kind)
   turns = forecast.turns(kind, cleared, records.today)
   var found = List<Position>(), next_turn = 1
   for i, wait in kind.line.waits {
+    invariant found.size == i
+    invariant next_turn == 1 + rivals(records, kind, i)
+    invariant (next_turn == 1)
+      == every ahead in 0..i { not goes_without(records, kind, kind.line.waits[ahead]) }
+    invariant every at, position in found { is_true(position.status, records, kind, at) }
+    invariant every at, position in found {
+      (position.status == :waiting(1)) == is_next_up(records, kind, at)
+    }
+
     status = status_of(records, kind, wait, next_turn)
     if status is :waiting(_) { next_turn += 1 }
     expected = turns.first_where(turn => turn.member == wait.member)?.from
@@ -28,6 +52,28 @@ pub fn in_line(records: Records, kind: Kind) -> List<Position> {
   }
 
   found
+}
+
+// Whether a status tells the truth about the wait at this index of the line.
+spec fn is_true(status: Status, records: Records, kind: Kind, at: Int) -> Bool {
+  wait = kind.line.waits.get(at) else return false
+  is_asking = wait.pause is none and not kind.stock.has_hold_for(wait.member)
+  is_suspended = records.members.get(wait.member)?.is_suspended != false
+  match status {
+    :ready(number, hold) =>
+      hold.member == wait.member and kind.stock.items.get(number)?.place == :set_aside(hold)
+    :paused(pause) => wait.pause == pause and not kind.stock.has_hold_for(wait.member)
+    :suspended => is_asking and is_suspended
+    :overdue => is_asking and not is_suspended and not records.may_borrow(wait.member)
+    :waiting(turn) => goes_without(records, kind, wait) and turn == 1 + rivals(records, kind, at)
+  }
+}
+
+// How many eligible members wait without a copy, ahead of this index.
+spec fn rivals(records: Records, kind: Kind, at: Int) -> Int {
+  require 0 <= at <= kind.line.waits.size
+
+  kind.line.waits[..at].count(wait => goes_without(records, kind, wait))
 }
 
 fn status_of(records: Records, kind: Kind, wait: Wait, next_turn: Int) -> Status {

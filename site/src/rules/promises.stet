@@ -12,7 +12,7 @@ fn is_eligible(records: Records, wait: Wait) -> Bool {
   wait.pause is none and records.may_borrow(wait.member)
 }
 
-fn goes_without(records: Records, kind: Kind, wait: Wait) -> Bool {
+pub fn goes_without(records: Records, kind: Kind, wait: Wait) -> Bool {
   is_eligible(records, wait) and not kind.stock.has_hold_for(wait.member)
 }
 
@@ -49,6 +49,13 @@ pub spec fn nobody_jumped(before: Records, after: Records) -> Bool {
       }
     }
   }
+}
+
+// Whether the wait at this index is the first that's eligible and has no copy.
+pub spec fn is_next_up(records: Records, kind: Kind, at: Int) -> Bool {
+  kind.line.waits.get(at) is some(wait)
+    and goes_without(records, kind, wait)
+    and every ahead in 0..at { not goes_without(records, kind, kind.line.waits[ahead]) }
 }
 
 pub spec fn everyone_kept_their_place(before: Records, after: Records) -> Bool {
