@@ -6,6 +6,7 @@ import ./holds
 import ./items { Inspection }
 import ./kinds { Details, Kind }
 import ./loans
+import ./next_up
 import ./promises
 import ./records { Member, Records }
 import ./refusals { Refusal }
@@ -39,6 +40,8 @@ pub type Request =
 pub fn carry_out(edit records: Records, command: Command) {
   proved require promises.is_next_id_unused(records)
   proved require every _, kind in records.kinds { holds.are_all_current(kind, records.today) }
+  proved require every _, kind in records.kinds { promises.has_no_idle_copy(records, kind) }
+  proved require every _, kind in records.kinds { promises.has_no_stale_pause(kind, records.today) }
   proved require promises.has_no_stranger(records)
   proved require every _, kind in records.kinds { promises.has_no_waiting_borrower(kind) }
   claim every _, kind in records.kinds { promises.has_no_waiting_borrower(kind) }
@@ -60,6 +63,8 @@ pub fn carry_out(edit records: Records, command: Command) {
   claim if succeeds {
     promises.lines_changed_as_asked(old records, records, command)
   }
+
+  claim if command is not :turn_to(_) { next_up.is_ready_to_settle(old records, records) }
 
   claim if command is :for_kind(id, :renew(number, member)) {
     succeeds == promises.may_renew(old records, id, number, member)
@@ -83,6 +88,16 @@ pub fn carry_out(edit records: Records, command: Command) {
       var kind = copy records.kinds.get(id) else fail Refusal.gone
       answer(edit kind, request, records)
       records.kinds[id] = kind
+      prove every wait in records.kinds[id].line.waits {
+        records.has_overdue(wait.member) == (old records).has_overdue(wait.member)
+      }
+
+      proof next_up.standing_is_kept(
+        old records,
+        (old records).kinds[id],
+        records,
+        records.kinds[id],
+      )
     }
   }
 }
@@ -90,6 +105,19 @@ pub fn carry_out(edit records: Records, command: Command) {
 fn answer(edit kind: Kind, request: Request, records: Records) {
   claim if succeeds { promises.is_line_after(old kind.line, request, kind.line) }
   claim has_no_new_hold(old kind, kind)
+  claim next_up.has_same_holders(old kind, kind)
+  claim if next_up.is_up_to_date(old kind, records.today) {
+    next_up.is_up_to_date(kind, records.today)
+  }
+
+  claim if next_up.has_no_free_copy(old kind) {
+    next_up.stays_next(records, old kind, records, kind)
+  }
+
+  claim if promises.has_no_waiting_borrower(old kind) {
+    every wait in kind.line.waits { not (old kind).stock.is_lent_to(wait.member) }
+  }
+
   claim if promises.has_no_waiting_borrower(old kind) { promises.has_no_waiting_borrower(kind) }
   claim if promises.is_for_members(records, old kind) { promises.is_for_members(records, kind) }
   claim every number, item in old kind.stock.items {

@@ -4,6 +4,7 @@ import ./basics { Day, MemberId }
 import ./commands { Command }
 import ./holds
 import ./lines { same_order }
+import ./next_up
 import ./promises
 import ./records { Records }
 import ./stocks { same_loans_and_repairs }
@@ -44,6 +45,10 @@ pub fn Desk.apply(edit self, command: Command) {
     promises.lines_changed_as_asked(old @records, @records, command)
   }
 
+  // A new day is left out, since it can end a pause or make a loan overdue, and so change who's
+  // next.
+  claim if command is not :turn_to(_) { next_up.was_served(old @records, @records) }
+
   claim if command is :for_kind(id, :renew(number, member)) {
     succeeds == promises.may_renew(old @records, id, number, member)
   }
@@ -56,6 +61,9 @@ pub fn Desk.apply(edit self, command: Command) {
   var next = copy @records
   commands.carry_out(edit next, command)
   @records = settled(next)
+  prove if command is not :turn_to(_) { next_up.was_served(old @records, @records) } by {
+    next_up.both_stages_serve(old @records, next, @records)
+  }
 }
 
 // Brings every line up to date. A change to one kind of tool can matter to all the others, as when
@@ -79,12 +87,15 @@ fn settled(records: Records) -> Records {
       and same_order(later.line, kind.line)
       and same_loans_and_repairs(later.stock, kind.stock)
       and holds.kept_current_holds(kind, later, records.today)
+      and next_up.gives_to_next(records, kind, later)
   }
 
   cleared = records.cleared()
   var next = records
   for _, edit kind in next.kinds {
+    spec unsettled = kind
     holds.settle(edit kind, cleared, records.today, records.pickup_days)
+    proof next_up.settling_serves(records, cleared, unsettled, kind)
   }
 
   // Settling touches no loan, so it can't change who is eligible.

@@ -3,6 +3,7 @@ import ./basics { Day, MemberId, Period, days_after }
 import ./items { Hold }
 import ./kinds { Kind }
 import ./lines { Line, same_order }
+import ./next_up
 import ./promises
 import ./stocks { same_loans_and_repairs }
 
@@ -50,6 +51,10 @@ pub spec fn kept_current_holds(before: Kind, after: Kind, today: Day) -> Bool {
 pub fn settle(edit kind: Kind, cleared: Set<MemberId>, today: Day, pickup_days: Period) {
   claim is_shared_out(kind, cleared) and are_all_current(kind, today)
   claim promises.has_no_stale_pause(kind, today)
+  claim if next_up.is_up_to_date(old kind, today) {
+    every i, wait in kind.line.waits { wait.pause == (old kind).line.waits[i].pause }
+  }
+
   claim if promises.has_no_waiting_borrower(old kind) { promises.has_no_waiting_borrower(kind) }
   claim served_in_order(old kind, kind, cleared)
   claim same_order(kind.line, old kind.line)
@@ -68,7 +73,11 @@ fn pause_no_shows(edit kind: Kind, today: Day) {
   claim same_order(kind.line, old kind.line) and identical(kind.stock.items, old kind.stock.items)
   claim kept_current_holds(old kind, kind, today)
   claim every i, wait in kind.line.waits {
-    wait.pause == (old kind).line.waits[i].pause or wait.pause is some(:missed_pickup(_))
+    if promises.has_missed_pickup(kind, wait.member, today) {
+      wait.pause is some(:missed_pickup(_))
+    } else {
+      wait.pause == (old kind).line.waits[i].pause
+    }
   }
 
   for _, item in kind.stock.items {

@@ -31,3 +31,12 @@ test "each member who's passed over has a reason" {
     (3, :ready(1, Hold { member: di, until: 6 }), 3),
   ]
 }
+
+test "the member who's next up gets a copy that passes on overnight, unless someone ahead is back" {
+  (back_on, holder) = each((5, di), (4, cy))
+  var desk = busy_desk()
+  ask(edit desk, drill, [:pause(cy, back_on), :take_back(1, ann, complete())])
+  expect summary(desk.records)[2].1 == :waiting(1)
+  desk.apply(:turn_to(4))
+  expect helpers.place_of(desk, drill, 1).holder() == holder
+}

@@ -88,6 +88,12 @@ pub spec fn is_line_after(before: Line, request: Request?, after: Line) -> Bool 
   }
 }
 
+pub spec fn has_missed_pickup(kind: Kind, member: MemberId, today: Day) -> Bool {
+  any _, item in kind.stock.items {
+    item.place is :set_aside(hold) and hold.member == member and hold.until < today
+  }
+}
+
 pub spec fn may_renew(records: Records, id: KindId, number: Int, member: MemberId) -> Bool {
   records.kinds.get(id) is some(kind)
     and kind.stock.items.get(number)?.place is some(:lent(loan))

@@ -1,0 +1,143 @@
+// What "Next up" promises, and the stages by which that's proved. Only claims use these.
+import ./basics { Day, MemberId }
+import ./holds
+import ./kinds { Kind }
+import ./lines { same_order }
+import ./promises { has_no_stale_pause, is_next_up }
+import ./records { Records }
+import ./stocks { same_loans_and_repairs }
+
+// Any copy that has just come free is set aside for the member who was next up.
+pub spec fn was_served(before: Records, after: Records) -> Bool {
+  every id, later in after.kinds {
+    if before.kinds.get(id) is some(earlier) {
+      every at, wait in earlier.line.waits {
+        every number, item in later.stock.items {
+          if is_next_up(before, earlier, at) and came_free(earlier, later, number) {
+            item.place is :set_aside(hold) and hold.member == wait.member
+          }
+        }
+      }
+    }
+  }
+}
+
+// Whether a copy is on the shelf, or is set aside for someone who didn't have it before.
+spec fn came_free(earlier: Kind, later: Kind, number: Int) -> Bool {
+  match later.stock.items.get(number)?.place {
+    some(:shelf) => true
+    some(:set_aside(hold)) => earlier.stock.items.get(number)?.place.holder() != hold.member
+    else => false
+  }
+}
+
+// The first stage is that a command frees at most one copy, and doesn't then change who's next.
+pub spec fn is_ready_to_settle(before: Records, after: Records) -> Bool {
+  every id, kind in after.kinds {
+    if before.kinds.get(id) is some(earlier) {
+      is_up_to_date(kind, after.today)
+        and has_same_holders(earlier, kind)
+        and if has_no_free_copy(earlier) { stays_next(before, earlier, after, kind) }
+    }
+  }
+}
+
+pub spec fn stays_next(before: Records, earlier: Kind, after: Records, kind: Kind) -> Bool {
+  every number, _ in kind.stock.items {
+    if is_free(kind, number) {
+      is_only_free_copy(kind, number) and every member: MemberId {
+        if is_next(before, earlier, member) { is_next(after, kind, member) }
+      }
+    }
+  }
+}
+
+// The second is that settling the line gives them that copy.
+pub spec fn gives_to_next(records: Records, kind: Kind, later: Kind) -> Bool {
+  every at, wait in kind.line.waits {
+    every number, item in later.stock.items {
+      if is_up_to_date(kind, records.today)
+          and is_next_up(records, kind, at)
+          and is_only_free_copy(kind, number) {
+        item.place.holder() == wait.member
+      }
+    }
+  }
+}
+
+spec fn is_next(records: Records, kind: Kind, member: MemberId) -> Bool {
+  any at, wait in kind.line.waits { wait.member == member and is_next_up(records, kind, at) }
+}
+
+// Whether a copy is on the shelf, or about to be released by a member who paused or left.
+spec fn is_free(kind: Kind, number: Int) -> Bool {
+  match kind.stock.items.get(number)?.place {
+    some(:shelf) => true
+    some(:set_aside(hold)) => not kind.line.has_active(hold.member)
+    else => false
+  }
+}
+
+spec fn is_only_free_copy(kind: Kind, number: Int) -> Bool {
+  is_free(kind, number)
+    and every other, _ in kind.stock.items { other == number or not is_free(kind, other) }
+}
+
+pub spec fn has_no_free_copy(kind: Kind) -> Bool {
+  every number, _ in kind.stock.items { not is_free(kind, number) }
+}
+
+// Whether no pause or hold has run out. Only a change of day can make this false.
+pub spec fn is_up_to_date(kind: Kind, today: Day) -> Bool {
+  has_no_stale_pause(kind, today) and every _, item in kind.stock.items {
+    if item.place is :set_aside(hold) { today <= hold.until }
+  }
+}
+
+// Whether each copy that's set aside was already set aside for the same member.
+pub spec fn has_same_holders(earlier: Kind, kind: Kind) -> Bool {
+  every number, item in kind.stock.items {
+    if item.place is :set_aside(hold) {
+      earlier.stock.items.get(number)?.place.holder() == hold.member
+    }
+  }
+}
+
+pub proof fn settling_serves(records: Records, cleared: Set<MemberId>, kind: Kind, later: Kind) {
+  require every id: MemberId { cleared.has(id) == records.may_borrow(id) }
+  require same_order(later.line, kind.line)
+  require if is_up_to_date(kind, records.today) {
+    every i, wait in later.line.waits { wait.pause == kind.line.waits[i].pause }
+  }
+
+  require same_loans_and_repairs(later.stock, kind.stock)
+  require holds.is_shared_out(later, cleared) and holds.are_all_current(later, records.today)
+  require holds.served_in_order(kind, later, cleared)
+  require holds.kept_current_holds(kind, later, records.today)
+  claim gives_to_next(records, kind, later)
+}
+
+// A command for one tool can only change the standing of its borrowers, who aren't in its line.
+pub proof fn standing_is_kept(before: Records, earlier: Kind, after: Records, kind: Kind) {
+  require every wait in kind.line.waits {
+    after.may_borrow(wait.member) == before.may_borrow(wait.member)
+  }
+
+  claim if stays_next(before, earlier, before, kind) { stays_next(before, earlier, after, kind) }
+}
+
+pub proof fn both_stages_serve(before: Records, between: Records, after: Records) {
+  require every _, kind in before.kinds {
+    promises.has_no_idle_copy(before, kind) and holds.are_all_current(kind, before.today)
+  }
+
+  require is_ready_to_settle(before, between)
+  require every id, later in after.kinds {
+    between.kinds.get(id) is some(kind)
+      and gives_to_next(between, kind, later)
+      and same_loans_and_repairs(later.stock, kind.stock)
+      and holds.kept_current_holds(kind, later, between.today)
+  }
+
+  claim was_served(before, after)
+}
