@@ -1,6 +1,7 @@
 // What a volunteer can do at the desk, and the direct effect of each. None of these sets a copy
 // aside, which the desk does for itself afterward.
 import ./basics { Day, KindId, MemberId, Period }
+import ./changes
 import ./filing
 import ./holds
 import ./items { Inspection }
@@ -75,6 +76,11 @@ pub fn carry_out(edit records: Records, command: Command) {
     promises.was_sorted(old records, records, id, number, seen)
   }
 
+  claim if succeeds { changes.filed_as_asked(old records, records, command) }
+  claim if succeeds { changes.lent_as_asked(old records, records, command) }
+  claim if succeeds { changes.is_unsettled(old records, records, command) }
+  claim if command is :turn_to(_) { identical(records.kinds, old records.kinds) }
+
   match command {
     :turn_to(day) => records.today = day
     :set_pickup_days(days) => records.pickup_days = days
@@ -104,6 +110,15 @@ pub fn carry_out(edit records: Records, command: Command) {
 
 fn answer(edit kind: Kind, request: Request, records: Records) {
   claim if succeeds { promises.is_line_after(old kind.line, request, kind.line) }
+  claim if succeeds {
+    changes.has_loans_after(old kind, request, kind, records.today)
+  }
+
+  claim if succeeds { changes.has_pauses_after(old kind.line, request, kind.line) }
+  claim if succeeds { promises.has_copies_after(old kind, request, kind) }
+  claim promises.has_repairs_after(old kind, request, kind)
+  claim changes.has_no_shelved_hold(old kind, kind)
+  claim kind.details == old kind.details
   claim has_no_new_hold(old kind, kind)
   claim next_up.has_same_holders(old kind, kind)
   claim if next_up.is_up_to_date(old kind, records.today) {
@@ -124,6 +139,22 @@ fn answer(edit kind: Kind, request: Request, records: Records) {
     if item.place is :set_aside(hold) and (old kind).line.has_active(hold.member) {
       promises.concerns(request, number, hold.member) or holds.still_holds(kind, number, hold)
     }
+  }
+
+  claim every number, item in old kind.stock.items {
+    if item.place is :lent(_) and kind.stock.items.get(number)?.place != item.place {
+      request is :renew(which, _) | :take_back(which, _, _) and which == number
+    }
+  }
+
+  claim if request is :renew(number, member) {
+    succeeds == promises.is_renewable(records, old kind, number, member)
+  }
+
+  claim if succeeds and request is :take_back(number, _, seen) | :inspect(number, seen) {
+    (old kind).stock.items.get(number) is some(item)
+      and kind.stock.items.get(number) is some(checked)
+      and promises.is_sorted(item, seen, checked)
   }
 
   if refusal_for(kind, request, records) is some(refusal) { fail refusal }

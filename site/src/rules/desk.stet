@@ -1,6 +1,7 @@
 // The library's records, and the promises that they always keep. Every change goes through `apply`.
 import json { Json }
-import ./basics { Day, MemberId }
+import ./basics { Day, MemberId, days_after }
+import ./changes
 import ./commands { Command }
 import ./holds
 import ./lines { same_order }
@@ -58,9 +59,15 @@ pub fn Desk.apply(edit self, command: Command) {
     promises.was_sorted(old @records, @records, id, number, seen)
   }
 
+  claim if succeeds { changes.filed_as_asked(old @records, @records, command) }
+  claim if succeeds { changes.lent_as_asked(old @records, @records, command) }
+  claim if succeeds { changes.paused_as_asked(old @records, @records, command) }
+  claim changes.has_full_pickups(old @records, @records)
+
   var next = copy @records
   commands.carry_out(edit next, command)
   @records = settled(next)
+  proof changes.settling_keeps(old @records, command, next, @records)
   prove if command is not :turn_to(_) { next_up.was_served(old @records, @records) } by {
     next_up.both_stages_serve(old @records, next, @records)
   }
@@ -87,12 +94,24 @@ fn settled(records: Records) -> Records {
       and same_order(later.line, kind.line)
       and same_loans_and_repairs(later.stock, kind.stock)
       and holds.kept_current_holds(kind, later, records.today)
+      and later.details == kind.details
+      and changes.has_pauses_on(records.today, kind, later.line)
+      and changes.has_new_holds_until(days_after(records.today, records.pickup_days), kind, later)
       and next_up.gives_to_next(records, kind, later)
   }
 
   cleared = records.cleared()
   var next = records
   for _, edit kind in next.kinds {
+    invariant every id, was in records.kinds {
+      next.kinds.get(id) is some(later)
+        and if _rest.has(id) {
+          identical(later, was)
+        } else {
+          changes.has_pauses_on(records.today, was, later.line)
+        }
+    }
+
     spec unsettled = kind
     holds.settle(edit kind, cleared, records.today, records.pickup_days)
     proof next_up.settling_serves(records, cleared, unsettled, kind)

@@ -1,5 +1,6 @@
 // Decides who gets each free copy, and passes uncollected ones down the line.
 import ./basics { Day, MemberId, Period, days_after }
+import ./changes
 import ./items { Hold }
 import ./kinds { Kind }
 import ./lines { Line, same_order }
@@ -50,6 +51,9 @@ pub spec fn kept_current_holds(before: Kind, after: Kind, today: Day) -> Bool {
 // Brings one kind's holds up to date.
 pub fn settle(edit kind: Kind, cleared: Set<MemberId>, today: Day, pickup_days: Period) {
   claim is_shared_out(kind, cleared) and are_all_current(kind, today)
+  claim kind.details == old kind.details
+  claim changes.has_pauses_on(today, old kind, kind.line)
+  claim changes.has_new_holds_until(days_after(today, pickup_days), old kind, kind)
   claim promises.has_no_stale_pause(kind, today)
   claim if next_up.is_up_to_date(old kind, today) {
     every i, wait in kind.line.waits { wait.pause == (old kind).line.waits[i].pause }
@@ -107,6 +111,7 @@ fn release(edit kind: Kind, today: Day) {
 pub fn offer(edit kind: Kind, cleared: Set<MemberId>, until: Day) {
   claim identical(kind.line, old kind.line)
   claim is_shared_out(kind, cleared)
+  claim changes.has_new_holds_until(until, old kind, kind)
   claim same_loans_and_repairs(kind.stock, old kind.stock)
   claim every day: Day {
     if day <= until and are_all_current(old kind, day) { are_all_current(kind, day) }

@@ -3,7 +3,7 @@
 import ./basics { Day, KindId, MemberId, last_day }
 import ./commands { Command, Request }
 import ./holds { still_holds }
-import ./items { Inspection }
+import ./items { Inspection, Item }
 import ./kinds { Kind }
 import ./lines { Line, Wait, members_of, same_order }
 import ./records { Records }
@@ -95,8 +95,11 @@ pub spec fn has_missed_pickup(kind: Kind, member: MemberId, today: Day) -> Bool 
 }
 
 pub spec fn may_renew(records: Records, id: KindId, number: Int, member: MemberId) -> Bool {
-  records.kinds.get(id) is some(kind)
-    and kind.stock.items.get(number)?.place is some(:lent(loan))
+  records.kinds.get(id) is some(kind) and is_renewable(records, kind, number, member)
+}
+
+pub spec fn is_renewable(records: Records, kind: Kind, number: Int, member: MemberId) -> Bool {
+  kind.stock.items.get(number)?.place is some(:lent(loan))
     and loan.member == member
     and loan.due < min(records.today + kind.details.loan_days, last_day)
     and records.members.get(member)?.is_suspended != true
@@ -113,8 +116,12 @@ pub spec fn was_sorted(
 ) -> Bool {
   before.item(id, number) is some(item)
     and after.item(id, number) is some(checked)
-    and (checked.place is :repair(_))
-      == (seen.fault is not none or any piece in item.pieces { not seen.found.has(piece) })
+    and is_sorted(item, seen, checked)
+}
+
+pub spec fn is_sorted(item: Item, seen: Inspection, checked: Item) -> Bool {
+  (checked.place is :repair(_))
+    == (seen.fault is not none or any piece in item.pieces { not seen.found.has(piece) })
 }
 
 // A loan stays just as it is until that copy is renewed or taken back.
@@ -133,15 +140,21 @@ pub spec fn no_loan_was_lost(before: Records, after: Records, command: Command) 
 // A copy stays in repair until it's checked over, or leaves the library for good.
 pub spec fn no_repair_was_skipped(before: Records, after: Records, command: Command) -> Bool {
   every id, kind in before.kinds {
-    every number, item in kind.stock.items {
-      if item.place is :repair(repair) and after.item(id, number) is some(later) {
-        match request_for(command, id) {
-          some(:inspect(which, _)) if which == number => true
-          // A piece that's struck off is no longer missing.
-          some(:set_pieces(which, _)) if which == number =>
-            later.place is :repair(kept) and kept.fault == repair.fault
-          else => later.place == item.place
-        }
+    if after.kinds.get(id) is some(later) {
+      has_repairs_after(kind, request_for(command, id), later)
+    }
+  }
+}
+
+pub spec fn has_repairs_after(before: Kind, request: Request?, after: Kind) -> Bool {
+  every number, item in before.stock.items {
+    if item.place is :repair(repair) and after.stock.items.get(number) is some(later) {
+      match request {
+        some(:inspect(which, _)) if which == number => true
+        // A piece that's struck off is no longer missing.
+        some(:set_pieces(which, _)) if which == number =>
+          later.place is :repair(kept) and kept.fault == repair.fault
+        else => later.place == item.place
       }
     }
   }
@@ -151,19 +164,27 @@ pub spec fn no_repair_was_skipped(before: Records, after: Records, command: Comm
 // until that's changed.
 pub spec fn no_copy_was_lost(before: Records, after: Records, command: Command) -> Bool {
   every id, kind in before.kinds {
-    every number, item in kind.stock.items {
-      pieces = after.item(id, number)?.pieces
-      match request_for(command, id) {
-        some(:retire(which)) if which == number => pieces is none
-        some(:set_pieces(which, listed)) if which == number => pieces == listed
-        else => if command == :remove_kind(id) { pieces is none } else { pieces == item.pieces }
-      }
+    match after.kinds.get(id) {
+      some(later) =>
+        command != :remove_kind(id) and has_copies_after(kind, request_for(command, id), later)
+      none => command == :remove_kind(id)
+    }
+  }
+}
+
+pub spec fn has_copies_after(before: Kind, request: Request?, after: Kind) -> Bool {
+  every number, item in before.stock.items {
+    pieces = after.stock.items.get(number)?.pieces
+    match request {
+      some(:retire(which)) if which == number => pieces is none
+      some(:set_pieces(which, listed)) if which == number => pieces == listed
+      else => pieces == item.pieces
     }
   }
 }
 
 // What a command asks of one kind of tool, if anything.
-spec fn request_for(command: Command, id: KindId) -> Request? {
+pub spec fn request_for(command: Command, id: KindId) -> Request? {
   if command is :for_kind(asked, request) and asked == id { request } else { none }
 }
 

@@ -1,0 +1,226 @@
+// Just what a command may change of the facts that decide who's eligible: the date, the members,
+// their pauses and their loans. Without these, the desk could keep its promises by quietly pausing
+// or suspending someone. Only claims use them.
+import ./basics { Day, KindId, MemberId, days_after, last_day }
+import ./commands { Command, Request }
+import ./kinds { Kind }
+import ./lines { Line, same_order }
+import ./next_up
+import ./promises { has_missed_pickup, request_for }
+import ./records { Records }
+import ./stocks { same_loans_and_repairs }
+
+// The date, the pickup period, the members and each tool's details change only as they're told to.
+pub spec fn filed_as_asked(before: Records, after: Records, command: Command) -> Bool {
+  after.today == (if command is :turn_to(day) { day } else { before.today })
+    and after.pickup_days
+      == (if command is :set_pickup_days(days) { days } else { before.pickup_days })
+    and every id: MemberId {
+      match command {
+        :add_member(member) if Int(id) == before.next_id => after.members.get(id) == member
+        :change_member(asked, member) if asked == id => after.members.get(id) == member
+        :remove_member(asked) if asked == id => not after.members.has(id)
+        else => after.members.get(id) == before.members.get(id)
+      }
+    }
+    and every id: KindId {
+      filed = after.kinds.get(id)?.details
+      match command {
+        :add_kind(details, _, _) if Int(id) == before.next_id => filed == details
+        :change_kind(asked, details) if asked == id => filed == details
+        :remove_kind(asked) if asked == id => filed is none
+        else => filed == before.kinds.get(id)?.details
+      }
+    }
+}
+
+// Lending and renewing give a full period from today, taking back ends the loan, and no other
+// command makes one.
+pub spec fn lent_as_asked(before: Records, after: Records, command: Command) -> Bool {
+  every id, kind in after.kinds {
+    if before.kinds.get(id) is some(earlier) {
+      has_loans_after(earlier, request_for(command, id), kind, before.today)
+    } else {
+      every _, item in kind.stock.items { item.place is not :lent(_) }
+    }
+  }
+}
+
+pub spec fn has_loans_after(earlier: Kind, request: Request?, kind: Kind, today: Day) -> Bool {
+  due = min(today + earlier.details.loan_days, last_day)
+  every number, item in kind.stock.items {
+    match request {
+      some(:lend(which, member) | :renew(which, member)) if which == number =>
+        item.place is :lent(loan) and loan.member == member and loan.due == due
+      some(:take_back(which, _, _)) if which == number => item.place is not :lent(_)
+      else => item.place is not :lent(_) or earlier.stock.items.get(number)?.place == item.place
+    }
+  }
+}
+
+// A wait is paused or resumed just when its member asks, misses a pickup, or is due back.
+pub spec fn paused_as_asked(before: Records, after: Records, command: Command) -> Bool {
+  every id, kind in after.kinds {
+    if before.kinds.get(id) is some(earlier) {
+      if command is :turn_to(day) {
+        has_pauses_on(day, earlier, kind.line)
+      } else {
+        has_pauses_after(earlier.line, request_for(command, id), kind.line)
+      }
+    }
+  }
+}
+
+pub spec fn has_pauses_after(earlier: Line, request: Request?, line: Line) -> Bool {
+  every wait in line.waits {
+    match request {
+      some(:pause(who, some(day))) if who == wait.member => wait.pause == :until(day)
+      some(:pause(who, none)) if who == wait.member => wait.pause == :until_resumed
+      some(:join(who) | :resume(who)) if who == wait.member => wait.pause is none
+      else => earlier.waits.any(was => was.member == wait.member and was.pause == wait.pause)
+    }
+  }
+}
+
+pub spec fn has_pauses_on(today: Day, earlier: Kind, line: Line) -> Bool {
+  opaque
+  every i, was in earlier.line.waits {
+    line.waits.get(i) is some(wait)
+      and if has_missed_pickup(earlier, was.member, today) {
+        wait.pause is some(:missed_pickup(_))
+      } else if was.pause is some(:until(day)) and day <= today {
+        wait.pause is none
+      } else {
+        wait.pause == was.pause
+      }
+  }
+}
+
+// A copy that's newly set aside has the full pickup period, and any other keeps its last day.
+pub spec fn has_full_pickups(before: Records, after: Records) -> Bool {
+  every id, kind in after.kinds {
+    if before.kinds.get(id) is some(earlier) {
+      has_new_holds_until(min(after.today + after.pickup_days, last_day), earlier, kind)
+    }
+  }
+}
+
+pub spec fn has_new_holds_until(day: Int, earlier: Kind, kind: Kind) -> Bool {
+  every number, item in kind.stock.items {
+    if item.place is :set_aside(hold) {
+      match earlier.stock.items.get(number)?.place {
+        some(:set_aside(was)) if was.member == hold.member => hold.until == was.until
+        else => hold.until == day
+      }
+    }
+  }
+}
+
+// These lemmas show that settling a line, which turns `kind` into `later`, keeps what a command
+// did.
+pub proof fn loans_are_kept(earlier: Kind, request: Request?, kind: Kind, later: Kind, today: Day) {
+  require has_loans_after(earlier, request, kind, today)
+  require same_loans_and_repairs(later.stock, kind.stock)
+  claim has_loans_after(earlier, request, later, today)
+}
+
+pub proof fn pauses_are_kept(
+  earlier: Line,
+  request: Request?,
+  kind: Kind,
+  later: Line,
+  today: Day,
+) {
+  require has_pauses_after(earlier, request, kind.line) and next_up.is_up_to_date(kind, today)
+  require same_order(later, kind.line) and has_pauses_on(today, kind, later)
+  claim has_pauses_after(earlier, request, later)
+
+  prove every i, wait in later.waits { wait.pause == kind.line.waits[i].pause }
+}
+
+pub proof fn pickups_are_kept(earlier: Kind, kind: Kind, later: Kind, until: Day) {
+  require next_up.has_same_holders(earlier, kind) and has_no_shelved_hold(earlier, kind)
+  require same_loans_and_repairs(later.stock, kind.stock)
+    and has_new_holds_until(until, kind, later)
+  claim has_new_holds_until(until, earlier, later)
+}
+
+// A command that put a held copy back on the shelf would start its days again.
+pub spec fn has_no_shelved_hold(earlier: Kind, kind: Kind) -> Bool {
+  every number, item in earlier.stock.items {
+    if item.place is :set_aside(_) { kind.stock.items.get(number)?.place != :shelf }
+  }
+}
+
+pub proof fn settling_keeps(before: Records, command: Command, between: Records, after: Records) {
+  require lent_as_asked(before, between, command) and is_unsettled(before, between, command)
+  require if command is :turn_to(day) {
+    identical(between.kinds, before.kinds) and between.today == day
+  } else {
+    next_up.is_ready_to_settle(before, between)
+  }
+
+  require after.today == between.today and after.pickup_days == between.pickup_days
+  require every id, later in after.kinds {
+    between.kinds.get(id) is some(kind)
+      and same_order(later.line, kind.line)
+      and same_loans_and_repairs(later.stock, kind.stock)
+      and has_pauses_on(after.today, kind, later.line)
+      and has_new_holds_until(days_after(after.today, after.pickup_days), kind, later)
+  }
+
+  claim lent_as_asked(before, after, command)
+  claim paused_as_asked(before, after, command)
+  claim has_full_pickups(before, after)
+
+  prove every id, later in after.kinds {
+    if before.kinds.has(id) {
+      has_loans_after(before.kinds[id], request_for(command, id), later, before.today)
+    }
+  } by {
+    loans_are_kept(
+      before.kinds[id],
+      request_for(command, id),
+      between.kinds[id],
+      later,
+      before.today,
+    )
+  }
+
+  prove every id, later in after.kinds {
+    if before.kinds.has(id) and command is not :turn_to(_) {
+      has_pauses_after(before.kinds[id].line, request_for(command, id), later.line)
+    }
+  } by {
+    pauses_are_kept(
+      before.kinds[id].line,
+      request_for(command, id),
+      between.kinds[id],
+      later.line,
+      after.today,
+    )
+  }
+
+  prove every id, later in after.kinds {
+    if before.kinds.has(id) {
+      has_new_holds_until(days_after(after.today, after.pickup_days), before.kinds[id], later)
+    }
+  } by {
+    pickups_are_kept(
+      before.kinds[id],
+      between.kinds[id],
+      later,
+      days_after(after.today, after.pickup_days),
+    )
+  }
+}
+
+// What a command has done to pauses and holds, before the lines are settled.
+pub spec fn is_unsettled(before: Records, between: Records, command: Command) -> Bool {
+  every id, kind in between.kinds {
+    if before.kinds.get(id) is some(earlier) {
+      has_pauses_after(earlier.line, request_for(command, id), kind.line)
+        and has_no_shelved_hold(earlier, kind)
+    }
+  }
+}
