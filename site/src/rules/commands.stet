@@ -1,5 +1,6 @@
 // What a volunteer can do at the desk, and the direct effect of each. None of these sets a copy
 // aside, which the desk does for itself afterward.
+import ./allowed
 import ./basics { Day, KindId, MemberId, Period }
 import ./changes
 import ./filing
@@ -46,6 +47,7 @@ pub fn carry_out(edit records: Records, command: Command) {
   proved require promises.has_no_stranger(records)
   proved require every _, kind in records.kinds { promises.has_no_waiting_borrower(kind) }
   claim every _, kind in records.kinds { promises.has_no_waiting_borrower(kind) }
+  claim succeeds == allowed.is_allowed(old records, command)
   claim promises.is_next_id_unused(records)
   claim promises.has_no_stranger(records)
   claim promises.newcomers_have_nothing(old records, records)
@@ -109,6 +111,7 @@ pub fn carry_out(edit records: Records, command: Command) {
 }
 
 fn answer(edit kind: Kind, request: Request, records: Records) {
+  claim succeeds == allowed.may_ask(records, old kind, request)
   claim if succeeds { promises.is_line_after(old kind.line, request, kind.line) }
   claim if succeeds {
     changes.has_loans_after(old kind, request, kind, records.today)

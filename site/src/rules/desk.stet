@@ -1,5 +1,6 @@
 // The library's records, and the promises that they always keep. Every change goes through `apply`.
 import json { Json }
+import ./allowed
 import ./basics { Day, MemberId, days_after }
 import ./changes
 import ./commands { Command }
@@ -29,6 +30,7 @@ pub fn Desk.new(today: Day) -> Desk { Desk { records: Records { today } } }
 pub fn Desk.apply(edit self, command: Command) {
   claim never panics
   claim terminates
+  claim succeeds == allowed.is_allowed(old @records, command)
   claim if fails { identical(self, old self) }
   claim promises.nobody_jumped(old @records, @records)
   claim promises.newcomers_have_nothing(old @records, @records)

@@ -31,7 +31,8 @@ pub fn add_kind(edit records: Records, details: Details, pieces: List<Text>, cou
   id = KindId(unused_id(records))
   check_kind_name(records, id, details.name)
   var kind = Kind { details }
-  for _ in 0..count {
+  for added in 0..count {
+    invariant kind.stock.numbers_left() == Int.max_value() - 1 - added
     invariant every _, item in kind.stock.items { item.place is :shelf }
 
     kind.stock.add(pieces)

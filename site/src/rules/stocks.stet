@@ -62,6 +62,8 @@ spec fn carries_over(from: Stock, to: Stock) -> Bool {
   }
 }
 
+pub spec fn Stock.numbers_left(self) -> Int { Int.max_value() - @next_number }
+
 pub fn Stock.add(edit self, pieces: List<Text>) {
   if @next_number == Int.max_value() { fail Refusal.out_of_numbers }
   @items[@next_number] = Item { pieces }
