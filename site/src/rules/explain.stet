@@ -9,6 +9,8 @@ import ./words
 pub data Explanation { headline: Text, reasons: List<Text> }
 
 pub fn position_of(records: Records, kind: Kind, line: [Position], mine: Position) -> Explanation {
+  require 1 <= mine.place <= line.size
+  claim never panics
   claim (result.headline == "Next up") == (mine.status == :waiting(1))
   claim (result.headline == "Ready to collect") == (mine.status is :ready(_, _))
 

@@ -41,3 +41,10 @@ test "a full log drops its oldest entry" {
   for _ in 0..=max_entries { library.apply(:set_pickup_days(2)) }
   expect library.log.size == 2000 and library.log[0].serial == 2
 }
+
+test "a log that has used the last number doesn't stop the desk" {
+  note = Note { topic: :records, text: "Edited by hand." }
+  var library = Library { desk: Desk(0), log: [Entry { serial: Int.max_value(), day: 0, note }] }
+  library.apply(:set_pickup_days(2))
+  expect library.log.map(entry => entry.serial) == [1, 2] and library.log[0].note == note
+}
