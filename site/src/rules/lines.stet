@@ -20,10 +20,16 @@ pub Line is Json
 
 pub fn Line.new() -> Line { Line { waits: [] } }
 
-pub fn Line.has(self, member: MemberId) -> Bool { @waits.any(wait => wait.member == member) }
+pub fn Line.has(self, member: MemberId) -> Bool {
+  claim result == any wait in @waits { wait.member == member }
+
+  @waits.any(wait => wait.member == member)
+}
 
 // Whether the member is in the line and hasn't paused.
 pub fn Line.has_active(self, member: MemberId) -> Bool {
+  claim result == any wait in @waits { wait.member == member and wait.pause is none }
+
   @waits.any(wait => wait.member == member and wait.pause is none)
 }
 

@@ -18,6 +18,12 @@ pub data Records {
 pub Records is Json
 
 pub fn Records.item(self, kind: KindId, number: Int) -> read Item? {
+  claim if @kinds.has(kind) {
+    result == @kinds[kind].stock.items.get(number)
+  } else {
+    result is none
+  }
+
   (try @kinds.get(kind)).stock.items.get(number)
 }
 
@@ -51,5 +57,7 @@ pub fn Records.cleared(self) -> Set<MemberId> {
 
 // Those in one line who may borrow.
 pub fn Records.cleared_in(self, kind: Kind) -> Set<MemberId> {
+  claim every wait in kind.line.waits { result.has(wait.member) == @may_borrow(wait.member) }
+
   Set.of(kind.line.waits.map(wait => wait.member).filter(member => @may_borrow(member)))
 }

@@ -20,10 +20,14 @@ pub Stock is Json
 pub fn Stock.new() -> Stock { Stock { items: Map(), next_number: 1 } }
 
 pub fn Stock.has_hold_for(self, member: MemberId) -> Bool {
+  claim result == any _, item in @items { item.place is :set_aside(hold) and hold.member == member }
+
   @items.any((_, item) => item.place.holder() == member)
 }
 
 pub fn Stock.is_lent_to(self, member: MemberId) -> Bool {
+  claim result == any _, item in @items { item.place is :lent(loan) and loan.member == member }
+
   @items.any((_, item) => item.place.borrower() == member)
 }
 
