@@ -118,27 +118,13 @@ pub spec fn has_new_holds_until(day: Int, earlier: Kind, kind: Kind) -> Bool {
 
 // These lemmas show that settling a line, which turns `kind` into `later`, keeps what a command
 // did.
-pub proof fn loans_are_kept(earlier: Kind, request: Request?, kind: Kind, later: Kind, today: Day) {
+proof fn loans_are_kept(earlier: Kind, request: Request?, kind: Kind, later: Kind, today: Day) {
   require has_loans_after(earlier, request, kind, today)
   require same_loans_and_repairs(later.stock, kind.stock)
   claim has_loans_after(earlier, request, later, today)
 }
 
-pub proof fn pauses_are_kept(
-  earlier: Line,
-  request: Request?,
-  kind: Kind,
-  later: Line,
-  today: Day,
-) {
-  require has_pauses_after(earlier, request, kind.line) and next_up.is_up_to_date(kind, today)
-  require same_order(later, kind.line) and has_pauses_on(today, kind, later)
-  claim has_pauses_after(earlier, request, later)
-
-  prove every i, wait in later.waits { wait.pause == kind.line.waits[i].pause }
-}
-
-pub proof fn pickups_are_kept(earlier: Kind, kind: Kind, later: Kind, until: Day) {
+proof fn pickups_are_kept(earlier: Kind, kind: Kind, later: Kind, until: Day) {
   require next_up.has_same_holders(earlier, kind) and has_no_shelved_hold(earlier, kind)
   require same_loans_and_repairs(later.stock, kind.stock)
     and has_new_holds_until(until, kind, later)
@@ -184,20 +170,6 @@ pub proof fn settling_keeps(before: Records, command: Command, between: Records,
       between.kinds[id],
       later,
       before.today,
-    )
-  }
-
-  prove every id, later in after.kinds {
-    if before.kinds.has(id) and command is not :turn_to(_) {
-      has_pauses_after(before.kinds[id].line, request_for(command, id), later.line)
-    }
-  } by {
-    pauses_are_kept(
-      before.kinds[id].line,
-      request_for(command, id),
-      between.kinds[id],
-      later.line,
-      after.today,
     )
   }
 

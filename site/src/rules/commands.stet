@@ -39,6 +39,7 @@ pub type Request =
   | set_pieces(number: Int, pieces: List<Text>)
   | retire(number: Int)
 
+// The claims here and on `answer` are steps toward those on `Desk.apply`.
 pub fn carry_out(edit records: Records, command: Command) {
   proved require promises.is_next_id_unused(records)
   proved require every _, kind in records.kinds { holds.are_all_current(kind, records.today) }
