@@ -173,6 +173,7 @@ fn expect_same(desk: Desk, model: Model) {
   }
 
   for id, kind in desk.records.kinds {
+    expect kind.stock.items.size == model.tools.count(tool => tool.kind == id)
     tickets = model.tickets.filter(ticket => ticket.kind == id)
     expect kind.line.waits.map(wait => (wait.member, wait.pause is none))
       == tickets.map(ticket => (ticket.member, ticket.back_on <= model.today))
