@@ -143,6 +143,8 @@ fn answer(edit kind: Kind, request: Request, records: Records) {
     if item.place is :set_aside(hold) and (old kind).line.has_active(hold.member) {
       promises.concerns(request, number, hold.member) or holds.still_holds(kind, number, hold)
     }
+  } by {
+    cases request
   }
 
   claim every number, item in old kind.stock.items {
@@ -165,7 +167,10 @@ fn answer(edit kind: Kind, request: Request, records: Records) {
   today = records.today
   match request {
     :join(member) => kind.line.join(member, today)
-    :leave(member) => kind.line.leave(member)
+    :leave(member) => {
+      kind.line.leave(member)
+      proof next_up.leaving_keeps_next(records, old kind, kind, member)
+    }
     :pause(member, some(day)) => kind.line.set_pause(member, :until(day))
     :pause(member, none) => kind.line.set_pause(member, :until_resumed)
     :resume(member) => kind.line.set_pause(member, none)

@@ -55,12 +55,21 @@ pub fn Line.join(edit self, member: MemberId, today: Day) {
 
 pub fn Line.leave(edit self, member: MemberId) {
   claim @waits == (old @waits).filter(wait => wait.member != member)
+  claim members_of(self) == members_of(old self).filter(other => other != member)
+  claim every other: MemberId {
+    other == member or @has_active(other) == (old self).has_active(other)
+  }
 
   @waits.retain(wait => wait.member != member)
 }
 
 // Pauses the member's wait, or resumes it if `pause` is none. Everyone keeps their place.
 pub fn Line.set_pause(edit self, member: MemberId, pause: Pause?) {
+  claim every other: MemberId {
+    other == member or @has_active(other) == (old self).has_active(other)
+  }
+
+  claim members_of(self) == members_of(old self)
   claim same_order(self, old self)
   claim every i, wait in old @waits {
     @waits[i].pause == if wait.member == member { pause } else { wait.pause }

@@ -119,6 +119,17 @@ pub proof fn settling_serves(records: Records, cleared: Set<MemberId>, kind: Kin
   claim gives_to_next(records, kind, later)
 }
 
+// Someone who frees a copy by leaving had it set aside, and so wasn't next.
+pub proof fn leaving_keeps_next(records: Records, earlier: Kind, kind: Kind, leaver: MemberId) {
+  require identical(kind.stock, earlier.stock)
+  require kind.line.waits == earlier.line.waits.filter(wait => wait.member != leaver)
+  claim if has_no_free_copy(earlier) { stays_next(records, earlier, records, kind) }
+
+  prove every member: MemberId {
+    if member != leaver and is_next(records, earlier, member) { is_next(records, kind, member) }
+  }
+}
+
 // A command for one tool can only change the standing of its borrowers, who aren't in its line.
 pub proof fn standing_is_kept(before: Records, earlier: Kind, after: Records, kind: Kind) {
   require every wait in kind.line.waits {

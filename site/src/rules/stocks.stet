@@ -87,6 +87,10 @@ pub fn Stock.set_pieces(edit self, number: Int, pieces: List<Text>) {
 }
 
 pub fn Stock.mark_told(edit self, member: MemberId, is_told: Bool) {
+  claim every number, item in old @items {
+    item.place.holder() == member or @items.get(number) == item
+  }
+
   number = @number_held_for(member) else return
   if edit @items[number].place is :set_aside(hold) { hold.is_told = is_told }
 }
