@@ -53,3 +53,14 @@ test "two volunteers can't both check in the same copy" {
   first.click("Put it on the shelf")
   expect second.is_visible("This copy has been dealt with in another tab.")
 }
+
+test "a check that was left open doesn't erase a fault that's been reported since" {
+  (first, second) = (open_tab("/"), open_tab("/"))
+  for tab in [first, second] { tab.click("Check over Cordless drill #3") }
+  second.click("Something is wrong with it")
+  second.type("What's wrong?", "Smokes")
+  second.click("Send for repair")
+  for target in ["Charger", "Set it aside"] { first.click(target) }
+  expect rows(second, ".at-repair")[0]
+    == "Cordless drill #3: Missing: Charger · Smokes · in repair since Sat, Feb 27"
+}
