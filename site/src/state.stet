@@ -5,6 +5,7 @@ import storage
 import extra/undo
 import ./rules/basics { Day }
 import ./rules/commands { Command }
+import ./rules/conflicts
 import ./rules/desk { Desk }
 import ./rules/library { Library }
 import ./rules/logbook { Note }
@@ -40,10 +41,20 @@ pub live can_undo = @history.can_undo()
 pub live member_ids = by_name(@records.members.map((id, member) => (id, member.name)))
 pub live kind_ids = by_name(@records.kinds.map((id, kind) => (id, kind.details.name)))
 
-pub fn apply(command: Command) -> List<Note> {
+// If the command comes from a form, `seen` has the records that it was filled from.
+pub fn apply(command: Command, seen: Records? = none) -> List<Note> {
   // The computer may have slept through midnight.
   overnight = catch_up()
-  step(it => it.library.apply(command)) + overnight
+  notes = step(it => {
+    if seen is some(earlier)
+        and conflicts.is_out_of_date(command, earlier, it.library.desk.records) {
+      fail Refusal.changed_meanwhile
+    }
+
+    it.library.apply(command)
+  })
+
+  notes + overnight
 }
 
 // Tries a command on a copy of the desk, so that a dialog can say what it would do.

@@ -1,6 +1,7 @@
 // Every reason that the desk can have for saying no.
 pub table Refusal      | message: Str {
   gone                 | "That record isn't there any more."
+  changed_meanwhile    | "This was changed in another tab. Cancel, and open it again."
   name_blank           | "Enter a name."
   name_taken           | "That name is already in use."
   not_in_good_standing | "They can't borrow while they're suspended or have something overdue."

@@ -5,6 +5,7 @@ import ../counter
 import ../rules/agenda { ItemId }
 import ../rules/basics { KindId, MemberId }
 import ../rules/commands { Command }
+import ../rules/records { Records }
 import ../state
 import ./check_in { CheckIn }
 import ./finder { Finder }
@@ -28,10 +29,12 @@ pub type Form =
   | finder
 
 var current: Form? = none
+var records_at_opening: Records? = none
 var problem = ""
 
 pub fn open(form: Form) {
   @current = form
+  @records_at_opening = state.records
   @problem = ""
 }
 
@@ -39,7 +42,7 @@ pub fn close() { @current = none }
 
 // Closes the dialog if the desk accepts the command, and otherwise shows why it didn't.
 pub fn submit(command: Command) -> ignorable Bool {
-  notes = state.apply(command) catch refusal {
+  notes = state.apply(command, seen: @records_at_opening) catch refusal {
     @problem = refusal.message
     return false
   }

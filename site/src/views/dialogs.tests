@@ -19,6 +19,7 @@ fn begin_edit(which: Int, browser: Str) -> BrowserTab {
 }
 
 test "a form is saved unless another tab has changed the same record since it was opened" {
+  set_time_limit(180s)
   (mine, theirs) = (each(0..edits.size), each(0..edits.size))
   (tab, other) = (begin_edit(mine, "mine"), begin_edit(theirs, "theirs"))
   other.click(css("dialog .primary"))

@@ -1,0 +1,21 @@
+// A form is filled from the records as it opens, and saves all of its fields. So it would erase
+// whatever another tab had changed in them meanwhile.
+import ./commands { Command }
+import ./records { Records }
+
+// Whether a command would replace something that has changed since the records were `seen`. Every
+// case is named, so that a new one has to be decided on.
+pub fn is_out_of_date(command: Command, seen: Records, now: Records) -> Bool {
+  match command {
+    :change_member(id, _) | :remove_member(id) => seen.members.get(id) != now.members.get(id)
+    :change_kind(id, _) | :remove_kind(id) =>
+      seen.kinds.get(id)?.details != now.kinds.get(id)?.details
+    :for_kind(id, request) => match request {
+      :set_pieces(number, _) => seen.item(id, number)?.pieces != now.item(id, number)?.pieces
+      :inspect(number, _) => seen.item(id, number)?.last_seen() != now.item(id, number)?.last_seen()
+      :join(_) | :leave(_) | :pause(_, _) | :resume(_) | :mark_told(_, _) => false
+      :lend(_, _) | :renew(_, _) | :take_back(_, _, _) | :add_item(_) | :retire(_) => false
+    }
+    :turn_to(_) | :set_pickup_days(_) | :add_member(_) | :add_kind(_, _, _) => false
+  }
+}
