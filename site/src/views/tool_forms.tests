@@ -1,5 +1,5 @@
 import test_tabs { css, open_tab }
-import ./helpers { drill_page, mower_page, rows }
+import ./helpers { drill_page, mower_page, rows, verdict }
 
 with test_tabs
 
@@ -71,4 +71,15 @@ test "a new loan period leaves the loans that are out as they were" {
   tab.click("Save")
   expect tab.is_visible("5 in line · lent for 2 days at a time")
   expect tab.texts(css(".copies .place")) == before
+}
+
+test "a missing piece is still missing once it's been renamed" {
+  tab = open_tab(drill_page)
+  for target in ["More for Cordless drill #3", "Change its pieces", "Remove: Charger"] {
+    tab.click(target)
+  }
+
+  tab.type("Loose pieces", "Fast charger")
+  for target in ["Save", "Check over Cordless drill #3"] { tab.click(target) }
+  expect verdict(tab) == ["To the repair bench", "Missing: Fast charger"]
 }
