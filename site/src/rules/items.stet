@@ -40,6 +40,11 @@ pub fn Item.place_after(self, inspection: Inspection, today: Day) -> Place {
 
 // What's known of a copy before it's checked. Nothing counts as found on one that has been out.
 pub fn Item.last_seen(self) -> Inspection {
+  claim if @place is :lent(_) { result.found.is_empty() }
+  claim if @place is :repair(repair) {
+    result.fault == repair.fault and every piece in repair.missing { not result.found.has(piece) }
+  }
+
   match @place {
     :shelf | :set_aside(_) => Inspection { found: @pieces }
     :lent(_) => Inspection { found: [] }

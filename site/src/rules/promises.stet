@@ -107,6 +107,7 @@ pub spec fn is_renewable(records: Records, kind: Kind, number: Int, member: Memb
 }
 
 // A copy that's been checked over is in repair just when it has a fault or a piece wasn't found.
+// Its note then has that fault and those pieces.
 pub spec fn was_sorted(
   before: Records,
   after: Records,
@@ -120,8 +121,11 @@ pub spec fn was_sorted(
 }
 
 pub spec fn is_sorted(item: Item, seen: Inspection, checked: Item) -> Bool {
-  (checked.place is :repair(_))
-    == (seen.fault is not none or any piece in item.pieces { not seen.found.has(piece) })
+  is_sound = seen.fault is none and every piece in item.pieces { seen.found.has(piece) }
+  :repair(repair) = checked.place else return is_sound
+  not is_sound and repair.fault == seen.fault and every piece: Text {
+    repair.missing.has(piece) == (item.pieces.has(piece) and not seen.found.has(piece))
+  }
 }
 
 // A loan stays just as it is until that copy is renewed or taken back.
@@ -151,9 +155,13 @@ pub spec fn has_repairs_after(before: Kind, request: Request?, after: Kind) -> B
     if item.place is :repair(repair) and after.stock.items.get(number) is some(later) {
       match request {
         some(:inspect(which, _)) if which == number => true
-        // A piece that's struck off is no longer missing.
-        some(:set_pieces(which, _)) if which == number =>
-          later.place is :repair(kept) and kept.fault == repair.fault
+        // Listing a piece doesn't find it.
+        some(:set_pieces(which, listed)) if which == number => later.place is :repair(kept)
+          and kept.fault == repair.fault
+          and every piece: Text {
+            was_found = item.pieces.has(piece) and not repair.missing.has(piece)
+            kept.missing.has(piece) == (listed.has(piece) and not was_found)
+          }
         else => later.place == item.place
       }
     }
