@@ -183,6 +183,12 @@ fn answer(edit kind: Kind, request: Request, records: Records) {
     :set_pieces(number, pieces) => kind.stock.set_pieces(number, pieces)
     :retire(number) => kind.stock.retire(number)
   }
+
+  prove if next_up.has_no_free_copy(old kind) and request is not :leave(_) {
+    next_up.stays_next(records, old kind, records, kind)
+  } by {
+    next_up.same_needs_keep_next(records, old kind, kind)
+  }
 }
 
 // What stands in the way of the member who's asking. Where the copy is may still refuse them.

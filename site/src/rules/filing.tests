@@ -34,8 +34,10 @@ test "a suspended member is passed over, and can't renew" {
   expect ask(edit desk, ladder, [:renew(1, bo)]) fails :suspended
 }
 
-test "a piece that's struck off is no longer missing, but the copy still needs checking" {
+test "a piece is missing from when it's listed until it's struck off, and the copy stays in repair" {
   var desk = busy_desk()
   ask(edit desk, drill, [:take_back(1, ann, Inspection { found: [] }), :set_pieces(1, ["Cord"])])
+  expect place_of(desk, drill, 1) == :repair(Repair { since: 0, missing: ["Cord"], fault: none })
+  ask(edit desk, drill, [:set_pieces(1, [])])
   expect place_of(desk, drill, 1) == :repair(Repair { since: 0, missing: [], fault: none })
 }

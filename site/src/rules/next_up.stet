@@ -3,7 +3,7 @@ import ./basics { Day, MemberId }
 import ./holds
 import ./kinds { Kind }
 import ./lines { same_order }
-import ./promises { has_no_stale_pause, is_next_up }
+import ./promises { goes_without, has_no_stale_pause, is_next_up }
 import ./records { Records }
 import ./stocks { same_loans_and_repairs }
 
@@ -128,6 +128,20 @@ pub proof fn leaving_keeps_next(records: Records, earlier: Kind, kind: Kind, lea
   prove every member: MemberId {
     if member != leaver and is_next(records, earlier, member) { is_next(records, kind, member) }
   }
+}
+
+// If one copy is freed while nobody moves, and the same people go without, the same member is next.
+pub proof fn same_needs_keep_next(records: Records, earlier: Kind, kind: Kind) {
+  require has_no_free_copy(kind) or same_order(kind.line, earlier.line)
+  require every number, _ in kind.stock.items {
+    if is_free(kind, number) { is_only_free_copy(kind, number) }
+  }
+
+  require has_no_free_copy(kind) or every i, wait in earlier.line.waits {
+    goes_without(records, kind, kind.line.waits[i]) == goes_without(records, earlier, wait)
+  }
+
+  claim stays_next(records, earlier, records, kind)
 }
 
 // A command for one tool can only change the standing of its borrowers, who aren't in its line.

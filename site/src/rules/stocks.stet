@@ -82,8 +82,12 @@ pub fn Stock.retire(edit self, number: Int) {
 
 pub fn Stock.set_pieces(edit self, number: Int, pieces: List<Text>) {
   edit item = @items.get(number) else fail Refusal.gone
+  found = item.last_seen().found
+  if edit item.place is :repair(repair) {
+    repair.missing = pieces.filter(piece => not found.has(piece))
+  }
+
   item.pieces = pieces
-  if edit item.place is :repair(repair) { repair.missing.retain(piece => pieces.has(piece)) }
 }
 
 pub fn Stock.mark_told(edit self, member: MemberId, is_told: Bool) {
