@@ -36,6 +36,14 @@ test "the log says why a copy went for repair" {
     == ["Ann returned Drill #1, which is in repair (Missing: Battery · Smokes)."]
 }
 
+test "the log doesn't say that a member was told of a copy that had already passed on" {
+  var library = Library { desk: busy_desk() }
+  library.apply(:for_kind(drill, :take_back(1, ann, complete())))
+  library.apply(:turn_to(4))
+  _ = library.apply(:for_kind(drill, :mark_told(bo, true))) catch _ {}
+  expect library.log.last()?.note.text != "Bo was told that Drill is ready."
+}
+
 test "a full log drops its oldest entry" {
   var library = Library { desk: Desk(0) }
   for _ in 0..=max_entries { library.apply(:set_pickup_days(2)) }
