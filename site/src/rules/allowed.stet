@@ -42,7 +42,7 @@ pub spec fn may_ask(records: Records, kind: Kind, request: Request) -> Bool {
       items.get(number)?.place is some(:lent(loan)) and loan.member == member
     :inspect(number, _) | :retire(number) =>
       items.get(number) is some(item) and item.place is not :lent(_)
-    :mark_told(_, _) => true
+    :mark_told(member, _) => kind.stock.has_hold_for(member)
     :add_item(_) => kind.stock.numbers_left() > 0
     :set_pieces(number, _) => items.has(number)
   }

@@ -91,6 +91,12 @@ pub fn Stock.set_pieces(edit self, number: Int, pieces: List<Text>) {
 }
 
 pub fn Stock.mark_told(edit self, member: MemberId, is_told: Bool) {
+  claim if succeeds {
+    any _, item in @items {
+      item.place is :set_aside(hold) and hold.member == member and hold.is_told == is_told
+    }
+  }
+
   claim every number, item in old @items {
     item.place.holder() == member or @items.get(number) == item
   }
