@@ -40,7 +40,7 @@ test "the log doesn't say that a member was told of a copy that had already pass
   var library = Library { desk: busy_desk() }
   library.apply(:for_kind(drill, :take_back(1, ann, complete())))
   library.apply(:turn_to(4))
-  _ = library.apply(:for_kind(drill, :mark_told(bo, true))) catch _ {}
+  expect library.apply(:for_kind(drill, :mark_told(bo, true))) fails :not_set_aside
   expect library.log.last()?.note.text != "Bo was told that Drill is ready."
 }
 

@@ -101,7 +101,7 @@ pub fn Stock.mark_told(edit self, member: MemberId, is_told: Bool) {
     item.place.holder() == member or @items.get(number) == item
   }
 
-  number = @number_held_for(member) else return
+  number = @number_held_for(member) else fail Refusal.not_set_aside
   if edit @items[number].place is :set_aside(hold) { hold.is_told = is_told }
 }
 
