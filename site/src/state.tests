@@ -1,4 +1,4 @@
-import test_tabs { css, open_blank_tab, open_tab, wait }
+import test_tabs { BrowserTab, css, open_blank_tab, open_tab, wait }
 import ./views/helpers { rows }
 
 with test_tabs
@@ -26,6 +26,23 @@ test "a press just after midnight is judged by the new day, before the screen ha
   expect rows(tab, ".at-aside").has(for_rosa)
   tab.click("Hand over Pressure washer #1")
   expect rows(tab, ".at-aside").has(for_amira)
+}
+
+// Takes a step on Monday, and waits until ten seconds past midnight. The page still shows Monday.
+fn after_midnight(step: Str) -> BrowserTab {
+  tab = open_tab("/")
+  wait(30s)
+  tab.reload()
+  tab.click(step)
+  wait(15h - 20s)
+  expect tab.texts(css("h1")) == ["Monday, March 1"]
+  tab
+}
+
+test "Undo just after midnight doesn't turn yesterday's loan into a missed pickup" {
+  tab = after_midnight("Hand over Pressure washer #1")
+  tab.click("Undo")
+  expect rows(tab, ".at-lent").has("Pressure washer #1: With Rosa Delgado · due Fri, Mar 5")
 }
 
 test "a tool also passes on while the page is closed" {
