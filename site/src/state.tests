@@ -45,6 +45,14 @@ test "Undo just after midnight doesn't turn yesterday's loan into a missed picku
   expect rows(tab, ".at-lent").has("Pressure washer #1: With Rosa Delgado · due Fri, Mar 5")
 }
 
+test "whatever is pressed first after midnight, the volunteer hears what passed on overnight" {
+  tab = after_midnight("Told about Step ladder #1")
+
+  // The first of these is accepted, and the second refused.
+  tab.click(each("Hand over Step ladder #1", "Hand over Pressure washer #1", "Undo", "Skip a day"))
+  expect tab.has_text(css(".toast"), "Pressure washer #1 is set aside for Amira Haddad until Fri")
+}
+
 test "a tool also passes on while the page is closed" {
   tab = open_tab("/")
   tab.click("Told about Step ladder #1")
