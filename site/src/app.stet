@@ -1,5 +1,6 @@
 // The rules are in rules/, the saved library is in state.stet, and each screen is in views/.
 import calls { CallError }
+import ./state
 import ./views/history
 import ./views/layout { Layout }
 import ./views/member_page
@@ -8,6 +9,10 @@ import ./views/pegboard
 import ./views/settings
 import ./views/today
 import ./views/tool_page
+
+// The computer may have slept through midnight, so the desk catches up before it heeds a press.
+claim before state.apply(_, _) { state.catch_up called }
+claim before state.undo_step() { state.catch_up called }
 
 view NotFound(error: CallError) at else in Layout {
   <title>"Not found · Lending Desk"</title>

@@ -3,37 +3,45 @@ import widgets/toasts
 import ./rules/basics { KindId }
 import ./rules/commands { Command, Request }
 import ./rules/logbook { Note }
+import ./rules/records { Records }
 import ./state
 
-// Returns false if the desk refused.
-pub fn run(command: Command) -> ignorable Bool {
-  notes = state.apply(command) catch refusal {
-    toasts.show(refusal.message, kind: :error)
-    return false
-  }
-
-  announce(notes)
-  true
+// Fails if the desk refuses. `seen` has the records that a form was filled from.
+pub fn attempt(command: Command, seen: Records? = none) {
+  catch_up()
+  announce(state.apply(command, seen))
 }
 
-pub fn ask(kind: KindId, request: Request) -> ignorable Bool { run(:for_kind(kind, request)) }
+pub fn run(command: Command) {
+  attempt(command) catch refusal { toasts.show(refusal.message, kind: :error) }
+}
 
-pub fn announce(notes: [Note]) {
+pub fn ask(kind: KindId, request: Request) { run(:for_kind(kind, request)) }
+
+pub fn undo() {
+  catch_up()
+  if state.undo_step() is some(note) { toasts.show("Undone: {note.text}") }
+}
+
+pub fn skip_day() {
+  catch_up()
+  announce(state.skip_day())
+}
+
+fn catch_up() { announce(state.catch_up()) }
+
+fn announce(notes: [Note]) {
   if notes.is_empty() { return }
   shown = notes[..min(notes.size, 3)]
   rest = if shown.size < notes.size { " The logbook has the rest." } else { "" }
   toasts.show(shown.map(note => note.text).join(" ") + rest, duration: 4s * shown.size)
 }
 
-pub fn undo() {
-  if state.undo_step() is some(note) { toasts.show("Undone: {note.text}") }
-}
-
 task follow_calendar {
   restart on state.is_practice
 
   loop {
-    announce(state.catch_up())
+    catch_up()
     await sleep(1m)
   }
 }

@@ -42,10 +42,8 @@ pub live member_ids = by_name(@records.members.map((id, member) => (id, member.n
 pub live kind_ids = by_name(@records.kinds.map((id, kind) => (id, kind.details.name)))
 
 // If the command comes from a form, `seen` has the records that it was filled from.
-pub fn apply(command: Command, seen: Records? = none) -> List<Note> {
-  // The computer may have slept through midnight.
-  overnight = catch_up()
-  notes = step(it => {
+pub fn apply(command: Command, seen: Records?) -> List<Note> {
+  step(it => {
     if seen is some(earlier)
         and conflicts.is_out_of_date(command, earlier, it.library.desk.records) {
       fail Refusal.changed_meanwhile
@@ -53,8 +51,6 @@ pub fn apply(command: Command, seen: Records? = none) -> List<Note> {
 
     it.library.apply(command)
   })
-
-  notes + overnight
 }
 
 // Tries a command on a copy of the desk, so that a dialog can say what it would do.

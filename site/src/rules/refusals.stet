@@ -7,7 +7,7 @@ pub table Refusal      | message: Str {
   not_in_good_standing | "They can't borrow while they're suspended or have something overdue."
   suspended            | "Their membership is suspended."
   not_available        | "That copy isn't free for them to take."
-  not_set_aside | "That copy isn't set aside for them any more."
+  not_set_aside        | "That copy isn't set aside for them any more."
   not_lent             | "That copy isn't on loan to them."
   not_in_library       | "That copy is out on loan."
   others_waiting       | "That would leave an eligible member waiting without a copy."

@@ -42,12 +42,11 @@ pub fn close() { @current = none }
 
 // Closes the dialog if the desk accepts the command, and otherwise shows why it didn't.
 pub fn submit(command: Command) -> ignorable Bool {
-  notes = state.apply(command, seen: @records_at_opening) catch refusal {
+  counter.attempt(command, seen: @records_at_opening) catch refusal {
     @problem = refusal.message
     return false
   }
 
-  counter.announce(notes)
   close()
   true
 }

@@ -75,7 +75,7 @@ view PracticeBar() {
         "You're {words.days(state.days_skipped)} ahead of the calendar."
       }
     </p>
-    <button class="small" on.click={counter.announce(state.skip_day())}>
+    <button class="small" on.click={counter.skip_day()}>
       <Icon name={icons.fast_forward}/>"Skip a day"
     </button>
     <button class="small" on.click={switch_library()}>"Open my own library"</button>
