@@ -1,5 +1,5 @@
 import test_tabs { BrowserTab, css, open_blank_tab, open_tab, wait }
-import ./views/helpers { rows }
+import ./views/helpers { pick, rows }
 
 with test_tabs
 
@@ -96,4 +96,13 @@ test "days skipped in practice don't reach the real library" {
   tab.click("Open my own library")
   expect tab.texts(css("h1")) == ["Monday, March 1"]
   expect tab.is_disabled("Undo") and not tab.is_visible("Skip a day")
+}
+
+test "someone who's practicing isn't moved to the real library by another tab" {
+  (trainee, desk) = (open_tab("/members"), open_tab("/"))
+  desk.click("Open my own library")
+  trainee.click("Add a member")
+  pick(trainee, "Full name", "Mickey Mouse")
+  expect trainee.is_visible("Mickey Mouse became a member.")
+  expect desk.stored(:unsent, "library") is none
 }
