@@ -106,3 +106,27 @@ test "someone who's practicing isn't moved to the real library by another tab" {
   expect trainee.is_visible("Mickey Mouse became a member.")
   expect desk.stored(:unsent, "library") is none
 }
+
+test "a tab keeps its library, its form and its Undo while another works in the other library" {
+  tab = open_tab("/")
+  is_own = each(false, true)
+  if is_own { tab.click("Open my own library") }
+  for target in ["Members", "Add a member"] { tab.click(target) }
+  pick(tab, "Full name", "Abe")
+  tab.click("Add a member")
+  tab.type("Full name", "Ada")
+
+  other = open_tab("/settings")
+  other.click(if is_own { "Open the practice library" } else { "Open my own library" })
+  for target in ["Members", "Add a member"] { other.click(target) }
+  pick(other, "Full name", "Aaron")
+
+  expect tab.count(css("dialog")) == 1 and tab.value("Full name") == "Ada"
+  tab.click("Cancel")
+  expect tab.is_enabled("Undo")
+  tab.reload()
+  expect tab.texts(css("tbody .name"))[0] == "Abe"
+
+  // A new tab opens the library that was chosen last.
+  expect open_tab("/members").texts(css("tbody .name"))[0] == "Aaron"
+}
