@@ -23,10 +23,20 @@ var first_own = Saved { library: Library { desk: Desk(calendar_day()) } }
 var first_practice = new_practice()
 var history = undo.History<Saved>.new(max_steps: 30)
 
-// Undo is forgotten when another tab saves, since it would erase that tab's work.
-live own = storage.slot("library", @first_own, area: :unsent, on.outside_change: @history.clear())
-live practice = storage.slot("practice", @first_practice, on.outside_change: @history.clear())
-live mode = storage.slot("is_practice", true, area: :unsent, on.outside_change: @history.clear())
+// Undo is forgotten when another tab saves the open library, since it would erase that tab's work.
+live own = storage.slot(
+  "library",
+  @first_own,
+  area: :unsent,
+  on.outside_change: if not @is_practice { @history.clear() },
+)
+
+live practice =
+  storage.slot("practice", @first_practice, on.outside_change: if @is_practice { @history.clear() })
+
+// A new tab opens the library that was chosen last, and from then on makes its own choice.
+live last_mode = storage.slot("is_practice", true, area: :unsent)
+live mode = storage.slot("tab_is_practice", @last_mode.value, area: :tab)
 live saved = if @is_practice { @practice.value } else { @own.value }
 
 pub live is_practice = @mode.value
@@ -40,6 +50,8 @@ pub live can_undo = @history.can_undo()
 // These are in the order of their names.
 pub live member_ids = by_name(@records.members.map((id, member) => (id, member.name)))
 pub live kind_ids = by_name(@records.kinds.map((id, kind) => (id, kind.details.name)))
+
+task keep_first_mode { @mode.set(@mode.value) }
 
 // If the command comes from a form, `seen` has the records that it was filled from.
 pub fn apply(command: Command, seen: Records?) -> List<Note> {
@@ -93,6 +105,7 @@ pub fn undo_step() -> Note? {
 
 pub fn set_practice(is_on: Bool) {
   @mode.set(is_on)
+  @last_mode.set(is_on)
   @history.clear()
 }
 
