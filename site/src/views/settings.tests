@@ -54,11 +54,24 @@ test "neither a wrong file nor practice touches the real library" {
   expect before is not none and tab.stored(:unsent, "library") == before
 }
 
-test "a damaged library is reported, and can be downloaded as it is" {
+fn damaged_library() -> BrowserTab {
   tab = own_library()
   tab.store(:unsent, "library", "damaged")
   tab.reload()
+  tab
+}
+
+test "a damaged library is reported, and can be downloaded as it is" {
+  tab = damaged_library()
   tab.click("Download the damaged records")
+  expect tab.downloads()[0].text() == "damaged"
+}
+
+test "a damaged library can still be downloaded after someone has begun to set up the empty one" {
+  tab = damaged_library()
+  for target in ["Today", "Add a member"] { tab.click(target) }
+  pick(tab, "Full name", "Abe")
+  for target in ["Settings", "Download the damaged records"] { tab.click(target) }
   expect tab.downloads()[0].text() == "damaged"
 }
 
