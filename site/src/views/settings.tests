@@ -75,6 +75,26 @@ test "a damaged library can still be downloaded after someone has begun to set u
   expect tab.downloads()[0].text() == "damaged"
 }
 
+test "damaged records stay within reach, whatever is saved in their place" {
+  sound = own_library()
+  expect not sound.is_visible("Download the damaged records")
+  backup = sound.stored(:unsent, "library") else panic("nothing was saved")
+  sound.store(:unsent, "library", "damaged")
+  tab = open_tab("/settings")
+  match each("a command", "a backup", "a new day") {
+    "a command" => pick(tab, "Days to collect", "5")
+    "a backup" => {
+      choose_backup(tab, backup)
+      for target in ["Replace it", "Settings"] { tab.click(target) }
+    }
+    else => wait(24h)
+  }
+
+  if each(false, true) { tab.reload() }
+  tab.click("Download the damaged records")
+  expect tab.downloads()[0].text() == "damaged"
+}
+
 test "records with a loan to an unknown member are neither restored nor opened" {
   tab = own_library()
   sound = tab.stored(:unsent, "library") else panic("nothing was saved")
