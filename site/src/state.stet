@@ -116,8 +116,13 @@ pub fn reset_practice() {
 
 // The real library as text, whichever library is open.
 pub fn backup() -> Text {
-  if @is_damaged and Storage.get(:unsent, "library") is some(text) { return text }
+  if @is_damaged and damaged_records() is some(text) { return text }
   json.encode(@own.value)
+}
+
+// The latest records that couldn't be read. The slot puts them aside when it saves over them.
+pub fn damaged_records() -> Text? {
+  Storage.get(:unsent, if @is_damaged { "library" } else { "library.unread" })
 }
 
 pub fn read_backup(text: Str) -> Library? { json.try_decode<Saved>(text)?.library }

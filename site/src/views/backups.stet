@@ -26,7 +26,7 @@ pub view Backups() {
       "Your own library is kept only in this browser. Download a backup after each shift."
     </p>
     <div class="row">
-      <button on.click={download_backup()}>"Download a backup"</button>
+      <button on.click={download("lending-desk", state.backup())}>"Download a backup"</button>
       <FileButton
         accept=".json"
         multiple={false}
@@ -35,16 +35,30 @@ pub view Backups() {
         "Restore a backup"
       </FileButton>
     </div>
+    // Otherwise the frame is already offering them.
+    if state.is_practice or not state.is_damaged { <DamagedRecords/> }
   </section>
   if @offered is some(library) {
     <RestoreQuestion library={library} on.close={@offered = none}/>
   }
 }
 
-pub fn download_backup() {
-  Files.download(
-    File([state.backup()], "lending-desk-{words.date(state.calendar_day(), "%F")}.json")
-  )
+view DamagedRecords() {
+  var are_kept = state.damaged_records() is not none
+
+  if not @are_kept { return }
+  <p class="muted">
+    "This browser has records that couldn't be read. "
+    <button class="link" on.click={download_damaged()}>"Download the damaged records"</button>
+  </p>
+}
+
+pub fn download_damaged() {
+  if state.damaged_records() is some(text) { download("lending-desk-damaged", text) }
+}
+
+fn download(name: Str, text: Str) {
+  Files.download(File([text], "{name}-{words.date(state.calendar_day(), "%F")}.json"))
 }
 
 view RestoreQuestion(library: Library, on.close) {

@@ -86,7 +86,7 @@ view DamageAlert() {
   <p class="alert danger" role="alert">
     <span>
       "Your saved library can't be read, so an empty one is shown. "
-      <button class="link" on.click={backups.download_backup()}>
+      <button class="link" on.click={backups.download_damaged()}>
         "Download the damaged records"
       </button>
       " before you change anything, and then restore a backup in Settings."

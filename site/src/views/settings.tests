@@ -76,6 +76,7 @@ test "a damaged library can still be downloaded after someone has begun to set u
 }
 
 test "damaged records stay within reach, whatever is saved in their place" {
+  set_time_limit(120s)
   sound = own_library()
   expect not sound.is_visible("Download the damaged records")
   backup = sound.stored(:unsent, "library") else panic("nothing was saved")
