@@ -1,5 +1,5 @@
 import test_tabs { BrowserTab, css, open_tab }
-import ./helpers { mower_page, pick }
+import ./helpers { mower_page, pick, priya_page }
 
 with test_tabs
 
@@ -17,4 +17,34 @@ test "a tool is lent to the member whose whole name was typed" {
   tab.click("Lend Lawn mower #1")
   pick(tab, "Member", "Wen Zhao")
   expect tab.texts(css(".copies .place")) == ["With Wen Zhao · due Thu, Mar 4"]
+}
+
+test "in every list, a whole name picks its own member or tool, and part of one picks the first" {
+  set_time_limit(120s)
+  (address, button, typed, shown) = each(
+    (mower_page, "Lend Lawn mower #1", " wen zhao ", "Wen Zhao borrowed"),
+    (mower_page, "Lend Lawn mower #1", "wen z", "Owen Zhao borrowed"),
+    (mower_page, "Join the line", "wen zhao", "Wen Zhao joined"),
+    (priya_page, "Borrow or wait", "saw", "Priya Nair borrowed Saw #1"),
+    (mower_page, "Find", "wen zhao", "555-0134"),
+    (mower_page, "Find", "saw", "1 free · lent for 7 days"),
+  )
+  tab = with_owen()
+  for target in ["Tools", "Add a tool"] { tab.click(target) }
+  pick(tab, "Name", "Saw")
+  tab.visit(address)
+  tab.click(button)
+  pick(tab, css("dialog input"), typed)
+  expect tab.has_text(css("main"), shown)
+}
+
+test "the whole name of a member who can't borrow picks nobody in their place" {
+  tab = with_owen()
+  tab.click(css(".name", text: "Wen Zhao"))
+  for target in ["Edit", "Membership is suspended", "Save"] { tab.click(target) }
+  tab.visit(mower_page)
+  tab.click("Lend Lawn mower #1")
+  pick(tab, "Member", "Wen Zhao")
+  tab.click("Cancel")
+  expect tab.texts(css(".copies .place")) == ["On the shelf"]
 }
