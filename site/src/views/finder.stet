@@ -31,7 +31,8 @@ fn pages() -> List<Command<Target>> {
     label: state.records.kinds[id].details.name,
   })
 
-  members + tools
+  // Enter picks the first match, so a name has to come before any that contains it.
+  (members + tools).sorted_by(page => page.label.char_count())
 }
 
 fn jobs() -> List<Command<Target>> {

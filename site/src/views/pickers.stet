@@ -1,5 +1,6 @@
 // Dialogs that pair a member with a tool, for a loan or a place in line.
 import text_search
+import unicode
 import widgets/combobox { Combobox }
 import ../rules/agenda { ItemId }
 import ../rules/basics { KindId, MemberId, days_after }
@@ -43,7 +44,7 @@ pub view ToolPicker(member: MemberId) {
 
 view Picker(title: Str, label: Str, choices: [Choice]) {
   var typed = ""
-  live matches = choices.filter(choice => text_search.contains(choice.name, @typed.trim()))
+  live matches = matching(choices, @typed.trim())
   live listed = copy @matches[..min(@matches.size, max_listed)]
 
   <Frame title={title}>
@@ -72,6 +73,18 @@ view Picker(title: Str, label: Str, choices: [Choice]) {
     }
     <Footer/>
   </Frame>
+}
+
+// Enter picks the first choice that isn't refused. So one whose whole name was typed comes first,
+// and stands alone if it's refused.
+fn matching(choices: [Choice], typed: Str) -> List<Choice> {
+  found = choices.filter(choice => text_search.contains(choice.name, typed))
+  named = found
+      .filter(choice => text_search.fold(choice.name) == text_search.fold(typed))
+      .min_by(choice => unicode.name_key(choice.name) != unicode.name_key(typed))
+    else return found
+  if named.refusal() is not none { return [named] }
+  found.sorted_by(choice => choice != named)
 }
 
 fn for_each_member(kind: KindId, request_for: fn(MemberId) -> Request) -> List<Choice> {
