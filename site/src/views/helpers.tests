@@ -20,3 +20,9 @@ pub fn pick(tab: BrowserTab, field: Str, typed: Str) {
   tab.type(field, typed)
   tab.press("enter")
 }
+
+pub fn hold_key(tab: BrowserTab, key: Str) {
+  tab.key_down(key)
+  for _ in 0..2 { tab.key_repeat(key) }
+  tab.key_up(key)
+}

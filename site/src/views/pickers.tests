@@ -1,5 +1,5 @@
 import test_tabs { BrowserTab, css, open_tab }
-import ./helpers { mower_page, pick, priya_page }
+import ./helpers { hold_key, mower_page, pick, priya_page }
 
 with test_tabs
 
@@ -47,4 +47,13 @@ test "the whole name of a member who can't borrow picks nobody in their place" {
   pick(tab, "Member", "Wen Zhao")
   tab.click("Cancel")
   expect tab.texts(css(".copies .place")) == ["On the shelf"]
+}
+
+test "Enter that's held a little too long on Lend lends to nobody" {
+  tab = open_tab(mower_page)
+  tab.focus("Lend Lawn mower #1")
+  hold_key(tab, "enter")
+  expect tab.count(css("dialog")) == 1
+  tab.click(css("[role=option]", showing: "Dev Patel"))
+  expect tab.texts(css(".copies .place")) == ["With Dev Patel · due Thu, Mar 4"]
 }
