@@ -5,7 +5,7 @@ import ./rules/items { Loan }
 import ./rules/kinds { Details, Kind }
 import ./rules/logbook { Entry, Note }
 import ./rules/records { Member, Records }
-import ./views/helpers { drill_page, priya_page, verdict, washer_page }
+import ./views/helpers { drill_page, hold_key, mower_page, priya_page, verdict, washer_page }
 
 with test_tabs
 
@@ -36,6 +36,33 @@ test "every screen fits a phone" {
     tab.visit(address)
     expect not tab.overflows_horizontally(css("html"))
   }
+}
+
+test "Enter that's held on a button opens its dialog, and goes no further" {
+  set_time_limit(120s)
+  (address, button) = each(
+    (mower_page, "Lend Lawn mower #1"),
+    (mower_page, "Join the line"),
+    (priya_page, "Borrow or wait"),
+    (priya_page, "Find"),
+    (priya_page, "Edit"),
+    (priya_page, "Renew Wheelbarrow #1"),
+    (drill_page, "Check in Cordless drill #1"),
+    (drill_page, "Add a copy"),
+    (drill_page, "Pause Priya Nair"),
+  )
+  tab = open_tab(address)
+  tab.focus(button)
+  hold_key(tab, "enter")
+  expect tab.count(css("dialog")) == 1 and tab.stored(:local, "practice") is none
+}
+
+test "Undo's shortcut takes back one step, however long it's held" {
+  tab = open_tab("/")
+  for target in ["Hand over Step ladder #1", "Hand over Pressure washer #1"] { tab.click(target) }
+  tab.key_down("ctrl")
+  hold_key(tab, "z")
+  expect tab.texts(css(".at-aside .title-link")) == ["Pressure washer #1"]
 }
 
 test "nothing panics under random clicks and typing" {
