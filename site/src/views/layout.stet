@@ -1,4 +1,5 @@
 // The frame around every screen.
+import browser
 import icons { Icon }
 import router
 import widgets/shortcuts
@@ -20,7 +21,11 @@ const keys: List<shortcuts.Command<Shortcut>> = [
 pub view Layout(children: view()) {
   var listener = shortcuts.Listener()
 
-  <div class="shell side" on.keydown={if @listener.press(event, keys) is some(key) { run(key) }}>
+  <div
+    class="shell side"
+    on.mount={ignore_held_enter(element)}
+    on.keydown={if @listener.press(event, keys) is some(key) and not event.repeat { run(key) }}
+  >
     <header class="dark">
       <a class="brand" href="/"><Icon name={icons.hammer}/>"Lending Desk"</a>
       <nav>
@@ -47,6 +52,16 @@ pub view Layout(children: view()) {
     <tooltips.Tooltips/>
     <toasts.ToastList/>
   </div>
+}
+
+// An Enter that opens a list would otherwise go on to pick whoever is first in it.
+fn ignore_held_enter(frame: HTMLElement) {
+  frame.on_keydown(key => {
+    if key.repeat and key.key == "Enter" {
+      key.prevent_default()
+      key.stop_propagation()
+    }
+  }, capture: true)
 }
 
 fn run(shortcut: Shortcut) {
