@@ -1,4 +1,4 @@
-import test_tabs { css, open_tab }
+import test_tabs { css, open_tab, role, wait }
 import ./helpers { drill_page, mower_page }
 
 with test_tabs
@@ -23,6 +23,13 @@ test "a bar lies over its own days" {
   expect (june.x - (lane.x + 5.0 * day)).abs() < 2.0
   expect (june.x + june.width - (lane.x + 12.0 * day)).abs() < 2.0
   expect (tick.x + tick.width / 2.0 - (lane.x + 12.0 * day)).abs() < 2.0
+}
+
+test "a bar gives its dates to someone who has only a keyboard" {
+  tab = open_tab(drill_page)
+  tab.press_in(css(".bar", text: "Priya Nair"), "tab")
+  wait(1s)
+  expect tab.texts(role(:tooltip)) == ["Marcus Webb should have it: Mon, Mar 8 to Mon, Mar 15"]
 }
 
 test "the axis stops at the calendar's last day" {
