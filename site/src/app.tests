@@ -65,6 +65,12 @@ test "Undo's shortcut takes back one step, however long it's held" {
   expect tab.texts(css(".at-aside .title-link")) == ["Pressure washer #1"]
 }
 
+test "no link has a hint that only a mouse can see, and every tooltip can take the focus" {
+  tab = open_tab(each("/", "/tools", drill_page, washer_page, priya_page, "/settings"))
+  expect tab.count(css("a[title]")) == 0
+  expect tab.count(css("[data-tip]:not(a):not(button):not(input)")) == 0
+}
+
 test "nothing panics under random clicks and typing" {
   set_time_limit(300s)
   open_tab(each("/", drill_page, priya_page)).run_random_steps(80)
