@@ -91,10 +91,11 @@ view LoanButtons(id: ItemId, tag: Str, loan: Loan) {
 }
 
 view HoldButtons(id: ItemId, tag: Str, hold: Hold) {
-  <label data-tip="Have they been told that it's ready?">
+  <label>
     <input
       type="checkbox"
       aria-label="Told about {tag}"
+      data-tip="Have they been told that it's ready?"
       checked={hold.is_told}
       on.change={counter.ask(id.kind, :mark_told(hold.member, checked))}
     />

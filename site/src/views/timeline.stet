@@ -65,7 +65,7 @@ view BarLink(bar: Bar, span: Span) {
   <a
     class="bar stage-{bar.stage.name}"
     href="/members/{Int(bar.member)}"
-    title="{@name} {bar.stage.label}: {words.date(bar.from)} to {words.date(bar.to)}"
+    data-tip="{@name} {bar.stage.label}: {words.date(bar.from)} to {words.date(bar.to)}"
     style.left="{span.percent(bar.from)}%"
     style.right="{100.0 - span.percent(bar.to)}%"
   >
