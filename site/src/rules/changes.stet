@@ -6,7 +6,7 @@ import ./commands { Command, Request }
 import ./kinds { Kind }
 import ./lines { Line, same_order }
 import ./next_up
-import ./promises { has_missed_pickup, request_for }
+import ./promises { has_missed_pickup, is_stocked_after, request_for, stocked_as_asked }
 import ./records { Records }
 import ./stocks { same_loans_and_repairs }
 
@@ -96,7 +96,8 @@ pub spec fn has_pauses_on(today: Day, earlier: Kind, line: Line) -> Bool {
   }
 }
 
-// A copy that's newly set aside has the full pickup period, and any other keeps its last day.
+// A copy that's newly set aside has the full pickup period, and its member has yet to be told. Any
+// other keeps its last day.
 pub spec fn has_full_pickups(before: Records, after: Records) -> Bool {
   every id, kind in after.kinds {
     if before.kinds.get(id) is some(earlier) {
@@ -110,7 +111,7 @@ pub spec fn has_new_holds_until(day: Int, earlier: Kind, kind: Kind) -> Bool {
     if item.place is :set_aside(hold) {
       match earlier.stock.items.get(number)?.place {
         some(:set_aside(was)) if was.member == hold.member => hold.until == was.until
-        else => hold.until == day
+        else => hold.until == day and not hold.is_told
       }
     }
   }
@@ -122,6 +123,12 @@ proof fn loans_are_kept(earlier: Kind, request: Request?, kind: Kind, later: Kin
   require has_loans_after(earlier, request, kind, today)
   require same_loans_and_repairs(later.stock, kind.stock)
   claim has_loans_after(earlier, request, later, today)
+}
+
+proof fn stock_is_kept(earlier: Kind, request: Request?, kind: Kind, later: Kind) {
+  require is_stocked_after(earlier, request, kind)
+  require same_loans_and_repairs(later.stock, kind.stock)
+  claim is_stocked_after(earlier, request, later)
 }
 
 proof fn pickups_are_kept(earlier: Kind, kind: Kind, later: Kind, until: Day) {
@@ -140,6 +147,7 @@ pub spec fn has_no_shelved_hold(earlier: Kind, kind: Kind) -> Bool {
 
 pub proof fn settling_keeps(before: Records, command: Command, between: Records, after: Records) {
   require lent_as_asked(before, between, command) and is_unsettled(before, between, command)
+  require stocked_as_asked(before, between, command)
   require if command is :turn_to(day) {
     identical(between.kinds, before.kinds) and between.today == day
   } else {
@@ -158,6 +166,15 @@ pub proof fn settling_keeps(before: Records, command: Command, between: Records,
   claim lent_as_asked(before, after, command)
   claim paused_as_asked(before, after, command)
   claim has_full_pickups(before, after)
+  claim stocked_as_asked(before, after, command)
+
+  prove every id, later in after.kinds {
+    if before.kinds.has(id) {
+      is_stocked_after(before.kinds[id], request_for(command, id), later)
+    }
+  } by {
+    stock_is_kept(before.kinds[id], request_for(command, id), between.kinds[id], later)
+  }
 
   prove every id, later in after.kinds {
     if before.kinds.has(id) {

@@ -55,6 +55,7 @@ pub fn carry_out(edit records: Records, command: Command) {
   claim promises.no_loan_was_lost(old records, records, command)
   claim promises.no_repair_was_skipped(old records, records, command)
   claim if succeeds { promises.no_copy_was_lost(old records, records, command) }
+  claim if succeeds { promises.stocked_as_asked(old records, records, command) }
   claim promises.no_hold_was_cut_short(old records, records, command)
   claim every id, kind in records.kinds {
     if (old records).kinds.get(id) is some(earlier) { has_no_new_hold(earlier, kind) }
@@ -84,6 +85,7 @@ pub fn carry_out(edit records: Records, command: Command) {
   claim if succeeds { changes.is_unsettled(old records, records, command) }
   claim if command is :turn_to(_) { identical(records.kinds, old records.kinds) }
 
+  prove every _, kind in records.kinds { next_up.is_up_to_date(kind, records.today) }
   match command {
     :turn_to(day) => records.today = day
     :set_pickup_days(days) => records.pickup_days = days
@@ -120,6 +122,7 @@ fn answer(edit kind: Kind, request: Request, records: Records) {
 
   claim if succeeds { changes.has_pauses_after(old kind.line, request, kind.line) }
   claim if succeeds { promises.has_copies_after(old kind, request, kind) }
+  claim if succeeds { promises.is_stocked_after(old kind, request, kind) }
   claim promises.has_repairs_after(old kind, request, kind)
   claim changes.has_no_shelved_hold(old kind, kind)
   claim kind.details == old kind.details

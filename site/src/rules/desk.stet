@@ -37,6 +37,7 @@ pub fn Desk.apply(edit self, command: Command) {
   claim promises.no_loan_was_lost(old @records, @records, command)
   claim promises.no_repair_was_skipped(old @records, @records, command)
   claim if succeeds { promises.no_copy_was_lost(old @records, @records, command) }
+  claim if succeeds { promises.stocked_as_asked(old @records, @records, command) }
   claim promises.no_hold_was_cut_short(old @records, @records, command)
 
   // Only joining, leaving and collecting change a line. Pausing and missing a pickup don't.

@@ -33,7 +33,8 @@ pub fn add_kind(edit records: Records, details: Details, pieces: List<Text>, cou
   var kind = Kind { details }
   for added in 0..count {
     invariant kind.stock.numbers_left() == Int.max_value() - 1 - added
-    invariant every _, item in kind.stock.items { item.place is :shelf }
+    invariant every _, item in kind.stock.items { item.place is :shelf and item.pieces == pieces }
+    invariant every number: Int { kind.stock.items.has(number) == (1 <= number <= added) }
 
     kind.stock.add(pieces)
   }

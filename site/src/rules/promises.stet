@@ -191,6 +191,39 @@ pub spec fn has_copies_after(before: Kind, request: Request?, after: Kind) -> Bo
   }
 }
 
+// The new copies are just those that were asked for, with their pieces, and no copy is taken out of
+// use for repair unless it's the one being checked.
+pub spec fn stocked_as_asked(before: Records, after: Records, command: Command) -> Bool {
+  every id, kind in after.kinds {
+    if before.kinds.get(id) is some(earlier) {
+      is_stocked_after(earlier, request_for(command, id), kind)
+    } else {
+      command is :add_kind(_, pieces, count)
+        and every number: Int { kind.stock.items.has(number) == (1 <= number <= count) }
+        and every _, item in kind.stock.items {
+          item.pieces == pieces and item.place is not :repair(_)
+        }
+    }
+  }
+}
+
+pub spec fn is_stocked_after(before: Kind, request: Request?, after: Kind) -> Bool {
+  (earlier, later) = (before.stock.items, after.stock.items)
+  (request is not some(:add_item(_)) or any number, _ in later { not earlier.has(number) })
+    and every number, item in later {
+      if earlier.get(number) is some(was) {
+        item.place is not :repair(_)
+          or was.place is :repair(_)
+          or (request is some(:take_back(which, _, _) | :inspect(which, _)) and which == number)
+      } else {
+        request is some(:add_item(pieces))
+          and item.pieces == pieces
+          and item.place is not :repair(_)
+          and every other, _ in later { other == number or earlier.has(other) }
+      }
+    }
+}
+
 // What a command asks of one kind of tool, if anything.
 pub spec fn request_for(command: Command, id: KindId) -> Request? {
   if command is :for_kind(asked, request) and asked == id { request } else { none }

@@ -81,6 +81,10 @@ pub fn Stock.retire(edit self, number: Int) {
 }
 
 pub fn Stock.set_pieces(edit self, number: Int, pieces: List<Text>) {
+  claim every other, item in @items {
+    item.place is :repair(_) or (old @items).get(other)?.place == item.place
+  }
+
   edit item = @items.get(number) else fail Refusal.gone
   found = item.last_seen().found
   if edit item.place is :repair(repair) {
@@ -91,6 +95,7 @@ pub fn Stock.set_pieces(edit self, number: Int, pieces: List<Text>) {
 }
 
 pub fn Stock.mark_told(edit self, member: MemberId, is_told: Bool) {
+  claim succeeds == old @has_hold_for(member)
   claim if succeeds {
     any _, item in @items {
       item.place is :set_aside(hold) and hold.member == member and hold.is_told == is_told
