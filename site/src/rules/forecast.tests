@@ -1,5 +1,10 @@
-import ./helpers { ann, ask, bo, busy_desk, complete, cy, di, drill, everyone, place_of }
+import random
+import ./desk { Desk }
+import ./helpers {
+  ann, ask, bo, busy_desk, complete, cy, di, drill, everyone, place_of, small_desk,
+}
 import ./items { Inspection }
+import ./records { Member }
 
 test "there's no forecast while the only copy is in repair" {
   var desk = busy_desk()
@@ -12,20 +17,16 @@ test "an overdue copy is expected today, and not in the past" {
     == [10, 17, 24]
 }
 
-test "the forecast comes true at the real desk if everyone is punctual" {
-  var desk = busy_desk()
-  for member in [bo, cy, di] {
-    back_on = each(0, 3, 7, 16)
-    if back_on > 0 { ask(edit desk, drill, [:pause(member, back_on)]) }
-  }
-
-  if each(false, true) { ask(edit desk, drill, [:add_item([])]) }
-  expected =
-    Map.of(turns(desk.records.kinds[drill], everyone(), 0), turn => (turn.member, turn.from))
+fn expect_true_forecast(take desk: Desk) {
+  today = desk.records.today
+  expected = Map.of(
+    turns(desk.records.kinds[drill], desk.records.cleared(), today),
+    turn => (turn.member, turn.from),
+  )
 
   var collected = Map<MemberId, Day>()
   numbers = desk.records.kinds[drill].stock.items.keys()
-  for day in 0..40 {
+  for day in today..today + 100 {
     desk.apply(:turn_to(day))
     for number in numbers {
       if place_of(desk, drill, number) is :lent(loan) and loan.due == day {
@@ -40,6 +41,43 @@ test "the forecast comes true at the real desk if everyone is punctual" {
   }
 
   expect collected == expected
+}
+
+test "the forecast comes true at the real desk if everyone is punctual" {
+  var desk = busy_desk()
+  for member in [bo, cy, di] {
+    back_on = each(0, 3, 7, 16)
+    if back_on > 0 { ask(edit desk, drill, [:pause(member, back_on)]) }
+  }
+
+  if each(false, true) { ask(edit desk, drill, [:add_item([])]) }
+  expect_true_forecast(desk)
+}
+
+test "it also comes true for a crowd, with several copies that are due on different days" (
+  seed: u16,
+) {
+  var rng = random.new(seed), desk = small_desk()
+  for n in 0..8 {
+    desk.apply(:add_member(Member { name: "Member {n}", is_suspended: n == 0 }))
+  }
+
+  for i, member in [ann, bo, cy] {
+    if rng.below(2) == 0 { continue }
+    ask(edit desk, drill, [:add_item([])])
+    ask(edit desk, drill, [:lend(desk.records.kinds[drill].stock.items.size, member)])
+    desk.apply(:turn_to(2 * i + rng.below(2)))
+  }
+
+  today = desk.records.today
+  for member in desk.records.members.keys()[3..] {
+    ask(edit desk, drill, [:join(member)])
+    if rng.below(3) > 0 {
+      ask(edit desk, drill, [:pause(member, today + 1 + rng.below(30))])
+    }
+  }
+
+  expect_true_forecast(desk)
 }
 
 test "a turn that begins near the end of the calendar ends with it" {
