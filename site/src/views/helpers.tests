@@ -3,9 +3,11 @@ import test_tabs { BrowserTab, css }
 
 pub const drill_page = "/tools/13"
 pub const washer_page = "/tools/14"
+pub const ladder_page = "/tools/15"
 pub const mower_page = "/tools/17"
 pub const hal_page = "/members/4"
 pub const priya_page = "/members/8"
+pub const sam_page = "/members/10"
 
 // Each row under a selector, as "title: where it is".
 pub fn rows(tab: BrowserTab, within: Str) -> List<Text> {
@@ -25,4 +27,10 @@ pub fn hold_key(tab: BrowserTab, key: Str) {
   tab.key_down(key)
   for _ in 0..2 { tab.key_repeat(key) }
   tab.key_up(key)
+}
+
+// Suspends a member, or lifts their suspension, and goes back to Today.
+pub fn toggle_suspension(tab: BrowserTab, member_page: Str) {
+  tab.visit(member_page)
+  for target in ["Edit", "Membership is suspended", "Save", "Today"] { tab.click(target) }
 }

@@ -1,5 +1,5 @@
 import test_tabs { css, open_tab }
-import ./helpers { priya_page }
+import ./helpers { ladder_page, priya_page, rows, sam_page, toggle_suspension, verdict }
 
 with test_tabs
 
@@ -42,4 +42,21 @@ test "a member who's removed by mistake can be brought back" {
   expect tab.count(css("tbody .name")) == 11
   tab.click("Undo")
   expect tab.texts(css("tbody .name")).has("Noor Aziz")
+}
+
+test "a suspended member's copy passes on at once, and they keep their place" {
+  tab = open_tab("/")
+  toggle_suspension(tab, sam_page)
+  expect rows(tab, ".at-aside")[1]
+    == "Step ladder #1: For June Okafor · until Thu, Mar 4 · tell them at june@example.org"
+  expect not tab.is_checked("Told about Step ladder #1")
+  tab.visit(ladder_page)
+  for_june = "June Okafor: #1 is set aside until Thu, Mar 4"
+  expect rows(tab, ".line") == ["Sam Rivers: Passed over while suspended", for_june]
+
+  toggle_suspension(tab, sam_page)
+  tab.visit(ladder_page)
+  expect rows(tab, ".line") == ["Sam Rivers: Next up · expected tomorrow", for_june]
+  tab.click("Renew Step ladder #2")
+  expect verdict(tab) == ["Not this time", "It would leave Sam Rivers waiting without a copy."]
 }
