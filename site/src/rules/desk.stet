@@ -40,6 +40,9 @@ pub fn Desk.apply(edit self, command: Command) {
   claim if succeeds { promises.stocked_as_asked(old @records, @records, command) }
   claim promises.no_hold_was_cut_short(old @records, @records, command)
 
+  // This isn't a claim of the type, since older records that break it must still load.
+  claim if succeeds { promises.has_no_suspended_holder(@records) }
+
   // Only joining, leaving and collecting change a line. Pausing and missing a pickup don't.
   claim if command is not :for_kind(_, :join(_) | :leave(_) | :lend(_, _)) {
     promises.everyone_kept_their_place(old @records, @records)

@@ -50,6 +50,11 @@ fn Model.ticket(self, kind: KindId, member: MemberId) -> Size? {
 fn Model.tidy(edit self) {
   for i, tool in copy @tools {
     :held(member, until) = tool.spot else continue
+    if @suspended.has(member) {
+      @tools[i].spot = :shelf
+      continue
+    }
+
     at = @ticket(tool.kind, member)
     if at is some(n) and until < @today { @tickets[n].back_on = some_day }
     if not (at is some(n) and @tickets[n].back_on <= @today) { @tools[i].spot = :shelf }

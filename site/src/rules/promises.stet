@@ -29,6 +29,14 @@ pub fn has_no_expired_hold(records: Records) -> Bool {
   })
 }
 
+pub spec fn has_no_suspended_holder(records: Records) -> Bool {
+  every _, kind in records.kinds {
+    every _, item in kind.stock.items {
+      if item.place is :set_aside(hold) { records.members.get(hold.member)?.is_suspended != true }
+    }
+  }
+}
+
 pub fn has_no_stale_pause(kind: Kind, today: Day) -> Bool {
   not kind.line.waits.any(wait => wait.pause is some(:until(day)) and day <= today)
 }
