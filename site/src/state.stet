@@ -72,10 +72,10 @@ pub fn preview(command: Command) -> Outcome {
   :accepted(trial.records)
 }
 
-// Turns the desk to the calendar's day.
+// Turns the desk to the calendar's day, which also passes on any pickup for a suspended member.
 pub fn catch_up() -> List<Note> {
   day = calendar_day()
-  if @today == day + @days_skipped { return [] }
+  if @today == day + @days_skipped and not @records.has_suspended_holder() { return [] }
 
   // Damaged records aren't saved over until a volunteer has had the chance to rescue them.
   if @is_damaged and not @is_practice { return [] }

@@ -61,6 +61,17 @@ test "a tool also passes on while the page is closed" {
   expect rows(open_tab("/"), ".at-aside").has(for_amira)
 }
 
+test "a suspended member's pickup in older records passes on as they're opened, on the same day" {
+  tab = open_tab("/")
+  tab.click("Hand over Pressure washer #1")
+  text = tab.stored(:local, "practice") else panic("nothing was saved")
+  of_sam = `"555-0176","is_suspended":`
+  tab.store(:local, "practice", text.replace(of_sam + "false", of_sam + "true"))
+  tab.reload()
+  expect rows(tab, ".at-aside")
+    == ["Step ladder #1: For June Okafor · until Thu, Mar 4 · tell them at june@example.org"]
+}
+
 test "Undo takes back one step at a time, along with what the desk decided" {
   tab = open_tab("/")
   tab.click("Hand over Step ladder #1")

@@ -3,11 +3,12 @@
 // or suspending someone. Only claims use them.
 import ./basics { Day, KindId, MemberId, days_after, last_day }
 import ./commands { Command, Request }
+import ./holds
 import ./kinds { Kind }
-import ./lines { Line, same_order }
+import ./lines { Line, members_of, same_order }
 import ./next_up
 import ./promises { has_missed_pickup, is_stocked_after, request_for, stocked_as_asked }
-import ./records { Records }
+import ./records { Member, Records }
 import ./stocks { same_loans_and_repairs }
 
 // The date, the pickup period, the members and each tool's details change only as they're told to.
@@ -63,7 +64,7 @@ pub spec fn paused_as_asked(before: Records, after: Records, command: Command) -
   every id, kind in after.kinds {
     if before.kinds.get(id) is some(earlier) {
       if command is :turn_to(day) {
-        has_pauses_on(day, earlier, kind.line)
+        has_pauses_on(day, after.members, earlier, kind.line)
       } else {
         has_pauses_after(earlier.line, request_for(command, id), kind.line)
       }
@@ -82,17 +83,24 @@ pub spec fn has_pauses_after(earlier: Line, request: Request?, line: Line) -> Bo
   }
 }
 
-pub spec fn has_pauses_on(today: Day, earlier: Kind, line: Line) -> Bool {
+// A suspended member couldn't have collected, and so has missed nothing.
+pub spec fn has_pauses_on(
+  today: Day,
+  members: Map<MemberId, Member>,
+  earlier: Kind,
+  line: Line,
+) -> Bool {
   opaque
   every i, was in earlier.line.waits {
     line.waits.get(i) is some(wait)
-      and if has_missed_pickup(earlier, was.member, today) {
-        wait.pause is some(:missed_pickup(_))
-      } else if was.pause is some(:until(day)) and day <= today {
-        wait.pause is none
-      } else {
-        wait.pause == was.pause
-      }
+      and if has_missed_pickup(earlier, was.member, today)
+          and members.get(was.member)?.is_suspended != true {
+            wait.pause is some(:missed_pickup(_))
+          } else if was.pause is some(:until(day)) and day <= today {
+            wait.pause is none
+          } else {
+            wait.pause == was.pause
+          }
   }
 }
 
@@ -145,6 +153,39 @@ pub spec fn has_no_shelved_hold(earlier: Kind, kind: Kind) -> Bool {
   }
 }
 
+pub proof fn settling_keeps_holds(
+  before: Records,
+  command: Command,
+  between: Records,
+  after: Records,
+) {
+  require promises.no_hold_was_cut_short(before, between, command)
+  require after.today == between.today and identical(after.members, between.members)
+  require every id, kind in between.kinds {
+    after.kinds.get(id) is some(later) and holds.kept_unless_suspended(between, kind, later)
+  }
+
+  claim promises.no_hold_was_cut_short(before, after, command)
+}
+
+pub proof fn settling_keeps_lines(
+  before: Records,
+  command: Command,
+  between: Records,
+  after: Records,
+) {
+  require promises.lines_changed_as_asked(before, between, command)
+  require every id, later in after.kinds {
+    between.kinds.get(id) is some(kind) and same_order(later.line, kind.line)
+  }
+
+  claim promises.lines_changed_as_asked(before, after, command)
+
+  prove every id, later in after.kinds {
+    members_of(later.line) == members_of(between.kinds[id].line)
+  }
+}
+
 pub proof fn settling_keeps(before: Records, command: Command, between: Records, after: Records) {
   require lent_as_asked(before, between, command) and is_unsettled(before, between, command)
   require stocked_as_asked(before, between, command)
@@ -159,7 +200,7 @@ pub proof fn settling_keeps(before: Records, command: Command, between: Records,
     between.kinds.get(id) is some(kind)
       and same_order(later.line, kind.line)
       and same_loans_and_repairs(later.stock, kind.stock)
-      and has_pauses_on(after.today, kind, later.line)
+      and has_pauses_on(after.today, after.members, kind, later.line)
       and has_new_holds_until(days_after(after.today, after.pickup_days), kind, later)
   }
 

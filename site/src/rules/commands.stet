@@ -132,7 +132,7 @@ fn answer(edit kind: Kind, request: Request, records: Records) {
     next_up.is_up_to_date(kind, records.today)
   }
 
-  claim if next_up.has_no_free_copy(old kind) {
+  claim if next_up.has_no_free_copy(records, old kind) {
     next_up.stays_next(records, old kind, records, kind)
   }
 
@@ -187,7 +187,7 @@ fn answer(edit kind: Kind, request: Request, records: Records) {
     :retire(number) => kind.stock.retire(number)
   }
 
-  prove if next_up.has_no_free_copy(old kind) and request is not :leave(_) {
+  prove if next_up.has_no_free_copy(records, old kind) and request is not :leave(_) {
     next_up.stays_next(records, old kind, records, kind)
   } by {
     next_up.same_needs_keep_next(records, old kind, kind)

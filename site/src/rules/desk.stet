@@ -53,8 +53,10 @@ pub fn Desk.apply(edit self, command: Command) {
   }
 
   // A new day is left out, since it can end a pause or make a loan overdue, and so change who's
-  // next.
-  claim if command is not :turn_to(_) { next_up.was_served(old @records, @records) }
+  // next. So are older records with a pickup for a suspended member, which frees a second copy.
+  claim if command is not :turn_to(_) and promises.has_no_suspended_holder(old @records) {
+    next_up.was_served(old @records, @records)
+  }
 
   claim if command is :for_kind(id, :renew(number, member)) {
     succeeds == promises.may_renew(old @records, id, number, member)
@@ -74,7 +76,11 @@ pub fn Desk.apply(edit self, command: Command) {
   commands.carry_out(edit next, command)
   @records = settled(next)
   proof changes.settling_keeps(old @records, command, next, @records)
-  prove if command is not :turn_to(_) { next_up.was_served(old @records, @records) } by {
+  proof changes.settling_keeps_holds(old @records, command, next, @records)
+  proof changes.settling_keeps_lines(old @records, command, next, @records)
+  prove if command is not :turn_to(_) and promises.has_no_suspended_holder(old @records) {
+    next_up.was_served(old @records, @records)
+  } by {
     next_up.both_stages_serve(old @records, next, @records)
   }
 }
@@ -88,6 +94,7 @@ fn settled(records: Records) -> Records {
   claim every _, kind in result.kinds { promises.has_no_idle_copy(result, kind) }
   claim every _, kind in result.kinds { holds.are_all_current(kind, records.today) }
   claim every _, kind in result.kinds { promises.has_no_stale_pause(kind, records.today) }
+  claim promises.has_no_suspended_holder(result)
   claim promises.nobody_jumped(records, result)
   claim if promises.has_no_stranger(records) { promises.has_no_stranger(result) }
   claim every member: MemberId {
@@ -99,9 +106,9 @@ fn settled(records: Records) -> Records {
     result.kinds.get(id) is some(later)
       and same_order(later.line, kind.line)
       and same_loans_and_repairs(later.stock, kind.stock)
-      and holds.kept_current_holds(kind, later, records.today)
+      and holds.kept_unless_suspended(records, kind, later)
       and later.details == kind.details
-      and changes.has_pauses_on(records.today, kind, later.line)
+      and changes.has_pauses_on(records.today, records.members, kind, later.line)
       and changes.has_new_holds_until(days_after(records.today, records.pickup_days), kind, later)
       and next_up.gives_to_next(records, kind, later)
   }
@@ -114,12 +121,12 @@ fn settled(records: Records) -> Records {
         and if _rest.has(id) {
           identical(later, was)
         } else {
-          changes.has_pauses_on(records.today, was, later.line)
+          changes.has_pauses_on(records.today, records.members, was, later.line)
         }
     }
 
     spec unsettled = kind
-    holds.settle(edit kind, cleared, records.today, records.pickup_days)
+    holds.settle(edit kind, records, cleared)
     proof next_up.settling_serves(records, cleared, unsettled, kind)
   }
 

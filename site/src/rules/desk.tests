@@ -138,3 +138,18 @@ test "saved records that break a rule aren't read" {
   )
   expect edited(saved_desk(), from, to) is none
 }
+
+test "older records with a pickup for a suspended member are read, and it passes on" {
+  var desk = busy_desk()
+  ask(edit desk, drill, [:take_back(1, ann, complete())])
+  ask(edit desk, ladder, [:join(bo)])
+  of_bo = `"Bo","contact":"","is_suspended":`
+  var older = edited(desk, of_bo + "false", of_bo + "true") else panic("unread")
+
+  // By day 9 the pickup has run out, but neither Bo nor Cy has missed it.
+  day = each(0, 9)
+  older.apply(:turn_to(day))
+  expect place_of(older, drill, 1) == :set_aside(Hold { member: cy, until: day + 3 })
+  expect place_of(older, ladder, 1) == :shelf
+  expect older.records.kinds[drill].line == desk.records.kinds[drill].line
+}

@@ -1,11 +1,12 @@
 // Decides who gets each free copy, and passes uncollected ones down the line.
-import ./basics { Day, MemberId, Period, days_after }
+import ./basics { Day, MemberId, days_after }
 import ./changes
 import ./items { Hold }
 import ./kinds { Kind }
 import ./lines { Line, same_order }
 import ./next_up
 import ./promises
+import ./records { Records }
 import ./stocks { same_loans_and_repairs }
 
 // Whether no copy sits on the shelf while an eligible member goes without.
@@ -48,14 +49,24 @@ pub spec fn kept_current_holds(before: Kind, after: Kind, today: Day) -> Bool {
   }
 }
 
-// Brings one kind's holds up to date.
-pub fn settle(edit kind: Kind, cleared: Set<MemberId>, today: Day, pickup_days: Period) {
-  claim is_shared_out(kind, cleared) and are_all_current(kind, today)
+pub spec fn kept_unless_suspended(records: Records, before: Kind, after: Kind) -> Bool {
+  every number, item in before.stock.items {
+    if item.place is :set_aside(hold) and is_current(hold, before.line, records.today) {
+      records.is_suspended(hold.member) or still_holds(after, number, hold)
+    }
+  }
+}
+
+// Brings one kind's holds up to date. `cleared` has the members who may borrow.
+pub fn settle(edit kind: Kind, records: Records, cleared: Set<MemberId>) {
+  proved require every id: MemberId { not (cleared.has(id) and records.is_suspended(id)) }
+  claim is_shared_out(kind, cleared) and are_all_current(kind, records.today)
+  claim promises.is_held_for_nobody_suspended(records, kind)
   claim kind.details == old kind.details
-  claim changes.has_pauses_on(today, old kind, kind.line)
-  claim changes.has_new_holds_until(days_after(today, pickup_days), old kind, kind)
-  claim promises.has_no_stale_pause(kind, today)
-  claim if next_up.is_up_to_date(old kind, today) {
+  claim changes.has_pauses_on(records.today, records.members, old kind, kind.line)
+  claim changes.has_new_holds_until(days_after(records.today, records.pickup_days), old kind, kind)
+  claim promises.has_no_stale_pause(kind, records.today)
+  claim if next_up.is_up_to_date(old kind, records.today) {
     every i, wait in kind.line.waits { wait.pause == (old kind).line.waits[i].pause }
   }
 
@@ -63,12 +74,16 @@ pub fn settle(edit kind: Kind, cleared: Set<MemberId>, today: Day, pickup_days: 
   claim served_in_order(old kind, kind, cleared)
   claim same_order(kind.line, old kind.line)
   claim same_loans_and_repairs(kind.stock, old kind.stock)
-  claim kept_current_holds(old kind, kind, today)
+  claim kept_unless_suspended(records, old kind, kind)
 
+  // This comes first, so that a suspended member never counts as having missed a pickup.
+  kind.stock.keep_holds(hold => not records.is_suspended(hold.member))
+
+  today = records.today
   kind.line.end_pauses(today)
   pause_no_shows(edit kind, today)
   release(edit kind, today)
-  offer(edit kind, cleared, days_after(today, pickup_days))
+  offer(edit kind, cleared, days_after(today, records.pickup_days))
 }
 
 // Someone who didn't collect in time keeps their place. Their wait is paused, or the copy would

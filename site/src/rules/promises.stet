@@ -30,10 +30,12 @@ pub fn has_no_expired_hold(records: Records) -> Bool {
 }
 
 pub spec fn has_no_suspended_holder(records: Records) -> Bool {
-  every _, kind in records.kinds {
-    every _, item in kind.stock.items {
-      if item.place is :set_aside(hold) { records.members.get(hold.member)?.is_suspended != true }
-    }
+  every _, kind in records.kinds { is_held_for_nobody_suspended(records, kind) }
+}
+
+pub spec fn is_held_for_nobody_suspended(records: Records, kind: Kind) -> Bool {
+  every _, item in kind.stock.items {
+    if item.place is :set_aside(hold) { records.members.get(hold.member)?.is_suspended != true }
   }
 }
 
@@ -237,11 +239,14 @@ pub spec fn request_for(command: Command, id: KindId) -> Request? {
   if command is :for_kind(asked, request) and asked == id { request } else { none }
 }
 
-// A copy stays set aside through its last day, unless the command is about it or its member.
+// A copy stays set aside through its last day, unless its member is suspended, or the command is
+// about it or them.
 pub spec fn no_hold_was_cut_short(before: Records, after: Records, command: Command) -> Bool {
   every id, kind in before.kinds {
     every number, item in kind.stock.items {
-      if item.place is :set_aside(hold) and after.today <= hold.until {
+      if item.place is :set_aside(hold)
+          and after.today <= hold.until
+          and not after.is_suspended(hold.member) {
         (command is :for_kind(asked, request)
             and asked == id
             and concerns(request, number, hold.member))

@@ -3,6 +3,7 @@ import json { Json }
 import ./basics { Day, KindId, MemberId, Period }
 import ./items { Item }
 import ./kinds { Kind }
+import ./promises
 
 pub data Member { name: Text, contact: Text = "", is_suspended: Bool = false }
 
@@ -31,6 +32,12 @@ pub fn Records.has_overdue(self, member: MemberId) -> Bool {
   @kinds.any((_, kind) => kind.stock.has_overdue(member, @today))
 }
 
+pub fn Records.is_suspended(self, member: MemberId) -> Bool {
+  claim result == (@members.get(member) is some(found) and found.is_suspended)
+
+  @members.get(member)?.is_suspended == true
+}
+
 pub fn Records.may_borrow(self, member: MemberId) -> Bool {
   spec is_punctual = every _, kind in @kinds {
     every _, item in kind.stock.items {
@@ -53,6 +60,15 @@ pub fn Records.cleared(self) -> Set<MemberId> {
   }
 
   cleared
+}
+
+// Only older records have such a pickup, and any command passes it on.
+pub fn Records.has_suspended_holder(self) -> Bool {
+  claim result == not promises.has_no_suspended_holder(self)
+
+  @kinds.any((_, kind) => {
+    kind.stock.items.any((_, item) => item.place is :set_aside(hold) and @is_suspended(hold.member))
+  })
 }
 
 // Those in one line who may borrow.
