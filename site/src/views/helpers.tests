@@ -34,3 +34,8 @@ pub fn toggle_suspension(tab: BrowserTab, member_page: Str) {
   tab.visit(member_page)
   for target in ["Edit", "Membership is suspended", "Save", "Today"] { tab.click(target) }
 }
+
+pub fn choose_backup(tab: BrowserTab, contents: [u8]) {
+  tab.add_file("backup.json", "application/json", contents)
+  tab.type(css("input[type=file]"), "backup.json")
+}

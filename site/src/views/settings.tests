@@ -1,5 +1,5 @@
 import test_tabs { BrowserTab, css, open_tab, role, wait }
-import ./helpers { pick, rows }
+import ./helpers { choose_backup, pick, rows }
 
 with test_tabs
 
@@ -15,11 +15,6 @@ fn own_library() -> BrowserTab {
   pick(tab, "Member", "ada")
   tab.click("Settings")
   tab
-}
-
-fn choose_backup(tab: BrowserTab, contents: [u8]) {
-  tab.add_file("backup.json", "application/json", contents)
-  tab.type(css("input[type=file]"), "backup.json")
 }
 
 test "a backup moves a library to another browser, where it catches up with the calendar" {
