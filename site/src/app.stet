@@ -14,6 +14,15 @@ import ./views/tool_page
 claim before state.apply(_, _) { state.catch_up called }
 claim before state.undo_step() { state.catch_up called }
 
+// Nothing else saves a library, so new code can't go around the check on the device's date.
+claim never uses Storage.set except [
+  state.change,
+  state.restore,
+  state.confirm_day,
+  state.set_practice,
+  state.keep_first_mode,
+]
+
 view NotFound(error: CallError) at else in Layout {
   <title>"Not found · Lending Desk"</title>
   <h1>{error.message}</h1>

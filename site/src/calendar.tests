@@ -3,7 +3,7 @@ import json
 import test_tabs { BrowserTab, css, open_blank_tab, open_tab, wait }
 import ./rules/basics { Day }
 import ./rules/sample
-import ./views/helpers { choose_backup, pick }
+import ./views/helpers { choose_backup, drill_page, pick, rows }
 
 with test_tabs
 
@@ -38,6 +38,13 @@ test "opening the page with the device a year ahead changes nothing" {
   wait(24h * 365)
   later = open_tab("/")
   expect later.stored(:local, "practice") == before
+  expect dates_asked(later) == dates("February 29, 2028", "March 1, 2027")
+  expect rows(later, ".at-aside") == [
+    "Pressure washer #1: For Rosa Delgado · last day today",
+    "Step ladder #1: For Sam Rivers · until Thu, Mar 4",
+  ]
+  later.visit(drill_page)
+  expect rows(later, ".line")[0] == "Marcus Webb: Paused until Sun, Mar 7"
 }
 
 test "after a long jump either way, neither time nor any press changes either library" {
@@ -63,6 +70,8 @@ test "after a long jump either way, neither time nor any press changes either li
     choose_backup(tab, saved_on(march_1))
     tab.click("Replace it")
     expect both_libraries(tab) == [text, text]
+    expect tab.has_text(css("dialog .alert"), "First answer the question about the date")
+    tab.click("Cancel")
   }
 }
 
@@ -75,4 +84,81 @@ test "nor does a tab that was left open, even before it has noticed the jump" {
   tab.click(each("Hand over Step ladder #1", "Undo", "Skip a day"))
   wait(2m)
   expect both_libraries(tab) == [text, text]
+}
+
+const confirm = "Yes, the date is right"
+
+fn dates_asked(tab: BrowserTab) -> Text? { tab.texts(css(".date-question p")).first() }
+
+fn dates(device: Str, library: Str) -> Text {
+  "It says {device}, but the last date that this library followed was {library}."
+}
+
+test "the page asks just when the dates are more than 21 days apart, and shows both" {
+  (days, followed) =
+    each((-22, some("February 7, 2027")), (-21, none), (21, none), (22, some("March 23, 2027")))
+  tab = open_saved(saved_on(march_1 + days))
+  if each(false, true) { tab.click("Open my own library") }
+  expect dates_asked(tab) == followed.map(day => dates("March 1, 2027", day))
+  if followed is not none { tab.click(confirm) }
+  tab.reload()
+  expect tab.texts(css("h1")) == ["Monday, March 1"] and dates_asked(tab) is none
+}
+
+// Marks Sam as told on March 1, and opens the page again some days later.
+fn reopened_after(days: Int, skips: Int = 0) -> BrowserTab {
+  tab = open_tab("/")
+  tab.click("Told about Step ladder #1")
+  for _ in 0..skips { tab.click("Skip a day") }
+  tab.close()
+  wait(24h * days)
+  open_tab("/")
+}
+
+test "confirming the date catches up, and only in the library that's open" {
+  tab = reopened_after(22)
+  tab.store(:unsent, "library", saved_on(march_1))
+  tab.click(confirm)
+  expect tab.has_text(css(".toast"), "Rosa Delgado didn't collect Pressure washer")
+  expect rows(tab, ".at-aside")
+    .has("Pressure washer #1: For Amira Haddad · until Fri, Mar 26 · tell them at 555-0142")
+  tab.click("Open my own library")
+  expect dates_asked(tab) == dates("March 23, 2027", "March 1, 2027")
+}
+
+test "a refused press says why, and the question goes by itself once the dates are near enough" {
+  tab = open_saved(saved_on(march_1 + 22))
+  tab.click("Told about Step ladder #1")
+  expect tab.has_text(css(".toast"), "until the device's date is confirmed or corrected")
+  expect not tab.is_checked("Told about Step ladder #1")
+  wait(15h + 2m)
+  expect tab.texts(css("h1")) == ["Tuesday, March 2"] and dates_asked(tab) is none
+}
+
+test "a yes only counts for the date that was shown" {
+  text = saved_on(march_1 - 22)
+  tab = open_saved(text)
+  wait(30s)
+  tab.reload()
+  wait(15h - 20s)  // It's just past midnight, which the page has yet to notice.
+  tab.click(confirm)
+  expect dates_asked(tab) == dates("March 2, 2027", "February 7, 2027")
+  expect both_libraries(tab) == [text, text]
+}
+
+test "days skipped in practice count neither toward a jump nor against one" {
+  set_time_limit(120s)
+  days = each(0, 22)
+  tab = reopened_after(days, skips: 22)
+  expect dates_asked(tab)
+    == if days == 0 { none } else { some(dates("March 23, 2027", "March 1, 2027")) }
+}
+
+test "an old backup is restored as it is, and can be downloaded again before the date is confirmed" {
+  tab = open_tab("/settings")
+  choose_backup(tab, saved_on(march_1 - 22))
+  tab.click("Replace it")
+  expect dates_asked(tab) == dates("March 1, 2027", "February 7, 2027")
+  for target in ["Settings", "Download a backup"] { tab.click(target) }
+  expect tab.downloads()[0].text().contains(json.encode(sample.practice_library(march_1 - 22)))
 }

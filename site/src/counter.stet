@@ -1,9 +1,10 @@
 // Carries out what a volunteer asks for, and tells them what came of it.
 import widgets/toasts
-import ./rules/basics { KindId }
+import ./rules/basics { Day, KindId }
 import ./rules/commands { Command, Request }
 import ./rules/logbook { Note }
 import ./rules/records { Records }
+import ./rules/refusals { Refusal }
 import ./state
 
 // Fails if the desk refuses. `seen` has the records that a form was filled from.
@@ -13,20 +14,30 @@ pub fn attempt(command: Command, seen: Records? = none) {
 }
 
 pub fn run(command: Command) {
-  attempt(command) catch refusal { toasts.show(refusal.message, kind: :error) }
+  attempt(command) catch refusal { explain(refusal) }
 }
 
 pub fn ask(kind: KindId, request: Request) { run(:for_kind(kind, request)) }
 
 pub fn undo() {
   catch_up()
-  if state.undo_step() is some(note) { toasts.show("Undone: {note.text}") }
+  undone = state.undo_step() catch refusal { return explain(refusal) }
+  if undone is some(note) { toasts.show("Undone: {note.text}") }
 }
 
 pub fn skip_day() {
   catch_up()
-  announce(state.skip_day())
+  announce(state.skip_day()) catch refusal { explain(refusal) }
 }
+
+pub fn reset_practice() {
+  state.reset_practice() catch refusal { return explain(refusal) }
+  toasts.show("The practice library is as good as new.")
+}
+
+pub fn confirm_day(day: Day) { announce(state.confirm_day(day)) }
+
+fn explain(refusal: Refusal) { toasts.show(refusal.message, kind: :error) }
 
 fn catch_up() { announce(state.catch_up()) }
 

@@ -13,11 +13,17 @@ import ./rules/records { Records }
 import ./rules/refusals { Refusal }
 import ./rules/sample
 
+// A device's date that's further than this from the library's has to be confirmed.
+const max_trusted_days = 21
+
 // Only the practice library ever skips days.
 data Saved { library: Library, days_skipped: u16 = 0 }
 Saved is Json
 
 pub type Outcome = accepted(Records) | refused(Refusal)
+
+// The device's date, as of the last `catch_up`.
+pub var device_day = calendar_day()
 
 var first_own = Saved { library: Library { desk: Desk(calendar_day()) } }
 var first_practice = new_practice()
@@ -46,6 +52,8 @@ pub live records = @open_library.desk.records
 pub live today = @records.today
 pub live is_damaged = @own.is_unreadable
 pub live can_undo = @history.can_undo()
+pub live followed_day = @saved.last_followed()
+pub live is_date_in_doubt = @saved.is_far_from(@device_day)
 
 // These are in the order of their names.
 pub live member_ids = by_name(@records.members.map((id, member) => (id, member.name)))
@@ -55,7 +63,7 @@ task keep_first_mode { @mode.set(@mode.value) }
 
 // If the command comes from a form, `seen` has the records that it was filled from.
 pub fn apply(command: Command, seen: Records?) -> List<Note> {
-  step(it => {
+  step(calendar_day(), it => {
     if seen is some(earlier)
         and conflicts.is_out_of_date(command, earlier, it.library.desk.records) {
       fail Refusal.changed_meanwhile
@@ -73,20 +81,30 @@ pub fn preview(command: Command) -> Outcome {
 }
 
 // Turns the desk to the calendar's day, which also passes on any pickup for a suspended member.
+// After a long jump it does nothing.
 pub fn catch_up() -> List<Note> {
   day = calendar_day()
+  @device_day = day
   if @today == day + @days_skipped and not @records.has_suspended_holder() { return [] }
 
   // Damaged records aren't saved over until a volunteer has had the chance to rescue them.
   if @is_damaged and not @is_practice { return [] }
+  notes = change(day, it => it.follow_calendar(day)) catch _ { return [] }
   @history.clear()
-  change(it => it.follow_calendar(day))
+  notes
+}
+
+// Follows a jump to the day that a volunteer was shown, unless the device has changed since.
+pub fn confirm_day(day: Day) -> List<Note> {
+  if day != calendar_day() { return catch_up() }
+  @history.clear()
+  save(it => it.follow_calendar(day))
 }
 
 pub fn skip_day() -> List<Note> {
   if not @is_practice { return [] }
   day = calendar_day()
-  step(it => {
+  step(day, it => {
     it.days_skipped += 1
     it.follow_calendar(day)
   })
@@ -95,11 +113,16 @@ pub fn skip_day() -> List<Note> {
 // Returns what the log said about the step that was undone.
 pub fn undo_step() -> Note? {
   if @is_practice { @practice.read_again() } else { @own.read_again() }
+
+  // This comes first, so that a refusal doesn't use up a step.
+  day = calendar_day()
+  @saved.check_day(day)
+
   var earlier = copy @saved
   if not @history.undo(edit earlier) { return none }
   last_kept = earlier.library.log.last()?.serial else 0
   undone = copy @open_library.log.first_where(entry => entry.serial > last_kept)?.note
-  change(it => it = copy earlier)
+  change(day, it => it = copy earlier)
   undone
 }
 
@@ -110,7 +133,9 @@ pub fn set_practice(is_on: Bool) {
 }
 
 pub fn reset_practice() {
-  @practice.set(new_practice())
+  if not @is_practice { return }
+  fresh = new_practice()
+  change(calendar_day(), it => it = copy fresh)
   @history.clear()
 }
 
@@ -128,15 +153,19 @@ pub fn damaged_records() -> Text? {
 pub fn read_backup(text: Str) -> Library? { json.try_decode<Saved>(text)?.library }
 
 pub fn restore(restored: Library) {
+  day = calendar_day()
+  @own.read_again()
+  if @own.found is some(replaced) { replaced.check_day(day) }
   var next = Saved { library: restored }
-  _ = next.follow_calendar(calendar_day())
+  if not next.is_far_from(day) { _ = next.follow_calendar(day) }
   @own.set(next)
   set_practice(false)
 }
 
 // Makes a change that Undo can take back.
-fn step<R: Owned, E>(make_change: pure fn(edit Saved) -> R fails E) -> R fails E {
-  (before, answer) = change(it => {
+fn step<R: Owned, E>(day: Day, make_change: pure fn(edit Saved) -> R fails E) -> R
+    fails E | Refusal {
+  (before, answer) = change(day, it => {
     earlier = copy it
     (earlier, make_change(edit it))
   })
@@ -145,9 +174,28 @@ fn step<R: Owned, E>(make_change: pure fn(edit Saved) -> R fails E) -> R fails E
   answer
 }
 
-fn change<R: Owned, E>(make_change: pure fn(edit Saved) -> R fails E) -> R fails E {
+// `day` is the device's. It's checked against the newest records, which may be another tab's.
+fn change<R: Owned, E>(day: Day, make_change: pure fn(edit Saved) -> R fails E) -> R
+    fails E | Refusal {
+  save(it => {
+    it.check_day(day)
+    make_change(edit it)
+  })
+}
+
+fn save<R: Owned, E>(make_change: pure fn(edit Saved) -> R fails E) -> R fails E {
   if @is_practice { @practice.change(make_change) } else { @own.change(make_change) }
 }
+
+fn Saved.check_day(self, day: Day) {
+  claim succeeds == (-21 <= day + @days_skipped - @library.desk.records.today <= 21)
+
+  if @is_far_from(day) { fail Refusal.date_unconfirmed }
+}
+
+fn Saved.is_far_from(self, day: Day) -> Bool { (day - @last_followed()).abs() > max_trusted_days }
+
+fn Saved.last_followed(self) -> Int { @library.desk.records.today - @days_skipped }
 
 fn Saved.follow_calendar(edit self, day: Day) -> List<Note> {
   @library.apply(:turn_to(day + @days_skipped)) catch _ { panic("no day is refused") }

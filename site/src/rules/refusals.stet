@@ -2,6 +2,7 @@
 pub table Refusal      | message: Str {
   gone                 | "That record isn't there any more."
   changed_meanwhile    | "This was changed in another tab. Cancel, and open it again."
+  date_unconfirmed     | "Nothing can be changed until the device's date is confirmed or corrected."
   name_blank           | "Enter a name."
   name_taken           | "That name is already in use."
   not_in_good_standing | "They can't borrow while they're suspended or have something overdue."

@@ -62,19 +62,29 @@ fn download(name: Str, text: Str) {
 }
 
 view RestoreQuestion(library: Library, on.close) {
+  var is_refused = false
+
+  fn restore() {
+    state.restore(library) catch _ {
+      @is_refused = true
+      return
+    }
+
+    router.push("/")
+  }
+
   members = library.desk.records.members.size.with_noun("member", "members")
   kinds = library.desk.records.kinds.size.with_noun("kind of tool", "kinds of tool")
 
   <dialog.AlertDialog aria-label="Replace your own library?" on.close={on.close()}>
-    <form
-      class="stack"
-      on.submit={
-        state.restore(library)
-        router.push("/")
-      }
-    >
+    <form class="stack" on.submit={restore()}>
       <h2>"Replace your own library?"</h2>
       <p>"The backup has {members} and {kinds}. This can't be undone."</p>
+      if @is_refused {
+        <p class="alert danger" role="alert">
+          "First answer the question about the date, which is shown in your own library."
+        </p>
+      }
       <footer>
         <button type="button" on.click={on.close()}>"Cancel"</button>
         <button class="danger">"Replace it"</button>

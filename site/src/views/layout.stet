@@ -46,6 +46,7 @@ pub view Layout(children: view()) {
     </header>
     <main class="flow">
       if state.is_practice { <PracticeBar/> } else if state.is_damaged { <DamageAlert/> }
+      if state.is_date_in_doubt { <DateQuestion/> }
       children()
     </main>
     <OpenDialog/>
@@ -107,6 +108,24 @@ view DamageAlert() {
       " before you change anything, and then restore a backup in Settings."
     </span>
   </p>
+}
+
+// This isn't a dialog, so that a volunteer can still look things up and download a backup.
+view DateQuestion() {
+  pattern = "%B %-d, %Y"
+
+  <div class="alert warning date-question" role="alert">
+    <div class="stack">
+      <strong>"Is this device's date right?"</strong>
+      <p>
+        "It says {words.date(state.device_day, pattern)}, but the last date that this library followed was {words.date(state.followed_day, pattern)}."
+      </p>
+      <p>
+        "Nothing can be changed until you confirm it. If it's wrong, correct the device, and this question will go."
+      </p>
+      <button on.click={counter.confirm_day(state.device_day)}>"Yes, the date is right"</button>
+    </div>
+  </div>
 }
 
 pub fn switch_library() {

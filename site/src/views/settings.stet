@@ -1,5 +1,4 @@
 // The house rules, backups, and the choice of library.
-import widgets/toasts
 import ../counter
 import ../rules/basics { Period }
 import ../rules/words
@@ -74,14 +73,7 @@ view Practice() {
     </p>
     <div class="row">
       if state.is_practice {
-        <button
-          on.click={
-            state.reset_practice()
-            toasts.show("The practice library is as good as new.")
-          }
-        >
-          "Start practice over"
-        </button>
+        <button on.click={counter.reset_practice()}>"Start practice over"</button>
       } else {
         <button on.click={layout.switch_library()}>"Open the practice library"</button>
       }
