@@ -1,5 +1,5 @@
-import test_tabs { css, open_tab }
-import ./helpers { rows }
+import test_tabs { BrowserTab, css, open_tab }
+import ./helpers { rows, washer_page }
 
 with test_tabs
 
@@ -57,4 +57,22 @@ test "a member who falls overdue keeps their copy, but can't take it yet" {
   expect tab.is_visible("They can't borrow while they're suspended or have something overdue.")
   expect rows(tab, ".at-aside")[0]
     .starts_with("Step ladder #1: For June Okafor · until tomorrow · can't borrow yet")
+}
+
+const tell_rosa = "Pressure washer: Tell Rosa Delgado that it's no longer ready · 555-0191"
+
+fn retire_washer(tab: BrowserTab) {
+  tab.visit(washer_page)
+  for target in ["More for Pressure washer #1", "Retire this copy", "Today"] { tab.click(target) }
+}
+
+test "a member who was told of a copy that's then retired has to be told again" {
+  tab = open_tab("/")
+  retire_washer(tab)
+  expect rows(tab, ".reminders") == [tell_rosa]
+  expect tab.has_text(
+    css(".toast"),
+    "Rosa Delgado has to be told that Pressure washer is no longer ready.",
+  )
+  expect tab.has_text(css("hgroup"), "1 pickup to tell someone about and 1 pickup to call off.")
 }
