@@ -39,6 +39,7 @@ pub fn Desk.apply(edit self, command: Command) {
   claim if succeeds { promises.no_copy_was_lost(old @records, @records, command) }
   claim if succeeds { promises.stocked_as_asked(old @records, @records, command) }
   claim promises.no_hold_was_cut_short(old @records, @records, command)
+  claim promises.nobody_comes_for_nothing(old @records, @records, command)
 
   // This isn't a claim of the type, since older records that break it must still load.
   claim if succeeds { promises.has_no_suspended_holder(@records) }

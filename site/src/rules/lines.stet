@@ -7,7 +7,13 @@ pub type Pause =
   | until(Day)          // The wait is active again on this day.
   | missed_pickup(Day)  // This was the last day to collect a copy.
 
-pub data Wait { member: MemberId, since: Day, pause: Pause? = none }
+pub data Wait {
+  member: MemberId,
+  since: Day,
+  pause: Pause? = none,
+  // The day that they lost a copy, if they have yet to be told that it's no longer ready.
+  reminder: Day? = none,
+}
 
 // Nobody is in a line twice.
 pub type Line { pub readonly waits: List<Wait> }

@@ -264,6 +264,26 @@ pub spec fn concerns(request: Request, number: Int, member: MemberId) -> Bool {
   }
 }
 
+// A member who was told to come has a copy waiting or a reminder, unless they collected it, gave it
+// up or let it run out.
+pub spec fn nobody_comes_for_nothing(before: Records, after: Records, command: Command) -> Bool {
+  every id, kind in before.kinds {
+    every _, item in kind.stock.items {
+      if item.place is :set_aside(hold) and hold.is_told {
+        (request_for(command, id) is some(:lend(_, who) | :leave(who) | :pause(who, _))
+            and who == hold.member)
+          or (hold.until < after.today and not after.is_suspended(hold.member))
+          or (after.kinds.get(id) is some(later) and has_copy_or_reminder(later, hold.member))
+      }
+    }
+  }
+}
+
+pub spec fn has_copy_or_reminder(kind: Kind, member: MemberId) -> Bool {
+  kind.stock.has_hold_for(member)
+    or any wait in kind.line.waits { wait.member == member and wait.reminder is not none }
+}
+
 // A new record can never take the place of one that's on file.
 pub fn is_next_id_unused(records: Records) -> Bool {
   records.members.all((id, _) => Int(id) < records.next_id)
