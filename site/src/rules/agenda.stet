@@ -1,9 +1,10 @@
-// The copies that a volunteer has to do something about, with the most pressing first.
-import ./basics { Day, KindId }
+// What a volunteer has to do something about, with the most pressing first.
+import ./basics { Day, KindId, MemberId }
 import ./items { Place }
 import ./records { Records }
 
 pub data ItemId { kind: KindId, number: Int }
+pub data Reminder { kind: KindId, member: MemberId, since: Day }
 
 pub fn pickups(records: Records) -> List<ItemId> {
   by_day(records, place => if place is :set_aside(hold) { hold.until } else { none })
@@ -15,6 +16,20 @@ pub fn loans(records: Records) -> List<ItemId> {
 
 pub fn repairs(records: Records) -> List<ItemId> {
   by_day(records, place => if place is :repair(repair) { repair.since } else { none })
+}
+
+// The members who have to be told that a copy is no longer ready.
+pub fn reminders(records: Records) -> List<Reminder> {
+  var found = List<Reminder>()
+  for id, kind in records.kinds {
+    for wait in kind.line.waits {
+      if wait.reminder is some(since) {
+        found.push(Reminder { kind: id, member: wait.member, since })
+      }
+    }
+  }
+
+  found.sorted_by(reminder => reminder.since)
 }
 
 // The copies that `day_of` gives a day for, earliest first.

@@ -43,6 +43,7 @@ pub spec fn may_ask(records: Records, kind: Kind, request: Request) -> Bool {
     :inspect(number, _) | :retire(number) =>
       items.get(number) is some(item) and item.place is not :lent(_)
     :mark_told(member, _) => kind.stock.has_hold_for(member)
+    :call_off(member) => kind.line.has_reminder(member)
     :add_item(_) => kind.stock.numbers_left() > 0
     :set_pieces(number, _) => items.has(number)
   }

@@ -12,6 +12,7 @@ import ./next_up
 import ./promises
 import ./records { Member, Records }
 import ./refusals { Refusal }
+import ./reminders
 
 pub type Command =
   | turn_to(Day)
@@ -35,6 +36,7 @@ pub type Request =
   | take_back(number: Int, MemberId, Inspection)
   | inspect(number: Int, Inspection)
   | mark_told(MemberId, is_told: Bool)
+  | call_off(MemberId)  // They've been told that their copy is no longer ready.
   | add_item(pieces: List<Text>)
   | set_pieces(number: Int, pieces: List<Text>)
   | retire(number: Int)
@@ -83,6 +85,7 @@ pub fn carry_out(edit records: Records, command: Command) {
   claim if succeeds { changes.filed_as_asked(old records, records, command) }
   claim if succeeds { changes.lent_as_asked(old records, records, command) }
   claim if succeeds { changes.is_unsettled(old records, records, command) }
+  claim if succeeds { reminders.are_unsettled(old records, records, command) }
   claim if command is :turn_to(_) { identical(records.kinds, old records.kinds) }
 
   prove every _, kind in records.kinds { next_up.is_up_to_date(kind, records.today) }
@@ -121,6 +124,7 @@ fn answer(edit kind: Kind, request: Request, records: Records) {
   }
 
   claim if succeeds { changes.has_pauses_after(old kind.line, request, kind.line) }
+  claim if succeeds { reminders.are_kept(old kind.line, request, kind.line) }
   claim if succeeds { promises.has_copies_after(old kind, request, kind) }
   claim if succeeds { promises.is_stocked_after(old kind, request, kind) }
   claim promises.has_repairs_after(old kind, request, kind)
@@ -182,6 +186,8 @@ fn answer(edit kind: Kind, request: Request, records: Records) {
     :take_back(number, member, seen) => loans.take_back(edit kind, number, member, seen, today)
     :inspect(number, seen) => loans.inspect(edit kind, number, seen, today)
     :mark_told(member, is_told) => kind.stock.mark_told(member, is_told)
+    :call_off(member) =>
+      kind.line.set_reminders(wait => if wait.member == member { none } else { wait.reminder })
     :add_item(pieces) => kind.stock.add(pieces)
     :set_pieces(number, pieces) => kind.stock.set_pieces(number, pieces)
     :retire(number) => kind.stock.retire(number)
@@ -205,6 +211,7 @@ pub fn refusal_for(kind: Kind, request: Request, records: Records) -> Refusal? {
     :pause(_, some(day)) if day <= records.today => :pause_already_over
     :lend(_, member) if not records.may_borrow(member) => :not_in_good_standing
     :renew(_, member) if records.members.get(member)?.is_suspended == true => :suspended
+    :call_off(member) if not kind.line.has_reminder(member) => :no_reminder
     else => none
   }
 }

@@ -9,7 +9,8 @@ import ./lines { same_order }
 import ./next_up
 import ./promises
 import ./records { Records }
-import ./stocks { same_loans_and_repairs }
+import ./reminders
+import ./stocks { Stock, same_loans_and_repairs }
 
 pub type Desk { pub readonly records: Records }
   // No copy is on the shelf while an eligible member waits without one.
@@ -71,14 +72,17 @@ pub fn Desk.apply(edit self, command: Command) {
   claim if succeeds { changes.filed_as_asked(old @records, @records, command) }
   claim if succeeds { changes.lent_as_asked(old @records, @records, command) }
   claim if succeeds { changes.paused_as_asked(old @records, @records, command) }
+  claim if succeeds { reminders.changed_as_asked(old @records, @records, command) }
   claim changes.has_full_pickups(old @records, @records)
 
   var next = copy @records
   commands.carry_out(edit next, command)
-  @records = settled(next)
+  @records = settled(next, @records)
   proof changes.settling_keeps(old @records, command, next, @records)
   proof changes.settling_keeps_holds(old @records, command, next, @records)
   proof changes.settling_keeps_lines(old @records, command, next, @records)
+  proof reminders.both_stages_remind(old @records, command, next, @records)
+  proof reminders.leaves_nobody_out(old @records, command, @records)
   prove if command is not :turn_to(_) and promises.has_no_suspended_holder(old @records) {
     next_up.was_served(old @records, @records)
   } by {
@@ -87,8 +91,9 @@ pub fn Desk.apply(edit self, command: Command) {
 }
 
 // Brings every line up to date. A change to one kind of tool can matter to all the others, as when
-// someone returns an overdue drill and so becomes eligible for a ladder.
-fn settled(records: Records) -> Records {
+// someone returns an overdue drill and so becomes eligible for a ladder. `before` has the records
+// as they were before the command.
+fn settled(records: Records, before: Records) -> Records {
   proved require every _, kind in records.kinds { promises.has_no_waiting_borrower(kind) }
   claim every _, kind in result.kinds { promises.has_no_waiting_borrower(kind) }
   claim identical(result, Records { ..records, kinds: result.kinds })
@@ -112,11 +117,14 @@ fn settled(records: Records) -> Records {
       and changes.has_pauses_on(records.today, records.members, kind, later.line)
       and changes.has_new_holds_until(days_after(records.today, records.pickup_days), kind, later)
       and next_up.gives_to_next(records, kind, later)
+      and if before.kinds.get(id) is some(earlier) {
+        reminders.are_settled(kind.line, earlier.stock, later)
+      }
   }
 
   cleared = records.cleared()
   var next = records
-  for _, edit kind in next.kinds {
+  for kind_id, edit kind in next.kinds {
     invariant every id, was in records.kinds {
       next.kinds.get(id) is some(later)
         and if _rest.has(id) {
@@ -127,7 +135,7 @@ fn settled(records: Records) -> Records {
     }
 
     spec unsettled = kind
-    holds.settle(edit kind, records, cleared)
+    holds.settle(edit kind, records, cleared, before.kinds.get(kind_id)?.stock else Stock())
     proof next_up.settling_serves(records, cleared, unsettled, kind)
   }
 

@@ -2,6 +2,7 @@ import ./basics { last_day }
 import ./helpers { ann, ask, bo, busy_desk, complete, cy, di, drill, ladder, place_of, small_desk }
 import ./items { Hold, Inspection, Repair }
 import ./kinds { Details }
+import ./library { Library }
 import ./records { Member }
 
 test "a returned copy passes over a paused member, who gets the next one after resuming" {
@@ -152,4 +153,13 @@ test "older records with a pickup for a suspended member are read, and it passes
   expect place_of(older, drill, 1) == :set_aside(Hold { member: cy, until: day + 3 })
   expect place_of(older, ladder, 1) == :shelf
   expect older.records.kinds[drill].line == desk.records.kinds[drill].line
+}
+
+test "if that member was told, they get a reminder, which the log doesn't take for a pause" {
+  var desk = busy_desk()
+  ask(edit desk, ladder, [:join(bo), :mark_told(bo, true)])
+  of_bo = `"Bo","contact":"","is_suspended":`
+  var older = Library { desk: edited(desk, of_bo + "false", of_bo + "true") else panic("unread") }
+  expect older.apply(:turn_to(each(0, 9))).map(note => note.text)
+    == ["Bo has to be told that Ladder is no longer ready.", "Ladder #1 goes back on the shelf."]
 }

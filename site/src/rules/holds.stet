@@ -7,7 +7,8 @@ import ./lines { Line, same_order }
 import ./next_up
 import ./promises
 import ./records { Records }
-import ./stocks { same_loans_and_repairs }
+import ./reminders
+import ./stocks { Stock, same_loans_and_repairs }
 
 // Whether no copy sits on the shelf while an eligible member goes without.
 pub fn is_shared_out(kind: Kind, cleared: Set<MemberId>) -> Bool {
@@ -57,8 +58,9 @@ pub spec fn kept_unless_suspended(records: Records, before: Kind, after: Kind) -
   }
 }
 
-// Brings one kind's holds up to date. `cleared` has the members who may borrow.
-pub fn settle(edit kind: Kind, records: Records, cleared: Set<MemberId>) {
+// Brings one kind's holds up to date. `cleared` has the members who may borrow, and `earlier` the
+// copies as they were before the command.
+pub fn settle(edit kind: Kind, records: Records, cleared: Set<MemberId>, earlier: Stock) {
   proved require every id: MemberId { not (cleared.has(id) and records.is_suspended(id)) }
   claim is_shared_out(kind, cleared) and are_all_current(kind, records.today)
   claim promises.is_held_for_nobody_suspended(records, kind)
@@ -75,6 +77,7 @@ pub fn settle(edit kind: Kind, records: Records, cleared: Set<MemberId>) {
   claim same_order(kind.line, old kind.line)
   claim same_loans_and_repairs(kind.stock, old kind.stock)
   claim kept_unless_suspended(records, old kind, kind)
+  claim reminders.are_settled(old kind.line, earlier, kind)
 
   // This comes first, so that a suspended member never counts as having missed a pickup.
   kind.stock.keep_holds(hold => not records.is_suspended(hold.member))
@@ -84,6 +87,16 @@ pub fn settle(edit kind: Kind, records: Records, cleared: Set<MemberId>) {
   pause_no_shows(edit kind, today)
   release(edit kind, today)
   offer(edit kind, cleared, days_after(today, records.pickup_days))
+  remind(edit kind, earlier, today)
+}
+
+// Someone who gives up a copy or misses it is paused, or out of the line. So anyone else who was
+// told, and now has none, has had it taken from them.
+fn remind(edit kind: Kind, earlier: Stock, today: Day) {
+  kind.line.set_reminders(wait => {
+    if kind.stock.has_hold_for(wait.member) { return none }
+    if earlier.has_told(wait.member) and wait.pause is none { some(today) } else { wait.reminder }
+  })
 }
 
 // Someone who didn't collect in time keeps their place. Their wait is paused, or the copy would

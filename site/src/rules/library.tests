@@ -1,5 +1,6 @@
-import ./helpers { ann, bo, busy_desk, complete, cy, di, drill }
+import ./helpers { ann, bo, busy_desk, complete, cy, di, drill, ladder }
 import ./items { Inspection }
+import ./records { Member }
 
 fn logged(commands: [Command]) -> List<Text> {
   var library = Library { desk: busy_desk() }
@@ -42,6 +43,22 @@ test "the log doesn't say that a member was told of a copy that had already pass
   library.apply(:turn_to(4))
   expect library.apply(:for_kind(drill, :mark_told(bo, true))) fails :not_set_aside
   expect library.log.last()?.note.text != "Bo was told that Drill is ready."
+}
+
+test "a reminder is logged once and before the copies that pass on" {
+  expect logged([
+    :for_kind(drill, :take_back(1, ann, complete())),
+    :for_kind(ladder, :join(bo)),
+    :for_kind(ladder, :mark_told(bo, true)),
+    :change_member(bo, Member { name: "Bo", is_suspended: true }),
+    :turn_to(1),
+  ])[5..]
+    == [
+      "Bo's membership was suspended.",
+      "Bo has to be told that Ladder is no longer ready.",
+      "Drill #1 is set aside for Cy until Sun, Jan 4, passing over Bo (suspended).",
+      "Ladder #1 goes back on the shelf.",
+    ]
 }
 
 test "a full log drops its oldest entry" {

@@ -39,6 +39,12 @@ pub fn Line.has_active(self, member: MemberId) -> Bool {
   @waits.any(wait => wait.member == member and wait.pause is none)
 }
 
+pub fn Line.has_reminder(self, member: MemberId) -> Bool {
+  claim result == any wait in @waits { wait.member == member and wait.reminder is not none }
+
+  @waits.any(wait => wait.member == member and wait.reminder is not none)
+}
+
 // Who is in the line, from the front.
 pub spec fn members_of(line: Line) -> [MemberId] { line.waits.map(wait => wait.member) }
 
@@ -94,4 +100,16 @@ pub fn Line.end_pauses(edit self, today: Day) {
   for edit wait in @waits {
     if wait.pause is some(:until(day)) and day <= today { wait.pause = none }
   }
+}
+
+// Nobody's place or pause changes.
+pub fn Line.set_reminders(edit self, reminder_for: pure fn(Wait) -> Day?) {
+  claim members_of(self) == members_of(old self)
+  claim same_order(self, old self)
+  claim every member: MemberId { @has_active(member) == (old self).has_active(member) }
+  claim every i, wait in old @waits {
+    @waits[i].pause == wait.pause and @waits[i].reminder == reminder_for(wait)
+  }
+
+  for edit wait in @waits { wait.reminder = reminder_for(wait) }
 }

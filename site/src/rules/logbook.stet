@@ -17,6 +17,10 @@ pub Entry is Json
 pub fn notes(before: Records, after: Records, command: Command) -> List<Note> {
   var found = List<Note>()
   if command_note(before, after, command) is some(note) { found.push(note) }
+
+  // These come next, since the page only announces the first few notes.
+  found.append(reminder_notes(before, after))
+
   for id, kind in after.kinds {
     earlier = before.kinds.get(id) else continue
     for note in pause_notes(earlier, kind, after, command) + hold_notes(earlier, kind, after) {
@@ -67,6 +71,7 @@ fn request_note(after: Records, kind: Kind, request: Request) -> Note {
       about(after, member, :loans, "returned {with_place(kind, number)}")
     :mark_told(member, true) => about(after, member, :pickups, "was told that {tool} is ready")
     :mark_told(member, false) => about(after, member, :pickups, "still has to be told about {tool}")
+    :call_off(member) => about(after, member, :pickups, "was told that {tool} is no longer ready")
     :inspect(number, _) => Note {
       topic: :repairs,
       text: "Checked over {with_place(kind, number)}.",
@@ -89,11 +94,29 @@ fn with_place(kind: Kind, number: Int) -> Text {
   }
 }
 
+fn reminder_notes(before: Records, after: Records) -> List<Note> {
+  var found = List<Note>()
+  for id, kind in after.kinds {
+    earlier = before.kinds.get(id) else continue
+    for wait in kind.line.waits {
+      if wait.reminder is none or earlier.line.has_reminder(wait.member) { continue }
+      deed = "has to be told that {kind.details.name} is no longer ready"
+      found.push(Note { ..about(after, wait.member, :pickups, deed), kind: id })
+    }
+  }
+
+  found
+}
+
 // The pauses that began or ended because the day changed.
 fn pause_notes(earlier: Kind, kind: Kind, after: Records, command: Command) -> List<Note> {
   if command is not :turn_to(_) { return [] }
   tool = kind.details.name
-  kind.line.waits.filter(wait => not earlier.line.waits.has(wait)).map(wait => {
+  changed = kind.line.waits.filter(wait => {
+    not earlier.line.waits.any(was => was.member == wait.member and was.pause == wait.pause)
+  })
+
+  changed.map(wait => {
     if wait.pause is none {
       return about(after, wait.member, :lines, "is waiting for {tool} again")
     }

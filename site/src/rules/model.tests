@@ -12,8 +12,15 @@ import ./records { Member }
 type Spot = shelf | held(MemberId, until: Int) | out(MemberId, due: Int) | broken
 data Tool { kind: KindId, number: Int, spot: Spot = :shelf }
 
-// A ticket is paused until `back_on`.
-data Ticket { kind: KindId, member: MemberId, back_on: Int = 0 }
+// A ticket is paused until `back_on`. `told_of` is the copy that its member was told is ready.
+data Ticket {
+  kind: KindId,
+  member: MemberId,
+  back_on: Int = 0,
+  told_of: Int? = none,
+  has_reminder: Bool = false,
+}
+
 const some_day = 1_000_000
 
 data Model {
@@ -47,22 +54,37 @@ fn Model.ticket(self, kind: KindId, member: MemberId) -> Size? {
   @tickets.find_where(ticket => ticket.kind == kind and ticket.member == member)
 }
 
+// A copy is about to be lost to retirement, repair or suspension.
+fn Model.take_away(edit self, tool: Tool) {
+  for edit ticket in @tickets {
+    if ticket.kind == tool.kind and ticket.told_of == tool.number {
+      ticket.told_of = none
+      ticket.has_reminder = true
+    }
+  }
+}
+
 fn Model.tidy(edit self) {
   for i, tool in copy @tools {
     :held(member, until) = tool.spot else continue
     if @suspended.has(member) {
+      @take_away(tool)
       @tools[i].spot = :shelf
       continue
     }
 
     at = @ticket(tool.kind, member)
     if at is some(n) and until < @today { @tickets[n].back_on = some_day }
-    if not (at is some(n) and @tickets[n].back_on <= @today) { @tools[i].spot = :shelf }
+    if not (at is some(n) and @tickets[n].back_on <= @today) {
+      @tools[i].spot = :shelf
+      if at is some(n) { @tickets[n].told_of = none }
+    }
   }
 
   for i, tool in copy @tools {
     if tool.spot is :shelf and @queue(tool.kind).first() is some(member) {
       @tools[i].spot = :held(member, @today + 3)
+      if @ticket(tool.kind, member) is some(n) { @tickets[n].has_reminder = false }
     }
   }
 }
@@ -100,6 +122,7 @@ fn Model.add_tool(edit self, kind: KindId) -> (Request, Bool) {
 // Reports a fault in a copy, or retires it. Neither can be done while it's out.
 fn Model.withdraw(edit self, at: Int, die: Int) -> (Request, Bool) {
   (number, is_here) = (@tools[at].number, @tools[at].spot is not :out(_, _))
+  @take_away(copy @tools[at])
   if die % 3 == 0 {
     if is_here { @tools[at].spot = :broken }
     return (:inspect(number, Inspection { found: ["Battery"], fault: "Bent" }), is_here)
@@ -107,6 +130,39 @@ fn Model.withdraw(edit self, at: Int, die: Int) -> (Request, Bool) {
 
   if is_here { @retired.push(@tools.remove(at)) }
   (:retire(number), is_here)
+}
+
+// A step that tells someone that their copy is ready, or that it no longer is.
+fn Model.phone(edit self, dice: [Int]) -> (Command, Bool) {
+  (member, _) = copy @members[dice[2] % @members.size]
+  (kind, at) = ([drill, ladder][dice[1] % 2], dice[1] % max(@tools.size, 1))
+  (asked, (request, is_accepted)) = if dice[0] % 5 != 0 and at < @tools.size {
+    (copy @tools[at].kind, @tell(at, member, dice[3] % 5 != 0))
+  } else {
+    (kind, @call_off(kind, member, dice[3]))
+  }
+
+  (:for_kind(asked, request), is_accepted)
+}
+
+fn Model.tell(edit self, at: Int, drawn: MemberId, is_told: Bool) -> (Request, Bool) {
+  kind = @tools[at].kind
+  member = if @tools[at].spot is :held(who, _) { who } else { drawn }
+  number = @tools.first_where(
+    tool => tool.kind == kind and tool.spot is :held(who, _) and who == member
+  )?.number
+  if @ticket(kind, member) is some(n) {
+    @tickets[n].told_of = if is_told { number } else { none }
+  }
+
+  (:mark_told(member, is_told), number is not none)
+}
+
+fn Model.call_off(edit self, kind: KindId, drawn: MemberId, die: Int) -> (Request, Bool) {
+  owed = @tickets.first_where(ticket => ticket.kind == kind and ticket.has_reminder)?.member
+  member = if die % 2 == 0 { owed else drawn } else { drawn }
+  at = @ticket(kind, member) else return (:call_off(member), false)
+  (:call_off(member), replace(edit @tickets[at].has_reminder, false))
 }
 
 fn Model.line_step(edit self, kind: KindId, member: MemberId, die: Int) -> (Request, Bool) {
@@ -182,6 +238,8 @@ fn expect_same(desk: Desk, model: Model) {
     tickets = model.tickets.filter(ticket => ticket.kind == id)
     expect kind.line.waits.map(wait => (wait.member, wait.pause is none))
       == tickets.map(ticket => (ticket.member, ticket.back_on <= model.today))
+    expect kind.line.waits.map(wait => wait.reminder is not none)
+      == tickets.map(ticket => ticket.has_reminder)
     turns = positions.in_line(desk.records, kind)
       .filter_map(it => if it.status is :waiting(turn) { some((it.member, turn)) } else { none })
     queue = model.queue(id)
@@ -189,17 +247,25 @@ fn expect_same(desk: Desk, model: Model) {
   }
 }
 
+fn roll(edit rng: random.Rng) -> List<Int> { List.filled_by(4, _ => Int(rng.below(840))) }
+
 // Takes the same random steps at the desk and in the model, and returns the model after each.
 fn play(seed: u16, member_count: Int) -> List<Model> {
-  var rng = random.new(seed), desk = small_desk(), history = List<Model>()
+  var rng = random.new(seed), phone_rng = random.new(~seed)
+  var desk = small_desk(), history = List<Model>()
   for n in 4..member_count { desk.apply(:add_member(Member { name: "Member {n}" })) }
   var model = Model {
     members: desk.records.members.map((id, member) => (id, member.name)),
     tools: [(drill, 1), (ladder, 1), (ladder, 2)].map(((kind, number)) => Tool { kind, number }),
   }
 
-  for _ in 0..160 {
-    (command, should_accept) = model.step(List.filled_by(4, _ => Int(rng.below(840))))
+  for turn in 0..240 {
+    (command, should_accept) = if turn % 3 == 2 {
+      model.phone(roll(edit phone_rng))
+    } else {
+      model.step(roll(edit rng))
+    }
+
     var was_accepted = true
     desk.apply(command) catch _ { was_accepted = false }
     model.tidy()
@@ -221,4 +287,14 @@ test "random use reaches long lines, retired copies and new ones on loan" {
   expect seen.any(model => model.tickets.count(ticket => ticket.kind == drill) >= 10)
   expect seen.any(model => model.retired.any(tool => tool.spot is :held(_, _)))
   expect seen.any(model => model.tools.any(tool => tool.number > 2 and tool.spot is :out(_, _)))
+}
+
+test "random use reaches reminders for members who are waiting, paused and suspended" {
+  seen = List.filled_by(20, seed => u16(seed)).flat_map(seed => play(seed, 4)).flat_map(model => {
+    model.tickets
+      .filter(ticket => ticket.has_reminder)
+      .map(ticket => (ticket.back_on > model.today, model.suspended.has(ticket.member)))
+  })
+
+  for standing in [(false, false), (true, false), (false, true)] { expect seen.has(standing) }
 }

@@ -280,8 +280,7 @@ pub spec fn nobody_comes_for_nothing(before: Records, after: Records, command: C
 }
 
 pub spec fn has_copy_or_reminder(kind: Kind, member: MemberId) -> Bool {
-  kind.stock.has_hold_for(member)
-    or any wait in kind.line.waits { wait.member == member and wait.reminder is not none }
+  kind.stock.has_hold_for(member) or kind.line.has_reminder(member)
 }
 
 // A new record can never take the place of one that's on file.

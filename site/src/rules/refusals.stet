@@ -9,6 +9,7 @@ pub table Refusal      | message: Str {
   suspended            | "Their membership is suspended."
   not_available        | "That copy isn't free for them to take."
   not_set_aside        | "That copy isn't set aside for them any more."
+  no_reminder          | "They don't have to be told any more."
   not_lent             | "That copy isn't on loan to them."
   not_in_library       | "That copy is out on loan."
   others_waiting       | "That would leave an eligible member waiting without a copy."

@@ -25,6 +25,14 @@ pub fn Stock.has_hold_for(self, member: MemberId) -> Bool {
   @items.any((_, item) => item.place.holder() == member)
 }
 
+pub fn Stock.has_told(self, member: MemberId) -> Bool {
+  claim result == any _, item in @items {
+    item.place is :set_aside(hold) and hold.member == member and hold.is_told
+  }
+
+  @items.any((_, item) => item.place is :set_aside(hold) and hold.member == member and hold.is_told)
+}
+
 pub fn Stock.is_lent_to(self, member: MemberId) -> Bool {
   claim result == any _, item in @items { item.place is :lent(loan) and loan.member == member }
 

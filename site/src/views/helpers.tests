@@ -7,6 +7,7 @@ pub const ladder_page = "/tools/15"
 pub const mower_page = "/tools/17"
 pub const hal_page = "/members/4"
 pub const priya_page = "/members/8"
+pub const rosa_page = "/members/9"
 pub const sam_page = "/members/10"
 
 // Each row under a selector, as "title: where it is".

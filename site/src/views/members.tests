@@ -49,7 +49,7 @@ test "a suspended member's copy passes on at once, and they keep their place" {
   toggle_suspension(tab, sam_page)
   expect rows(tab, ".at-aside")[1]
     == "Step ladder #1: For June Okafor · until Thu, Mar 4 · tell them at june@example.org"
-  expect not tab.is_checked("Told about Step ladder #1")
+  expect not tab.is_checked("Told about Step ladder #1") and rows(tab, ".reminders").is_empty()
   tab.visit(ladder_page)
   for_june = "June Okafor: #1 is set aside until Thu, Mar 4"
   expect rows(tab, ".line") == ["Sam Rivers: Passed over while suspended", for_june]

@@ -1,11 +1,13 @@
 // The first screen, with all that a volunteer has to see to on their shift.
+import ../counter
 import ../rules/agenda { ItemId }
 import ../rules/records { Records }
 import ../rules/words
 import ../state
 import ./dialogs
-import ./item_rows { ItemList }
+import ./item_rows { ItemList, RowButton }
 import ./layout { Layout }
+import ./links { KindLink, MemberLink }
 import ./pegboard { Legend, Pegboard, Whereabouts }
 import ./pictures { ToolPicture }
 
@@ -27,7 +29,8 @@ view Today() at "/" in Layout {
     </div>
   }
   <div class="halves">
-    <div class="stack">
+    <div class="stack" tabindex="-1">
+      <Reminders/>
       <Tray
         place={:aside}
         ids={agenda.pickups(state.records)}
@@ -62,6 +65,39 @@ view Welcome() {
   </section>
 }
 
+view Reminders() {
+  live reminders = agenda.reminders(state.records)
+
+  if @reminders.is_empty() { return }
+  <section class="panel reminders">
+    <h2>"No longer ready " <span class="count">"{@reminders.size}"</span></h2>
+    <ul class="rows">
+      for reminder in @reminders key (reminder.kind, reminder.member) {
+        kind = state.records.kinds.get(reminder.kind) else continue
+        member = state.records.members.get(reminder.member) else continue
+        <li>
+          <ToolPicture picture={kind.details.picture}/>
+          <div class="about">
+            <KindLink id={reminder.kind}>{kind.details.name}</KindLink>
+            <p class="place">
+              "Tell " <MemberLink id={reminder.member}/> " that it's no longer ready"
+              if not member.contact.is_empty() { " · {member.contact}" }
+            </p>
+          </div>
+          <div class="buttons">
+            <RowButton
+              label="Told"
+              tip="Ticks this off, once they've been told."
+              subject="{member.name} about {kind.details.name}"
+              on.press={counter.ask(reminder.kind, :call_off(reminder.member))}
+            />
+          </div>
+        </li>
+      }
+    </ul>
+  </section>
+}
+
 view Tray(place: Whereabouts, ids: [ItemId], empty: Str) {
   <section class="panel tray at-{place.name}">
     <h2>{place.label} " " <span class="count">"{ids.size}"</span></h2>
@@ -73,6 +109,7 @@ fn summary(records: Records) -> Text {
   due = agenda.count(records, place => place is :lent(loan) and loan.due == records.today)
   overdue = agenda.count(records, place => place is :lent(loan) and loan.is_overdue(records.today))
   untold = agenda.count(records, place => place is :set_aside(hold) and not hold.is_told)
+  lost = agenda.reminders(records).size
 
   var parts = List<Text>()
   if due > 0 {
@@ -82,6 +119,10 @@ fn summary(records: Records) -> Text {
   if overdue > 0 { parts.push("{overdue.with_noun("tool", "tools")} overdue") }
   if untold > 0 {
     parts.push("{untold.with_noun("pickup", "pickups")} to tell someone about")
+  }
+
+  if lost > 0 {
+    parts.push("{lost.with_noun("pickup", "pickups")} to call off")
   }
 
   if parts.is_empty() { "All quiet. Nothing is due today." } else { "{words.list(parts)}." }

@@ -1,5 +1,5 @@
 import test_tabs { BrowserTab, css, open_tab }
-import ./helpers { rows, washer_page }
+import ./helpers { rosa_page, rows, toggle_suspension, washer_page }
 
 with test_tabs
 
@@ -75,4 +75,55 @@ test "a member who was told of a copy that's then retired has to be told again" 
     "Rosa Delgado has to be told that Pressure washer is no longer ready.",
   )
   expect tab.has_text(css("hgroup"), "1 pickup to tell someone about and 1 pickup to call off.")
+}
+
+test "a reminder can be undone, outlasts a reload, and is ticked off without moving anyone" {
+  tab = open_tab("/")
+  retire_washer(tab)
+  tab.click("Undo")
+  expect rows(tab, ".reminders").is_empty() and tab.is_checked("Told about Pressure washer #1")
+  retire_washer(tab)
+  tab.visit(washer_page)
+  line = rows(tab, ".line")
+  expect line[0] == "Rosa Delgado: Next up · expected tomorrow"
+  tab.click("Today")
+  tab.reload()
+  expect rows(tab, ".reminders") == [tell_rosa]
+  tab.click("Told Rosa Delgado about Pressure washer")
+  expect rows(tab, ".reminders").is_empty()
+  tab.visit("/logbook")
+  expect tab.texts(css("tbody td"))[0]
+    == "Rosa Delgado was told that Pressure washer is no longer ready."
+  tab.visit(washer_page)
+  expect rows(tab, ".line") == line
+}
+
+test "a reminder about a copy in repair goes when another is set aside" {
+  tab = open_tab(washer_page)
+  for target in [
+    "More for Pressure washer #1",
+    "Report a problem",
+    "Hose",
+    "Send for repair",
+    "Today",
+  ] {
+    tab.click(target)
+  }
+
+  expect rows(tab, ".reminders") == [tell_rosa]
+  for target in ["Check in Pressure washer #2", "Hose", "Wand", "Nozzles", "Set it aside"] {
+    tab.click(target)
+  }
+
+  expect rows(tab, ".at-aside")[0]
+    == "Pressure washer #2: For Rosa Delgado · until Thu, Mar 4 · tell them at 555-0191"
+  expect rows(tab, ".reminders").is_empty() and not tab.is_checked("Told about Pressure washer #2")
+}
+
+test "when a member who was told is suspended, both they and the next in line have to be told" {
+  tab = open_tab("/")
+  toggle_suspension(tab, rosa_page)
+  expect rows(tab, ".at-aside")[0]
+    == "Pressure washer #1: For Amira Haddad · until Thu, Mar 4 · tell them at 555-0142"
+  expect rows(tab, ".reminders") == [tell_rosa]
 }
