@@ -1,5 +1,5 @@
 import test_tabs { css, open_tab }
-import ./helpers { drill_page, mower_page, rows, verdict }
+import ./helpers { drill_page, mower_page, pick, rows, verdict }
 
 with test_tabs
 
@@ -82,4 +82,32 @@ test "a missing piece is still missing once it's been renamed" {
   tab.type("Loose pieces", "Fast charger")
   for target in ["Save", "Check over Cordless drill #3"] { tab.click(target) }
   expect verdict(tab) == ["To the repair bench", "Missing: Fast charger"]
+}
+
+test "a second battery is listed, and a copy that comes back without it goes for repair" {
+  tab = open_tab("/tools")
+  tab.click("Add a tool")
+  tab.type("Name", "Impact driver")
+  entered = "Battery, Battery, battery, Charger"
+  if each(false, true) {
+    tab.paste("Loose pieces", entered)
+  } else {
+    tab.type("Loose pieces", entered)
+  }
+
+  for target in ["Save", css(".plate strong", text: "Impact driver")] { tab.click(target) }
+  expect tab.texts(css(".pieces")) == ["Battery, Battery 2, battery 3, Charger"]
+  tab.click("Lend Impact driver #1")
+  pick(tab, "Member", "noor")
+  for target in [
+    "Check in Impact driver #1",
+    "Battery",
+    "battery 3",
+    "Charger",
+    "Send for repair",
+  ] {
+    tab.click(target)
+  }
+
+  expect tab.texts(css(".copies .place")) == ["Missing: Battery 2 · in repair since today"]
 }
