@@ -1,7 +1,10 @@
-import test_tabs { css, open_tab }
+import random
+import test_tabs { BrowserTab, css, open_tab }
 import ./helpers { drill_page, mower_page, pick, rows, verdict }
 
 with test_tabs
+
+fn chips(tab: BrowserTab) -> List<Text> { tab.texts(css(".chip > :first-child")) }
 
 test "a new tool has its copies and pieces, even the piece with no comma after it" {
   tab = open_tab("/tools")
@@ -110,4 +113,38 @@ test "a second battery is listed, and a copy that comes back without it goes for
   }
 
   expect tab.texts(css(".copies .place")) == ["Missing: Battery 2 · in repair since today"]
+}
+
+// Each form that takes pieces: its page, the clicks that open it, and how many it starts with.
+const piece_forms: List<(Text, List<Text>, Int)> = [
+  ("/tools", ["Add a tool"], 0),
+  (drill_page, ["Add a copy"], 4),
+  (drill_page, ["More for Cordless drill #1", "Change its pieces"], 4),
+]
+
+test "every piece that's entered is listed under a name of its own, in any form and by any means" {
+  set_time_limit(120s)
+  (address, clicks, count_before) = piece_forms[each(0..piece_forms.size)]
+  var rng = random.new(each(0..3)), entered = List<Text>()
+  tab = open_tab(address)
+  for target in clicks { tab.click(target) }
+  for _ in 0..4 {
+    names = List.filled_by(
+      1 + rng.below(3),
+      _ => Text(["Case", "CASE", "Case 2", "Étui", "étui"][rng.below(5)]),
+    )
+    entered.extend(names)
+    if rng.below(2) == 0 {
+      tab.type("Loose pieces", names.join([", ", ";"][rng.below(2)]))
+    } else {
+      tab.paste("Loose pieces", names.join([", ", ";", "\t", "\n", "\r\n", " ,,"][rng.below(6)]))
+    }
+
+    tab.focus("Save")
+  }
+
+  listed = chips(tab)
+  expect Set.of(listed.map(name => unicode.name_key(name))).size == count_before + entered.size
+  expect listed.size == count_before + entered.size
+  for i, name in entered { expect listed[count_before + i].starts_with(name) }
 }
