@@ -1,7 +1,6 @@
 // The forms that add or correct a kind of tool, and the pieces of one copy.
 import router
 import unicode
-import widgets/combobox { MultiSelect, Option }
 import ../rules/basics { KindId, Period }
 import ../rules/commands { Request }
 import ../rules/kinds { Details, Picture }
@@ -9,6 +8,7 @@ import ../rules/words
 import ../state
 import ./dialogs { Footer, Frame }
 import ./pictures { ToolPicture }
+import ./pieces_field { PiecesField }
 
 type Batch = Int where 1 <= it <= 50, "Add from 1 to 50 copies at a time."
 
@@ -44,7 +44,7 @@ pub view KindForm(id: KindId?) {
         <label>"Copies" <input required inputmode="numeric" value={edit @count}/></label>
       }
     </div>
-    if id is none { <PiecesField pieces={edit @pieces}/> }
+    if id is none { <PiecesField listed={edit @pieces}/> }
     <Footer>
       if id is some(known) {
         <button type="button" class="ghost danger" on.click={remove(known)}>"Remove tool"</button>
@@ -68,7 +68,7 @@ pub view ItemForm(id: KindId, number: Int?) {
     number.map(known => "Pieces of {words.tag(kind, known)}") else "Another {kind.details.name}"
 
   <Frame title={title} on.submit={dialogs.submit(:for_kind(id, @request))}>
-    <PiecesField pieces={edit @pieces}/>
+    <PiecesField listed={edit @pieces}/>
     <Footer><button class="primary">"Save"</button></Footer>
   </Frame>
 }
@@ -86,21 +86,6 @@ view PicturePicker(edit chosen: Picture) {
         <ToolPicture picture={picture}/>
       </button>
     }
-  </div>
-}
-
-view PiecesField(edit pieces: List<Text>) {
-  <div class="pieces-field">
-    <label for="pieces">"Loose pieces"</label>
-    <MultiSelect
-      id="pieces"
-      allows_custom={true}
-      options={[]}
-      no_options=""
-      chosen={@pieces.map(piece => Option { value: piece, label: piece })}
-      on.change={@pieces = value.map(option => option.value)}
-    />
-    <small class="muted">"Put a comma after each. They're checked off at every return."</small>
   </div>
 }
 

@@ -18,7 +18,8 @@ test "a new tool has its copies and pieces, even the piece with no comma after i
   tab.click("Save")
   tab.click(css(".plate strong", text: "Tile cutter"))
   expect tab.is_visible("2 free · lent for 3 days at a time")
-  expect tab.texts(css(".pieces")) == ["Tray, Guide, Goggles", "Tray, Guide, Goggles"]
+  expect tab.texts(css(".pieces"))
+    == ["Tray, Guide, Tray 2, Goggles", "Tray, Guide, Tray 2, Goggles"]
 }
 
 test "a loan period that's blank or out of range isn't saved" {
@@ -147,4 +148,45 @@ test "every piece that's entered is listed under a name of its own, in any form 
   expect Set.of(listed.map(name => unicode.name_key(name))).size == count_before + entered.size
   expect listed.size == count_before + entered.size
   for i, name in entered { expect listed[count_before + i].starts_with(name) }
+}
+
+fn drill_pieces() -> BrowserTab {
+  tab = open_tab(drill_page)
+  for target in ["More for Cordless drill #1", "Change its pieces"] { tab.click(target) }
+  tab
+}
+
+test "repeats are kept when they're quoted, or pasted into the middle of what's been typed" {
+  tab = drill_pieces()
+  tab.type("Loose pieces", "Ét")
+  tab.press("left")
+  tab.paste("Loose pieces", "tui, Étui; \"a,\tb\", \"a,\tb\", 6\"  bit\n6\"  bit\nBit, Bi")
+  expect chips(tab)[4..]
+    == ["Étui", "Étui 2", `"a, b"`, `"a, b" 2`, `6" bit`, `6" bit 2`, "Bit", "Bit 2"]
+}
+
+test "repeats are kept when one key ends several names" {
+  tab = drill_pieces()
+  tab.type("Loose pieces", `"Bit, Bit, Bit`)
+  for key in ["home", "delete", "enter"] { tab.press(key) }
+  expect chips(tab)[4..] == ["Bit", "Bit 2", "Bit 3"]
+}
+
+test "a piece that's corrected keeps its place, and isn't a repeat of itself" {
+  (typed, name) = each(("Charger", "Charger"), ("charger", "charger"), ("Case", "Case 2"))
+  tab = drill_pieces()
+  tab.click("Charger")
+  pick(tab, "Loose pieces", typed)
+  expect chips(tab) == ["Battery", name, "Bit set", "Case"]
+}
+
+test "a saved list keeps its names, even two that differ only in their capitals" {
+  tab = drill_pieces()
+  tab.click("Save")
+  text = tab.stored(:local, "practice") else panic("nothing was saved")
+  tab.store(:local, "practice", text.replace("Bit set", "battery"))
+  for target in ["More for Cordless drill #1", "Change its pieces"] { tab.click(target) }
+  tab.type("Loose pieces", "Battery")
+  tab.click("Save")
+  expect tab.texts(css(".pieces"))[0] == "Battery, Charger, battery, Case, Battery 2"
 }

@@ -1,0 +1,43 @@
+// Naming a copy's pieces. They're checked off by name, so each needs one of its own.
+import unicode { name_key }
+
+// The names to list for `entered`. One that's taken gets the lowest number from 2 that's free.
+pub fn new_names(listed: [Text], entered: [Text]) -> List<Text> {
+  claim result.size == entered.size
+  claim are_new(listed, result)
+
+  var taken = Set.of(listed.map(name => name_key(name))), names = List<Text>()
+  for typed in entered {
+    invariant every other in listed { taken.has(name_key(other)) }
+    invariant every other in names { taken.has(name_key(other)) }
+    invariant are_new(listed, names)
+
+    name = first_free(typed, taken)
+    taken.add(name_key(name))
+    names.push(name)
+  }
+
+  names
+}
+
+fn first_free(typed: Str, taken: Set<Text>) -> Text {
+  claim not taken.has(name_key(result))
+
+  var name = Text(typed), number = 2
+  while taken.has(name_key(name)) {
+    name = "{typed} {number}"
+    number += 1
+  }
+
+  name
+}
+
+spec fn are_new(listed: [Text], names: [Text]) -> Bool {
+  every i, name in names {
+    every other in listed { name_key(other) != name_key(name) }
+      and every earlier in 0..i { name_key(names[earlier]) != name_key(name) }
+  }
+}
+
+expect new_names(["Bit", "bit 3"], ["BIT", "Bit", "Bit 2", "Case"])
+  == ["BIT 2", "Bit 4", "Bit 2 2", "Case"]
