@@ -5,7 +5,7 @@ import ./basics { Day, KindId, MemberId, days_after, last_day }
 import ./commands { Command, Request }
 import ./holds
 import ./kinds { Kind }
-import ./lines { Line, members_of, same_order }
+import ./lines { Line, same_order }
 import ./next_up
 import ./promises { has_missed_pickup, is_stocked_after, request_for, stocked_as_asked }
 import ./records { Member, Records }
@@ -180,10 +180,6 @@ pub proof fn settling_keeps_lines(
   }
 
   claim promises.lines_changed_as_asked(before, after, command)
-
-  prove every id, later in after.kinds {
-    members_of(later.line) == members_of(between.kinds[id].line)
-  }
 }
 
 pub proof fn settling_keeps(before: Records, command: Command, between: Records, after: Records) {

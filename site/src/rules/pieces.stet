@@ -10,7 +10,6 @@ pub fn new_names(listed: [Text], entered: [Text]) -> List<Text> {
   for typed in entered {
     invariant every other in listed { taken.has(name_key(other)) }
     invariant every other in names { taken.has(name_key(other)) }
-    invariant are_new(listed, names)
 
     name = first_free(typed, taken)
     taken.add(name_key(name))

@@ -279,7 +279,7 @@ pub spec fn nobody_comes_for_nothing(before: Records, after: Records, command: C
   }
 }
 
-pub spec fn has_copy_or_reminder(kind: Kind, member: MemberId) -> Bool {
+spec fn has_copy_or_reminder(kind: Kind, member: MemberId) -> Bool {
   kind.stock.has_hold_for(member) or kind.line.has_reminder(member)
 }
 

@@ -5,8 +5,8 @@ import ./changes
 import ./commands { Command, Request }
 import ./holds
 import ./kinds { Kind }
-import ./lines { Line, members_of, same_order }
-import ./promises { has_copy_or_reminder, request_for }
+import ./lines { Line, same_order }
+import ./promises { request_for }
 import ./records { Records }
 import ./stocks { Stock }
 
@@ -79,9 +79,6 @@ proof fn stays_in_line(earlier: Line, request: Request?, line: Line, member: Mem
       and not (request is some(:lend(_, who) | :leave(who)) and who == member) {
     line.has(member)
   }
-
-  prove earlier.has(member) == members_of(earlier).has(member)
-  prove line.has(member) == members_of(line).has(member)
 }
 
 pub proof fn leaves_nobody_out(before: Records, command: Command, after: Records) {
