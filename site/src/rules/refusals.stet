@@ -20,5 +20,9 @@ pub table Refusal      | message: Str {
   pause_already_over   | "Choose a day after today."
   member_is_active     | "Check in their tools and take them out of their lines first."
   kind_is_wanted       | "Check in its copies and empty its line first."
+  no_open_weekday      | "Choose at least one weekday."
+  closure_in_past      | "A closure can't start before today."
+  closure_backward     | "A closure can't end before it starts."
+  closure_too_far      | "A closure can't end more than 365 days from today."
   out_of_numbers       | "These records have no number left for another."
 }
