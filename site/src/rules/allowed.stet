@@ -11,6 +11,9 @@ pub spec fn is_allowed(records: Records, command: Command) -> Bool {
   has_id_left = records.next_id < Int.max_value()
   match command {
     :turn_to(_) | :set_pickup_days(_) => true
+    :set_weekdays(weekdays) => weekdays.size >= 1
+    :add_closure(closure) => records.today <= closure.first <= closure.last <= records.today + 365
+    :remove_closure(closure) => records.opening.closures.has(closure)
     :add_member(member) => has_id_left and may_name_member(records, none, member.name)
     :change_member(id, member) =>
       records.members.has(id) and may_name_member(records, id, member.name)

@@ -1,21 +1,23 @@
 // Just what a command may change of the facts that decide who's eligible: the date, the members,
 // their pauses and their loans. Without these, the desk could keep its promises by quietly pausing
 // or suspending someone. Only claims use them.
-import ./basics { Day, KindId, MemberId, days_after, last_day }
+import ./basics { Day, KindId, MemberId }
 import ./commands { Command, Request }
 import ./holds
 import ./kinds { Kind }
 import ./lines { Line, same_order }
 import ./next_up
+import ./opening { Opening }
 import ./promises { has_missed_pickup, is_stocked_after, request_for, stocked_as_asked }
 import ./records { Member, Records }
 import ./stocks { same_loans_and_repairs }
 
-// The date, the pickup period, the members and each tool's details change only as they're told to.
+// The date, the settings, the members and each tool's details change only as they're told to.
 pub spec fn filed_as_asked(before: Records, after: Records, command: Command) -> Bool {
   after.today == (if command is :turn_to(day) { day } else { before.today })
     and after.pickup_days
       == (if command is :set_pickup_days(days) { days } else { before.pickup_days })
+    and is_opening_after(before.opening, command, after.opening)
     and every id: MemberId {
       match command {
         :add_member(member) if Int(id) == before.next_id => after.members.get(id) == member
@@ -35,20 +37,35 @@ pub spec fn filed_as_asked(before: Records, after: Records, command: Command) ->
     }
 }
 
+spec fn is_opening_after(before: Opening, command: Command, after: Opening) -> Bool {
+  match command {
+    :set_weekdays(weekdays) => after.weekdays == weekdays and after.closures == before.closures
+    :add_closure(closure) =>
+      after.weekdays == before.weekdays and after.closures == before.closures + [closure]
+    :remove_closure(closure) => after.weekdays == before.weekdays
+      and before.closures.find(closure) is some(at)
+      and after.closures == before.closures[..at] + before.closures[at + 1..]
+    else => identical(after, before)
+  }
+}
+
 // Lending and renewing give a full period from today, taking back ends the loan, and no other
 // command makes one.
 pub spec fn lent_as_asked(before: Records, after: Records, command: Command) -> Bool {
   every id, kind in after.kinds {
     if before.kinds.get(id) is some(earlier) {
-      has_loans_after(earlier, request_for(command, id), kind, before.today)
+      has_loans_after(earlier, request_for(command, id), kind, new_due_day(before, earlier))
     } else {
       every _, item in kind.stock.items { item.place is not :lent(_) }
     }
   }
 }
 
-pub spec fn has_loans_after(earlier: Kind, request: Request?, kind: Kind, today: Day) -> Bool {
-  due = min(today + earlier.details.loan_days, last_day)
+pub spec fn new_due_day(records: Records, kind: Kind) -> Day {
+  records.opening.due_day(records.today, kind.details.loan_days)
+}
+
+pub spec fn has_loans_after(earlier: Kind, request: Request?, kind: Kind, due: Day) -> Bool {
   every number, item in kind.stock.items {
     match request {
       some(:lend(which, member) | :renew(which, member)) if which == number =>
@@ -109,9 +126,13 @@ pub spec fn has_pauses_on(
 pub spec fn has_full_pickups(before: Records, after: Records) -> Bool {
   every id, kind in after.kinds {
     if before.kinds.get(id) is some(earlier) {
-      has_new_holds_until(min(after.today + after.pickup_days, last_day), earlier, kind)
+      has_new_holds_until(new_last_day(after), earlier, kind)
     }
   }
+}
+
+pub spec fn new_last_day(records: Records) -> Day {
+  records.opening.last_to_collect(records.today, records.pickup_days)
 }
 
 pub spec fn has_new_holds_until(day: Int, earlier: Kind, kind: Kind) -> Bool {
@@ -127,10 +148,10 @@ pub spec fn has_new_holds_until(day: Int, earlier: Kind, kind: Kind) -> Bool {
 
 // These lemmas show that settling a line, which turns `kind` into `later`, keeps what a command
 // did.
-proof fn loans_are_kept(earlier: Kind, request: Request?, kind: Kind, later: Kind, today: Day) {
-  require has_loans_after(earlier, request, kind, today)
+proof fn loans_are_kept(earlier: Kind, request: Request?, kind: Kind, later: Kind, due: Day) {
+  require has_loans_after(earlier, request, kind, due)
   require same_loans_and_repairs(later.stock, kind.stock)
-  claim has_loans_after(earlier, request, later, today)
+  claim has_loans_after(earlier, request, later, due)
 }
 
 proof fn stock_is_kept(earlier: Kind, request: Request?, kind: Kind, later: Kind) {
@@ -191,13 +212,13 @@ pub proof fn settling_keeps(before: Records, command: Command, between: Records,
     next_up.is_ready_to_settle(before, between)
   }
 
-  require after.today == between.today and after.pickup_days == between.pickup_days
+  require after.today == between.today
   require every id, later in after.kinds {
     between.kinds.get(id) is some(kind)
       and same_order(later.line, kind.line)
       and same_loans_and_repairs(later.stock, kind.stock)
       and has_pauses_on(after.today, after.members, kind, later.line)
-      and has_new_holds_until(days_after(after.today, after.pickup_days), kind, later)
+      and has_new_holds_until(new_last_day(after), kind, later)
   }
 
   claim lent_as_asked(before, after, command)
@@ -215,7 +236,12 @@ pub proof fn settling_keeps(before: Records, command: Command, between: Records,
 
   prove every id, later in after.kinds {
     if before.kinds.has(id) {
-      has_loans_after(before.kinds[id], request_for(command, id), later, before.today)
+      has_loans_after(
+        before.kinds[id],
+        request_for(command, id),
+        later,
+        new_due_day(before, before.kinds[id]),
+      )
     }
   } by {
     loans_are_kept(
@@ -223,21 +249,16 @@ pub proof fn settling_keeps(before: Records, command: Command, between: Records,
       request_for(command, id),
       between.kinds[id],
       later,
-      before.today,
+      new_due_day(before, before.kinds[id]),
     )
   }
 
   prove every id, later in after.kinds {
     if before.kinds.has(id) {
-      has_new_holds_until(days_after(after.today, after.pickup_days), before.kinds[id], later)
+      has_new_holds_until(new_last_day(after), before.kinds[id], later)
     }
   } by {
-    pickups_are_kept(
-      before.kinds[id],
-      between.kinds[id],
-      later,
-      days_after(after.today, after.pickup_days),
-    )
+    pickups_are_kept(before.kinds[id], between.kinds[id], later, new_last_day(after))
   }
 }
 

@@ -9,6 +9,7 @@ import ./items { Inspection }
 import ./kinds { Details, Kind }
 import ./loans
 import ./next_up
+import ./opening { Closure, Weekday }
 import ./promises
 import ./records { Member, Records }
 import ./refusals { Refusal }
@@ -17,6 +18,9 @@ import ./reminders
 pub type Command =
   | turn_to(Day)
   | set_pickup_days(Period)
+  | set_weekdays(List<Weekday>)
+  | add_closure(Closure)
+  | remove_closure(Closure)
   | add_member(Member)
   | change_member(MemberId, Member)
   | remove_member(MemberId)
@@ -92,6 +96,9 @@ pub fn carry_out(edit records: Records, command: Command) {
   match command {
     :turn_to(day) => records.today = day
     :set_pickup_days(days) => records.pickup_days = days
+    :set_weekdays(weekdays) => records.opening.set_weekdays(weekdays)
+    :add_closure(closure) => records.opening.add_closure(closure, records.today)
+    :remove_closure(closure) => records.opening.remove_closure(closure)
     :add_member(member) => filing.add_member(edit records, member)
     :change_member(id, member) => filing.change_member(edit records, id, member)
     :remove_member(id) => filing.remove_member(edit records, id)
@@ -120,7 +127,7 @@ fn answer(edit kind: Kind, request: Request, records: Records) {
   claim succeeds == allowed.may_ask(records, old kind, request)
   claim if succeeds { promises.is_line_after(old kind.line, request, kind.line) }
   claim if succeeds {
-    changes.has_loans_after(old kind, request, kind, records.today)
+    changes.has_loans_after(old kind, request, kind, changes.new_due_day(records, old kind))
   }
 
   claim if succeeds { changes.has_pauses_after(old kind.line, request, kind.line) }
@@ -181,8 +188,9 @@ fn answer(edit kind: Kind, request: Request, records: Records) {
     :pause(member, some(day)) => kind.line.set_pause(member, :until(day))
     :pause(member, none) => kind.line.set_pause(member, :until_resumed)
     :resume(member) => kind.line.set_pause(member, none)
-    :lend(number, member) => loans.lend(edit kind, number, member, today)
-    :renew(number, member) => loans.renew(edit kind, number, member, records.cleared(), today)
+    :lend(number, member) => loans.lend(edit kind, number, member, today, records.due_day(kind))
+    :renew(number, member) =>
+      loans.renew(edit kind, number, member, records.cleared(), records.due_day(kind))
     :take_back(number, member, seen) => loans.take_back(edit kind, number, member, seen, today)
     :inspect(number, seen) => loans.inspect(edit kind, number, seen, today)
     :mark_told(member, is_told) => kind.stock.mark_told(member, is_told)

@@ -10,12 +10,14 @@ pub fn is_out_of_date(command: Command, seen: Records, now: Records) -> Bool {
     :change_member(id, _) | :remove_member(id) => seen.members.get(id) != now.members.get(id)
     :change_kind(id, _) | :remove_kind(id) =>
       seen.kinds.get(id)?.details != now.kinds.get(id)?.details
+    :set_weekdays(_) => seen.opening.weekdays != now.opening.weekdays
     :for_kind(id, request) => match request {
       :set_pieces(number, _) => seen.item(id, number)?.pieces != now.item(id, number)?.pieces
       :inspect(number, _) => seen.item(id, number)?.last_seen() != now.item(id, number)?.last_seen()
       :join(_) | :leave(_) | :pause(_, _) | :resume(_) | :mark_told(_, _) | :call_off(_) => false
       :lend(_, _) | :renew(_, _) | :take_back(_, _, _) | :add_item(_) | :retire(_) => false
     }
+    :add_closure(_) | :remove_closure(_) => false
     :turn_to(_) | :set_pickup_days(_) | :add_member(_) | :add_kind(_, _, _) => false
   }
 }

@@ -1,7 +1,7 @@
 // The library's records, and the promises that they always keep. Every change goes through `apply`.
 import json { Json }
 import ./allowed
-import ./basics { Day, MemberId, days_after }
+import ./basics { Day, MemberId }
 import ./changes
 import ./commands { Command }
 import ./holds
@@ -115,7 +115,7 @@ fn settled(records: Records, before: Records) -> Records {
       and holds.kept_unless_suspended(records, kind, later)
       and later.details == kind.details
       and changes.has_pauses_on(records.today, records.members, kind, later.line)
-      and changes.has_new_holds_until(days_after(records.today, records.pickup_days), kind, later)
+      and changes.has_new_holds_until(changes.new_last_day(records), kind, later)
       and next_up.gives_to_next(records, kind, later)
       and if before.kinds.get(id) is some(earlier) {
         reminders.are_settled(kind.line, earlier.stock, later)
@@ -123,6 +123,7 @@ fn settled(records: Records, before: Records) -> Records {
   }
 
   cleared = records.cleared()
+  until = records.opening.last_to_collect(records.today, records.pickup_days)
   var next = records
   for kind_id, edit kind in next.kinds {
     invariant every id, was in records.kinds {
@@ -135,7 +136,7 @@ fn settled(records: Records, before: Records) -> Records {
     }
 
     spec unsettled = kind
-    holds.settle(edit kind, records, cleared, before.kinds.get(kind_id)?.stock else Stock())
+    holds.settle(edit kind, records, cleared, until, before.kinds.get(kind_id)?.stock else Stock())
     proof next_up.settling_serves(records, cleared, unsettled, kind)
   }
 

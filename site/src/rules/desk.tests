@@ -3,6 +3,7 @@ import ./helpers { ann, ask, bo, busy_desk, complete, cy, di, drill, ladder, pla
 import ./items { Hold, Inspection, Repair }
 import ./kinds { Details }
 import ./library { Library }
+import ./opening { Closure }
 import ./records { Member }
 
 test "a returned copy passes over a paused member, who gets the next one after resuming" {
@@ -84,6 +85,28 @@ test "a loan, a renewal or a pickup that would outlast the calendar ends on its 
   expect place_of(desk, drill, 1) == :set_aside(Hold { member: bo, until: last_day })
 }
 
+// Day 0 is a Thursday, so the Saturdays are days 2, 9, 16 and so on.
+test "in a Saturday library, loans fall due on Saturdays and a pickup has three of them" {
+  var desk = small_desk()
+  desk.apply(:set_weekdays([:saturday]))
+  ask(edit desk, drill, [:lend(1, ann)])
+  ask(edit desk, ladder, [:lend(1, bo), :join(cy)])
+  expect place_of(desk, drill, 1) is :lent(loan) and loan.due == 9
+  expect place_of(desk, ladder, 1) is :lent(loan) and loan.due == 2
+  expect place_of(desk, ladder, 2) == :set_aside(Hold { member: cy, until: 16 })
+}
+
+test "a renewal runs from today to an open day, and has to make the loan longer" {
+  var desk = small_desk()
+  desk.apply(:add_closure(Closure { first: 7, last: 9 }))
+  ask(edit desk, drill, [:lend(1, ann)])
+  desk.apply(:turn_to(3))
+  expect ask(edit desk, drill, [:renew(1, ann)]) fails :full_period_left
+  desk.apply(:turn_to(4))
+  ask(edit desk, drill, [:renew(1, ann)])
+  expect place_of(desk, drill, 1) is :lent(loan) and loan.due == 11
+}
+
 // Reads a desk back from its saved text, after one edit by hand.
 fn edited(desk: Desk, from: Str, to: Str) -> Desk? {
   text = json.encode(desk)
@@ -136,6 +159,8 @@ test "saved records that break a rule aren't read" {
     // The next record would replace the ladders, or the next copy would replace the drill.
     (`"next_id":7`, `"next_id":6`),
     (`"next_number":2`, `"next_number":1`),
+    // The library never opens.
+    (`"monday","tuesday","wednesday","thursday","friday","saturday","sunday"`, ""),
   )
   expect edited(saved_desk(), from, to) is none
 }

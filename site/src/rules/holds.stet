@@ -1,5 +1,5 @@
 // Decides who gets each free copy, and passes uncollected ones down the line.
-import ./basics { Day, MemberId, days_after }
+import ./basics { Day, MemberId }
 import ./changes
 import ./items { Hold }
 import ./kinds { Kind }
@@ -58,15 +58,22 @@ pub spec fn kept_unless_suspended(records: Records, before: Kind, after: Kind) -
   }
 }
 
-// Brings one kind's holds up to date. `cleared` has the members who may borrow, and `earlier` the
-// copies as they were before the command.
-pub fn settle(edit kind: Kind, records: Records, cleared: Set<MemberId>, earlier: Stock) {
+// Brings one kind's holds up to date. `cleared` has the members who may borrow, `until` is the last
+// day of a new hold, and `earlier` has the copies as they were before the command.
+pub fn settle(
+  edit kind: Kind,
+  records: Records,
+  cleared: Set<MemberId>,
+  until: Day,
+  earlier: Stock,
+) {
+  proved require records.today <= until
   proved require every id: MemberId { not (cleared.has(id) and records.is_suspended(id)) }
   claim is_shared_out(kind, cleared) and are_all_current(kind, records.today)
   claim promises.is_held_for_nobody_suspended(records, kind)
   claim kind.details == old kind.details
   claim changes.has_pauses_on(records.today, records.members, old kind, kind.line)
-  claim changes.has_new_holds_until(days_after(records.today, records.pickup_days), old kind, kind)
+  claim changes.has_new_holds_until(until, old kind, kind)
   claim promises.has_no_stale_pause(kind, records.today)
   claim if next_up.is_up_to_date(old kind, records.today) {
     every i, wait in kind.line.waits { wait.pause == (old kind).line.waits[i].pause }
@@ -86,7 +93,7 @@ pub fn settle(edit kind: Kind, records: Records, cleared: Set<MemberId>, earlier
   kind.line.end_pauses(today)
   pause_no_shows(edit kind, today)
   release(edit kind, today)
-  offer(edit kind, cleared, days_after(today, records.pickup_days))
+  offer(edit kind, cleared, until)
   remind(edit kind, earlier, today)
 }
 

@@ -1,5 +1,6 @@
 import ./helpers { ann, bo, busy_desk, complete, cy, di, drill, ladder }
 import ./items { Inspection }
+import ./opening { Closure }
 import ./records { Member }
 
 fn logged(commands: [Command]) -> List<Text> {
@@ -58,6 +59,21 @@ test "a reminder is logged once and before the copies that pass on" {
       "Bo has to be told that Ladder is no longer ready.",
       "Drill #1 is set aside for Cy until Sun, Jan 4, passing over Bo (suspended).",
       "Ladder #1 goes back on the shelf.",
+    ]
+}
+
+test "the log records each change to the opening days" {
+  expect logged([
+    :set_weekdays([:saturday, :thursday]),
+    :add_closure(Closure { first: 1, last: 1 }),
+    :add_closure(Closure { first: 20, last: 365, reason: "Flood" }),
+    :remove_closure(Closure { first: 1, last: 1 }),
+  ])
+    == [
+      "The library is now open on Thursdays and Saturdays.",
+      "A closure was added for Fri, Jan 2.",
+      "A closure was added for Wed, Jan 21 to Jan 1, 1971 (Flood).",
+      "The closure for Fri, Jan 2 was removed.",
     ]
 }
 

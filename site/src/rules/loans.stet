@@ -1,34 +1,33 @@
 // Lending a copy, renewing it and taking it back.
-import ./basics { Day, MemberId, days_after }
+import ./basics { Day, MemberId }
 import ./items { Inspection, Loan }
 import ./kinds { Kind }
 import ./refusals { Refusal }
 
-pub fn lend(edit kind: Kind, number: Int, member: MemberId, today: Day) {
+pub fn lend(edit kind: Kind, number: Int, member: MemberId, today: Day, due: Day) {
   spec was = (old kind).stock.items.get(number)?.place
   claim succeeds == (was is some(place) and (place is :shelf or place.holder() == member))
   claim if succeeds { kind.stock.is_lent_to(member) and not kind.line.has(member) }
 
   item = kind.stock.items.get(number) else fail Refusal.gone
   if item.place is not :shelf and item.place.holder() != member { fail Refusal.not_available }
-  due = days_after(today, kind.details.loan_days)
   kind.stock.move(number, :lent(Loan { member, since: today, due }))
   kind.line.leave(member)
 }
 
 // Why a loan can't be renewed, or none if it can. Other copies that are out on loan count for
 // nothing, since nobody can be sure that they'll come back on time.
-pub fn renewal_refusal(kind: Kind, loan: Loan, cleared: Set<MemberId>, today: Day) -> Refusal? {
+pub fn renewal_refusal(kind: Kind, loan: Loan, cleared: Set<MemberId>, due: Day) -> Refusal? {
   if kind.line.waits.any(wait => kind.is_unserved(wait, cleared)) { return :others_waiting }
-  if loan.due >= days_after(today, kind.details.loan_days) { return :full_period_left }
+  if loan.due >= due { return :full_period_left }
   none
 }
 
-// A renewal runs from today, so renewing twice gains nothing.
-pub fn renew(edit kind: Kind, number: Int, member: MemberId, cleared: Set<MemberId>, today: Day) {
+// `due` is that of a loan made today, so renewing twice gains nothing.
+pub fn renew(edit kind: Kind, number: Int, member: MemberId, cleared: Set<MemberId>, due: Day) {
   loan = loan_to(kind, number, member) else fail Refusal.not_lent
-  if renewal_refusal(kind, loan, cleared, today) is some(refusal) { fail refusal }
-  kind.stock.move(number, :lent(Loan { ..loan, due: days_after(today, kind.details.loan_days) }))
+  if renewal_refusal(kind, loan, cleared, due) is some(refusal) { fail refusal }
+  kind.stock.move(number, :lent(Loan { ..loan, due }))
 }
 
 pub fn take_back(edit kind: Kind, number: Int, member: MemberId, seen: Inspection, today: Day) {

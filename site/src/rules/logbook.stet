@@ -4,6 +4,7 @@ import json { Json }
 import ./basics { Day, KindId, MemberId }
 import ./commands { Command, Request }
 import ./kinds { Kind }
+import ./opening { Closure }
 import ./positions
 import ./records { Records }
 import ./words
@@ -47,7 +48,10 @@ fn command_note(before: Records, after: Records, command: Command) -> Note? {
 
       return Note { topic: :records, text: "{member.name}'s {change}.", member: id }
     }
-    :set_pickup_days(days) => "Copies will now be set aside for {words.days(days)}."
+    :set_pickup_days(days) => "Copies will now be set aside for {words.open_days(days)}."
+    :set_weekdays(weekdays) => "The library is now open {words.weekdays(weekdays)}."
+    :add_closure(closure) => "A closure was added for {with_reason(closure, after.today)}."
+    :remove_closure(closure) => "The closure for {with_reason(closure, after.today)} was removed."
     :add_member(member) => "{member.name} became a member."
     :remove_member(id) => "{words.name(before, id)} is no longer a member."
     :add_kind(details, _, _) => "{details.name} was added to the library."
@@ -56,6 +60,11 @@ fn command_note(before: Records, after: Records, command: Command) -> Note? {
   }
 
   Note { topic: :records, text }
+}
+
+fn with_reason(closure: Closure, today: Day) -> Text {
+  days = words.closed_days(closure, today)
+  if closure.reason.is_blank() { days } else { "{days} ({closure.reason})" }
 }
 
 fn request_note(after: Records, kind: Kind, request: Request) -> Note {

@@ -1,4 +1,5 @@
 // The days on which the library is open, and the dates that follow from them.
+import json { Json }
 import ./basics { Day, Period, days_after, last_day }
 import ./refusals { Refusal }
 
@@ -21,6 +22,8 @@ pub data Closure { first: Day, last: Day, reason: Text = "" }
 // Past closures are kept, since the device's date may yet be put back.
 pub type Opening { pub readonly weekdays: List<Weekday>, pub readonly closures: List<Closure> }
   claim not @weekdays.is_empty()
+
+pub Opening is Json
 
 pub fn Opening.new() -> Opening {
   Opening { weekdays: Weekday.all.map(day => day), closures: [] }

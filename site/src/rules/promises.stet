@@ -1,6 +1,6 @@
 // What the desk promises its members. Only claims use these. They repeat some of the code on
 // purpose, so that a slip there can't also change what's claimed.
-import ./basics { Day, KindId, MemberId, last_day }
+import ./basics { Day, KindId, MemberId }
 import ./commands { Command, Request }
 import ./holds { still_holds }
 import ./items { Inspection, Item }
@@ -111,7 +111,7 @@ pub spec fn may_renew(records: Records, id: KindId, number: Int, member: MemberI
 pub spec fn is_renewable(records: Records, kind: Kind, number: Int, member: MemberId) -> Bool {
   kind.stock.items.get(number)?.place is some(:lent(loan))
     and loan.member == member
-    and loan.due < min(records.today + kind.details.loan_days, last_day)
+    and loan.due < records.opening.due_day(records.today, kind.details.loan_days)
     and records.members.get(member)?.is_suspended != true
     and every wait in kind.line.waits { not goes_without(records, kind, wait) }
 }

@@ -3,14 +3,16 @@ import json { Json }
 import ./basics { Day, KindId, MemberId, Period }
 import ./items { Item }
 import ./kinds { Kind }
+import ./opening { Opening }
 import ./promises
 
 pub data Member { name: Text, contact: Text = "", is_suspended: Bool = false }
 
 pub data Records {
   today: Day,
-  // A copy can be collected on the day that it's set aside, and for this many days after.
+  // A copy can be collected on the day that it's set aside, and for this many open days after.
   pickup_days: Period = 3,
+  opening: Opening = Opening(),
   members: Map<MemberId, Member> = Map(),
   kinds: Map<KindId, Kind> = Map(),
   next_id: Int = 1,
@@ -27,6 +29,9 @@ pub fn Records.item(self, kind: KindId, number: Int) -> read Item? {
 
   (try @kinds.get(kind)).stock.items.get(number)
 }
+
+// When a copy that's lent or renewed today is due.
+pub fn Records.due_day(self, kind: Kind) -> Day { @opening.due_day(@today, kind.details.loan_days) }
 
 pub fn Records.has_overdue(self, member: MemberId) -> Bool {
   @kinds.any((_, kind) => kind.stock.has_overdue(member, @today))

@@ -4,6 +4,7 @@ import zone
 import ./basics { Day, MemberId }
 import ./items { Repair }
 import ./kinds { Kind }
+import ./opening { Closure, Weekday }
 import ./positions { Position, Status }
 import ./records { Records }
 
@@ -17,12 +18,29 @@ pub fn when(day: Day, today: Day) -> Text {
     -1 => "yesterday"
     0 => "today"
     1 => "tomorrow"
-    -180..=180 => date(day)
-    else => date(day, "%b %-d, %Y")
+    else => exact(day, today)
   }
 }
 
+// A day's date, with its year if that isn't obvious.
+pub fn exact(day: Day, today: Day) -> Text {
+  if day - today is -180..=180 { date(day) } else { date(day, "%b %-d, %Y") }
+}
+
 pub fn days(count: Int) -> Text { count.with_noun("day", "days") }
+
+pub fn open_days(count: Int) -> Text { count.with_noun("open day", "open days") }
+
+// This follows "open", as in "every day" or "on Wednesdays and Saturdays".
+pub fn weekdays(chosen: [Weekday]) -> Text {
+  names = Weekday.all.filter(day => chosen.has(day)).map(day => "{day.label}s")
+  if names.size == Weekday.all.size { "every day" } else { "on {list(names)}" }
+}
+
+pub fn closed_days(closure: Closure, today: Day) -> Text {
+  first = exact(closure.first, today)
+  if closure.first == closure.last { first } else { "{first} to {exact(closure.last, today)}" }
+}
 
 pub fn ordinal(n: Int) -> Text {
   if n % 100 is 11..=13 { return "{n}th" }

@@ -3,7 +3,7 @@ import text_search
 import unicode
 import widgets/combobox { Combobox }
 import ../rules/agenda { ItemId }
-import ../rules/basics { KindId, MemberId, days_after }
+import ../rules/basics { KindId, MemberId }
 import ../rules/commands { Request }
 import ../rules/refusals { Refusal }
 import ../rules/words
@@ -121,6 +121,5 @@ fn Choice.hint(self) -> Text {
   if @refusal() is some(refusal) { return refusal.message }
   kind = state.records.kinds[@kind]
   :lend(number, _) = @request else return "Waits, {words.ordinal(kind.line.waits.size + 1)} in line"
-  due = days_after(state.today, kind.details.loan_days)
-  "Borrows #{number} until {words.when(due, state.today)}"
+  "Borrows #{number} until {words.when(state.records.due_day(kind), state.today)}"
 }

@@ -1,6 +1,6 @@
 // Answers a borrower who asks to keep a tool for longer.
 import ../rules/agenda { ItemId }
-import ../rules/basics { MemberId, days_after }
+import ../rules/basics { MemberId }
 import ../rules/commands { Command }
 import ../rules/kinds { Kind }
 import ../rules/positions
@@ -19,7 +19,7 @@ pub view Renewal(id: ItemId, borrower: MemberId) {
     <p>"May {words.name(state.records, borrower)} keep it for longer?"</p>
     match @outcome {
       :accepted(_) => {
-        due = words.when(days_after(state.today, kind.details.loan_days), state.today)
+        due = words.when(state.records.due_day(kind), state.today)
         <Verdict color={:shelf} heading="Yes, until {due}"><p>{why_allowed(kind)}</p></Verdict>
         <Footer><button class="primary" autofocus>"Renew the loan"</button></Footer>
       }
