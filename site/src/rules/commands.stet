@@ -8,6 +8,7 @@ import ./holds
 import ./items { Inspection }
 import ./kinds { Details, Kind }
 import ./loans
+import ./moves
 import ./next_up
 import ./opening { Closure, Weekday }
 import ./promises
@@ -94,10 +95,19 @@ pub fn carry_out(edit records: Records, command: Command) {
 
   prove every _, kind in records.kinds { next_up.is_up_to_date(kind, records.today) }
   match command {
-    :turn_to(day) => records.today = day
+    :turn_to(day) => {
+      records.today = day
+      moves.leave_closed_days(edit records)  // If the date went back, a closed day may come again.
+    }
     :set_pickup_days(days) => records.pickup_days = days
-    :set_weekdays(weekdays) => records.opening.set_weekdays(weekdays)
-    :add_closure(closure) => records.opening.add_closure(closure, records.today)
+    :set_weekdays(weekdays) => {
+      records.opening.set_weekdays(weekdays)
+      moves.leave_closed_days(edit records)
+    }
+    :add_closure(closure) => {
+      records.opening.add_closure(closure, records.today)
+      moves.leave_closed_days(edit records)
+    }
     :remove_closure(closure) => records.opening.remove_closure(closure)
     :add_member(member) => filing.add_member(edit records, member)
     :change_member(id, member) => filing.change_member(edit records, id, member)

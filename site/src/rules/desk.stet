@@ -3,6 +3,7 @@ import json { Json }
 import ./allowed
 import ./basics { Day, MemberId }
 import ./changes
+import ./closing
 import ./commands { Command }
 import ./holds
 import ./lines { same_order }
@@ -18,6 +19,8 @@ pub type Desk { pub readonly records: Records }
   // No copy stays set aside past its last day, or for someone who has paused or left the line.
   claim every _, kind in @records.kinds { holds.are_all_current(kind, @records.today) }
   claim promises.has_no_expired_hold(@records)
+  // No loan is to fall due, and no pickup to run out, on a closed day.
+  claim every _, kind in @records.kinds { promises.has_no_closed_date(@records, kind) }
   claim promises.is_next_id_unused(@records)
   claim promises.has_no_stranger(@records)
   // No pause outlasts its date, and nobody is in the line for a tool that they have on loan.
@@ -35,11 +38,17 @@ pub fn Desk.apply(edit self, command: Command) {
   claim if fails { identical(self, old self) }
   claim promises.nobody_jumped(old @records, @records)
   claim promises.newcomers_have_nothing(old @records, @records)
-  claim promises.no_loan_was_lost(old @records, @records, command)
+  claim if not closing.may_move_loans(old @records, command) {
+    promises.no_loan_was_lost(old @records, @records, command)
+  }
+
   claim promises.no_repair_was_skipped(old @records, @records, command)
   claim if succeeds { promises.no_copy_was_lost(old @records, @records, command) }
   claim if succeeds { promises.stocked_as_asked(old @records, @records, command) }
-  claim promises.no_hold_was_cut_short(old @records, @records, command)
+  claim if not closing.may_close_days(command) {
+    promises.no_hold_was_cut_short(old @records, @records, command)
+  }
+
   claim promises.nobody_comes_for_nothing(old @records, @records, command)
 
   // This isn't a claim of the type, since older records that break it must still load.
@@ -70,7 +79,18 @@ pub fn Desk.apply(edit self, command: Command) {
   }
 
   claim if succeeds { changes.filed_as_asked(old @records, @records, command) }
-  claim if succeeds { changes.lent_as_asked(old @records, @records, command) }
+  claim if succeeds {
+    if closing.may_move_loans(old @records, command) {
+      closing.loans_moved(old @records, @records)
+    } else {
+      changes.lent_as_asked(old @records, @records, command)
+    }
+  }
+
+  claim if command is :set_weekdays(_) | :add_closure(_) | :remove_closure(_) {
+    closing.harms_nobody(old @records, @records)
+  }
+
   claim if succeeds { changes.paused_as_asked(old @records, @records, command) }
   claim if succeeds { reminders.changed_as_asked(old @records, @records, command) }
   claim changes.has_full_pickups(old @records, @records)

@@ -159,6 +159,9 @@ test "saved records that break a rule aren't read" {
     // The next record would replace the ladders, or the next copy would replace the drill.
     (`"next_id":7`, `"next_id":6`),
     (`"next_number":2`, `"next_number":1`),
+    // The drill is due on a Thursday, or Cy's last day is a Sunday, and that's closed.
+    (`"thursday",`, ""),
+    (`,"sunday"`, ""),
     // The library never opens.
     (`"monday","tuesday","wednesday","thursday","friday","saturday","sunday"`, ""),
   )

@@ -1,5 +1,6 @@
 // One physical copy of a tool. The code calls it an item, since `copy` is one of Stet's words.
 import ./basics { Day, MemberId }
+import ./opening { Opening }
 
 // `until` is the last day on which the member can collect the copy.
 pub data Hold { member: MemberId, until: Day, is_told: Bool = false }
@@ -23,6 +24,16 @@ pub fn Place.borrower(self) -> MemberId? {
 }
 
 pub fn Loan.is_overdue(self, today: Day) -> Bool { @due < today }
+
+// The same place, with a date that has yet to pass moved on to an open day.
+pub fn Place.on_open_day(self, opening: Opening, today: Day) -> Place {
+  match self {
+    :lent(loan) if not loan.is_overdue(today) =>
+      :lent(Loan { ..loan, due: opening.next_open(loan.due) })
+    :set_aside(hold) => :set_aside(Hold { ..hold, until: opening.next_open(hold.until) })
+    else => self
+  }
+}
 
 // Where a copy goes once its pieces have been checked off.
 pub fn Item.place_after(self, inspection: Inspection, today: Day) -> Place {

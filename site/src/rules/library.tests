@@ -77,6 +77,22 @@ test "the log records each change to the opening days" {
     ]
 }
 
+test "the log records each date that moves, and doesn't take a renewal for one" {
+  expect logged([
+    :for_kind(ladder, :lend(1, cy)),
+    :for_kind(ladder, :join(bo)),
+    :turn_to(1),
+    :for_kind(ladder, :renew(1, cy)),
+    :add_closure(Closure { first: 3, last: 4 }),
+  ])[3..]
+    == [
+      "Cy renewed Ladder #1, due Sun, Jan 4.",
+      "A closure was added for Sun, Jan 4 to Mon, Jan 5.",
+      "Cy's due date for Ladder #1 moved from Sun, Jan 4 to Tue, Jan 6.",
+      "Bo's last day to collect Ladder #2 moved from Sun, Jan 4 to Tue, Jan 6.",
+    ]
+}
+
 test "a full log drops its oldest entry" {
   var library = Library { desk: Desk(0) }
   for _ in 0..=max_entries { library.apply(:set_pickup_days(2)) }

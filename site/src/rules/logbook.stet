@@ -4,6 +4,7 @@ import json { Json }
 import ./basics { Day, KindId, MemberId }
 import ./commands { Command, Request }
 import ./kinds { Kind }
+import ./moves { Move }
 import ./opening { Closure }
 import ./positions
 import ./records { Records }
@@ -21,6 +22,11 @@ pub fn notes(before: Records, after: Records, command: Command) -> List<Note> {
 
   // These come next, since the page only announces the first few notes.
   found.append(reminder_notes(before, after))
+
+  // A renewal's own note has its date.
+  if command is not :for_kind(_, :renew(_, _)) {
+    found.append(moves.between(before, after).filter_map(move => move_note(after, move)))
+  }
 
   for id, kind in after.kinds {
     earlier = before.kinds.get(id) else continue
@@ -115,6 +121,19 @@ fn reminder_notes(before: Records, after: Records) -> List<Note> {
   }
 
   found
+}
+
+fn move_note(after: Records, move: Move) -> Note? {
+  tag = words.tag(try after.kinds.get(move.id.kind), move.id.number)
+  (topic, what) = if move.is_pickup {
+    (Topic.pickups, "last day to collect")
+  } else {
+    (Topic.loans, "due date for")
+  }
+
+  dates = "from {words.exact(move.from, after.today)} to {words.exact(move.to, after.today)}"
+  text = "{words.name(after, move.member)}'s {what} {tag} moved {dates}."
+  Note { topic, text, member: move.member, kind: move.id.kind }
 }
 
 // The pauses that began or ended because the day changed.

@@ -6,6 +6,7 @@ import ./commands { Command, Request }
 import ./desk { Desk }
 import ./helpers { drill, ladder, small_desk }
 import ./items { Inspection }
+import ./opening { Closure, Weekday }
 import ./positions
 import ./records { Member }
 
@@ -30,6 +31,29 @@ data Model {
   retired: List<Tool> = [],
   tickets: List<Ticket> = [],
   suspended: List<MemberId> = [],
+  closed_weekdays: List<Weekday> = [],
+  closures: List<(Int, Int)> = [],
+}
+
+fn Model.is_closed(self, day: Int) -> Bool {
+  week: List<Weekday> = [:thursday, :friday, :saturday, :sunday, :monday, :tuesday, :wednesday]
+  @closed_weekdays.has(week[day % 7]) or @closures.any(((first, last)) => first <= day <= last)
+}
+
+fn Model.open_from(self, from: Int) -> Int {
+  var day = from
+  while @is_closed(day) { day += 1 }
+  day
+}
+
+fn Model.third_open_day(self) -> Int {
+  var day = @today, counted = 0
+  while counted < 3 {
+    day += 1
+    if not @is_closed(day) { counted += 1 }
+  }
+
+  day
 }
 
 fn Model.may_borrow(self, member: MemberId) -> Bool {
@@ -66,6 +90,14 @@ fn Model.take_away(edit self, tool: Tool) {
 
 fn Model.tidy(edit self) {
   for i, tool in copy @tools {
+    match tool.spot {
+      :out(who, due) if due >= @today => @tools[i].spot = :out(who, @open_from(due))
+      :held(who, until) if until >= @today => @tools[i].spot = :held(who, @open_from(until))
+      else => {}
+    }
+  }
+
+  for i, tool in copy @tools {
     :held(member, until) = tool.spot else continue
     if @suspended.has(member) {
       @take_away(tool)
@@ -83,7 +115,7 @@ fn Model.tidy(edit self) {
 
   for i, tool in copy @tools {
     if tool.spot is :shelf and @queue(tool.kind).first() is some(member) {
-      @tools[i].spot = :held(member, @today + 3)
+      @tools[i].spot = :held(member, @third_open_day())
       if @ticket(tool.kind, member) is some(n) { @tickets[n].has_reminder = false }
     }
   }
@@ -111,6 +143,41 @@ fn Model.step(edit self, dice: [Int]) -> (Command, Bool) {
   }
 
   (:for_kind(asked, request), is_accepted)
+}
+
+// A step that changes the opening days, or puts the date back.
+fn Model.calendar_step(edit self, dice: [Int]) -> (Command, Bool) {
+  match dice[0] % 6 {
+    0 | 1 => {
+      chosen = Weekday.all.filter(day => (dice[1] >> Int(day)) % 2 == 1 and dice[2] % 8 != 0)
+      if not chosen.is_empty() {
+        @closed_weekdays = Weekday.all.filter(day => not chosen.has(day))
+      }
+
+      (:set_weekdays(chosen), not chosen.is_empty())
+    }
+    2 | 3 => {
+      first = @today - 1 + dice[1] % 8
+      last = first - 1 + dice[2] % 6
+      is_accepted = first >= @today and last >= first
+      if is_accepted { @closures.push((first, last)) }
+      (:add_closure(Closure { first, last }), is_accepted)
+    }
+    4 => {
+      (first, last) =
+        @closures.pop() else return (:remove_closure(Closure { first: 0, last: 0 }), false)
+      (:remove_closure(Closure { first, last }), true)
+    }
+    else => {
+      // A pause that has ended doesn't come back.
+      for edit ticket in @tickets {
+        if ticket.back_on <= @today { ticket.back_on = 0 }
+      }
+
+      @today = max(0, @today - dice[1] % 4)
+      (:turn_to(@today), true)
+    }
+  }
 }
 
 fn Model.add_tool(edit self, kind: KindId) -> (Request, Bool) {
@@ -189,7 +256,7 @@ fn Model.line_step(edit self, kind: KindId, member: MemberId, die: Int) -> (Requ
 
 fn Model.tool_step(edit self, at: Int, member: MemberId, die: Int) -> (Request, Bool) {
   Tool { kind, number, spot } = copy @tools[at]
-  new_due = @today + if kind == drill { 7 } else { 2 }
+  new_due = @open_from(@today + if kind == drill { 7 } else { 2 })
   is_complete = die % 5 != 0
   seen = Inspection { found: if is_complete { ["Battery"] } else { [] } }
   sorted: Spot = if is_complete or kind == ladder { :shelf } else { :broken }
@@ -250,7 +317,7 @@ fn expect_same(desk: Desk, model: Model) {
 fn roll(edit rng: random.Rng) -> List<Int> { List.filled_by(4, _ => Int(rng.below(840))) }
 
 // Takes the same random steps at the desk and in the model, and returns the model after each.
-fn play(seed: u16, member_count: Int) -> List<Model> {
+fn play(seed: u16, member_count: Int, has_closed_days: Bool = false) -> List<Model> {
   var rng = random.new(seed), phone_rng = random.new(~seed)
   var desk = small_desk(), history = List<Model>()
   for n in 4..member_count { desk.apply(:add_member(Member { name: "Member {n}" })) }
@@ -262,6 +329,8 @@ fn play(seed: u16, member_count: Int) -> List<Model> {
   for turn in 0..240 {
     (command, should_accept) = if turn % 3 == 2 {
       model.phone(roll(edit phone_rng))
+    } else if has_closed_days and turn % 9 == 4 {
+      model.calendar_step(roll(edit rng))
     } else {
       model.step(roll(edit rng))
     }
@@ -280,6 +349,11 @@ fn play(seed: u16, member_count: Int) -> List<Model> {
 test "the desk agrees with the model through weeks of random use" (seed: u16) {
   set_time_limit(120s)
   for member_count in [4, 12] { _ = play(seed, member_count) }
+}
+
+test "it also agrees as days are closed and reopened, and the date is put back" (seed: u16) {
+  set_time_limit(120s)
+  for member_count in [4, 12] { _ = play(seed, member_count, has_closed_days: true) }
 }
 
 test "random use reaches long lines, retired copies and new ones on loan" {

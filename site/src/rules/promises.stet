@@ -29,6 +29,14 @@ pub fn has_no_expired_hold(records: Records) -> Bool {
   })
 }
 
+pub fn has_no_closed_date(records: Records, kind: Kind) -> Bool {
+  kind.stock.items.all((_, item) => match item.place {
+    :lent(loan) => loan.due < records.today or records.opening.is_open(loan.due)
+    :set_aside(hold) => records.opening.is_open(hold.until)
+    :shelf | :repair(_) => true
+  })
+}
+
 pub spec fn has_no_suspended_holder(records: Records) -> Bool {
   every _, kind in records.kinds { is_held_for_nobody_suspended(records, kind) }
 }

@@ -2,6 +2,7 @@
 import json { Json }
 import ./basics { Day, MemberId }
 import ./items { Hold, Item, Place }
+import ./opening { Opening }
 import ./refusals { Refusal }
 
 // Each copy is kept under the number that's painted on it.
@@ -130,4 +131,8 @@ pub fn Stock.keep_holds(edit self, should_keep: pure fn(Hold) -> Bool) {
   for _, edit item in @items {
     if item.place is :set_aside(hold) and not should_keep(hold) { item.place = :shelf }
   }
+}
+
+pub fn Stock.leave_closed_days(edit self, opening: Opening, today: Day) {
+  for _, edit item in @items { item.place = item.place.on_open_day(opening, today) }
 }

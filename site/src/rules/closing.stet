@@ -1,0 +1,48 @@
+// What closing a day may do to loans and pickups. Only claims use these.
+import ./basics { MemberId }
+import ./commands { Command }
+import ./items { Loan }
+import ./records { Records }
+
+pub spec fn may_close_days(command: Command) -> Bool {
+  command is :set_weekdays(_) | :add_closure(_)
+}
+
+// Putting the date back can bring round an overdue loan's day, which may have been closed since.
+pub spec fn may_move_loans(before: Records, command: Command) -> Bool {
+  may_close_days(command) or (command is :turn_to(day) and day < before.today)
+}
+
+// An overdue loan stays as it is, any other is due on the first open day from its own, and no
+// other copy is lent.
+pub spec fn loans_moved(before: Records, after: Records) -> Bool {
+  every id, kind in before.kinds {
+    every number, item in kind.stock.items {
+      after.item(id, number) is some(later) and match item.place {
+        :lent(loan) if loan.due < after.today => later.place == item.place
+        :lent(loan) => later.place == :lent(Loan { ..loan, due: after.opening.next_open(loan.due) })
+        else => later.place is not :lent(_)
+      }
+    }
+  }
+}
+
+// Everyone still has their copy, for at least as long, and nobody's standing has changed. Only
+// older records have a pickup for a suspended member, which any command passes on.
+pub spec fn harms_nobody(before: Records, after: Records) -> Bool {
+  (every member: MemberId { after.may_borrow(member) == before.may_borrow(member) })
+    and every id, kind in before.kinds {
+      every number, item in kind.stock.items {
+        later = after.item(id, number)?.place
+        match item.place {
+          :lent(was) =>
+            later is some(:lent(loan)) and loan.member == was.member and loan.due >= was.due
+          :set_aside(was) if not before.is_suspended(was.member) => later is some(:set_aside(hold))
+            and hold.member == was.member
+            and hold.until >= was.until
+            and hold.is_told == was.is_told
+          else => true
+        }
+      }
+    }
+}
