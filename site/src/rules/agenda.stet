@@ -32,6 +32,15 @@ pub fn reminders(records: Records) -> List<Reminder> {
   found.sorted_by(reminder => reminder.since)
 }
 
+// The pickups whose members have to be told a new last day.
+pub fn new_dates(records: Records) -> List<ItemId> {
+  by_day(records, place => if place is :set_aside(hold) and hold.has_new_date {
+    hold.until
+  } else {
+    none
+  })
+}
+
 // The copies that `day_of` gives a day for, earliest first.
 pub fn by_day(records: Records, day_of: fn(Place) -> Day?) -> List<ItemId> {
   var found = List<(Day, ItemId)>()

@@ -47,6 +47,9 @@ pub spec fn may_ask(records: Records, kind: Kind, request: Request) -> Bool {
       items.get(number) is some(item) and item.place is not :lent(_)
     :mark_told(member, _) => kind.stock.has_hold_for(member)
     :call_off(member) => kind.line.has_reminder(member)
+    :tell_new_date(member) => any _, item in items {
+      item.place is :set_aside(hold) and hold.member == member and hold.has_new_date
+    }
     :add_item(_) => kind.stock.numbers_left() > 0
     :set_pieces(number, _) => items.has(number)
   }

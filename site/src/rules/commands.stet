@@ -42,6 +42,7 @@ pub type Request =
   | inspect(number: Int, Inspection)
   | mark_told(MemberId, is_told: Bool)
   | call_off(MemberId)  // They've been told that their copy is no longer ready.
+  | tell_new_date(MemberId)
   | add_item(pieces: List<Text>)
   | set_pieces(number: Int, pieces: List<Text>)
   | retire(number: Int)
@@ -206,6 +207,7 @@ fn answer(edit kind: Kind, request: Request, records: Records) {
     :mark_told(member, is_told) => kind.stock.mark_told(member, is_told)
     :call_off(member) =>
       kind.line.set_reminders(wait => if wait.member == member { none } else { wait.reminder })
+    :tell_new_date(member) => kind.stock.tell_new_date(member)
     :add_item(pieces) => kind.stock.add(pieces)
     :set_pieces(number, pieces) => kind.stock.set_pieces(number, pieces)
     :retire(number) => kind.stock.retire(number)

@@ -2,8 +2,15 @@
 import ./basics { Day, MemberId }
 import ./opening { Opening }
 
-// `until` is the last day on which the member can collect the copy.
-pub data Hold { member: MemberId, until: Day, is_told: Bool = false }
+pub data Hold {
+  member: MemberId,
+  // The last day on which the member can collect the copy.
+  until: Day,
+  is_told: Bool = false,
+  // Whether that day has moved since they were told, and they have yet to hear of it.
+  has_new_date: Bool = false,
+}
+
 pub data Loan { member: MemberId, since: Day, due: Day }
 pub data Repair { since: Day, missing: List<Text>, fault: Text? }
 
@@ -30,7 +37,11 @@ pub fn Place.on_open_day(self, opening: Opening, today: Day) -> Place {
   match self {
     :lent(loan) if not loan.is_overdue(today) =>
       :lent(Loan { ..loan, due: opening.next_open(loan.due) })
-    :set_aside(hold) => :set_aside(Hold { ..hold, until: opening.next_open(hold.until) })
+    :set_aside(hold) => {
+      until = opening.next_open(hold.until)
+      has_new_date = hold.has_new_date or (hold.is_told and until != hold.until)
+      :set_aside(Hold { ..hold, until, has_new_date })
+    }
     else => self
   }
 }

@@ -87,6 +87,8 @@ fn request_note(after: Records, kind: Kind, request: Request) -> Note {
     :mark_told(member, true) => about(after, member, :pickups, "was told that {tool} is ready")
     :mark_told(member, false) => about(after, member, :pickups, "still has to be told about {tool}")
     :call_off(member) => about(after, member, :pickups, "was told that {tool} is no longer ready")
+    :tell_new_date(member) =>
+      about(after, member, :pickups, "was told the new last day to collect {tool}")
     :inspect(number, _) => Note {
       topic: :repairs,
       text: "Checked over {with_place(kind, number)}.",

@@ -1,6 +1,7 @@
 // Compares the desk with a plain model that's written from the house rules, and shares none of its
 // code. The model starts with the tools of `small_desk`.
 import random
+import ./agenda
 import ./basics { KindId, MemberId }
 import ./commands { Command, Request }
 import ./desk { Desk }
@@ -20,6 +21,7 @@ data Ticket {
   back_on: Int = 0,
   told_of: Int? = none,
   has_reminder: Bool = false,
+  has_new_date: Bool = false,
 }
 
 const some_day = 1_000_000
@@ -92,7 +94,10 @@ fn Model.tidy(edit self) {
   for i, tool in copy @tools {
     match tool.spot {
       :out(who, due) if due >= @today => @tools[i].spot = :out(who, @open_from(due))
-      :held(who, until) if until >= @today => @tools[i].spot = :held(who, @open_from(until))
+      :held(who, until) if until >= @today and @is_closed(until) => {
+        @tools[i].spot = :held(who, @open_from(until))
+        if @ticket(tool.kind, who) is some(n) { @tickets[n].has_new_date = true }
+      }
       else => {}
     }
   }
@@ -118,6 +123,10 @@ fn Model.tidy(edit self) {
       @tools[i].spot = :held(member, @third_open_day())
       if @ticket(tool.kind, member) is some(n) { @tickets[n].has_reminder = false }
     }
+  }
+
+  for edit ticket in @tickets {
+    if ticket.told_of is none { ticket.has_new_date = false }
   }
 }
 
@@ -232,6 +241,15 @@ fn Model.call_off(edit self, kind: KindId, drawn: MemberId, die: Int) -> (Reques
   (:call_off(member), replace(edit @tickets[at].has_reminder, false))
 }
 
+fn Model.tell_new_date(edit self, dice: [Int]) -> (Command, Bool) {
+  drawn = ([drill, ladder][dice[1] % 2], @members[dice[2] % @members.size].0)
+  owed = @tickets.first_where(ticket => ticket.has_new_date).map(it => (it.kind, it.member))
+  (kind, member) = if dice[3] % 2 == 0 { owed else drawn } else { drawn }
+  command = Command.for_kind(kind, :tell_new_date(member))
+  at = @ticket(kind, member) else return (command, false)
+  (command, replace(edit @tickets[at].has_new_date, false))
+}
+
 fn Model.line_step(edit self, kind: KindId, member: MemberId, die: Int) -> (Request, Bool) {
   at = @ticket(kind, member) else {
     has_one = @tools.any(tool => tool.kind == kind and tool.spot is :out(who, _) and who == member)
@@ -307,6 +325,10 @@ fn expect_same(desk: Desk, model: Model) {
       == tickets.map(ticket => (ticket.member, ticket.back_on <= model.today))
     expect kind.line.waits.map(wait => wait.reminder is not none)
       == tickets.map(ticket => ticket.has_reminder)
+    to_tell = agenda.new_dates(desk.records)
+      .filter(it => it.kind == id)
+      .filter_map(it => kind.stock.items[it.number].place.holder())
+    expect Set.of(to_tell) == Set.of(tickets.filter(it => it.has_new_date).map(it => it.member))
     turns = positions.in_line(desk.records, kind)
       .filter_map(it => if it.status is :waiting(turn) { some((it.member, turn)) } else { none })
     queue = model.queue(id)
@@ -331,6 +353,8 @@ fn play(seed: u16, member_count: Int, has_closed_days: Bool = false) -> List<Mod
       model.phone(roll(edit phone_rng))
     } else if has_closed_days and turn % 9 == 4 {
       model.calendar_step(roll(edit rng))
+    } else if has_closed_days and turn % 9 == 7 {
+      model.tell_new_date(roll(edit phone_rng))
     } else {
       model.step(roll(edit rng))
     }
@@ -371,4 +395,10 @@ test "random use reaches reminders for members who are waiting, paused and suspe
   })
 
   for standing in [(false, false), (true, false), (false, true)] { expect seen.has(standing) }
+}
+
+test "random use reaches new dates to tell" {
+  seen =
+    List.filled_by(10, seed => u16(seed)).flat_map(seed => play(seed, 4, has_closed_days: true))
+  expect seen.count(model => model.tickets.any(ticket => ticket.has_new_date)) >= 20
 }

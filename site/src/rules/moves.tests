@@ -1,3 +1,4 @@
+import ./commands { Request }
 import ./desk { Desk }
 import ./helpers { ann, ask, bo, busy_desk, cy, di, drill, ladder, place_of }
 import ./items { Hold }
@@ -46,4 +47,40 @@ test "if the date is put back, an overdue loan doesn't come due on a day that's 
   expect moved(sunday_desk(), desk).is_empty()
   desk.apply(:turn_to(each(1, 2)))
   expect moved(sunday_desk(), desk) == [(cy, 2, 3)]
+}
+
+// Di was told of her ladder, and her last day has since moved twice.
+fn owed_desk() -> Desk {
+  var desk = sunday_desk()
+  ask(edit desk, ladder, [:mark_told(di, true)])
+  for day in [3, 4] { desk.apply(:add_closure(Closure { first: day, last: day })) }
+  desk
+}
+
+test "a member who was told is listed once for a new date, and is still told once it's ticked off" {
+  var desk = owed_desk()
+  ask(edit desk, ladder, [:mark_told(di, true)])
+  expect agenda.new_dates(desk.records) == [ItemId { kind: ladder, number: 2 }]
+  ask(edit desk, ladder, [:tell_new_date(di)])
+  expect place_of(desk, ladder, 2) == :set_aside(Hold { member: di, until: 5, is_told: true })
+  expect ask(edit desk, ladder, [:tell_new_date(di)]) fails :no_reminder
+}
+
+test "a new date is no longer to be told once the pickup isn't marked as told" {
+  var desk = owed_desk()
+  requests: List<List<Request>> = [
+    [:mark_told(di, false), :mark_told(di, true)],
+    [:lend(2, di)],
+    [:pause(di, none), :resume(di)],
+    [:add_item([]), :retire(2)],
+  ]
+  ask(edit desk, ladder, requests[each(0..4)])
+  expect agenda.new_dates(desk.records).is_empty() and agenda.reminders(desk.records).is_empty()
+}
+
+test "losing the copy meanwhile brings the usual reminder instead" {
+  var desk = owed_desk()
+  ask(edit desk, ladder, [:retire(2)])
+  expect agenda.new_dates(desk.records).is_empty()
+  expect agenda.reminders(desk.records).map(reminder => reminder.member) == [di]
 }

@@ -267,6 +267,7 @@ pub spec fn no_hold_was_cut_short(before: Records, after: Records, command: Comm
 pub spec fn concerns(request: Request, number: Int, member: MemberId) -> Bool {
   match request {
     :leave(who) | :pause(who, _) | :lend(_, who) | :mark_told(who, _) => who == member
+    :tell_new_date(who) => who == member
     :inspect(which, _) | :retire(which) => which == number
     else => false
   }

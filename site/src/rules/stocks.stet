@@ -116,7 +116,18 @@ pub fn Stock.mark_told(edit self, member: MemberId, is_told: Bool) {
   }
 
   number = @number_held_for(member) else fail Refusal.not_set_aside
-  if edit @items[number].place is :set_aside(hold) { hold.is_told = is_told }
+  if edit @items[number].place is :set_aside(hold) {
+    hold.is_told = is_told
+    if not is_told { hold.has_new_date = false }
+  }
+}
+
+pub fn Stock.tell_new_date(edit self, member: MemberId) {
+  number = @number_held_for(member) else fail Refusal.no_reminder
+  if edit @items[number].place is :set_aside(hold) {
+    if not hold.has_new_date { fail Refusal.no_reminder }
+    hold.has_new_date = false
+  }
 }
 
 pub fn Stock.move(edit self, number: Int, place: Place) {
