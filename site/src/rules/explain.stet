@@ -38,7 +38,7 @@ pub fn position_of(records: Records, kind: Kind, line: [Position], mine: Positio
     }
     :waiting(turn) => Explanation {
       headline: if turn == 1 { "Next up" } else { "{words.ordinal(turn)} up" },
-      reasons: who_is_ahead(records, line, mine) + [outlook(kind, mine.expected, records.today)],
+      reasons: who_is_ahead(records, line, mine) + [outlook(records, kind, mine.expected)],
     }
   }
 }
@@ -76,11 +76,13 @@ fn who_is_ahead(records: Records, line: [Position], mine: Position) -> List<Text
   reasons
 }
 
-fn outlook(kind: Kind, expected: Day?, today: Day) -> Text {
+fn outlook(records: Records, kind: Kind, expected: Day?) -> Text {
+  today = records.today
   if kind.stock.items.is_empty() { return "The library has no copy at the moment." }
   day = expected else return "Every copy is in repair, so there's no date yet."
   if kind.stock.items.any((_, item) => item.place is :lent(loan) and loan.is_overdue(today)) {
-    return "If what's overdue comes back today, your turn should come {on(day, today)}."
+    back = on(records.opening.next_open(today), today)
+    return "If what's overdue comes back {back}, your turn should come {on(day, today)}."
   }
 
   "If everyone is on time, your turn comes {on(day, today)}."

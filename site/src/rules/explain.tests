@@ -33,6 +33,14 @@ test "no date is promised for a copy that's late, broken or gone" {
   expect said(desk, 1).last() == "The library has no copy at the moment."
 }
 
+test "on a closed day, what's overdue is expected when the library next opens" {
+  var desk = busy_desk()
+  desk.apply(:turn_to(8))
+  desk.apply(:set_weekdays([:monday]))
+  expect said(desk, 2).last()
+    == "If what's overdue comes back on Mon, Jan 12, your turn should come on Mon, Jan 19."
+}
+
 test "a member is told what stops them collecting, and then what became of their copy" {
   var desk = busy_desk()
   ask(edit desk, ladder, [:lend(1, bo)])

@@ -1,23 +1,27 @@
-// Works out when each waiting member should get a copy, if from today everyone collects at once and
-// returns on time. Copies in repair are left out, since nobody knows when they'll be mended.
-import ./basics { Day, MemberId, Period, days_after }
+// Works out when each waiting member should get a copy, if from today everyone collects on the
+// first open day and returns on time. Copies in repair are left out, since nobody knows when
+// they'll be mended.
+import ./basics { Day, MemberId }
 import ./items { Place }
 import ./kinds { Kind }
 import ./lines { Wait }
+import ./opening { Opening }
 
 // A loan that's expected to happen.
 pub data Turn { key member: MemberId, number: Int, from: Day, to: Day }
 
-pub fn turns(kind: Kind, cleared: Set<MemberId>, today: Day) -> List<Turn> {
+pub fn turns(kind: Kind, cleared: Set<MemberId>, opening: Opening, today: Day) -> List<Turn> {
   claim never panics
   claim terminates
 
   days = kind.details.loan_days
+  pickup_from = opening.next_open(today)
+  pickup_to = opening.due_day(pickup_from, days)
   var found = List<Turn>(), free = List<(Int, Day)>()
   for number, item in kind.stock.items {
-    if free_on(item.place, days, today) is some(day) { free.push((number, day)) }
+    if free_on(item.place, pickup_to, today) is some(day) { free.push((number, day)) }
     if item.place.holder() is some(member) {
-      found.push(Turn { member, number, from: today, to: days_after(today, days) })
+      found.push(Turn { member, number, from: pickup_from, to: pickup_to })
     }
   }
 
@@ -27,18 +31,18 @@ pub fn turns(kind: Kind, cleared: Set<MemberId>, today: Day) -> List<Turn> {
   loop {
     first_free = free.map(((_, day)) => day).min() else return found
     first_ready = ready.map(((_, day)) => day).min() else return found
-    from = max(first_free, first_ready)
-    to = days_after(from, days)
+    from = opening.next_open(max(first_free, first_ready))
+    to = opening.due_day(from, days)
     number = take_first(edit free, from)
     found.push(Turn { member: take_first(edit ready, from), number, from, to })
     free.push((number, to))
   }
 }
 
-fn free_on(place: Place, loan_days: Period, today: Day) -> Day? {
+fn free_on(place: Place, pickup_due: Day, today: Day) -> Day? {
   match place {
     :shelf => today
-    :set_aside(_) => days_after(today, loan_days)
+    :set_aside(_) => pickup_due
     :lent(loan) => max(loan.due, today)
     :repair(_) => none
   }

@@ -4,29 +4,31 @@ import ./helpers {
   ann, ask, bo, busy_desk, complete, cy, di, drill, everyone, place_of, small_desk,
 }
 import ./items { Inspection }
+import ./opening { Closure, Weekday }
 import ./records { Member }
 
 test "there's no forecast while the only copy is in repair" {
   var desk = busy_desk()
   ask(edit desk, drill, [:take_back(1, ann, Inspection { found: [] })])
-  expect turns(desk.records.kinds[drill], everyone(), 0).is_empty()
+  expect turns(desk.records.kinds[drill], everyone(), Opening(), 0).is_empty()
 }
 
 test "an overdue copy is expected today, and not in the past" {
-  expect turns(busy_desk().records.kinds[drill], everyone(), 10).map(turn => turn.from)
+  expect turns(busy_desk().records.kinds[drill], everyone(), Opening(), 10).map(turn => turn.from)
     == [10, 17, 24]
 }
 
 fn expect_true_forecast(take desk: Desk) {
   today = desk.records.today
   expected = Map.of(
-    turns(desk.records.kinds[drill], desk.records.cleared(), today),
+    turns(desk.records.kinds[drill], desk.records.cleared(), desk.records.opening, today),
     turn => (turn.member, turn.from),
   )
 
   var collected = Map<MemberId, Day>()
   numbers = desk.records.kinds[drill].stock.items.keys()
-  for day in today..today + 100 {
+  for day in today..today + 200 {
+    if not desk.records.opening.is_open(day) { continue }
     desk.apply(:turn_to(day))
     for number in numbers {
       if place_of(desk, drill, number) is :lent(loan) and loan.due == day {
@@ -54,10 +56,8 @@ test "the forecast comes true at the real desk if everyone is punctual" {
   expect_true_forecast(desk)
 }
 
-test "it also comes true for a crowd, with several copies that are due on different days" (
-  seed: u16,
-) {
-  var rng = random.new(seed), desk = small_desk()
+fn crowded_desk(edit rng: random.Rng) -> Desk {
+  var desk = small_desk()
   for n in 0..8 {
     desk.apply(:add_member(Member { name: "Member {n}", is_suspended: n == 0 }))
   }
@@ -77,12 +77,31 @@ test "it also comes true for a crowd, with several copies that are due on differ
     }
   }
 
+  desk
+}
+
+test "it also comes true for a crowd, with several copies that are due on different days" (
+  seed: u16,
+) {
+  var rng = random.new(seed)
+  expect_true_forecast(crowded_desk(edit rng))
+}
+
+test "and for a crowd at a desk that's only used on its open days" (seed: u16) {
+  var rng = random.new(seed), desk = crowded_desk(edit rng)
+  desk.apply(:set_weekdays([Weekday.all[rng.below(7)], Weekday.all[rng.below(7)]]))
+  for _ in 0..2 {
+    first = desk.records.today + rng.below(30)
+    desk.apply(:add_closure(Closure { first, last: first + rng.below(10) }))
+  }
+
   expect_true_forecast(desk)
 }
 
 test "a turn that begins near the end of the calendar ends with it" {
   var desk = busy_desk()
   ask(edit desk, drill, [:pause(bo, 2_932_896), :pause(cy, 2_932_890)])  // December 31 and 25, 9999
-  expect turns(desk.records.kinds[drill], everyone(), 0).map(it => (it.member, it.from, it.to))
+  expect turns(desk.records.kinds[drill], everyone(), Opening(), 0)
+      .map(it => (it.member, it.from, it.to))
     == [(di, 7, 14), (cy, 2_932_890, 2_932_896), (bo, 2_932_896, 2_932_896)]
 }

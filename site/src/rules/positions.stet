@@ -33,7 +33,7 @@ pub fn in_line(records: Records, kind: Kind) -> List<Position> {
   }
 
   cleared = records.cleared_in(kind)
-  turns = forecast.turns(kind, cleared, records.today)
+  turns = forecast.turns(kind, cleared, records.opening, records.today)
   var found = List<Position>(), next_turn = 1
   for i, wait in kind.line.waits {
     invariant found.size == i

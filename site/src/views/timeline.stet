@@ -87,7 +87,7 @@ fn bars_for(records: Records, kind: Kind) -> List<Bar> {
     })
   }
 
-  for turn in forecast.turns(kind, records.cleared_in(kind), records.today) {
+  for turn in forecast.turns(kind, records.cleared_in(kind), records.opening, records.today) {
     if turn.from > records.today + most_days_ahead { continue }
     stage: Stage = if kind.stock.has_hold_for(turn.member) { :aside } else { :expected }
     bars.push(Bar { number: turn.number, member: turn.member, from: turn.from, to: turn.to, stage })
