@@ -103,3 +103,6 @@ main > .panel { margin-top: 1rem; }
 dialog footer .ghost.danger { order: -1; margin-right: auto; }
 .panel.stack { gap: 0.6rem; max-width: none; }
 .panel.stack > * { margin: 0; }
+
+/* These list the dates that would move. Their fields stay still as that list grows. */
+dialog:has(.weekdays, .closure-days) { width: 44rem; margin-top: 1.25rem; }

@@ -10,6 +10,7 @@ import ../state
 import ./check_in { CheckIn }
 import ./finder { Finder }
 import ./members { MemberForm }
+import ./opening_days { ClosureForm, WeekdaysForm }
 import ./pegboard { Whereabouts }
 import ./pickers { JoinPicker, LendPicker, ToolPicker }
 import ./renewal { Renewal }
@@ -26,6 +27,8 @@ pub type Form =
   | member(MemberId?)
   | kind(KindId?)
   | item(KindId, number: Int?)
+  | weekdays
+  | closure
   | finder
 
 var current: Form? = none
@@ -69,6 +72,8 @@ pub view OpenDialog() {
     some(:member(id)) => <MemberForm id={id}/>
     some(:kind(id)) => <KindForm id={id}/>
     some(:item(id, number)) => <ItemForm id={id} number={number}/>
+    some(:weekdays) => <WeekdaysForm/>
+    some(:closure) => <ClosureForm/>
     some(:finder) => <Finder/>
   }
 }

@@ -40,3 +40,28 @@ pub fn choose_backup(tab: BrowserTab, contents: [u8]) {
   tab.add_file("backup.json", "application/json", contents)
   tab.type(css("input[type=file]"), "backup.json")
 }
+
+// Opens the form, and leaves just these weekdays ticked.
+pub fn tick_only(tab: BrowserTab, open: [Str]) {
+  for target in ["Settings", "Change the weekdays"] { tab.click(target) }
+  for day in ["Monday", "Tuesday", "Wednesday", "Thursday", "Friday", "Saturday", "Sunday"] {
+    if tab.is_checked(day) != open.has(day) { tab.click(day) }
+  }
+}
+
+pub fn open_only(tab: BrowserTab, open: [Str]) {
+  tick_only(tab, open)
+  for target in ["Save the opening days", "Today"] { tab.click(target) }
+}
+
+pub fn enter_closure(tab: BrowserTab, first: Str, last: Str, reason: Str = "") {
+  for target in ["Settings", "Add a closure"] { tab.click(target) }
+  tab.type("First day", first)
+  tab.type("Last day", last)
+  tab.type("Reason (optional)", reason)
+}
+
+pub fn close_days(tab: BrowserTab, first: Str, last: Str, reason: Str = "") {
+  enter_closure(tab, first, last, reason: reason)
+  for target in ["Save the opening days", "Today"] { tab.click(target) }
+}

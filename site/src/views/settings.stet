@@ -1,10 +1,11 @@
-// The house rules, backups, and the choice of library.
+// The house rules, opening days, backups, and the choice of library.
 import ../counter
 import ../rules/basics { Period }
 import ../rules/words
 import ../state
 import ./backups { Backups }
 import ./layout { Layout }
+import ./opening_days { OpeningDays }
 
 view Settings() at "/settings" in Layout {
   <title>"Settings · Lending Desk"</title>
@@ -12,6 +13,7 @@ view Settings() at "/settings" in Layout {
   <div class="halves">
     <HouseRules/>
     <div class="stack">
+      <OpeningDays/>
       <PickupDays key={state.records.pickup_days}/>
       <Backups/>
       <Practice/>
@@ -38,12 +40,16 @@ view HouseRules() {
         <b>"You keep your place "</b>"however long you pause, and however often you're passed over."
       </li>
       <li>
-        <b>"You have {words.days(state.records.pickup_days)} to collect. "</b>
-        "Then the copy passes down the line, and your wait is paused until you resume it."
+        <b>"You have {words.open_days(state.records.pickup_days)} to collect, "</b>
+        "starting after the day that the copy is set aside. Then the copy passes down the line, and your wait is paused until you resume it."
       </li>
       <li>
         <b>"You may renew "</b>
-        "unless you're suspended, or an eligible member is waiting without a copy. A renewal runs from the day you ask."
+        "unless you're suspended, or an eligible member is waiting without a copy. A renewal runs from the day you ask, and has to make the loan longer."
+      </li>
+      <li>
+        <b>"Nothing falls due on a closed day. "</b>
+        "A due date or a last day to collect moves on to the next open day. An overdue loan stays overdue, and closed days count toward how late it is."
       </li>
     </ol>
   </section>
@@ -57,7 +63,7 @@ view PickupDays() {
     on.submit={if @days is some(chosen) { counter.run(:set_pickup_days(chosen)) }}
   >
     <h2>"Days to collect"</h2>
-    <p class="muted">"Copies that are already set aside keep their dates."</p>
+    <p class="muted">"Only open days count. Copies that are already set aside keep their dates."</p>
     <div class="row">
       <input aria-label="Days to collect" required inputmode="numeric" value={edit @days}/>
       <button disabled={@days == state.records.pickup_days}>"Save"</button>
