@@ -4,7 +4,7 @@ import ./kinds { Kind }
 import ./lines { Pause }
 import ./positions { Position }
 import ./records { Records }
-import ./words
+import ./words { on }
 
 pub data Explanation { headline: Text, reasons: List<Text> }
 
@@ -86,10 +86,6 @@ fn outlook(records: Records, kind: Kind, expected: Day?) -> Text {
   }
 
   "If everyone is on time, your turn comes {on(day, today)}."
-}
-
-fn on(day: Day, today: Day) -> Text {
-  if day <= today + 1 { words.when(day, today) } else { "on {words.when(day, today)}" }
 }
 
 fn is_or_are(count: Int) -> Str {

@@ -60,6 +60,18 @@ pub fn Opening.next_open(self, from: Day) -> Day {
   day
 }
 
+// The reasons that were given for closing a day, each once.
+pub fn Opening.reasons(self, day: Day) -> List<Text> {
+  var found = List<Text>()
+  for closure in @closures {
+    if closure.covers(day) and not closure.reason.is_blank() and not found.has(closure.reason) {
+      found.push(closure.reason)
+    }
+  }
+
+  found
+}
+
 // The day on which a loan that's made or renewed today is due.
 pub fn Opening.due_day(self, today: Day, days: Period) -> Day {
   @next_open(days_after(today, days))

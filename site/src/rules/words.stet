@@ -22,6 +22,11 @@ pub fn when(day: Day, today: Day) -> Text {
   }
 }
 
+// The same after a verb, such as "tomorrow" or "on Mon, Jan 11". The day mustn't be past.
+pub fn on(day: Day, today: Day) -> Text {
+  if day <= today + 1 { when(day, today) } else { "on {when(day, today)}" }
+}
+
 // A day's date, with its year if that isn't obvious.
 pub fn exact(day: Day, today: Day) -> Text {
   if day - today is -180..=180 { date(day) } else { date(day, "%b %-d, %Y") }

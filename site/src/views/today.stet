@@ -1,6 +1,7 @@
 // The first screen, with all that a volunteer has to see to on their shift.
 import ../counter
 import ../rules/agenda { ItemId }
+import ../rules/basics { KindId, MemberId }
 import ../rules/records { Records }
 import ../rules/words
 import ../state
@@ -21,6 +22,7 @@ view Today() at "/" in Layout {
       <p>{summary(state.records)}</p>
     </hgroup>
   </header>
+  if not state.records.opening.is_open(state.today) { <Closed/> }
   if state.kind_ids.is_empty() or state.member_ids.is_empty() { <Welcome/> }
   if not @wanted.is_empty() {
     <div class="stack">
@@ -31,6 +33,7 @@ view Today() at "/" in Layout {
   <div class="halves">
     <div class="stack" tabindex="-1">
       <Reminders/>
+      <NewDates/>
       <Tray
         place={:aside}
         ids={agenda.pickups(state.records)}
@@ -40,6 +43,19 @@ view Today() at "/" in Layout {
     </div>
     <Tray place={:lent} ids={agenda.loans(state.records)} empty="Nothing is out on loan."/>
   </div>
+}
+
+view Closed() {
+  live reasons = state.records.opening.reasons(state.today)
+  live next = state.records.opening.next_open(state.today)
+
+  why = if @reasons.is_empty() { "" } else { " ({@reasons.join(" · ")})" }
+
+  <p class="alert closed-today">
+    <span>
+      <strong>"We're closed today"</strong> "{why}. We next open {words.on(@next, state.today)}."
+    </span>
+  </p>
 }
 
 view Welcome() {
@@ -73,29 +89,64 @@ view Reminders() {
     <h2>"No longer ready " <span class="count">"{@reminders.size}"</span></h2>
     <ul class="rows">
       for reminder in @reminders key (reminder.kind, reminder.member) {
-        kind = state.records.kinds.get(reminder.kind) else continue
-        member = state.records.members.get(reminder.member) else continue
-        <li>
-          <ToolPicture picture={kind.details.picture}/>
-          <div class="about">
-            <KindLink id={reminder.kind}>{kind.details.name}</KindLink>
-            <p class="place">
-              "Tell " <MemberLink id={reminder.member}/> " that it's no longer ready"
-              if not member.contact.is_empty() { " · {member.contact}" }
-            </p>
-          </div>
-          <div class="buttons">
-            <RowButton
-              label="Told"
-              tip="Ticks this off, once they've been told."
-              subject="{member.name} about {kind.details.name}"
-              on.press={counter.ask(reminder.kind, :call_off(reminder.member))}
-            />
-          </div>
-        </li>
+        <CallRow
+          kind_id={reminder.kind}
+          member_id={reminder.member}
+          on.told={counter.ask(reminder.kind, :call_off(reminder.member))}
+        >
+          "that it's no longer ready"
+        </CallRow>
       }
     </ul>
   </section>
+}
+
+view NewDates() {
+  live ids = agenda.new_dates(state.records)
+
+  if @ids.is_empty() { return }
+  <section class="panel new-dates">
+    <h2>"New last day " <span class="count">"{@ids.size}"</span></h2>
+    <ul class="rows">
+      for id in @ids key (id.kind, id.number) {
+        item = state.records.item(id.kind, id.number) else continue
+        :set_aside(hold) = item.place else continue
+        <CallRow
+          kind_id={id.kind}
+          member_id={hold.member}
+          on.told={counter.ask(id.kind, :tell_new_date(hold.member))}
+        >
+          "that the last day to collect is now {words.when(hold.until, state.today)}"
+        </CallRow>
+      }
+    </ul>
+  </section>
+}
+
+// `children` has what the member has to be told.
+view CallRow(kind_id: KindId, member_id: MemberId, on.told, children: view()) {
+  kind = state.records.kinds.get(kind_id) else return
+  member = state.records.members.get(member_id) else return
+
+  <li>
+    <ToolPicture picture={kind.details.picture}/>
+    <div class="about">
+      <KindLink id={kind_id}>{kind.details.name}</KindLink>
+      <p class="place">
+        "Tell " <MemberLink id={member_id}/> " "
+        children()
+        if not member.contact.is_empty() { " · {member.contact}" }
+      </p>
+    </div>
+    <div class="buttons">
+      <RowButton
+        label="Told"
+        tip="Ticks this off, once they've been told."
+        subject="{member.name} about {kind.details.name}"
+        on.press={on.told()}
+      />
+    </div>
+  </li>
 }
 
 view Tray(place: Whereabouts, ids: [ItemId], empty: Str) {
@@ -109,6 +160,7 @@ fn summary(records: Records) -> Text {
   due = agenda.count(records, place => place is :lent(loan) and loan.due == records.today)
   overdue = agenda.count(records, place => place is :lent(loan) and loan.is_overdue(records.today))
   untold = agenda.count(records, place => place is :set_aside(hold) and not hold.is_told)
+  moved = agenda.new_dates(records).size
   lost = agenda.reminders(records).size
 
   var parts = List<Text>()
@@ -119,6 +171,10 @@ fn summary(records: Records) -> Text {
   if overdue > 0 { parts.push("{overdue.with_noun("tool", "tools")} overdue") }
   if untold > 0 {
     parts.push("{untold.with_noun("pickup", "pickups")} to tell someone about")
+  }
+
+  if moved > 0 {
+    parts.push("{moved.with_noun("new date", "new dates")} to tell someone about")
   }
 
   if lost > 0 {

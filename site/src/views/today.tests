@@ -1,5 +1,5 @@
 import test_tabs { BrowserTab, css, open_tab }
-import ./helpers { rosa_page, rows, toggle_suspension, washer_page }
+import ./helpers { close_days, open_only, rosa_page, rows, toggle_suspension, washer_page }
 
 with test_tabs
 
@@ -126,4 +126,61 @@ test "when a member who was told is suspended, both they and the next in line ha
   expect rows(tab, ".at-aside")[0]
     == "Pressure washer #1: For Amira Haddad · until Thu, Mar 4 · tell them at 555-0142"
   expect rows(tab, ".reminders") == [tell_rosa]
+}
+
+fn closed_notice(tab: BrowserTab) -> List<Text> { tab.texts(css(".closed-today")) }
+
+fn tell_rosa_of(day: Str) -> Text {
+  "Pressure washer: Tell Rosa Delgado that the last day to collect is now {day} · 555-0191"
+}
+
+test "a closed day says when we next open, and only someone who was told has a new date to hear" {
+  tab = open_tab("/")
+  expect closed_notice(tab).is_empty()
+  open_only(tab, ["Wednesday", "Saturday"])
+  expect closed_notice(tab) == ["We're closed today. We next open on Wed, Mar 3."]
+  expect rows(tab, ".new-dates") == [tell_rosa_of("Wed, Mar 3")]
+  expect tab.is_visible(
+    "1 tool overdue, 1 pickup to tell someone about and 1 new date to tell someone about."
+  )
+  if each(false, true) {
+    tab.click("Undo")
+  } else {
+    for target in ["Skip a day", "Skip a day", "Hand over Pressure washer #1"] { tab.click(target) }
+  }
+
+  expect closed_notice(tab).is_empty() and rows(tab, ".new-dates").is_empty()
+}
+
+test "a new date outlasts a reload, gives way to a lost copy, and is ticked off" {
+  tab = open_tab("/")
+  close_days(tab, "2027-03-01", "2027-03-01", reason: "Snow")
+  tab.reload()
+  expect closed_notice(tab) == ["We're closed today (Snow). We next open tomorrow."]
+  expect rows(tab, ".at-lent").has("Cordless drill #1: With Tomás Silva · due tomorrow")
+  expect rows(tab, ".new-dates") == [tell_rosa_of("tomorrow")]
+  retire_washer(tab)
+  expect rows(tab, ".new-dates").is_empty() and rows(tab, ".reminders") == [tell_rosa]
+  for target in ["Undo", "Told Rosa Delgado about Pressure washer"] { tab.click(target) }
+  expect rows(tab, ".new-dates").is_empty() and tab.is_checked("Told about Pressure washer #1")
+  tab.click("Logbook")
+  expect tab.texts(css("tbody td"))[0]
+    == "Rosa Delgado was told the new last day to collect Pressure washer."
+  for target in ["Today", "Skip a day", "Skip a day"] { tab.click(target) }
+  tab.visit(washer_page)
+  expect rows(tab, ".line")[..2] == [
+    "Rosa Delgado: Paused after missing a pickup",
+    "Amira Haddad: #1 is set aside until Sat, Mar 6",
+  ]
+}
+
+test "overlapping closures give each of today's reasons once, and list a member once" {
+  tab = open_tab("/")
+  for (last, reason) in [("01", "Snow"), ("02", "No heat"), ("02", "Snow"), ("01", "")] {
+    close_days(tab, "2027-03-01", "2027-03-{last}", reason: reason)
+  }
+
+  close_days(tab, "2027-03-03", "2027-03-03", reason: "Painting")
+  expect closed_notice(tab) == ["We're closed today (Snow · No heat). We next open on Thu, Mar 4."]
+  expect rows(tab, ".new-dates") == [tell_rosa_of("Thu, Mar 4")]
 }
