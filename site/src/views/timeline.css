@@ -9,6 +9,8 @@
 .lane i { position: absolute; inset-block: 0; border-left: 1px solid var(--border); }
 .lane i:first-of-type { border-color: var(--foreground); }
 
+.closed { position: absolute; inset-block: 0; background: color-mix(in srgb, var(--foreground) 13%, transparent); }
+
 .bar, .mending {
   position: absolute;
   top: 0.45rem;

@@ -2,6 +2,7 @@
 import ../rules/basics { Day, MemberId, last_day }
 import ../rules/forecast
 import ../rules/kinds { Kind }
+import ../rules/opening { Opening }
 import ../rules/records { Records }
 import ../rules/words
 import ../state
@@ -14,6 +15,9 @@ const most_ticks = 7
 
 // A turn that begins further off is left out, since it would squeeze the other bars to nothing.
 const most_days_ahead = 366
+
+// Only a loan that was made under a wrong date ends further off, and days are then too thin to see.
+const most_days_shaded = 3 * 366
 
 table Stage | label: Str {
   lent      | "has it"
@@ -28,12 +32,16 @@ type Span { first: Int, last: Int }
 pub view Timeline(kind: Kind) {
   live bars = bars_for(state.records, kind)
   live span = span_of(@bars, state.today)
+  live closed = closed_spans(state.records.opening, @span)
 
   if @bars.is_empty() { return }
   <section class="panel">
     <hgroup>
       <h2>"Who has it next"</h2>
-      <p>"Dashed turns are a forecast, for if everyone collects at once and returns on time."</p>
+      <p>
+        "Dashed turns are a forecast, for if everyone collects at once and returns on time."
+        if not @closed.is_empty() { " Shaded days are closed." }
+      </p>
     </hgroup>
     <div class="scroller">
       <div class="chart">
@@ -47,6 +55,13 @@ pub view Timeline(kind: Kind) {
         for number, item in kind.stock.items {
           <Tag number={number} place={item.place}/>
           <div class="lane" data-copy="{number}">
+            for days in @closed key days.first {
+              <span
+                class="closed"
+                style.left="{@span.percent(days.first)}%"
+                style.right="{100.0 - @span.percent(days.last)}%"
+              ></span>
+            }
             for day in ticks(@span, state.today) { <i style.left="{@span.percent(day)}%"></i> }
             if item.place is :repair(_) {
               <span class="mending">"In repair, so not counted on"</span>
@@ -100,6 +115,18 @@ fn span_of(bars: [Bar], today: Day) -> Span {
   latest = bars.map(bar => bar.to).max() else today
   least = min(today + least_days_ahead, last_day + 1)
   Span { first: today - days_behind, last: max(latest, least) }
+}
+
+// Each run of closed days, from the start of its first to the start of the day after.
+fn closed_spans(opening: Opening, within: Span) -> List<Span> {
+  var found = List<Span>()
+  for number in within.first..min(within.last, within.first + most_days_shaded) {
+    day = Day.of(number) else continue
+    if opening.is_open(day) or found.last() is some(run) and day < run.last { continue }
+    found.push(Span { first: day, last: min(opening.next_open(day), within.last) })
+  }
+
+  found
 }
 
 fn Span.percent(self, day: Int) -> F64 { 100.0 * F64(max(day - @first, 0)) / F64(@last - @first) }
