@@ -22,6 +22,8 @@ pub view CheckIn(id: ItemId, borrower: MemberId?) {
   kind = state.records.kinds.get(id.kind) else return
   item = kind.stock.items.get(id.number) else return
   verb = if borrower is none { "Check over" } else { "Check in" }
+  is_unchecked =
+    borrower is not none and not item.pieces.is_empty() and @found.is_empty() and not @has_fault
 
   <Frame title="{verb} {words.tag(kind, id.number)}" on.submit={dialogs.submit(@command)}>
     <div class="bench">
@@ -35,8 +37,18 @@ pub view CheckIn(id: ItemId, borrower: MemberId?) {
       <label>"What's wrong?" <input value={edit @fault}/></label>
     }
     if @outcome is :accepted(after) and after.item(id.kind, id.number) is some(checked) {
-      <Destination after={after} id={id} place={checked.place}/>
-      <Footer><button class="primary">{button_label(checked.place)}</button></Footer>
+      if is_unchecked {
+        <Verdict color={none} heading="Check its pieces">
+          <p>"Tick each one that's here. If they're all missing, send it for repair."</p>
+        </Verdict>
+        // Enter doesn't press this, since nothing has yet been said to be wrong.
+        <Footer>
+          <button type="button" on.click={dialogs.submit(@command)}>"Send for repair"</button>
+        </Footer>
+      } else {
+        <Destination after={after} id={id} place={checked.place}/>
+        <Footer><button class="primary">{button_label(checked.place)}</button></Footer>
+      }
     } else {
       <p class="alert warning">"This copy has been dealt with in another tab."</p>
       <Footer cancel="Close"/>

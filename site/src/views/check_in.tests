@@ -17,6 +17,25 @@ test "a complete drill is set aside for the first eligible member, as the dialog
     .has("Cordless drill #1: For Priya Nair · until Thu, Mar 4 · tell them at 555-0105")
 }
 
+test "the tag is neutral until a piece is ticked or a fault is reported" {
+  tab = open_tab("/")
+  tab.click("Check in Family tent #1")
+  expect verdict(tab)[0] == "Check its pieces" and tab.count(css(".verdict.at-repair")) == 0
+  tab.press_in("Poles", "enter")
+  expect tab.stored(:local, "practice") is none
+  tab.click(each("Poles", "Something is wrong with it"))
+  expect verdict(tab)[0] == "To the repair bench" and tab.count(css(".verdict.at-repair")) == 1
+}
+
+test "a copy with every piece missing can go for repair, and is known to be there" {
+  tab = open_tab("/")
+  for target in ["Check in Family tent #1", "Send for repair", "Check over Family tent #1"] {
+    tab.click(target)
+  }
+
+  expect verdict(tab) == ["To the repair bench", "Missing: Poles, Pegs, Rain fly"]
+}
+
 test "a piece that's checked off by mistake can be unchecked" {
   tab = open_tab("/")
   tab.click("Check in Family tent #1")

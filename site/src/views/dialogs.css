@@ -12,5 +12,7 @@
   color: var(--on-fill);
 }
 
+.at-desk { --fill: var(--secondary); --on-fill: var(--foreground); }
+
 .verdict strong { font: 700 1.2rem var(--font-heading); }
 .verdict :global(p) { margin: 0; color: inherit; font-size: 0.9rem; }

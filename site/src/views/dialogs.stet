@@ -96,9 +96,10 @@ pub view Footer(cancel: Str = "Cancel", children: view()) {
   </footer>
 }
 
-// What the desk has decided, drawn as the paper tag that would be tied to the tool.
-pub view Verdict(color: Whereabouts, heading: Str, children: view()) {
-  <div class="verdict at-{color.name}" role="status">
+// What the desk has decided, drawn as the paper tag that would be tied to the tool. It has no color
+// until there's something to decide on.
+pub view Verdict(color: Whereabouts?, heading: Str, children: view()) {
+  <div class="verdict at-{color?.name else "desk"}" role="status">
     <strong>{heading}</strong>
     children()
   </div>
