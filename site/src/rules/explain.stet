@@ -62,9 +62,15 @@ fn who_is_ahead(records: Records, line: [Position], mine: Position) -> List<Text
   var reasons: List<Text> = ["You're {words.ordinal(mine.place)} in line."]
   ahead = line[..mine.place - 1]
   rivals = ahead.filter(it => it.status is :waiting(_)).map(it => words.name(records, it.member))
-  others = ahead.filter(it => it.status is not :waiting(_))
+  holders = ahead.filter(it => it.status is :ready(_, _)).map(it => words.name(records, it.member))
+  others = ahead.filter(it => it.status is :paused(_) | :suspended | :overdue)
   if not rivals.is_empty() {
     reasons.push("{words.list(rivals)} {is_or_are(rivals.size)} served before you.")
+  }
+
+  if not holders.is_empty() {
+    have = if holders.size == 1 { "has" } else { "each have" }
+    reasons.push("{words.list(holders)} {have} one set aside.")
   }
 
   if not others.is_empty() {

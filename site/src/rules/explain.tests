@@ -23,6 +23,15 @@ test "a member is told who's really ahead of them" {
   ]
 }
 
+test "those who have a copy set aside aren't said to be out of the way" {
+  var desk = busy_desk()
+  ask(edit desk, drill, [:add_item([]), :add_item([])])
+  expect said(desk, 3)[2..4] == [
+    "Bo and Cy each have one set aside.",
+    "If everyone is on time, your turn comes on Thu, Jan 8.",
+  ]
+}
+
 test "no date is promised for a copy that's late, broken or gone" {
   var desk = busy_desk()
   desk.apply(:turn_to(8))

@@ -9,8 +9,8 @@ test "a member's page explains each of their positions" {
   expect tab.texts(css(".reasons")) == [
     "You're 3rd in line. Marcus Webb (paused) and Hal Lindqvist (has a tool overdue) are ahead, "
       + "but not in your way for now. If everyone is on time, your turn comes today.",
-    "You're 3rd in line. Amira Haddad is served before you. Rosa Delgado (has one set aside) is "
-      + "ahead, but not in your way for now. If everyone is on time, your turn comes on Fri, Mar 5.",
+    "You're 3rd in line. Amira Haddad is served before you. Rosa Delgado has one set aside. "
+      + "If everyone is on time, your turn comes on Fri, Mar 5.",
   ]
   expect tab.texts(css(".queue small"))
     == ["paused", "overdue", "next", "2nd up", "3rd up", "ready", "next", "2nd up"]
