@@ -75,6 +75,11 @@ main > .panel { margin-top: 1rem; }
   vertical-align: 0.1em;
 }
 
+.unbroken { white-space: nowrap; }
+
+/* This only breaks if it's longer than a whole line. */
+.contact { display: inline-block; }
+
 .title-link { color: inherit; font-weight: 600; text-decoration: none; }
 .title-link:hover { text-decoration: underline; }
 

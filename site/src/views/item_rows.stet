@@ -1,6 +1,7 @@
 // A copy as a row in a list, with where it is and what can be done with it there.
 import ../counter
 import ../rules/agenda { ItemId }
+import ../rules/basics { Day, MemberId }
 import ../rules/items { Hold, Loan, Place, Repair }
 import ../rules/words
 import ../state
@@ -39,32 +40,41 @@ pub view PlaceLine(place: Place) {
 }
 
 view RepairLine(repair: Repair) {
-  "{words.trouble(repair)} · in repair since {words.when(repair.since, state.today)}"
+  "{words.trouble(repair)} · in repair " <When lead="since" day={repair.since}/>
 }
 
 view HoldLine(hold: Hold) {
   "For " <MemberLink id={hold.member}/> " · "
   if hold.until == state.today {
-    <b class="warning">"last day today"</b>
+    <b class="warning unbroken">"last day today"</b>
   } else {
-    "until {words.when(hold.until, state.today)}"
+    <When lead="until" day={hold.until}/>
   }
   if not state.records.may_borrow(hold.member) { " · " <b class="danger">"can't borrow yet"</b> }
-
-  contact = state.records.members.get(hold.member)?.contact else ""
-
-  if not hold.is_told and not contact.is_empty() { " · tell them at {contact}" }
+  if not hold.is_told { <Contact member={hold.member} lead="tell them at "/> }
 }
 
 view LoanLine(loan: Loan) {
   "With " <MemberLink id={loan.member}/> " · "
   if loan.is_overdue(state.today) {
-    <b class="danger">"{words.days(state.today - loan.due)} overdue"</b>
+    <b class="danger unbroken">"{words.days(state.today - loan.due)} overdue"</b>
+    <Contact member={loan.member}/>
   } else if loan.due == state.today {
-    <b class="warning">"due today"</b>
+    <b class="warning unbroken">"due today"</b>
   } else {
-    "due {words.when(loan.due, state.today)}"
+    <When lead="due" day={loan.due}/>
   }
+}
+
+pub view When(lead: Str, day: Day) {
+  <span class="unbroken">"{lead} {words.when(day, state.today)}"</span>
+}
+
+// A member's phone or email, if they have one, for the end of a line.
+pub view Contact(member: MemberId, lead: Str = "") {
+  contact = state.records.members.get(member)?.contact else ""
+
+  if not contact.is_empty() { " · {lead}" <span class="contact">{contact}</span> }
 }
 
 pub view PlaceButtons(id: ItemId, tag: Str, place: Place) {

@@ -65,7 +65,8 @@ test "whoever gets a suspended member's copy keeps it while they're only overdue
   tab = open_tab("/")
   toggle_suspension(tab, sam_page)
   for _ in 0..2 { tab.click("Skip a day") }
-  expect rows(tab, ".at-lent").has("Pressure washer #2: With June Okafor · 1 day overdue")
+  expect rows(tab, ".at-lent")
+    .has("Pressure washer #2: With June Okafor · 1 day overdue · june@example.org")
   expect rows(tab, ".at-aside")[0].starts_with("Step ladder #1: For June Okafor")
   for target in ["Check in Pressure washer #2", "Hose", "Wand", "Nozzles", "Set it aside"] {
     tab.click(target)

@@ -50,7 +50,7 @@ test "closing weekdays lists the moves first, logs each, and is taken back by on
   expect dates(tab) == [
     "Pressure washer #1: For Rosa Delgado · until Wed, Mar 3",
     "Step ladder #1: For Sam Rivers · until Sat, Mar 6 · tell them at 555-0176",
-    "Circular saw #1: With Hal Lindqvist · 3 days overdue",
+    "Circular saw #1: With Hal Lindqvist · 3 days overdue · 555-0163",
     "Cordless drill #1: With Tomás Silva · due Wed, Mar 3",
     "Cordless drill #2: With Edith Moore · due Wed, Mar 3",
     "Pressure washer #2: With June Okafor · due Wed, Mar 3",
@@ -68,7 +68,7 @@ test "on the next open day nobody punctual is overdue, and new dates are on open
   open_only(tab, ["Wednesday", "Saturday"])
   for target in ["Skip a day", "Skip a day", "Hand over Pressure washer #1"] { tab.click(target) }
   expect dates(tab).filter(row => row.contains("overdue"))
-    == ["Circular saw #1: With Hal Lindqvist · 5 days overdue"]
+    == ["Circular saw #1: With Hal Lindqvist · 5 days overdue · 555-0163"]
   expect dates(tab).has("Pressure washer #1: With Rosa Delgado · due Wed, Mar 10")
   expect check_in_drill(tab) == "For Priya Nair. They have until Sat, Mar 13 to collect it."
 }
@@ -114,7 +114,7 @@ test "closures may overlap, and removing them moves nothing back" {
   expect dates(tab).filter(row => not row.ends_with("due Mon, Mar 8")) == [
     "Pressure washer #1: For Rosa Delgado · last day today",
     "Step ladder #1: For Sam Rivers · until Mon, Mar 8 · tell them at 555-0176",
-    "Circular saw #1: With Hal Lindqvist · 3 days overdue",
+    "Circular saw #1: With Hal Lindqvist · 3 days overdue · 555-0163",
     "Cordless drill #1: With Tomás Silva · due today",
   ]
   expect check_in_drill(tab) == "For Priya Nair. They have until Wed, Mar 10 to collect it."

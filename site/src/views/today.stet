@@ -6,7 +6,7 @@ import ../rules/records { Records }
 import ../rules/words
 import ../state
 import ./dialogs
-import ./item_rows { ItemList, RowButton }
+import ./item_rows { Contact, ItemList, RowButton, When }
 import ./layout { Layout }
 import ./links { KindLink, MemberLink }
 import ./pegboard { Legend, Pegboard, Whereabouts }
@@ -18,7 +18,10 @@ view Today() at "/" in Layout {
   <title>"Lending Desk"</title>
   <header>
     <hgroup>
-      <h1>{words.date(state.today, "%A, %B %-d")}</h1>
+      <h1>
+        "{words.date(state.today, "%A")}, "
+        <span class="unbroken">{words.date(state.today, "%B %-d")}</span>
+      </h1>
       <p>{summary(state.records)}</p>
     </hgroup>
   </header>
@@ -51,9 +54,10 @@ view Closed() {
 
   why = if @reasons.is_empty() { "" } else { " ({@reasons.join(" · ")})" }
 
-  <p class="alert closed-today">
+  <p class="alert warning closed-today">
     <span>
-      <strong>"We're closed today"</strong> "{why}. We next open {words.on(@next, state.today)}."
+      <strong>"We're closed today"</strong> "{why}. We next open "
+      <span class="unbroken">"{words.on(@next, state.today)}."</span>
     </span>
   </p>
 }
@@ -116,7 +120,7 @@ view NewDates() {
           member_id={hold.member}
           on.told={counter.ask(id.kind, :tell_new_date(hold.member))}
         >
-          "that the last day to collect is now {words.when(hold.until, state.today)}"
+          "that the last day to collect is " <When lead="now" day={hold.until}/>
         </CallRow>
       }
     </ul>
@@ -135,7 +139,7 @@ view CallRow(kind_id: KindId, member_id: MemberId, on.told, children: view()) {
       <p class="place">
         "Tell " <MemberLink id={member_id}/> " "
         children()
-        if not member.contact.is_empty() { " · {member.contact}" }
+        <Contact member={member_id}/>
       </p>
     </div>
     <div class="buttons">

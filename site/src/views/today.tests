@@ -19,7 +19,7 @@ test "the first screen lists every copy that's off the shelf, with the most pres
     "Circular saw #2: Blade guard sticks · in repair since yesterday",
   ]
   expect rows(tab, ".at-lent") == [
-    "Circular saw #1: With Hal Lindqvist · 3 days overdue",
+    "Circular saw #1: With Hal Lindqvist · 3 days overdue · 555-0163",
     "Cordless drill #1: With Tomás Silva · due today",
     "Pressure washer #2: With June Okafor · due tomorrow",
     "Step ladder #2: With Dev Patel · due tomorrow",
@@ -183,4 +183,24 @@ test "overlapping closures give each of today's reasons once, and list a member 
   close_days(tab, "2027-03-03", "2027-03-03", reason: "Painting")
   expect closed_notice(tab) == ["We're closed today (Snow · No heat). We next open on Thu, Mar 4."]
   expect rows(tab, ".new-dates") == [tell_rosa_of("Thu, Mar 4")]
+}
+
+test "neither a date nor the days overdue break across lines, at any width" {
+  set_time_limit(120s)
+  tab = open_tab("/")
+  open_only(tab, ["Saturday"])
+  for width in [320, 360, 400, 440, 480, 1100, 1180] {
+    tab.resize(width, 800)
+    for part in [
+      css(".at-lent b", text: "3 days overdue"),
+      css(".at-lent span", text: "due Sat, Mar 13"),
+      css(".at-repair span", text: "since Sat, Feb 27"),
+      css(".new-dates .place span", text: "now Sat, Mar 6"),
+      css(".closed-today .unbroken"),
+    ] {
+      expect tab.bounding_box(part).height < 25.0
+    }
+
+    expect not tab.overflows_horizontally(css("main"))
+  }
 }
