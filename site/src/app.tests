@@ -114,3 +114,18 @@ test "a copy is checked in at a large library" {
   tab.click("Set it aside")
   expect tab.texts(css(".line .place"))[0] == "#2 is set aside until Thu, Mar 4"
 }
+
+test "a large library's moves are listed a page at a time, and turning a page doesn't save them" {
+  set_time_limit(120s)
+  tab = open_tab("/settings")
+  text = large_library()
+  tab.store(:local, "practice", text)
+  for target in ["Change the weekdays", "Monday", "Next page"] { tab.click(target) }
+  expect tab.has_text(css("dialog"), "900 dates will move.")
+  expect tab.texts(css(".moves tbody td"))[1..4]
+    == ["Loan of Tool 8 #2", "Mon, Mar 8", "Tue, Mar 9"]
+  expect tab.stored(:local, "practice") == text
+  tab.click("Save the opening days")
+  tab.visit("/tools/899")
+  expect tab.texts(css(".copies .place"))[2] == "With Member 302 · due Tue, Mar 9"
+}
