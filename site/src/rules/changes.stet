@@ -2,8 +2,10 @@
 // their pauses and their loans. Without these, the desk could keep its promises by quietly pausing
 // or suspending someone. Only claims use them.
 import ./basics { Day, KindId, MemberId }
+import ./closing
 import ./commands { Command, Request }
 import ./holds
+import ./items { Hold }
 import ./kinds { Kind }
 import ./lines { Line, same_order }
 import ./next_up
@@ -122,11 +124,11 @@ pub spec fn has_pauses_on(
 }
 
 // A copy that's newly set aside has the full pickup period, and its member has yet to be told. Any
-// other keeps its last day.
-pub spec fn has_full_pickups(before: Records, after: Records) -> Bool {
+// other keeps its last day unless that's closed, and its marks unless they're changed.
+pub spec fn has_full_pickups(before: Records, after: Records, command: Command) -> Bool {
   every id, kind in after.kinds {
     if before.kinds.get(id) is some(earlier) {
-      has_new_holds_until(new_last_day(after), earlier, kind)
+      has_pickups_after(earlier, request_for(command, id), kind, after.opening, new_last_day(after))
     }
   }
 }
@@ -135,12 +137,59 @@ pub spec fn new_last_day(records: Records) -> Day {
   records.opening.last_to_collect(records.today, records.pickup_days)
 }
 
-pub spec fn has_new_holds_until(day: Int, earlier: Kind, kind: Kind) -> Bool {
+spec fn has_pickups_after(
+  earlier: Kind,
+  request: Request?,
+  kind: Kind,
+  opening: Opening,
+  until: Day,
+) -> Bool {
   every number, item in kind.stock.items {
     if item.place is :set_aside(hold) {
       match earlier.stock.items.get(number)?.place {
-        some(:set_aside(was)) if was.member == hold.member => hold.until == was.until
-        else => hold.until == day and not hold.is_told
+        some(:set_aside(was)) if was.member == hold.member =>
+          hold == closing.moved_hold(marked(was, request), opening)
+        else => hold == Hold { member: hold.member, until }
+      }
+    }
+  }
+}
+
+// A new date is to be told until it's ticked off, or the pickup is no longer marked as told.
+spec fn marked(hold: Hold, request: Request?) -> Hold {
+  match request {
+    some(:mark_told(who, is_told)) if who == hold.member => Hold {
+      ..hold,
+      is_told,
+      has_new_date: is_told and hold.has_new_date,
+    }
+    some(:tell_new_date(who)) if who == hold.member => Hold { ..hold, has_new_date: false }
+    else => hold
+  }
+}
+
+// A command sets nothing aside by itself.
+pub spec fn has_holds_after(
+  earlier: Kind,
+  request: Request?,
+  kind: Kind,
+  opening: Opening,
+) -> Bool {
+  every number, item in kind.stock.items {
+    if item.place is :set_aside(hold) {
+      earlier.stock.items.get(number)?.place is some(:set_aside(was))
+        and hold == closing.moved_hold(marked(was, request), opening)
+    }
+  }
+}
+
+// Settling a line makes holds and ends them, but changes none.
+pub spec fn has_new_holds_until(day: Day, earlier: Kind, kind: Kind) -> Bool {
+  every number, item in kind.stock.items {
+    if item.place is :set_aside(hold) {
+      match earlier.stock.items.get(number)?.place {
+        some(:set_aside(was)) if was.member == hold.member => hold == was
+        else => hold == Hold { member: hold.member, until: day }
       }
     }
   }
@@ -160,11 +209,18 @@ proof fn stock_is_kept(earlier: Kind, request: Request?, kind: Kind, later: Kind
   claim is_stocked_after(earlier, request, later)
 }
 
-proof fn pickups_are_kept(earlier: Kind, kind: Kind, later: Kind, until: Day) {
-  require next_up.has_same_holders(earlier, kind) and has_no_shelved_hold(earlier, kind)
+proof fn pickups_are_kept(
+  earlier: Kind,
+  request: Request?,
+  kind: Kind,
+  later: Kind,
+  opening: Opening,
+  until: Day,
+) {
+  require has_holds_after(earlier, request, kind, opening) and has_no_shelved_hold(earlier, kind)
   require same_loans_and_repairs(later.stock, kind.stock)
     and has_new_holds_until(until, kind, later)
-  claim has_new_holds_until(until, earlier, later)
+  claim has_pickups_after(earlier, request, later, opening, until)
 }
 
 // A command that put a held copy back on the shelf would start its days again.
@@ -182,6 +238,7 @@ pub proof fn settling_keeps_holds(
 ) {
   require promises.no_hold_was_cut_short(before, between, command)
   require after.today == between.today and identical(after.members, between.members)
+  require is_unsettled(before, between, command)
   require every id, kind in between.kinds {
     after.kinds.get(id) is some(later) and holds.kept_unless_suspended(between, kind, later)
   }
@@ -204,15 +261,16 @@ pub proof fn settling_keeps_lines(
 }
 
 pub proof fn settling_keeps(before: Records, command: Command, between: Records, after: Records) {
-  require lent_as_asked(before, between, command) and is_unsettled(before, between, command)
+  require closing.may_move_loans(before, command) or lent_as_asked(before, between, command)
+  require is_unsettled(before, between, command)
   require stocked_as_asked(before, between, command)
   require if command is :turn_to(day) {
-    identical(between.kinds, before.kinds) and between.today == day
+    has_same_waits(before, between) and between.today == day
   } else {
     next_up.is_ready_to_settle(before, between)
   }
 
-  require after.today == between.today
+  require after.today == between.today and identical(after.opening, between.opening)
   require every id, later in after.kinds {
     between.kinds.get(id) is some(kind)
       and same_order(later.line, kind.line)
@@ -221,9 +279,9 @@ pub proof fn settling_keeps(before: Records, command: Command, between: Records,
       and has_new_holds_until(new_last_day(after), kind, later)
   }
 
-  claim lent_as_asked(before, after, command)
+  claim closing.may_move_loans(before, command) or lent_as_asked(before, after, command)
   claim paused_as_asked(before, after, command)
-  claim has_full_pickups(before, after)
+  claim has_full_pickups(before, after, command)
   claim stocked_as_asked(before, after, command)
 
   prove every id, later in after.kinds {
@@ -235,7 +293,7 @@ pub proof fn settling_keeps(before: Records, command: Command, between: Records,
   }
 
   prove every id, later in after.kinds {
-    if before.kinds.has(id) {
+    if before.kinds.has(id) and not closing.may_move_loans(before, command) {
       has_loans_after(
         before.kinds[id],
         request_for(command, id),
@@ -255,10 +313,35 @@ pub proof fn settling_keeps(before: Records, command: Command, between: Records,
 
   prove every id, later in after.kinds {
     if before.kinds.has(id) {
-      has_new_holds_until(new_last_day(after), before.kinds[id], later)
+      has_pickups_after(
+        before.kinds[id],
+        request_for(command, id),
+        later,
+        after.opening,
+        new_last_day(after),
+      )
     }
   } by {
-    pickups_are_kept(before.kinds[id], between.kinds[id], later, new_last_day(after))
+    pickups_are_kept(
+      before.kinds[id],
+      request_for(command, id),
+      between.kinds[id],
+      later,
+      after.opening,
+      new_last_day(after),
+    )
+  }
+}
+
+// A change of day leaves the lines, and who has missed a pickup, for settling to deal with.
+pub spec fn has_same_waits(before: Records, between: Records) -> Bool {
+  every id, kind in between.kinds {
+    before.kinds.get(id) is some(earlier)
+      and identical(kind.line, earlier.line)
+      and every member: MemberId {
+        has_missed_pickup(kind, member, between.today)
+          == has_missed_pickup(earlier, member, between.today)
+      }
   }
 }
 
@@ -268,6 +351,7 @@ pub spec fn is_unsettled(before: Records, between: Records, command: Command) ->
     if before.kinds.get(id) is some(earlier) {
       has_pauses_after(earlier.line, request_for(command, id), kind.line)
         and has_no_shelved_hold(earlier, kind)
+        and has_holds_after(earlier, request_for(command, id), kind, between.opening)
     }
   }
 }

@@ -3,6 +3,7 @@
 import ./allowed
 import ./basics { Day, KindId, MemberId, Period }
 import ./changes
+import ./closing
 import ./filing
 import ./holds
 import ./items { Inspection }
@@ -55,12 +56,17 @@ pub fn carry_out(edit records: Records, command: Command) {
   proved require every _, kind in records.kinds { promises.has_no_stale_pause(kind, records.today) }
   proved require promises.has_no_stranger(records)
   proved require every _, kind in records.kinds { promises.has_no_waiting_borrower(kind) }
+  proved require every _, kind in records.kinds { promises.has_no_closed_date(records, kind) }
+  claim every _, kind in records.kinds { promises.has_no_closed_date(records, kind) }
   claim every _, kind in records.kinds { promises.has_no_waiting_borrower(kind) }
   claim succeeds == allowed.is_allowed(old records, command)
   claim promises.is_next_id_unused(records)
   claim promises.has_no_stranger(records)
   claim promises.newcomers_have_nothing(old records, records)
-  claim promises.no_loan_was_lost(old records, records, command)
+  claim if not closing.may_move_loans(old records, command) {
+    promises.no_loan_was_lost(old records, records, command)
+  }
+
   claim promises.no_repair_was_skipped(old records, records, command)
   claim if succeeds { promises.no_copy_was_lost(old records, records, command) }
   claim if succeeds { promises.stocked_as_asked(old records, records, command) }
@@ -89,25 +95,35 @@ pub fn carry_out(edit records: Records, command: Command) {
   }
 
   claim if succeeds { changes.filed_as_asked(old records, records, command) }
-  claim if succeeds { changes.lent_as_asked(old records, records, command) }
+  claim if succeeds {
+    if closing.may_move_loans(old records, command) {
+      closing.loans_moved(old records, records)
+    } else {
+      changes.lent_as_asked(old records, records, command)
+    }
+  }
+
   claim if succeeds { changes.is_unsettled(old records, records, command) }
   claim if succeeds { reminders.are_unsettled(old records, records, command) }
-  claim if command is :turn_to(_) { identical(records.kinds, old records.kinds) }
+  claim if command is :turn_to(_) { changes.has_same_waits(old records, records) }
 
   prove every _, kind in records.kinds { next_up.is_up_to_date(kind, records.today) }
   match command {
     :turn_to(day) => {
       records.today = day
       moves.leave_closed_days(edit records)  // If the date went back, a closed day may come again.
+      proof closing.moving_keeps(old records, command, records)
     }
     :set_pickup_days(days) => records.pickup_days = days
     :set_weekdays(weekdays) => {
       records.opening.set_weekdays(weekdays)
       moves.leave_closed_days(edit records)
+      proof closing.moving_keeps(old records, command, records)
     }
     :add_closure(closure) => {
       records.opening.add_closure(closure, records.today)
       moves.leave_closed_days(edit records)
+      proof closing.moving_keeps(old records, command, records)
     }
     :remove_closure(closure) => records.opening.remove_closure(closure)
     :add_member(member) => filing.add_member(edit records, member)
@@ -135,6 +151,12 @@ pub fn carry_out(edit records: Records, command: Command) {
 }
 
 fn answer(edit kind: Kind, request: Request, records: Records) {
+  proved require promises.has_no_closed_date(records, kind)
+  claim promises.has_no_closed_date(records, kind)
+  claim if succeeds {
+    changes.has_holds_after(old kind, request, kind, records.opening)
+  }
+
   claim succeeds == allowed.may_ask(records, old kind, request)
   claim if succeeds { promises.is_line_after(old kind.line, request, kind.line) }
   claim if succeeds {
@@ -166,7 +188,8 @@ fn answer(edit kind: Kind, request: Request, records: Records) {
   claim if promises.is_for_members(records, old kind) { promises.is_for_members(records, kind) }
   claim every number, item in old kind.stock.items {
     if item.place is :set_aside(hold) and (old kind).line.has_active(hold.member) {
-      promises.concerns(request, number, hold.member) or holds.still_holds(kind, number, hold)
+      promises.concerns(request, number, hold.member)
+        or promises.is_still_for(kind, number, hold.member)
     }
   } by {
     cases request
@@ -236,7 +259,7 @@ pub fn refusal_for(kind: Kind, request: Request, records: Records) -> Refusal? {
   }
 }
 
-spec fn has_no_new_hold(before: Kind, after: Kind) -> Bool {
+pub spec fn has_no_new_hold(before: Kind, after: Kind) -> Bool {
   every member: MemberId {
     if after.stock.has_hold_for(member) { before.stock.has_hold_for(member) }
   }

@@ -45,10 +45,7 @@ pub fn Desk.apply(edit self, command: Command) {
   claim promises.no_repair_was_skipped(old @records, @records, command)
   claim if succeeds { promises.no_copy_was_lost(old @records, @records, command) }
   claim if succeeds { promises.stocked_as_asked(old @records, @records, command) }
-  claim if not closing.may_close_days(command) {
-    promises.no_hold_was_cut_short(old @records, @records, command)
-  }
-
+  claim promises.no_hold_was_cut_short(old @records, @records, command)
   claim promises.nobody_comes_for_nothing(old @records, @records, command)
 
   // This isn't a claim of the type, since older records that break it must still load.
@@ -87,13 +84,10 @@ pub fn Desk.apply(edit self, command: Command) {
     }
   }
 
-  claim if command is :set_weekdays(_) | :add_closure(_) | :remove_closure(_) {
-    closing.harms_nobody(old @records, @records)
-  }
-
+  claim if closing.changes_opening(command) { closing.harms_nobody(old @records, @records) }
   claim if succeeds { changes.paused_as_asked(old @records, @records, command) }
   claim if succeeds { reminders.changed_as_asked(old @records, @records, command) }
-  claim changes.has_full_pickups(old @records, @records)
+  claim if succeeds { changes.has_full_pickups(old @records, @records, command) }
 
   var next = copy @records
   commands.carry_out(edit next, command)
@@ -101,6 +95,14 @@ pub fn Desk.apply(edit self, command: Command) {
   proof changes.settling_keeps(old @records, command, next, @records)
   proof changes.settling_keeps_holds(old @records, command, next, @records)
   proof changes.settling_keeps_lines(old @records, command, next, @records)
+  proof if closing.may_move_loans(old @records, command) {
+    closing.settling_keeps_moves(old @records, next, @records)
+  }
+
+  proof if closing.changes_opening(command) {
+    closing.nobody_is_harmed(old @records, command, @records)
+  }
+
   proof reminders.both_stages_remind(old @records, command, next, @records)
   proof reminders.leaves_nobody_out(old @records, command, @records)
   prove if command is not :turn_to(_) and promises.has_no_suspended_holder(old @records) {
@@ -115,6 +117,8 @@ pub fn Desk.apply(edit self, command: Command) {
 // as they were before the command.
 fn settled(records: Records, before: Records) -> Records {
   proved require every _, kind in records.kinds { promises.has_no_waiting_borrower(kind) }
+  proved require every _, kind in records.kinds { promises.has_no_closed_date(records, kind) }
+  claim every _, kind in result.kinds { promises.has_no_closed_date(result, kind) }
   claim every _, kind in result.kinds { promises.has_no_waiting_borrower(kind) }
   claim identical(result, Records { ..records, kinds: result.kinds })
   claim every _, kind in result.kinds { promises.has_no_idle_copy(result, kind) }

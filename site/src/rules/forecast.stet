@@ -13,6 +13,9 @@ pub data Turn { key member: MemberId, number: Int, from: Day, to: Day }
 pub fn turns(kind: Kind, cleared: Set<MemberId>, opening: Opening, today: Day) -> List<Turn> {
   claim never panics
   claim terminates
+  claim every turn in result {
+    opening.is_open(turn.from) and turn.to == opening.due_day(turn.from, kind.details.loan_days)
+  }
 
   days = kind.details.loan_days
   pickup_from = opening.next_open(today)

@@ -96,13 +96,11 @@ pub spec fn is_up_to_date(kind: Kind, today: Day) -> Bool {
   }
 }
 
-// Whether each copy that's set aside was already set aside for the same member and days.
+// Whether each copy that's set aside was already set aside for the same member.
 pub spec fn has_same_holders(earlier: Kind, kind: Kind) -> Bool {
   every number, item in kind.stock.items {
     if item.place is :set_aside(hold) {
-      earlier.stock.items.get(number)?.place is some(:set_aside(was))
-        and was.member == hold.member
-        and was.until == hold.until
+      earlier.stock.items.get(number)?.place is some(:set_aside(was)) and was.member == hold.member
     }
   }
 }

@@ -35,21 +35,32 @@ pub fn weekday_of(day: Day) -> Weekday { Weekday.all[(day + 3).floor_mod(7)] }
 fn Closure.covers(self, day: Day) -> Bool { @first <= day <= @last }
 
 pub fn Opening.is_open(self, day: Day) -> Bool {
-  spec is_in_closure = any closure in @closures { closure.first <= day <= closure.last }
-  claim result == (day == last_day or (@weekdays.has(weekday_of(day)) and not is_in_closure))
+  claim result == @is_open_day(day)
 
   day == last_day
     or (@weekdays.has(weekday_of(day)) and not @closures.any(closure => closure.covers(day)))
+}
+
+spec fn Opening.is_open_day(self, day: Day) -> Bool {
+  opaque
+  is_in_closure = any closure in @closures { closure.first <= day <= closure.last }
+  day == last_day or (@weekdays.has(weekday_of(day)) and not is_in_closure)
+}
+
+// Whether every day is closed from `from` until the day before `to`.
+spec fn Opening.is_closed_between(self, from: Int, to: Int) -> Bool {
+  opaque
+  every day: Day {
+    if from <= day < to { not @is_open(day) }
+  }
 }
 
 // The first open day that's `from` or later.
 pub fn Opening.next_open(self, from: Day) -> Day {
   claim never panics
   claim terminates
-  claim from <= result and @is_open(result)
-  claim every day: Day {
-    if from <= day < result { not @is_open(day) }
-  }
+  claim from <= result and @is_open(result) and @is_closed_between(from, result)
+  claim if @is_open(from) { result == from }
 
   var day = from
   while not @is_open(day) {
@@ -74,14 +85,76 @@ pub fn Opening.reasons(self, day: Day) -> List<Text> {
 
 // The day on which a loan that's made or renewed today is due.
 pub fn Opening.due_day(self, today: Day, days: Period) -> Day {
+  spec end = min(today + days, last_day)
+  claim end <= result and @is_open(result) and @is_closed_between(end, result)
+
   @next_open(days_after(today, days))
 }
 
 // The last day to collect a copy that's set aside today.
 pub fn Opening.last_to_collect(self, today: Day, days: Period) -> Day {
+  claim never panics
+  claim terminates
+  claim today <= result and @is_open(result)
+  claim @open_days(today, result) == days
+    or (result == last_day and @open_days(today, result) < days)
+
   var day = today
-  for _ in 0..days { day = @next_open(days_after(day, 1)) }
+  for counted in 0..days {
+    invariant today <= day and (counted == 0 or @is_open(day))
+    invariant @open_days(today, day) == counted
+      or (day == last_day and @open_days(today, day) < counted)
+
+    spec previous = day
+    day = @next_open(days_after(day, 1))
+    proof if previous < last_day { closed_days_add_nothing(self, today, previous, day - 1) }
+  }
+
   day
+}
+
+// How many days are open after `today`, up to and including `last`.
+spec fn Opening.open_days(self, today: Day, last: Day) -> Int {
+  opaque
+
+  decreases last - today
+
+  if last <= today {
+    0
+  } else {
+    @open_days(today, last - 1) + if @is_open(last) { 1 } else { 0 }
+  }
+}
+
+proof fn closed_days_add_nothing(opening: Opening, today: Day, from: Day, to: Day) {
+  require today <= from <= to and every day: Day {
+    if from < day <= to { not opening.is_open(day) }
+  }
+
+  decreases to - from
+  claim opening.open_days(today, to) == opening.open_days(today, from)
+
+  if from < to { closed_days_add_nothing(opening, today, from, to - 1) }
+}
+
+// A library that's open every day has the dates that it had before there were opening days.
+pub proof fn daily_dates_are_plain(opening: Opening, today: Day, days: Period) {
+  require opening.closures.is_empty() and every weekday: Weekday { opening.weekdays.has(weekday) }
+  claim opening.is_open(today) and opening.next_open(today) == today
+  claim opening.due_day(today, days) == min(today + days, last_day)
+  claim opening.last_to_collect(today, days) == min(today + days, last_day)
+
+  prove every day: Day { opening.is_open(day) }
+
+  every_day_counts(opening, today, opening.last_to_collect(today, days))
+}
+
+proof fn every_day_counts(opening: Opening, today: Day, last: Day) {
+  require today <= last and every day: Day { opening.is_open(day) }
+  decreases last - today
+  claim opening.open_days(today, last) == last - today
+
+  if today < last { every_day_counts(opening, today, last - 1) }
 }
 
 pub fn Opening.set_weekdays(edit self, weekdays: List<Weekday>) {
@@ -98,5 +171,9 @@ pub fn Opening.add_closure(edit self, closure: Closure, today: Day) {
 
 // If the same closure was added twice, the other one stays.
 pub fn Opening.remove_closure(edit self, closure: Closure) {
+  claim every day: Day {
+    if (old self).is_open(day) { @is_open(day) }
+  }
+
   _ = @closures.remove(@closures.find(closure) else fail Refusal.gone)
 }

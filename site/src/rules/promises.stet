@@ -2,7 +2,6 @@
 // purpose, so that a slip there can't also change what's claimed.
 import ./basics { Day, KindId, MemberId }
 import ./commands { Command, Request }
-import ./holds { still_holds }
 import ./items { Inspection, Item }
 import ./kinds { Kind }
 import ./lines { Line, Wait, members_of, same_order }
@@ -258,16 +257,22 @@ pub spec fn no_hold_was_cut_short(before: Records, after: Records, command: Comm
         (command is :for_kind(asked, request)
             and asked == id
             and concerns(request, number, hold.member))
-          or (after.kinds.get(id) is some(later) and still_holds(later, number, hold))
+          or (after.kinds.get(id) is some(later) and is_still_for(later, number, hold.member))
       }
     }
   }
 }
 
+// `changes.has_full_pickups` says what becomes of its last day and its marks.
+pub spec fn is_still_for(kind: Kind, number: Int, member: MemberId) -> Bool {
+  kind.stock.items.get(number)?.place is some(:set_aside(hold))
+    and hold.member == member
+    and kind.line.has_active(member)
+}
+
 pub spec fn concerns(request: Request, number: Int, member: MemberId) -> Bool {
   match request {
     :leave(who) | :pause(who, _) | :lend(_, who) | :mark_told(who, _) => who == member
-    :tell_new_date(who) => who == member
     :inspect(which, _) | :retire(which) => which == number
     else => false
   }

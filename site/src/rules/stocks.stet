@@ -1,6 +1,7 @@
 // All the copies of one kind of tool.
 import json { Json }
 import ./basics { Day, MemberId }
+import ./closing
 import ./items { Hold, Item, Place }
 import ./opening { Opening }
 import ./refusals { Refusal }
@@ -47,6 +48,11 @@ pub fn Stock.has_overdue(self, member: MemberId, today: Day) -> Bool {
 }
 
 pub fn Stock.number_held_for(self, member: MemberId) -> Int? {
+  claim match result {
+    some(number) => @items.get(number) is some(item) and item.place.holder() == member
+    none => not @has_hold_for(member)
+  }
+
   for number, item in @items {
     if item.place.holder() == member { return number }
   }
@@ -123,11 +129,14 @@ pub fn Stock.mark_told(edit self, member: MemberId, is_told: Bool) {
 }
 
 pub fn Stock.tell_new_date(edit self, member: MemberId) {
-  number = @number_held_for(member) else fail Refusal.no_reminder
-  if edit @items[number].place is :set_aside(hold) {
-    if not hold.has_new_date { fail Refusal.no_reminder }
-    hold.has_new_date = false
+  claim succeeds == any _, item in old @items {
+    item.place is :set_aside(hold) and hold.member == member and hold.has_new_date
   }
+
+  number = @number_held_for(member) else fail Refusal.no_reminder
+  :set_aside(hold) = @items[number].place else fail Refusal.no_reminder
+  if not hold.has_new_date { fail Refusal.no_reminder }
+  @items[number].place = :set_aside(Hold { ..hold, has_new_date: false })
 }
 
 pub fn Stock.move(edit self, number: Int, place: Place) {
@@ -139,11 +148,19 @@ pub fn Stock.move(edit self, number: Int, place: Place) {
 
 // Puts every other copy that's set aside back on the shelf.
 pub fn Stock.keep_holds(edit self, should_keep: pure fn(Hold) -> Bool) {
+  claim every number, _ in @items { (old @items).has(number) }
+  claim every number, item in old @items {
+    is_dropped = item.place is :set_aside(hold) and not should_keep(hold)
+    @items.get(number) == if is_dropped { Item { ..item, place: :shelf } } else { item }
+  }
+
   for _, edit item in @items {
     if item.place is :set_aside(hold) and not should_keep(hold) { item.place = :shelf }
   }
 }
 
 pub fn Stock.leave_closed_days(edit self, opening: Opening, today: Day) {
+  claim closing.is_moved(old self, self, opening, today)
+
   for _, edit item in @items { item.place = item.place.on_open_day(opening, today) }
 }
