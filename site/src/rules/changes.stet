@@ -197,12 +197,6 @@ pub spec fn has_new_holds_until(day: Day, earlier: Kind, kind: Kind) -> Bool {
 
 // These lemmas show that settling a line, which turns `kind` into `later`, keeps what a command
 // did.
-proof fn loans_are_kept(earlier: Kind, request: Request?, kind: Kind, later: Kind, due: Day) {
-  require has_loans_after(earlier, request, kind, due)
-  require same_loans_and_repairs(later.stock, kind.stock)
-  claim has_loans_after(earlier, request, later, due)
-}
-
 proof fn stock_is_kept(earlier: Kind, request: Request?, kind: Kind, later: Kind) {
   require is_stocked_after(earlier, request, kind)
   require same_loans_and_repairs(later.stock, kind.stock)
@@ -301,14 +295,6 @@ pub proof fn settling_keeps(before: Records, command: Command, between: Records,
         new_due_day(before, before.kinds[id]),
       )
     }
-  } by {
-    loans_are_kept(
-      before.kinds[id],
-      request_for(command, id),
-      between.kinds[id],
-      later,
-      new_due_day(before, before.kinds[id]),
-    )
   }
 
   prove every id, later in after.kinds {

@@ -105,9 +105,7 @@ pub fn Opening.last_to_collect(self, today: Day, days: Period) -> Day {
     invariant @open_days(today, day) == counted
       or (day == last_day and @open_days(today, day) < counted)
 
-    spec previous = day
     day = @next_open(days_after(day, 1))
-    proof if previous < last_day { closed_days_add_nothing(self, today, previous, day - 1) }
   }
 
   day
@@ -126,35 +124,12 @@ spec fn Opening.open_days(self, today: Day, last: Day) -> Int {
   }
 }
 
-proof fn closed_days_add_nothing(opening: Opening, today: Day, from: Day, to: Day) {
-  require today <= from <= to and every day: Day {
-    if from < day <= to { not opening.is_open(day) }
-  }
-
-  decreases to - from
-  claim opening.open_days(today, to) == opening.open_days(today, from)
-
-  if from < to { closed_days_add_nothing(opening, today, from, to - 1) }
-}
-
 // A library that's open every day has the dates that it had before there were opening days.
 pub proof fn daily_dates_are_plain(opening: Opening, today: Day, days: Period) {
   require opening.closures.is_empty() and every weekday: Weekday { opening.weekdays.has(weekday) }
   claim opening.is_open(today) and opening.next_open(today) == today
   claim opening.due_day(today, days) == min(today + days, last_day)
   claim opening.last_to_collect(today, days) == min(today + days, last_day)
-
-  prove every day: Day { opening.is_open(day) }
-
-  every_day_counts(opening, today, opening.last_to_collect(today, days))
-}
-
-proof fn every_day_counts(opening: Opening, today: Day, last: Day) {
-  require today <= last and every day: Day { opening.is_open(day) }
-  decreases last - today
-  claim opening.open_days(today, last) == last - today
-
-  if today < last { every_day_counts(opening, today, last - 1) }
 }
 
 pub fn Opening.set_weekdays(edit self, weekdays: List<Weekday>) {
