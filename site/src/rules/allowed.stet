@@ -41,6 +41,11 @@ pub spec fn may_ask(records: Records, kind: Kind, request: Request) -> Bool {
       else => false
     }
     :renew(number, member) => promises.is_renewable(records, kind, number, member)
+    :change_due(number, member, day) => records.today <= day <= records.today + 365
+      and items.get(number)?.place is some(:lent(loan))
+      and loan.member == member
+      and (records.opening.next_open(day) < loan.due
+        or (records.opening.next_open(day) > loan.due and promises.may_keep_longer(records, kind, member)))
     :take_back(number, member, _) =>
       items.get(number)?.place is some(:lent(loan)) and loan.member == member
     :inspect(number, _) | :retire(number) =>

@@ -5,7 +5,7 @@ import ./basics { Day, KindId, MemberId }
 import ./closing
 import ./commands { Command, Request }
 import ./holds
-import ./items { Hold }
+import ./items { Hold, Loan }
 import ./kinds { Kind }
 import ./lines { Line, same_order }
 import ./next_up
@@ -51,27 +51,30 @@ spec fn is_opening_after(before: Opening, command: Command, after: Opening) -> B
   }
 }
 
-// Lending and renewing give a full period from today, taking back ends the loan, and no other
-// command makes one.
+// Lending and renewing give a full period from today, a chosen date moves on to an open day, taking
+// back ends the loan, and no other command makes one.
 pub spec fn lent_as_asked(before: Records, after: Records, command: Command) -> Bool {
   every id, kind in after.kinds {
     if before.kinds.get(id) is some(earlier) {
-      has_loans_after(earlier, request_for(command, id), kind, new_due_day(before, earlier))
+      has_loans_after(earlier, request_for(command, id), kind, before)
     } else {
       every _, item in kind.stock.items { item.place is not :lent(_) }
     }
   }
 }
 
-pub spec fn new_due_day(records: Records, kind: Kind) -> Day {
+spec fn new_due_day(records: Records, kind: Kind) -> Day {
   records.opening.due_day(records.today, kind.details.loan_days)
 }
 
-pub spec fn has_loans_after(earlier: Kind, request: Request?, kind: Kind, due: Day) -> Bool {
+pub spec fn has_loans_after(earlier: Kind, request: Request?, kind: Kind, before: Records) -> Bool {
   every number, item in kind.stock.items {
     match request {
       some(:lend(which, member) | :renew(which, member)) if which == number =>
-        item.place is :lent(loan) and loan.member == member and loan.due == due
+        item.place is :lent(loan) and loan.member == member and loan.due == new_due_day(before, earlier)
+      some(:change_due(which, _, day)) if which == number =>
+        earlier.stock.items.get(number)?.place is some(:lent(was))
+          and item.place == :lent(Loan { ..was, due: before.opening.next_open(day) })
       some(:take_back(which, _, _)) if which == number => item.place is not :lent(_)
       else => item.place is not :lent(_) or earlier.stock.items.get(number)?.place == item.place
     }
@@ -288,12 +291,7 @@ pub proof fn settling_keeps(before: Records, command: Command, between: Records,
 
   prove every id, later in after.kinds {
     if before.kinds.has(id) and not closing.may_move_loans(before, command) {
-      has_loans_after(
-        before.kinds[id],
-        request_for(command, id),
-        later,
-        new_due_day(before, before.kinds[id]),
-      )
+      has_loans_after(before.kinds[id], request_for(command, id), later, before)
     }
   }
 

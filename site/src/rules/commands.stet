@@ -39,6 +39,7 @@ pub type Request =
   | resume(MemberId)
   | lend(number: Int, MemberId)
   | renew(number: Int, MemberId)
+  | change_due(number: Int, MemberId, Day)
   | take_back(number: Int, MemberId, Inspection)
   | inspect(number: Int, Inspection)
   | mark_told(MemberId, is_told: Bool)
@@ -160,7 +161,7 @@ fn answer(edit kind: Kind, request: Request, records: Records) {
   claim succeeds == allowed.may_ask(records, old kind, request)
   claim if succeeds { promises.is_line_after(old kind.line, request, kind.line) }
   claim if succeeds {
-    changes.has_loans_after(old kind, request, kind, changes.new_due_day(records, old kind))
+    changes.has_loans_after(old kind, request, kind, records)
   }
 
   claim if succeeds { changes.has_pauses_after(old kind.line, request, kind.line) }
@@ -197,7 +198,7 @@ fn answer(edit kind: Kind, request: Request, records: Records) {
 
   claim every number, item in old kind.stock.items {
     if item.place is :lent(_) and kind.stock.items.get(number)?.place != item.place {
-      request is :renew(which, _) | :take_back(which, _, _) and which == number
+      request is :renew(which, _) | :change_due(which, _, _) | :take_back(which, _, _) and which == number
     }
   }
 
@@ -225,6 +226,7 @@ fn answer(edit kind: Kind, request: Request, records: Records) {
     :lend(number, member) => loans.lend(edit kind, number, member, today, records.due_day(kind))
     :renew(number, member) =>
       loans.renew(edit kind, number, member, records.cleared(), records.due_day(kind))
+    :change_due(number, member, day) => loans.change_due(edit kind, number, member, day, records)
     :take_back(number, member, seen) => loans.take_back(edit kind, number, member, seen, today)
     :inspect(number, seen) => loans.inspect(edit kind, number, seen, today)
     :mark_told(member, is_told) => kind.stock.mark_told(member, is_told)

@@ -14,6 +14,7 @@ pub fn is_out_of_date(command: Command, seen: Records, now: Records) -> Bool {
     :for_kind(id, request) => match request {
       :set_pieces(number, _) => seen.item(id, number)?.pieces != now.item(id, number)?.pieces
       :inspect(number, _) => seen.item(id, number)?.last_seen() != now.item(id, number)?.last_seen()
+      :change_due(number, _, _) => seen.item(id, number)?.place != now.item(id, number)?.place
       :join(_) | :leave(_) | :pause(_, _) | :resume(_) => false
       :mark_told(_, _) | :call_off(_) | :tell_new_date(_) => false
       :lend(_, _) | :renew(_, _) | :take_back(_, _, _) | :add_item(_) | :retire(_) => false

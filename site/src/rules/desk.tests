@@ -1,6 +1,6 @@
 import ./basics { last_day }
 import ./helpers { ann, ask, bo, busy_desk, complete, cy, di, drill, ladder, place_of, small_desk }
-import ./items { Hold, Inspection, Repair }
+import ./items { Hold, Inspection, Loan, Repair }
 import ./kinds { Details }
 import ./library { Library }
 import ./opening { Closure }
@@ -105,6 +105,64 @@ test "a renewal runs from today to an open day, and has to make the loan longer"
   desk.apply(:turn_to(4))
   ask(edit desk, drill, [:renew(1, ann)])
   expect place_of(desk, drill, 1) is :lent(loan) and loan.due == 11
+}
+
+test "a due date may be any other day from today to 365 days from today" {
+  var desk = small_desk()
+  ask(edit desk, drill, [:lend(1, ann)])
+  desk.apply(:turn_to(2))
+  before = copy desk
+  expect ask(edit desk, drill, [:change_due(1, ann, 1)]) fails :due_in_past
+  expect ask(edit desk, drill, [:change_due(1, ann, 368)]) fails :due_too_far
+  expect ask(edit desk, drill, [:change_due(1, ann, 7)]) fails :due_unchanged
+  expect ask(edit desk, drill, [:change_due(1, bo, 8)]) fails :not_lent
+  expect ask(edit desk, ladder, [:change_due(1, ann, 8)]) fails :not_lent
+  expect desk == before
+  due = each(2, 6, 8, 367)
+  ask(edit desk, drill, [:change_due(1, ann, due)])
+  expect place_of(desk, drill, 1) == :lent(Loan { member: ann, since: 0, due })
+}
+
+test "while an eligible member waits, a loan can be made shorter but not longer" {
+  var desk = busy_desk()
+  ask(edit desk, drill, [:change_due(1, ann, 3)])
+  expect ask(edit desk, drill, [:change_due(1, ann, 4)]) fails :others_waiting
+
+  // Once it's overdue, even today would make it longer.
+  desk.apply(:turn_to(5))
+  expect ask(edit desk, drill, [:change_due(1, ann, 5)]) fails :others_waiting
+  ask(edit desk, drill, [:add_item([]), :pause(cy, none), :leave(di), :change_due(1, ann, 30)])
+  expect place_of(desk, drill, 1) is :lent(loan) and loan.due == 30
+}
+
+test "a suspended member's loan can be made shorter but not longer" {
+  var desk = small_desk()
+  ask(edit desk, drill, [:lend(1, ann)])
+  desk.apply(:change_member(ann, Member { name: "Ann", is_suspended: true }))
+  expect ask(edit desk, drill, [:change_due(1, ann, 8)]) fails :suspended
+  ask(edit desk, drill, [:change_due(1, ann, 6)])
+  expect place_of(desk, drill, 1) is :lent(loan) and loan.due == 6
+}
+
+test "a chosen day that's closed moves on to the next open one, however far off that is" {
+  var desk = small_desk()
+  desk.apply(:set_weekdays([:saturday]))
+  ask(edit desk, drill, [:lend(1, ann)])
+  expect ask(edit desk, drill, [:change_due(1, ann, 3)]) fails :due_unchanged
+  (day, due) = each((0, 2), (10, 16), (365, 366))
+  ask(edit desk, drill, [:change_due(1, ann, day)])
+  expect place_of(desk, drill, 1) is :lent(loan) and loan.due == due
+}
+
+test "a borrower is served at once when the last of their overdue loans gets a new date" {
+  var desk = small_desk()
+  ask(edit desk, ladder, [:lend(1, bo), :lend(2, bo)])
+  desk.apply(:turn_to(3))
+  ask(edit desk, drill, [:join(bo)])
+  ask(edit desk, ladder, [:change_due(1, bo, 9)])
+  expect place_of(desk, drill, 1) == :shelf
+  ask(edit desk, ladder, [:change_due(2, bo, 3)])
+  expect place_of(desk, drill, 1) == :set_aside(Hold { member: bo, until: 6 })
 }
 
 // Reads a desk back from its saved text, after one edit by hand.

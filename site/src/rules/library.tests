@@ -93,6 +93,19 @@ test "the log records each date that moves, and doesn't take a renewal for one" 
     ]
 }
 
+test "the log has a changed due date once, with the old date and the open day that it became" {
+  expect logged([
+    :for_kind(ladder, :lend(1, cy)),
+    :add_closure(Closure { first: 4, last: 4 }),
+    :for_kind(ladder, :change_due(1, cy, 4)),
+    :for_kind(ladder, :change_due(1, cy, 365)),
+  ])[2..]
+    == [
+      "Cy had the due date for Ladder #1 changed from Sat, Jan 3 to Tue, Jan 6.",
+      "Cy had the due date for Ladder #1 changed from Tue, Jan 6 to Jan 1, 1971.",
+    ]
+}
+
 test "a full log drops its oldest entry" {
   var library = Library { desk: Desk(0) }
   for _ in 0..=max_entries { library.apply(:set_pickup_days(2)) }

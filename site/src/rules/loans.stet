@@ -2,7 +2,11 @@
 import ./basics { Day, MemberId }
 import ./items { Inspection, Loan }
 import ./kinds { Kind }
+import ./records { Records }
 import ./refusals { Refusal }
+
+// A volunteer may choose a due date up to this many days from today.
+pub const most_days_ahead = 365
 
 pub fn lend(edit kind: Kind, number: Int, member: MemberId, today: Day, due: Day) {
   spec was = (old kind).stock.items.get(number)?.place
@@ -27,6 +31,21 @@ pub fn renewal_refusal(kind: Kind, loan: Loan, cleared: Set<MemberId>, due: Day)
 pub fn renew(edit kind: Kind, number: Int, member: MemberId, cleared: Set<MemberId>, due: Day) {
   loan = loan_to(kind, number, member) else fail Refusal.not_lent
   if renewal_refusal(kind, loan, cleared, due) is some(refusal) { fail refusal }
+  kind.stock.move(number, :lent(Loan { ..loan, due }))
+}
+
+// A later date has to pass the same tests as a renewal, or it would be a way around them.
+pub fn change_due(edit kind: Kind, number: Int, member: MemberId, day: Day, records: Records) {
+  loan = loan_to(kind, number, member) else fail Refusal.not_lent
+  if day < records.today { fail Refusal.due_in_past }
+  if day > records.today + most_days_ahead { fail Refusal.due_too_far }
+  due = records.opening.next_open(day)
+  if due == loan.due { fail Refusal.due_unchanged }
+  if due > loan.due {
+    if records.is_suspended(member) { fail Refusal.suspended }
+    if renewal_refusal(kind, loan, records.cleared_in(kind), due) is some(refusal) { fail refusal }
+  }
+
   kind.stock.move(number, :lent(Loan { ..loan, due }))
 }
 

@@ -23,8 +23,8 @@ pub fn notes(before: Records, after: Records, command: Command) -> List<Note> {
   // These come next, since the page only announces the first few notes.
   found.append(reminder_notes(before, after))
 
-  // A renewal's own note has its date.
-  if command is not :for_kind(_, :renew(_, _)) {
+  // These commands' own notes have their dates.
+  if command is not :for_kind(_, :renew(_, _) | :change_due(_, _, _)) {
     found.append(moves.between(before, after).filter_map(move => move_note(after, move)))
   }
 
@@ -42,7 +42,7 @@ fn command_note(before: Records, after: Records, command: Command) -> Note? {
   text = match command {
     :turn_to(_) => return none
     :for_kind(id, request) => return Note {
-      ..request_note(after, after.kinds[id], request),
+      ..request_note(after, before.kinds[id], after.kinds[id], request),
       kind: id,
     }
     :change_member(id, member) => {
@@ -73,7 +73,7 @@ fn with_reason(closure: Closure, today: Day) -> Text {
   if closure.reason.is_blank() { days } else { "{days} ({closure.reason})" }
 }
 
-fn request_note(after: Records, kind: Kind, request: Request) -> Note {
+fn request_note(after: Records, earlier: Kind, kind: Kind, request: Request) -> Note {
   tool = kind.details.name
   match request {
     :join(member) => about(after, member, :lines, "joined the line for {tool}")
@@ -82,6 +82,11 @@ fn request_note(after: Records, kind: Kind, request: Request) -> Note {
     :resume(member) => about(after, member, :lines, "resumed their wait for {tool}")
     :lend(number, member) => about(after, member, :loans, "borrowed {with_place(kind, number)}")
     :renew(number, member) => about(after, member, :loans, "renewed {with_place(kind, number)}")
+    :change_due(number, member, _) => {
+      (from, to) = (due_date(earlier, number, after.today), due_date(kind, number, after.today))
+      deed = "had the due date for {words.tag(kind, number)} changed from {from} to {to}"
+      about(after, member, :loans, deed)
+    }
     :take_back(number, member, _) =>
       about(after, member, :loans, "returned {with_place(kind, number)}")
     :mark_told(member, true) => about(after, member, :pickups, "was told that {tool} is ready")
@@ -109,6 +114,11 @@ fn with_place(kind: Kind, number: Int) -> Text {
     :repair(repair) => "{tag}, which is in repair ({words.trouble(repair)})"
     :shelf | :set_aside(_) => "{tag}, complete"
   }
+}
+
+fn due_date(kind: Kind, number: Int, today: Day) -> Text {
+  :lent(loan) = kind.stock.items[number].place else panic("only a loan has a due date")
+  words.exact(loan.due, today)
 }
 
 fn reminder_notes(before: Records, after: Records) -> List<Note> {

@@ -119,7 +119,11 @@ pub spec fn is_renewable(records: Records, kind: Kind, number: Int, member: Memb
   kind.stock.items.get(number)?.place is some(:lent(loan))
     and loan.member == member
     and loan.due < records.opening.due_day(records.today, kind.details.loan_days)
-    and records.members.get(member)?.is_suspended != true
+    and may_keep_longer(records, kind, member)
+}
+
+pub spec fn may_keep_longer(records: Records, kind: Kind, member: MemberId) -> Bool {
+  records.members.get(member)?.is_suspended != true
     and every wait in kind.line.waits { not goes_without(records, kind, wait) }
 }
 
@@ -145,12 +149,12 @@ pub spec fn is_sorted(item: Item, seen: Inspection, checked: Item) -> Bool {
   }
 }
 
-// A loan stays just as it is until that copy is renewed or taken back.
+// A loan stays just as it is until that copy is renewed, given a new date or taken back.
 pub spec fn no_loan_was_lost(before: Records, after: Records, command: Command) -> Bool {
   every id, kind in before.kinds {
     every number, item in kind.stock.items {
       if item.place is :lent(_) and after.item(id, number)?.place != item.place {
-        command is :for_kind(asked, :renew(n, _) | :take_back(n, _, _))
+        command is :for_kind(asked, :renew(n, _) | :change_due(n, _, _) | :take_back(n, _, _))
           and asked == id
           and n == number
       }

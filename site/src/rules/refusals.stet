@@ -14,6 +14,9 @@ pub table Refusal      | message: Str {
   not_in_library       | "That copy is out on loan."
   others_waiting       | "That would leave an eligible member waiting without a copy."
   full_period_left     | "This loan already has a full period to run."
+  due_in_past          | "A due date can't be before today."
+  due_too_far          | "Choose a day that's no more than 365 days from today."
+  due_unchanged        | "That's when it's already due."
   already_waiting      | "They're already in this line."
   already_borrowing    | "They already have one of these on loan."
   not_waiting          | "They aren't in this line."
