@@ -189,6 +189,28 @@ fn Model.calendar_step(edit self, dice: [Int]) -> (Command, Bool) {
   }
 }
 
+// A step that asks for a due date near today or near the limit, mostly for a copy that's out.
+fn Model.choose_date(edit self, dice: [Int]) -> (Command, Bool) {
+  day = @today + if dice[0] % 8 == 0 { 364 + dice[3] % 3 } else { dice[3] % 12 - 1 }
+  (member, _) = copy @members[dice[2] % @members.size]
+  lent = @tools.filter(tool => tool.spot is :out(_, _))
+  tool = copy lent.get(dice[1] % max(lent.size, 1)) else Tool { kind: drill, number: 1 }
+  :out(who, due) =
+    tool.spot else return (:for_kind(tool.kind, :change_due(tool.number, member, day)), false)
+
+  asker = if dice[0] % 7 == 0 { member } else { who }
+  command = Command.for_kind(tool.kind, :change_due(tool.number, asker, day))
+  if asker != who or day < @today or day > @today + 365 { return (command, false) }
+  new_due = @open_from(day)
+  may_renew = @queue(tool.kind).is_empty() and not @suspended.has(who)
+  if new_due == due or (new_due > due and not may_renew) { return (command, false) }
+  for edit other in @tools {
+    if other == tool { other.spot = :out(who, new_due) }
+  }
+
+  (command, true)
+}
+
 fn Model.add_tool(edit self, kind: KindId) -> (Request, Bool) {
   number = 1 + (@tools + @retired).count(tool => tool.kind == kind)
   @tools.push(Tool { kind, number })
@@ -339,7 +361,12 @@ fn expect_same(desk: Desk, model: Model) {
 fn roll(edit rng: random.Rng) -> List<Int> { List.filled_by(4, _ => Int(rng.below(840))) }
 
 // Takes the same random steps at the desk and in the model, and returns the model after each.
-fn play(seed: u16, member_count: Int, has_closed_days: Bool = false) -> List<Model> {
+fn play(
+  seed: u16,
+  member_count: Int,
+  has_closed_days: Bool = false,
+  has_chosen_dates: Bool = false,
+) -> List<Model> {
   var rng = random.new(seed), phone_rng = random.new(~seed)
   var desk = small_desk(), history = List<Model>()
   for n in 4..member_count { desk.apply(:add_member(Member { name: "Member {n}" })) }
@@ -355,6 +382,8 @@ fn play(seed: u16, member_count: Int, has_closed_days: Bool = false) -> List<Mod
       model.calendar_step(roll(edit rng))
     } else if has_closed_days and turn % 9 == 7 {
       model.tell_new_date(roll(edit phone_rng))
+    } else if has_chosen_dates and turn % 9 == 0 {
+      model.choose_date(roll(edit rng))
     } else {
       model.step(roll(edit rng))
     }
@@ -378,6 +407,31 @@ test "the desk agrees with the model through weeks of random use" (seed: u16) {
 test "it also agrees as days are closed and reopened, and the date is put back" (seed: u16) {
   set_time_limit(120s)
   for member_count in [4, 12] { _ = play(seed, member_count, has_closed_days: true) }
+}
+
+test "it also agrees as volunteers choose due dates" (seed: u16, has_closed_days: Bool) {
+  set_time_limit(120s)
+  for member_count in [4, 12] {
+    _ = play(seed, member_count, has_closed_days: has_closed_days, has_chosen_dates: true)
+  }
+}
+
+test "random use reaches loans that are made shorter, made longer and no longer overdue" {
+  var seen = Set<(Bool, Bool)>()
+  for seed in 0..10 {
+    history = play(u16(seed), 4, has_chosen_dates: true)
+    for turn in 9..history.size by 9 {
+      for i, tool in history[turn].tools {
+        if tool.spot is :out(_, due)
+            and history[turn - 1].tools[i].spot is :out(_, was)
+            and due != was {
+          seen.add((due > was, was < history[turn].today))
+        }
+      }
+    }
+  }
+
+  expect seen == Set.of([(false, false), (true, false), (true, true)])
 }
 
 test "random use reaches long lines, retired copies and new ones on loan" {
