@@ -47,6 +47,7 @@ test "Enter that's held on a button opens its dialog, and goes no further" {
     (priya_page, "Find"),
     (priya_page, "Edit"),
     (priya_page, "Renew Wheelbarrow #1"),
+    (priya_page, "Change the due date of Wheelbarrow #1"),
     (drill_page, "Check in Cordless drill #1"),
     (drill_page, "Add a copy"),
     (drill_page, "Pause Priya Nair"),

@@ -5,9 +5,11 @@ import ../counter
 import ../rules/agenda { ItemId }
 import ../rules/basics { KindId, MemberId }
 import ../rules/commands { Command }
+import ../rules/items { Loan }
 import ../rules/records { Records }
 import ../state
 import ./check_in { CheckIn }
+import ./due_date { DueDateForm }
 import ./finder { Finder }
 import ./members { MemberForm }
 import ./opening_days { ClosureForm, WeekdaysForm }
@@ -20,6 +22,7 @@ import ./waits { PauseForm }
 pub type Form =
   | check_in(ItemId, borrower: MemberId?)
   | renewal(ItemId, MemberId)
+  | due_date(ItemId, Loan)
   | lend(ItemId)
   | join(KindId)
   | borrow(MemberId)
@@ -65,6 +68,7 @@ pub view OpenDialog() {
     none => {}
     some(:check_in(id, borrower)) => <CheckIn id={id} borrower={borrower}/>
     some(:renewal(id, borrower)) => <Renewal id={id} borrower={borrower}/>
+    some(:due_date(id, loan)) => <DueDateForm id={id} loan={loan}/>
     some(:lend(id)) => <LendPicker id={id}/>
     some(:join(id)) => <JoinPicker id={id}/>
     some(:borrow(member)) => <ToolPicker member={member}/>

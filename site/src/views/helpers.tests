@@ -65,3 +65,13 @@ pub fn close_days(tab: BrowserTab, first: Str, last: Str, reason: Str = "") {
   enter_closure(tab, first, last, reason: reason)
   for target in ["Save the opening days", "Today"] { tab.click(target) }
 }
+
+pub fn enter_due(tab: BrowserTab, tag: Str, day: Str) {
+  tab.click("Change the due date of {tag}")
+  tab.type("New due date", day)
+}
+
+pub fn change_due(tab: BrowserTab, tag: Str, day: Str) {
+  enter_due(tab, tag, day)
+  tab.click("Change the date")
+}

@@ -1,4 +1,5 @@
 // A copy as a row in a list, with where it is and what can be done with it there.
+import icons { Icon }
 import ../counter
 import ../rules/agenda { ItemId }
 import ../rules/basics { Day, MemberId }
@@ -91,6 +92,14 @@ pub view PlaceButtons(id: ItemId, tag: Str, place: Place) {
 }
 
 view LoanButtons(id: ItemId, tag: Str, loan: Loan) {
+  <button
+    class="small ghost icon"
+    data-tip="Change the due date"
+    aria-label="Change the due date of {tag}"
+    on.click={if event.click_count < 2 { dialogs.open(:due_date(id, loan)) }}
+  >
+    <Icon name={icons.calendar_days}/>
+  </button>
   <RowButton
     label="Renew"
     subject={tag}

@@ -36,7 +36,7 @@ view MemberPage(number: Int) at "/members/{number}" in Layout {
       </p>
     } else if state.records.has_overdue(id) {
       <p class="alert warning">
-        "A tool is overdue. Nothing more can be borrowed until it's returned or renewed."
+        "A tool is overdue. Nothing more can be borrowed until it's returned, renewed or given a new date."
       </p>
     }
     <div class="halves">

@@ -39,7 +39,7 @@ fn why_allowed(kind: Kind) -> Text {
   "Nobody in the line is held up by it: {words.with_reasons(state.records, line)}."
 }
 
-fn why_refused(kind: Kind, refusal: Refusal) -> Text {
+pub fn why_refused(kind: Kind, refusal: Refusal) -> Text {
   if refusal is not :others_waiting { return refusal.message }
   waits = kind.unserved(state.records.cleared_in(kind))
   names = waits.map(wait => words.name(state.records, wait.member))

@@ -48,8 +48,12 @@ view HouseRules() {
         "unless you're suspended, or an eligible member is waiting without a copy. A renewal runs from the day you ask, and has to make the loan longer."
       </li>
       <li>
+        <b>"A volunteer may change your due date "</b>
+        "to a day from today to 365 days ahead. A later date is refused if you're suspended, or an eligible member is waiting without a copy."
+      </li>
+      <li>
         <b>"Nothing falls due on a closed day. "</b>
-        "A due date or a last day to collect moves on to the next open day. An overdue loan stays overdue, and closed days count toward how late it is."
+        "A due date or a last day to collect moves on to the next open day. Closing a day leaves an overdue loan overdue, and closed days count toward how late it is."
       </li>
     </ol>
   </section>
