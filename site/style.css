@@ -37,6 +37,7 @@ body, .shell { background: var(--paper); }
 }
 .shell > header .row { flex-wrap: nowrap; gap: 0; }
 .shell > header button { padding-inline: 0.55rem; }
+@media (max-width: 22.4rem) { .shell > header button svg { display: none; } }
 .brand { font-family: var(--font-heading); white-space: nowrap; }
 h1 { font-size: 1.9rem; overflow-wrap: anywhere; }
 

@@ -1,5 +1,5 @@
 import json
-import test_tabs { css, open_tab }
+import test_tabs { css, open_blank_tab, open_tab }
 import ./rules/basics { KindId, MemberId }
 import ./rules/items { Loan }
 import ./rules/kinds { Details, Kind }
@@ -22,7 +22,7 @@ test "each link in the frame opens its screen, in a full library and an empty on
 test "every screen fits a phone" {
   set_time_limit(120s)
   tab = open_tab("/")
-  tab.resize(360, 740)
+  tab.resize(each(320, 360), 740)
   for address in [
     "/",
     "/tools",
@@ -36,6 +36,22 @@ test "every screen fits a phone" {
     tab.visit(address)
     expect not tab.overflows_horizontally(css("html"))
   }
+}
+
+test "Undo, a loan's buttons and its date form are all in sight on a phone, with or without touch" {
+  set_time_limit(120s)
+  tab = open_blank_tab()
+  if each(false, true) { tab.add_touch_screen() }
+  tab.visit(drill_page)
+  for width in [360, 340, 320] {
+    tab.resize(width, 640)
+    undo = tab.bounding_box("Undo")
+    expect undo.x + undo.width <= F64(width)
+    expect not tab.overflows_horizontally(css(".copies .rows"))
+  }
+
+  helpers.enter_due(tab, "Cordless drill #2", "2027-03-20")
+  expect not tab.overflows_horizontally(css("dialog"))
 }
 
 test "Enter that's held on a button opens its dialog, and goes no further" {
