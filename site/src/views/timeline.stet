@@ -77,11 +77,14 @@ pub view Timeline(kind: Kind) {
 view BarLink(bar: Bar, span: Span) {
   live name = words.name(state.records, bar.member)
 
+  // A loan that's due on the day that it was made would otherwise have no width.
+  left = min(bar.from, bar.to - 1)
+
   <a
     class="bar stage-{bar.stage.name}"
     href="/members/{Int(bar.member)}"
     data-tip="{@name} {bar.stage.label}: {words.date(bar.from)} to {words.date(bar.to)}"
-    style.left="{span.percent(bar.from)}%"
+    style.left="{span.percent(left)}%"
     style.right="{100.0 - span.percent(bar.to)}%"
   >
     {@name}
@@ -93,13 +96,10 @@ fn bars_for(records: Records, kind: Kind) -> List<Bar> {
   for number, item in kind.stock.items {
     :lent(loan) = item.place else continue
     stage: Stage = if loan.is_overdue(records.today) { :late } else { :lent }
-    bars.push(Bar {
-      number,
-      member: loan.member,
-      from: loan.since,
-      to: max(loan.due, records.today),
-      stage,
-    })
+
+    // A loan that was made under a wrong date may since have been given an earlier due date.
+    from = if loan.since > loan.due { min(loan.due, records.today) } else { loan.since }
+    bars.push(Bar { number, member: loan.member, from, to: max(loan.due, records.today), stage })
   }
 
   for turn in forecast.turns(kind, records.cleared_in(kind), records.opening, records.today) {

@@ -1,6 +1,8 @@
 import test_tabs { css, open_tab, role, wait }
+import ../rules/basics { KindId }
 import ../rules/opening { Closure }
-import ./helpers { close_days, drill_page, mower_page }
+import ../rules/sample
+import ./helpers { change_due, close_days, drill_page, mower_page, pick }
 
 with test_tabs
 
@@ -24,6 +26,29 @@ test "a bar lies over its own days" {
   expect (june.x - (lane.x + 5.0 * day)).abs() < 2.0
   expect (june.x + june.width - (lane.x + 12.0 * day)).abs() < 2.0
   expect (tick.x + tick.width / 2.0 - (lane.x + 12.0 * day)).abs() < 2.0
+}
+
+test "a loan that's made today and due today still has a bar" {
+  set_time_limit(120s)
+  tab = open_tab(mower_page)
+  tab.click("Lend Lawn mower #1")
+  pick(tab, "Member", "noor")
+  change_due(tab, "Lawn mower #1", "2027-03-01")
+  (lane, bar) = (tab.bounding_box(css(".lane")), tab.bounding_box(css(".bar")))
+
+  // The chart has the 10 days from February 26, and the bar ends at today's line.
+  day = lane.width / 10.0
+  expect (bar.x + bar.width - (lane.x + 3.0 * day)).abs() < 2.0 and (bar.width - day).abs() < 3.0
+  expect tab.attribute(css(".bar"), "data-tip") == "Noor Aziz has it: Mon, Mar 1 to Mon, Mar 1"
+}
+
+test "a loan that was made under a wrong date, and is now due before that, is drawn from today" {
+  (sander, rosa) = (KindId(18), MemberId(9))
+  var desk = sample.practice_library(100).desk  // Rosa borrowed the sander on day 96.
+  desk.apply(:turn_to(85))
+  desk.apply(:for_kind(sander, :change_due(1, rosa, 92)))
+  expect bars_for(desk.records, desk.records.kinds[sander]).map(it => (it.from, it.to))
+    == [(85, 92)]
 }
 
 test "closed days are shaded, and a library that's always open has no shading" {
