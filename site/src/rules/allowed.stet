@@ -45,7 +45,8 @@ pub spec fn may_ask(records: Records, kind: Kind, request: Request) -> Bool {
       and items.get(number)?.place is some(:lent(loan))
       and loan.member == member
       and (records.opening.next_open(day) < loan.due
-        or (records.opening.next_open(day) > loan.due and promises.may_keep_longer(records, kind, member)))
+        or (records.opening.next_open(day) > loan.due
+          and promises.may_keep_longer(records, kind, member)))
     :take_back(number, member, _) =>
       items.get(number)?.place is some(:lent(loan)) and loan.member == member
     :inspect(number, _) | :retire(number) =>

@@ -160,9 +160,7 @@ fn answer(edit kind: Kind, request: Request, records: Records) {
 
   claim succeeds == allowed.may_ask(records, old kind, request)
   claim if succeeds { promises.is_line_after(old kind.line, request, kind.line) }
-  claim if succeeds {
-    changes.has_loans_after(old kind, request, kind, records)
-  }
+  claim if succeeds { changes.has_loans_after(old kind, request, kind, records) }
 
   claim if succeeds { changes.has_pauses_after(old kind.line, request, kind.line) }
   claim if succeeds { reminders.are_kept(old kind.line, request, kind.line) }
@@ -198,7 +196,8 @@ fn answer(edit kind: Kind, request: Request, records: Records) {
 
   claim every number, item in old kind.stock.items {
     if item.place is :lent(_) and kind.stock.items.get(number)?.place != item.place {
-      request is :renew(which, _) | :change_due(which, _, _) | :take_back(which, _, _) and which == number
+      request is :renew(which, _) | :change_due(which, _, _) | :take_back(which, _, _)
+        and which == number
     }
   }
 

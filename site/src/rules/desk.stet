@@ -3,6 +3,7 @@ import json { Json }
 import ./allowed
 import ./basics { Day, MemberId }
 import ./changes
+import ./choosing
 import ./closing
 import ./commands { Command }
 import ./holds
@@ -85,6 +86,14 @@ pub fn Desk.apply(edit self, command: Command) {
   }
 
   claim if closing.changes_opening(command) { closing.harms_nobody(old @records, @records) }
+  claim if succeeds and command is :for_kind(id, :change_due(number, _, _)) {
+    choosing.harms_nobody(old @records, @records, id, number)
+  }
+
+  claim if succeeds and not closing.may_move_loans(old @records, command) {
+    choosing.keeps_nobody_waiting(old @records, @records)
+  }
+
   claim if succeeds { changes.paused_as_asked(old @records, @records, command) }
   claim if succeeds { reminders.changed_as_asked(old @records, @records, command) }
   claim if succeeds { changes.has_full_pickups(old @records, @records, command) }
@@ -101,6 +110,14 @@ pub fn Desk.apply(edit self, command: Command) {
 
   proof if closing.changes_opening(command) {
     closing.nobody_is_harmed(old @records, command, @records)
+  }
+
+  proof if command is :for_kind(_, :change_due(_, _, _)) {
+    choosing.nobody_is_harmed(old @records, command, @records)
+  }
+
+  proof if not closing.may_move_loans(old @records, command) {
+    choosing.nobody_is_kept_waiting(old @records, command, @records)
   }
 
   proof reminders.both_stages_remind(old @records, command, next, @records)

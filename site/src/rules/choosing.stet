@@ -1,0 +1,67 @@
+// What a due date that a volunteer chooses may never do to anyone. Only claims use these.
+import ./allowed
+import ./basics { KindId, MemberId }
+import ./changes
+import ./closing
+import ./commands { Command }
+import ./lines { same_order }
+import ./promises
+import ./records { Records }
+
+// The borrower keeps that copy and isn't late with it, every other loan and pickup is just as it
+// was, nobody moves in a line, and nobody loses the right to borrow. Only older records have a
+// pickup for a suspended member, which any command passes on.
+pub spec fn harms_nobody(before: Records, after: Records, changed: KindId, which: Int) -> Bool {
+  (every member: MemberId { after.may_borrow(member) or not before.may_borrow(member) })
+    and every id, kind in before.kinds {
+      after.kinds.get(id) is some(later)
+        and same_order(later.line, kind.line)
+        and every number, item in kind.stock.items {
+          place = later.stock.items.get(number)?.place
+          match item.place {
+            :lent(was) if id == changed and number == which =>
+              place is some(:lent(loan)) and loan.member == was.member and loan.due >= after.today
+            :lent(_) => place == item.place
+            :set_aside(hold) if not before.is_suspended(hold.member) => place == item.place
+            else => true
+          }
+        }
+    }
+}
+
+// However it's asked for, a loan gets longer only if its borrower isn't suspended and no eligible
+// member waits without a copy.
+pub spec fn keeps_nobody_waiting(before: Records, after: Records) -> Bool {
+  every id, kind in before.kinds {
+    every number, item in kind.stock.items {
+      if item.place is :lent(was)
+          and after.item(id, number)?.place is some(:lent(loan))
+          and loan.due > was.due {
+        not before.is_suspended(was.member)
+          and every wait in kind.line.waits { not promises.goes_without(before, kind, wait) }
+      }
+    }
+  }
+}
+
+// These are steps toward those.
+pub proof fn nobody_is_harmed(before: Records, command: Command, after: Records) {
+  require command is :for_kind(_, :change_due(_, _, _)) and allowed.is_allowed(before, command)
+  require promises.has_no_expired_hold(before)
+  require every _, kind in before.kinds { promises.has_no_closed_date(before, kind) }
+  require changes.filed_as_asked(before, after, command)
+  require changes.lent_as_asked(before, after, command)
+  require changes.has_full_pickups(before, after, command)
+  require promises.no_loan_was_lost(before, after, command)
+  require promises.no_copy_was_lost(before, after, command)
+  require promises.no_hold_was_cut_short(before, after, command)
+  require promises.everyone_kept_their_place(before, after)
+  claim if command is :for_kind(id, :change_due(number, _, _)) {
+    harms_nobody(before, after, id, number)
+  }
+}
+
+pub proof fn nobody_is_kept_waiting(before: Records, command: Command, after: Records) {
+  require allowed.is_allowed(before, command) and changes.lent_as_asked(before, after, command)
+  claim keeps_nobody_waiting(before, after)
+}
