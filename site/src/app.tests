@@ -132,6 +132,15 @@ test "a copy is checked in at a large library" {
   expect tab.texts(css(".line .place"))[0] == "#2 is set aside until Thu, Mar 4"
 }
 
+test "a due date is changed at a large library" {
+  set_time_limit(120s)
+  tab = open_tab("/tools/607")
+  tab.store(:local, "practice", large_library())
+  helpers.change_due(tab, "Tool 7 #2", "2027-03-02")
+  expect tab.texts(css(".copies .place"))[1] == "With Member 9 · due tomorrow"
+  expect tab.texts(css(".line .place"))[0] == "Next up · expected tomorrow"
+}
+
 test "a large library's moves are listed a page at a time, and turning a page doesn't save them" {
   set_time_limit(120s)
   tab = open_tab("/settings")

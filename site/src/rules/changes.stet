@@ -68,17 +68,16 @@ spec fn new_due_day(records: Records, kind: Kind) -> Day {
 }
 
 pub spec fn has_loans_after(earlier: Kind, request: Request?, kind: Kind, before: Records) -> Bool {
+  due = new_due_day(before, earlier)
   every number, item in kind.stock.items {
+    previous = earlier.stock.items.get(number)?.place
     match request {
-      some(:lend(which, member) | :renew(which, member)) if which == number => item.place
-          is :lent(loan)
-        and loan.member == member
-        and loan.due == new_due_day(before, earlier)
-      some(:change_due(which, _, day)) if which == number => earlier.stock.items.get(number)?.place
-          is some(:lent(was))
+      some(:lend(which, member) | :renew(which, member)) if which == number =>
+        item.place is :lent(loan) and loan.member == member and loan.due == due
+      some(:change_due(which, _, day)) if which == number => previous is some(:lent(was))
         and item.place == :lent(Loan { ..was, due: before.opening.next_open(day) })
       some(:take_back(which, _, _)) if which == number => item.place is not :lent(_)
-      else => item.place is not :lent(_) or earlier.stock.items.get(number)?.place == item.place
+      else => item.place is not :lent(_) or previous == item.place
     }
   }
 }

@@ -161,7 +161,6 @@ fn answer(edit kind: Kind, request: Request, records: Records) {
   claim succeeds == allowed.may_ask(records, old kind, request)
   claim if succeeds { promises.is_line_after(old kind.line, request, kind.line) }
   claim if succeeds { changes.has_loans_after(old kind, request, kind, records) }
-
   claim if succeeds { changes.has_pauses_after(old kind.line, request, kind.line) }
   claim if succeeds { reminders.are_kept(old kind.line, request, kind.line) }
   claim if succeeds { promises.has_copies_after(old kind, request, kind) }
