@@ -1,5 +1,7 @@
 import test_tabs { css, open_tab }
-import ./helpers { rows, verdict }
+import ./helpers {
+  expect_held_back, lend_sander_again, loan_of, rows, sander, sander_page, verdict,
+}
 
 with test_tabs
 
@@ -82,4 +84,23 @@ test "a check that was left open doesn't erase a fault that's been reported sinc
   for target in ["Charger", "Set it aside"] { first.click(target) }
   expect rows(second, ".at-repair")[0]
     == "Cordless drill #3: Missing: Charger · Smokes · in repair since Sat, Feb 27"
+}
+
+test "a check-in that was left open doesn't end the borrower's next loan" {
+  (first, second) = (open_tab("/"), open_tab("/"))
+  for target in ["Check in {sander}", "Dust bag"] { first.click(target) }
+  lend_sander_again(second, "rosa")
+  expect_held_back(first)
+  first.click("Cancel")
+  expect loan_of(first, sander) == "With Rosa Delgado · due Mon, Mar 8"
+  for target in ["Check in {sander}", "Dust bag", "Put it on the shelf"] { first.click(target) }
+  expect loan_of(first, sander) is none
+}
+
+test "a check-in isn't stopped by another loan's" {
+  (first, second) = (open_tab(sander_page), open_tab("/"))
+  for target in ["Check in {sander}", "Dust bag"] { first.click(target) }
+  for target in ["Check in Wheelbarrow #1", "Put it on the shelf"] { second.click(target) }
+  first.click("Put it on the shelf")
+  expect first.texts(css(".copies .place"))[0] == "On the shelf"
 }

@@ -1,21 +1,12 @@
 import test_tabs { BrowserTab, css, open_tab, wait }
 import ./helpers {
-  change_due, close_days, drill_page, enter_due, pick, priya_page, rosa_page, rows,
-  toggle_suspension, verdict, washer_page,
+  change_due, changed_elsewhere, close_days, drill_page, enter_due, lend_sander_again, loan_of,
+  priya_page, rosa_page, rows, sander, sander_page, toggle_suspension, verdict, washer_page,
 }
 
 with test_tabs
 
-const sander = "Orbital sander #1"
-const sander_page = "/tools/18"
 const save = "Change the date"
-const changed_elsewhere = "This was changed in another tab. Cancel, and open it again."
-
-// What Today says of a copy that's lent.
-fn loan_of(tab: BrowserTab, tag: Str) -> Text? {
-  tab.click("Today")
-  rows(tab, ".at-lent").filter_map(row => row.strip_prefix("{tag}: ").map(rest => "{rest}")).first()
-}
 
 fn skip_days(tab: BrowserTab, count: Int) {
   for _ in 0..count { tab.click("Skip a day") }
@@ -170,14 +161,6 @@ test "a form that's left open follows the calendar, and waits for a long jump to
   later = open_tab("/")
   enter_due(later, sander, "2027-03-20")
   expect_refusal(later, "Nothing can be changed until the device's date is confirmed or corrected.")
-}
-
-fn lend_sander_again(tab: BrowserTab, member: Str) {
-  tab.visit(sander_page)
-  for target in ["Check in {sander}", "Dust bag"] { tab.click(target) }
-  tab.click(css("dialog .primary"))
-  tab.click("Lend {sander}")
-  pick(tab, "Member", member)
 }
 
 test "the form isn't saved once another tab has lent that copy to someone else" {

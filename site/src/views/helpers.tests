@@ -5,16 +5,26 @@ pub const drill_page = "/tools/13"
 pub const washer_page = "/tools/14"
 pub const ladder_page = "/tools/15"
 pub const mower_page = "/tools/17"
+pub const sander_page = "/tools/18"
 pub const hal_page = "/members/4"
 pub const priya_page = "/members/8"
 pub const rosa_page = "/members/9"
 pub const sam_page = "/members/10"
+
+pub const sander = "Orbital sander #1"
+pub const changed_elsewhere = "This was changed in another tab. Cancel, and open it again."
 
 // Each row under a selector, as "title: where it is".
 pub fn rows(tab: BrowserTab, within: Str) -> List<Text> {
   titles = tab.texts(css("{within} .title-link"))
   places = tab.texts(css("{within} .place"))
   List.filled_by(titles.size, i => "{titles[i]}: {places[i]}")
+}
+
+// What Today says of a copy that's lent.
+pub fn loan_of(tab: BrowserTab, tag: Str) -> Text? {
+  tab.click("Today")
+  rows(tab, ".at-lent").filter_map(row => row.strip_prefix("{tag}: ").map(rest => "{rest}")).first()
 }
 
 pub fn verdict(tab: BrowserTab) -> List<Text> { tab.texts(css(".verdict > *")) }
@@ -74,4 +84,26 @@ pub fn enter_due(tab: BrowserTab, tag: Str, day: Str) {
 pub fn change_due(tab: BrowserTab, tag: Str, day: Str) {
   enter_due(tab, tag, day)
   tab.click("Change the date")
+}
+
+pub fn lend_sander_again(tab: BrowserTab, member: Str) {
+  tab.visit(sander_page)
+  for target in ["Check in {sander}", "Dust bag"] { tab.click(target) }
+  tab.click(css("dialog .primary"))
+  tab.click("Lend {sander}")
+  pick(tab, "Member", member)
+}
+
+pub fn pause_until(tab: BrowserTab, member: Str, day: Str) {
+  tab.click("Pause {member}")
+  tab.type("Back on", day)
+  tab.click("Pause the wait")
+}
+
+// Tries to save the open form, which has to say why it can't be.
+pub fn expect_held_back(tab: BrowserTab) {
+  before = tab.stored(:local, "practice")
+  if tab.is_enabled(css("dialog .primary")) { tab.click(css("dialog .primary")) }
+  expect tab.stored(:local, "practice") == before
+  expect tab.has_text(css("dialog"), changed_elsewhere)
 }

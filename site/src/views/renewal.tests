@@ -1,5 +1,5 @@
 import test_tabs { open_tab }
-import ./helpers { rows, verdict }
+import ./helpers { change_due, expect_held_back, loan_of, rows, sander, verdict }
 
 with test_tabs
 
@@ -35,4 +35,15 @@ test "the answer changes when another volunteer finds the waiting member a copy"
     "Yes, until Mon, Mar 8",
     "Nobody in the line is held up by it: Tomás Silva (has one set aside).",
   ]
+  first.click("Renew the loan")
+  expect loan_of(first, "Circular saw #1") == "With Hal Lindqvist · due Mon, Mar 8"
+}
+
+test "a renewal that was left open doesn't replace a newer due date" {
+  (first, second) = (open_tab("/"), open_tab("/"))
+  first.click("Renew {sander}")
+  change_due(second, sander, "2027-03-02")
+  expect_held_back(first)
+  first.click("Cancel")
+  expect loan_of(first, sander) == "With Rosa Delgado · due tomorrow"
 }
