@@ -5,7 +5,6 @@ import storage
 import extra/undo
 import ./rules/basics { Day }
 import ./rules/commands { Command }
-import ./rules/conflicts
 import ./rules/desk { Desk }
 import ./rules/library { Library }
 import ./rules/logbook { Note }
@@ -63,13 +62,9 @@ task keep_first_mode { @mode.set(@mode.value) }
 
 // If the command comes from a form, `seen` has the records that it was filled from.
 pub fn apply(command: Command, seen: Records?) -> List<Note> {
-  step(calendar_day(), it => {
-    if seen is some(earlier)
-        and conflicts.is_out_of_date(command, earlier, it.library.desk.records) {
-      fail Refusal.changed_meanwhile
-    }
-
-    it.library.apply(command)
+  step(calendar_day(), it => match seen {
+    some(earlier) => it.library.save_form(command, earlier)
+    none => it.library.apply(command)
   })
 }
 

@@ -1,9 +1,13 @@
 // A desk with its logbook. This is what's saved, backed up and undone.
 import json { Json }
 import ./allowed
+import ./closing
 import ./commands { Command }
+import ./conflicts
 import ./desk { Desk }
 import ./logbook { Entry, Note }
+import ./records { Records }
+import ./refusals { Refusal }
 
 // A browser has little room, so the oldest entries make way for new ones.
 pub const max_entries = 2000
@@ -29,6 +33,22 @@ pub fn Library.apply(edit self, command: Command) -> ignorable List<Note> {
 
   if @log.size > max_entries { @log.remove_range(0, @log.size - max_entries) }
   notes
+}
+
+// The same for a form that was filled from the records `seen`.
+pub fn Library.save_form(edit self, command: Command, seen: Records) -> List<Note> {
+  claim if fails { identical(self, old self) }
+  claim if identical(seen, old @desk.records) { succeeds == allowed.is_allowed(seen, command) }
+  claim conflicts.kept_unseen_details(seen, old @desk.records, @desk.records)
+
+  // The calendar and the opening days move loans and end pauses as they find them.
+  claim if command is not :turn_to(_) and not closing.changes_opening(command) {
+    conflicts.kept_unseen_loans(seen, old @desk.records, @desk.records)
+      and conflicts.kept_unseen_pauses(seen, old @desk.records, @desk.records)
+  }
+
+  if conflicts.is_out_of_date(command, seen, @desk.records) { fail Refusal.changed_meanwhile }
+  @apply(command)
 }
 
 // Only a log that was edited by hand can have used the last number, and it's numbered afresh.
