@@ -3,18 +3,17 @@ import widgets/toasts
 import ./rules/basics { Day, KindId }
 import ./rules/commands { Command, Request }
 import ./rules/logbook { Note }
-import ./rules/records { Records }
 import ./rules/refusals { Refusal }
-import ./state
+import ./state { Snapshot }
 
-// Fails if the desk refuses. `seen` has the records that a form was filled from.
-pub fn attempt(command: Command, seen: Records? = none) {
+// Fails if the desk refuses. `seen` is what a form was filled from.
+pub fn attempt(command: Command, seen: Snapshot?) {
   catch_up()
   announce(state.apply(command, seen))
 }
 
-pub fn run(command: Command) {
-  attempt(command) catch refusal { explain(refusal) }
+pub fn run(command: Command, seen: Snapshot? = none) {
+  attempt(command, seen) catch refusal { explain(refusal) }
 }
 
 pub fn ask(kind: KindId, request: Request) { run(:for_kind(kind, request)) }

@@ -5,6 +5,7 @@ import storage
 import extra/undo
 import ./rules/basics { Day }
 import ./rules/commands { Command }
+import ./rules/conflicts
 import ./rules/desk { Desk }
 import ./rules/library { Library }
 import ./rules/logbook { Note }
@@ -18,6 +19,9 @@ const max_trusted_days = 21
 // Only the practice library ever skips days.
 data Saved { library: Library, days_skipped: u16 = 0 }
 Saved is Json
+
+// The open library, as it was when a form was filled from it.
+pub type Snapshot { desk: Desk, days_skipped: u16 }
 
 pub type Outcome = accepted(Records) | refused(Refusal)
 
@@ -60,10 +64,19 @@ pub live kind_ids = by_name(@records.kinds.map((id, kind) => (id, kind.details.n
 
 task keep_first_mode { @mode.set(@mode.value) }
 
-// If the command comes from a form, `seen` has the records that it was filled from.
-pub fn apply(command: Command, seen: Records?) -> List<Note> {
+pub fn snapshot() -> Snapshot {
+  Snapshot { desk: @open_library.desk, days_skipped: @days_skipped }
+}
+
+// Whether a form would replace a change that this tab has heard of.
+pub fn is_out_of_date(command: Command, seen: Snapshot) -> Bool {
+  conflicts.is_out_of_date(command, seen.records_on(@followed_day), @records)
+}
+
+// If the command comes from a form, `seen` is what it was filled from.
+pub fn apply(command: Command, seen: Snapshot?) -> List<Note> {
   step(calendar_day(), it => match seen {
-    some(earlier) => it.library.save_form(command, earlier)
+    some(earlier) => it.library.save_form(command, earlier.records_on(it.last_followed()))
     none => it.library.apply(command)
   })
 }
@@ -194,6 +207,16 @@ fn Saved.last_followed(self) -> Int { @library.desk.records.today - @days_skippe
 
 fn Saved.follow_calendar(edit self, day: Day) -> List<Note> {
   @library.apply(:turn_to(day + @days_skipped)) catch _ { panic("no day is refused") }
+}
+
+// What midnight does to the records, such as ending a pickup, is no other tab's work.
+fn Snapshot.records_on(self, day: Int) -> Records {
+  var desk = copy @desk
+  if desk.records.today != day + @days_skipped {
+    desk.apply(:turn_to(day + @days_skipped)) catch _ { panic("no day is refused") }
+  }
+
+  desk.records
 }
 
 fn by_name<T: Copy + Owned>(take named: List<(T, Text)>) -> List<T> {

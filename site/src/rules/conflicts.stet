@@ -1,6 +1,9 @@
 // A form is filled from the records as it opens, and saves all of its fields. So it would erase
 // whatever another tab had changed in them meanwhile.
+import ./basics { KindId, MemberId }
 import ./commands { Command }
+import ./items { Inspection }
+import ./lines { Wait }
 import ./records { Records }
 
 // Whether a command would replace something that has changed since the records were `seen`. Every
@@ -10,18 +13,33 @@ pub fn is_out_of_date(command: Command, seen: Records, now: Records) -> Bool {
     :change_member(id, _) | :remove_member(id) => seen.members.get(id) != now.members.get(id)
     :change_kind(id, _) | :remove_kind(id) =>
       seen.kinds.get(id)?.details != now.kinds.get(id)?.details
+    :set_pickup_days(_) => seen.pickup_days != now.pickup_days
     :set_weekdays(_) => seen.opening.weekdays != now.opening.weekdays
     :for_kind(id, request) => match request {
       :set_pieces(number, _) => seen.item(id, number)?.pieces != now.item(id, number)?.pieces
-      :inspect(number, _) => seen.item(id, number)?.last_seen() != now.item(id, number)?.last_seen()
-      :change_due(number, _, _) => seen.item(id, number)?.place != now.item(id, number)?.place
-      :join(_) | :leave(_) | :pause(_, _) | :resume(_) => false
+      :inspect(number, _) => condition_of(seen, id, number) != condition_of(now, id, number)
+      :renew(number, _) | :change_due(number, _, _) | :take_back(number, _, _) =>
+        seen.item(id, number)?.place != now.item(id, number)?.place
+      :leave(member) | :pause(member, _) | :resume(member) =>
+        wait_of(seen, id, member) != wait_of(now, id, member)
       :mark_told(_, _) | :call_off(_) | :tell_new_date(_) => false
-      :lend(_, _) | :renew(_, _) | :take_back(_, _, _) | :add_item(_) | :retire(_) => false
+      :join(_) | :lend(_, _) | :add_item(_) | :retire(_) => false
     }
     :add_closure(_) | :remove_closure(_) => false
-    :turn_to(_) | :set_pickup_days(_) | :add_member(_) | :add_kind(_, _, _) => false
+    :turn_to(_) | :add_member(_) | :add_kind(_, _, _) => false
   }
+}
+
+// What was last seen of a copy, and who has it or is to collect it.
+fn condition_of(records: Records, id: KindId, number: Int) -> (Inspection, MemberId?, MemberId?)? {
+  item = try records.item(id, number)
+  (item.last_seen(), item.place.borrower(), item.place.holder())
+}
+
+// This leaves out any reminder, which comes and goes with the copies.
+fn wait_of(records: Records, id: KindId, member: MemberId) -> Wait? {
+  wait = try (try records.kinds.get(id)).line.waits.first_where(it => it.member == member)
+  Wait { ..wait, reminder: none }
 }
 
 // These say that whatever differs `after` a command had been `seen`, just as it was `before` it.

@@ -7,7 +7,7 @@ import ../rules/positions
 import ../rules/records { Records }
 import ../rules/words
 import ../state
-import ./dialogs { Footer, Frame, Verdict }
+import ./dialogs { Footer, Frame, HeldBack, Verdict }
 import ./pictures { ToolPicture }
 
 // There's no borrower if the copy is already in the library, as it is after a repair.
@@ -20,15 +20,19 @@ pub view CheckIn(id: ItemId, borrower: MemberId?) {
   live outcome = state.preview(@command)
 
   kind = state.records.kinds.get(id.kind) else return
-  item = kind.stock.items.get(id.number) else return
+  pieces = kind.stock.items.get(id.number)?.pieces else []
   verb = if borrower is none { "Check over" } else { "Check in" }
   is_unchecked =
-    borrower is not none and not item.pieces.is_empty() and @found.is_empty() and not @has_fault
+    borrower is not none and not pieces.is_empty() and @found.is_empty() and not @has_fault
 
-  <Frame title="{verb} {words.tag(kind, id.number)}" on.submit={dialogs.submit(@command)}>
+  <Frame
+    title="{verb} {words.tag(kind, id.number)}"
+    watched={@command}
+    on.submit={dialogs.submit(@command)}
+  >
     <div class="bench">
       <ToolPicture picture={kind.details.picture}/>
-      <Checklist pieces={item.pieces} found={edit @found}/>
+      <Checklist pieces={pieces} found={edit @found}/>
     </div>
     <label>
       <input type="checkbox" role="switch" checked={edit @has_fault}/>"Something is wrong with it"
@@ -36,7 +40,9 @@ pub view CheckIn(id: ItemId, borrower: MemberId?) {
     if @has_fault {
       <label>"What's wrong?" <input value={edit @fault}/></label>
     }
-    if @outcome is :accepted(after) and after.item(id.kind, id.number) is some(checked) {
+    if not dialogs.has_changed
+        and @outcome is :accepted(after)
+        and after.item(id.kind, id.number) is some(checked) {
       if is_unchecked {
         <Verdict color={none} heading="Check its pieces">
           <p>"Tick each one that's here. If they're all missing, send it for repair."</p>
@@ -50,8 +56,7 @@ pub view CheckIn(id: ItemId, borrower: MemberId?) {
         <Footer><button class="primary">{button_label(checked.place)}</button></Footer>
       }
     } else {
-      <p class="alert warning">"This copy has been dealt with in another tab."</p>
-      <Footer cancel="Close"/>
+      <HeldBack button={verb}/>
     }
   </Frame>
 }

@@ -72,7 +72,7 @@ test "two volunteers can't both check in the same copy" {
   for tab in [first, second] { tab.click("Check in Wheelbarrow #1") }
   expect verdict(first) == ["Back on the shelf", "Nobody is waiting for one."]
   first.click("Put it on the shelf")
-  expect second.is_visible("This copy has been dealt with in another tab.")
+  expect_held_back(second)
 }
 
 test "a check that was left open doesn't erase a fault that's been reported since" {
@@ -81,7 +81,8 @@ test "a check that was left open doesn't erase a fault that's been reported sinc
   second.click("Something is wrong with it")
   second.type("What's wrong?", "Smokes")
   second.click("Send for repair")
-  for target in ["Charger", "Set it aside"] { first.click(target) }
+  first.click("Charger")
+  expect_held_back(first)
   expect rows(second, ".at-repair")[0]
     == "Cordless drill #3: Missing: Charger · Smokes · in repair since Sat, Feb 27"
 }

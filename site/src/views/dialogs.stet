@@ -6,8 +6,8 @@ import ../rules/agenda { ItemId }
 import ../rules/basics { KindId, MemberId }
 import ../rules/commands { Command }
 import ../rules/items { Loan }
-import ../rules/records { Records }
-import ../state
+import ../rules/refusals { Refusal }
+import ../state { Snapshot }
 import ./check_in { CheckIn }
 import ./due_date { DueDateForm }
 import ./finder { Finder }
@@ -35,20 +35,25 @@ pub type Form =
   | finder
 
 var current: Form? = none
-var records_at_opening: Records? = none
+var at_opening: Snapshot? = none
 var problem = ""
+
+// Whether another tab has changed the record that the form watches, even if it's been changed back.
+pub var has_changed = false
 
 pub fn open(form: Form) {
   @current = form
-  @records_at_opening = state.records
+  @at_opening = state.snapshot()
   @problem = ""
+  @has_changed = false
 }
 
 pub fn close() { @current = none }
 
 // Closes the dialog if the desk accepts the command, and otherwise shows why it didn't.
 pub fn submit(command: Command) -> ignorable Bool {
-  counter.attempt(command, seen: @records_at_opening) catch refusal {
+  if @has_changed { return false }
+  counter.attempt(command, @at_opening) catch refusal {
     @problem = refusal.message
     return false
   }
@@ -82,8 +87,20 @@ pub view OpenDialog() {
   }
 }
 
-// A click outside doesn't close this, so that a slip of the hand loses nothing.
-pub view Frame(title: Str, on.submit, children: view()) {
+// A click outside doesn't close this, so that a slip of the hand loses nothing. The form watches
+// the record that the command `watched` would replace.
+pub view Frame(title: Str, watched: Command? = none, on.submit, children: view()) {
+  live is_out_of_date =
+    watched is some(command) and @at_opening is some(seen) and state.is_out_of_date(command, seen)
+
+  // Saving checks this too, but can't tell a loan from a new one with the same member and dates.
+  task notice_changes {
+    run while @is_out_of_date
+
+    @has_changed = true
+    @problem = ""
+  }
+
   <dialog.AlertDialog aria-label={title} on.close={close()}>
     <form class="stack" on.submit={on.submit()} on.input={@problem = ""}>
       <h2>{title}</h2>
@@ -98,6 +115,14 @@ pub view Footer(cancel: Str = "Cancel", children: view()) {
     <button type="button" on.click={close()}>{cancel}</button>
     children()
   </footer>
+}
+
+// Takes the place of a form's answer and its footer once `has_changed`.
+pub view HeldBack(button: Str) {
+  <Verdict color={:repair} heading="This can't be saved">
+    <p>{Refusal.changed_meanwhile.message}</p>
+  </Verdict>
+  <Footer><button class="primary" disabled>{button}</button></Footer>
 }
 
 // What the desk has decided, drawn as the paper tag that would be tied to the tool. It has no color

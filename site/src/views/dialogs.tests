@@ -1,4 +1,4 @@
-import test_tabs { BrowserTab, css, open_tab, role }
+import test_tabs { BrowserTab, css, open_tab }
 import ./helpers {
   change_due, close_days, drill_page, enter_due, expect_held_back, lend_sander_again, mower_page,
   pause_until, pick, priya_page, sander, sander_page,
@@ -21,16 +21,22 @@ fn begin_edit(which: Int, browser: Str) -> BrowserTab {
   tab
 }
 
+// Saves the open form after the other tab's work, and returns whether that was held back.
+fn is_held_back(tab: BrowserTab, other: BrowserTab, is_heard: Bool) -> Bool {
+  their_work = other.stored(:local, "practice")
+  tab.store(:local, "practice", their_work, is_heard: is_heard)
+  if tab.is_enabled(css("dialog .primary")) { tab.click(css("dialog .primary")) }
+  if tab.stored(:local, "practice") != their_work { return false }
+  expect_held_back(tab)
+  true
+}
+
 test "a form is saved unless another tab has changed the same record since it was opened" {
   set_time_limit(180s)
   (mine, theirs) = (each(0..edits.size), each(0..edits.size))
   (tab, other) = (begin_edit(mine, "mine"), begin_edit(theirs, "theirs"))
   other.click(css("dialog .primary"))
-  their_work = other.stored(:local, "practice")
-  tab.store(:local, "practice", their_work, is_heard: each(true, false))
-  tab.click(css("dialog .primary"))
-  expect (tab.stored(:local, "practice") == their_work) == (mine == theirs)
-  if mine == theirs { expect tab.has_text(role(:alert), "changed in another tab") }
+  expect is_held_back(tab, other, each(true, false)) == (mine == theirs)
 }
 
 fn begin_loan_form(tab: BrowserTab, form: Str) {
@@ -39,16 +45,6 @@ fn begin_loan_form(tab: BrowserTab, form: Str) {
     "renew" => tab.click("Renew {sander}")
     else => enter_due(tab, sander, "2027-03-20")
   }
-}
-
-// Saves the open form after the other tab's work, and returns whether that was held back.
-fn is_held_back(tab: BrowserTab, other: BrowserTab, is_heard: Bool) -> Bool {
-  their_work = other.stored(:local, "practice")
-  tab.store(:local, "practice", their_work, is_heard: is_heard)
-  if tab.is_enabled(css("dialog .primary")) { tab.click(css("dialog .primary")) }
-  if tab.count(css("dialog")) == 0 { return false }
-  expect_held_back(tab)
-  tab.stored(:local, "practice") == their_work
 }
 
 test "a loan's forms are held back by any change to that loan, heard of or not, and no other's" {

@@ -15,24 +15,18 @@ import ./renewal
 // `loan` is as it was when the form was opened.
 pub view DueDateForm(id: ItemId, loan: Loan) {
   var chosen: time.Date? = none
-  var has_changed = false
-  live place = state.records.item(id.kind, id.number)?.place
   live day = @chosen?.day_number()
-  live command = @day.map(it => Command.for_kind(id.kind, :change_due(id.number, loan.member, it)))
-  live outcome = outcome_of(@command, @has_changed)
+  live command = @day.map(it => change_to(it))
+  live outcome = outcome_of(@command)
 
-  // Saving checks this too, but can't tell the loan from a new one with the same member and dates.
-  task notice_changes {
-    restart on @place
-
-    if @place != :lent(loan) { @has_changed = true }
-  }
+  fn change_to(due: Day) -> Command { :for_kind(id.kind, :change_due(id.number, loan.member, due)) }
 
   kind = state.records.kinds.get(id.kind) else return
   latest = days_after(state.today, loans.most_days_ahead)
 
   <Frame
     title="Change the due date of {words.tag(kind, id.number)}"
+    watched={change_to(loan.due)}
     on.submit={if @command is some(asked) { dialogs.submit(asked) }}
   >
     <p class="present-loan">
@@ -79,8 +73,8 @@ view NewDate(day: Day, was: Day) {
 }
 
 // There's no command until a day has been chosen.
-fn outcome_of(command: Command?, has_changed: Bool) -> Outcome? {
-  if has_changed { return :refused(:changed_meanwhile) }
+fn outcome_of(command: Command?) -> Outcome? {
+  if dialogs.has_changed { return :refused(:changed_meanwhile) }
   if state.is_date_in_doubt { return :refused(:date_unconfirmed) }
   state.preview(try command)
 }

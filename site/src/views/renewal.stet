@@ -7,7 +7,7 @@ import ../rules/positions
 import ../rules/refusals { Refusal }
 import ../rules/words
 import ../state
-import ./dialogs { Footer, Frame, Verdict }
+import ./dialogs { Footer, Frame, HeldBack, Verdict }
 
 pub view Renewal(id: ItemId, borrower: MemberId) {
   live command = Command.for_kind(id.kind, :renew(id.number, borrower))
@@ -15,9 +15,14 @@ pub view Renewal(id: ItemId, borrower: MemberId) {
 
   kind = state.records.kinds.get(id.kind) else return
 
-  <Frame title="Renew {words.tag(kind, id.number)}" on.submit={dialogs.submit(@command)}>
+  <Frame
+    title="Renew {words.tag(kind, id.number)}"
+    watched={@command}
+    on.submit={dialogs.submit(@command)}
+  >
     <p>"May {words.name(state.records, borrower)} keep it for longer?"</p>
     match @outcome {
+      _ if dialogs.has_changed => <HeldBack button="Renew the loan"/>
       :accepted(_) => {
         due = words.when(state.records.due_day(kind), state.today)
         <Verdict color={:shelf} heading="Yes, until {due}"><p>{why_allowed(kind)}</p></Verdict>

@@ -62,10 +62,14 @@ view HouseRules() {
 view PickupDays() {
   var days: Period? = state.records.pickup_days
 
-  <form
-    class="panel stack"
-    on.submit={if @days is some(chosen) { counter.run(:set_pickup_days(chosen)) }}
-  >
+  // The field starts over at any change that this tab hears of, so it has seen all of those.
+  fn save() {
+    if @days is some(chosen) {
+      counter.run(:set_pickup_days(chosen), seen: state.snapshot())
+    }
+  }
+
+  <form class="panel stack" on.submit={save()}>
     <h2>"Days to collect"</h2>
     <p class="muted">"Only open days count. Copies that are already set aside keep their dates."</p>
     <div class="row">

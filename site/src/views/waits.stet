@@ -2,10 +2,11 @@
 import time
 import ../counter
 import ../rules/basics { KindId, MemberId }
+import ../rules/commands { Command }
 import ../rules/positions { Position }
 import ../rules/words
 import ../state
-import ./dialogs { Footer, Frame }
+import ./dialogs { Footer, Frame, HeldBack }
 import ./item_rows { RowButton }
 
 pub view WaitButtons(kind: KindId, position: Position, subject: Str) {
@@ -35,12 +36,14 @@ pub view WaitButtons(kind: KindId, position: Position, subject: Str) {
 
 pub view PauseForm(id: KindId, member: MemberId) {
   var back_on: time.Date? = none
+  live command = Command.for_kind(id, :pause(member, @back_on?.day_number()))
 
   kind = state.records.kinds.get(id) else return
 
   <Frame
     title="Pause the wait for {kind.details.name}"
-    on.submit={dialogs.submit(:for_kind(id, :pause(member, @back_on?.day_number())))}
+    watched={@command}
+    on.submit={dialogs.submit(@command)}
   >
     <p>
       "{words.name(state.records, member)} keeps their place. Copies pass over them until they're back."
@@ -53,6 +56,10 @@ pub view PauseForm(id: KindId, member: MemberId) {
       <input type="date" aria-label="Back on" value={edit @back_on}/>
       <small>"Leave this blank to pause until they say so."</small>
     </label>
-    <Footer><button class="primary">"Pause the wait"</button></Footer>
+    if dialogs.has_changed {
+      <HeldBack button="Pause the wait"/>
+    } else {
+      <Footer><button class="primary">"Pause the wait"</button></Footer>
+    }
   </Frame>
 }
