@@ -107,3 +107,15 @@ pub fn expect_held_back(tab: BrowserTab) {
   expect tab.stored(:local, "practice") == before
   expect tab.has_text(css("dialog"), changed_elsewhere)
 }
+
+pub fn add_member(tab: BrowserTab, name: Str) {
+  tab.visit("/members")
+  tab.click("Add a member")
+  pick(tab, "Full name", name)
+}
+
+pub fn add_tool(tab: BrowserTab, name: Str) {
+  tab.visit("/tools")
+  tab.click("Add a tool")
+  pick(tab, "Name", name)
+}

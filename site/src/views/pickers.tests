@@ -1,13 +1,12 @@
-import test_tabs { BrowserTab, css, open_tab }
-import ./helpers { hold_key, mower_page, pick, priya_page }
+import test_tabs { BrowserTab, css, open_tab, role }
+import ./helpers { add_member, add_tool, hold_key, mower_page, pick, priya_page }
 
 with test_tabs
 
 // Owen's name contains all of Wen Zhao's, and is sorted before it.
 fn with_owen() -> BrowserTab {
   tab = open_tab("/members")
-  tab.click("Add a member")
-  pick(tab, "Full name", "Owen Zhao")
+  add_member(tab, "Owen Zhao")
   tab
 }
 
@@ -30,8 +29,7 @@ test "in every list, a whole name picks its own member or tool, and part of one 
     (mower_page, "Find", "saw", "1 free · lent for 7 days"),
   )
   tab = with_owen()
-  for target in ["Tools", "Add a tool"] { tab.click(target) }
-  pick(tab, "Name", "Saw")
+  add_tool(tab, "Saw")
   tab.visit(address)
   tab.click(button)
   pick(tab, css("dialog input"), typed)
@@ -56,4 +54,24 @@ test "Enter that's held a little too long on Lend lends to nobody" {
   expect tab.count(css("dialog")) == 1
   tab.click(css("[role=option]", showing: "Dev Patel"))
   expect tab.texts(css(".copies .place")) == ["With Dev Patel · due Thu, Mar 4"]
+}
+
+test "Enter doesn't choose between Sam and Bassam, or Hal and Michal, but the arrow keys do" {
+  set_time_limit(120s)
+  tab = open_tab("/members")
+  for name in ["Bassam Ali", "Michal Novak"] { add_member(tab, name) }
+  tab.visit(mower_page)
+  tab.click("Lend Lawn mower #1")
+  for typed in ["", "Sam", "Hal"] {
+    pick(tab, "Member", typed)
+    expect tab.texts(css(".copies .place")) == ["On the shelf"]
+    expect tab.texts(role(:alert)) == ["Choose one from the list, by a click or the arrow keys."]
+  }
+
+  pick(tab, "Member", "sam r")
+  expect tab.texts(css(".copies .place")) == ["With Sam Rivers · due Thu, Mar 4"]
+  for target in ["Undo", "Lend Lawn mower #1"] { tab.click(target) }
+  tab.type("Member", "Sam")
+  for key in ["down", "enter"] { tab.press(key) }
+  expect tab.texts(css(".copies .place")) == ["With Bassam Ali · due Thu, Mar 4"]
 }
