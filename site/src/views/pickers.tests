@@ -1,4 +1,7 @@
+import random
 import test_tabs { BrowserTab, css, open_tab, role }
+import text_search
+import unicode
 import ./helpers { add_member, add_tool, hold_key, mower_page, pick, priya_page }
 
 with test_tabs
@@ -74,4 +77,62 @@ test "Enter doesn't choose between Sam and Bassam, or Hal and Michal, but the ar
   tab.type("Member", "Sam")
   for key in ["down", "enter"] { tab.press(key) }
   expect tab.texts(css(".copies .place")) == ["With Bassam Ali · due Thu, Mar 4"]
+}
+
+// These overlap each other, and the practice library's names.
+const alike: List<Text> = ["Ash", "Nash", "Ashley Nash", "Halle", "René", "Rene", "Zoë", "Zoé"]
+
+// The ticket's rule, for when no arrow key has been pressed.
+fn named(listed: [Text], typed: Str) -> Text? {
+  for candidates in [
+    listed.filter(name => unicode.lower(name) == unicode.lower(typed)),
+    listed.filter(name => text_search.fold(name) == text_search.fold(typed)),
+    listed.filter(name => text_search.contains(name, typed)),
+  ] {
+    if candidates.size == 1 { return candidates[0] }
+  }
+
+  none
+}
+
+test "whatever part of a name is typed in any list, Enter records that name or nothing" {
+  set_time_limit(240s)
+  (address, button) = each(
+    (mower_page, "Lend Lawn mower #1"),
+    (mower_page, "Join the line"),
+    (priya_page, "Borrow or wait"),
+  )
+  tab = open_tab("/")
+  for name in alike {
+    if button == "Borrow or wait" { add_tool(tab, name) } else { add_member(tab, name) }
+  }
+
+  tab.visit(address)
+  tab.click(button)
+  everyone = tab.texts(css("[role=option] span"))
+  refused = tab.texts(css("[role=option][aria-disabled=true] span"))
+  var rng = random.new(1), attempts: List<Text> = alike + ["", "zoe", "RENE", "hal l", "drill", "?"]
+  for _ in 0..16 {
+    name = text_search.fold(everyone[rng.below(everyone.size)])
+    from = rng.below(name.size - 1)
+    attempts.push(name[from..from + 2 + rng.below(min(4, name.size - from - 1))].trim())
+  }
+
+  for typed in attempts {
+    before = tab.stored(:local, "practice")
+    pick(tab, css("dialog input"), typed)
+    if named(everyone, typed) is some(name) and not refused.has(name) {
+      latest = tab.texts(css(".lately li")).filter(entry => not entry.contains("is set aside"))[0]
+      expect if address == mower_page {
+        latest.contains("{name} borrowed") or latest.contains("{name} joined")
+      } else {
+        latest.contains("borrowed {name} #") or latest.contains("line for {name}.")
+      }
+
+      for target in ["Undo", button] { tab.click(target) }
+    } else {
+      expect tab.stored(:local, "practice") == before
+      expect tab.has_text(css("dialog [role=alert]"), "Choose one")
+    }
+  }
 }
