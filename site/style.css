@@ -102,8 +102,9 @@ main > .panel { margin-top: 1rem; }
 
 .picker input { width: 100%; }
 .picker [role="listbox"] { height: 17rem; margin-top: 0.5rem; overflow-y: auto; }
-.picker [role="option"] { display: flex; justify-content: space-between; gap: 1rem; }
-.picker [role="option"] small { flex: 1; text-align: right; }
+.picker [role="option"] { display: flex; justify-content: space-between; gap: 1rem; padding-block: 0.25rem; }
+.picker [role="option"] small { flex: 1; color: var(--muted-foreground); text-align: right; }
+.picker > p { margin: 0.5rem 0 0; }
 
 .person { display: inline-flex; align-items: center; gap: 0.6rem; }
 dialog footer .ghost.danger { order: -1; margin-right: auto; }

@@ -50,6 +50,9 @@ pub fn open(form: Form) {
 
 pub fn close() { @current = none }
 
+// Says what's wrong, until the form is next changed.
+pub fn complain(message: Str) { @problem = message }
+
 // Closes the dialog if the desk accepts the command, and otherwise shows why it didn't.
 pub fn submit(command: Command) -> ignorable Bool {
   if @has_changed { return false }

@@ -1,10 +1,10 @@
 // Dialogs that pair a member with a tool, for a loan or a place in line.
 import text_search
-import unicode
-import widgets/combobox { Combobox }
+import widgets/combobox
 import ../rules/agenda { ItemId }
 import ../rules/basics { KindId, MemberId }
 import ../rules/commands { Request }
+import ../rules/names
 import ../rules/refusals { Refusal }
 import ../rules/words
 import ../state
@@ -46,26 +46,39 @@ view Picker(title: Str, label: Str, choices: [Choice]) {
   var typed = ""
   live matches = matching(choices, @typed.trim())
   live listed = copy @matches[..min(@matches.size, max_listed)]
+  live refused = @listed.filter(choice => choice.refusal() is not none)
+  live is_sure = meant(@matches, @typed.trim()) is some(choice) and not @refused.has(choice)
 
-  <Frame title={title}>
+  // Enter picks the active choice. With `:suggest` there's none until an arrow key is pressed.
+  live list = combobox.choices(
+    @listed,
+    disabled: @refused,
+    mode: if @is_sure { :always_open } else { :suggest },
+    on.pick: dialogs.submit(:for_kind(value.kind, value.request)),
+  )
+
+  <Frame
+    title={title}
+    on.submit={dialogs.complain("Choose one from the list, by a click or the arrow keys.")}
+  >
     if choices.is_empty() {
       <p class="empty">"There are no {label.lower_ascii()}s yet. Add one first."</p>
     } else {
       <div class="picker">
-        <Combobox
+        <input
+          role="combobox"
           aria-label={label}
+          aria-autocomplete="list"
+          aria-expanded={not @listed.is_empty()}
+          aria-controls={@list.id}
+          aria-activedescendant={@list.active_id}
+          autocomplete="off"
           placeholder="Type a name"
-          mode={:always_open}
-          text={@typed}
-          options={@listed}
-          disabled={@listed.filter(choice => choice.refusal() is not none)}
-          on.input={@typed = value}
-          on.pick={dialogs.submit(:for_kind(value.kind, value.request))}
-        >
-          view row(choice) {
-            <span>{choice.name}</span> <small>{choice.hint()}</small>
-          }
-        </Combobox>
+          value={edit @typed}
+          on.input={@list.start_over()}
+          on.keydown={_ = @list.press(event)}
+        />
+        <ChoiceList list={@list}/>
         if @matches.size > max_listed {
           <small class="muted">"Keep typing to find the rest."</small>
         }
@@ -75,16 +88,39 @@ view Picker(title: Str, label: Str, choices: [Choice]) {
   </Frame>
 }
 
-// Enter picks the first choice that isn't refused. So one whose whole name was typed comes first,
-// and stands alone if it's refused.
+// Combobox's own list stays open only if its first option starts out active.
+view ChoiceList(list: combobox.choices<Choice>) {
+  if list.listed.is_empty() {
+    <p class="muted" role="status">"No matches"</p>
+    return
+  }
+
+  // A press on the list leaves the focus in the field.
+  <div id={list.id} role="listbox" aria-label="Suggestions" tabindex="-1" on.mousedown.prevent={}>
+    for i, choice in list.listed key i {
+      <div
+        id={list.option_id(i)}
+        role="option"
+        aria-selected={list.active == i}
+        aria-disabled={list.is_disabled(choice)}
+        on.click={if event.click_count < 2 { list.pick(i) }}
+      >
+        <span>{choice.name}</span> <small>{choice.hint()}</small>
+      </div>
+    }
+  </div>
+}
+
+// The choice that's meant comes first, and stands alone if it's refused.
 fn matching(choices: [Choice], typed: Str) -> List<Choice> {
   found = choices.filter(choice => text_search.contains(choice.name, typed))
-  named = found
-      .filter(choice => text_search.fold(choice.name) == text_search.fold(typed))
-      .min_by(choice => unicode.name_key(choice.name) != unicode.name_key(typed))
-    else return found
+  named = meant(found, typed) else return found
   if named.refusal() is not none { return [named] }
   found.sorted_by(choice => choice != named)
+}
+
+fn meant(listed: [Choice], typed: Str) -> Choice? {
+  listed[try names.meant(listed.map(choice => choice.name), typed)]
 }
 
 fn for_each_member(kind: KindId, request_for: fn(MemberId) -> Request) -> List<Choice> {

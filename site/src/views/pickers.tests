@@ -21,11 +21,11 @@ test "a tool is lent to the member whose whole name was typed" {
   expect tab.texts(css(".copies .place")) == ["With Wen Zhao · due Thu, Mar 4"]
 }
 
-test "in every list, a whole name picks its own member or tool, and part of one picks the first" {
+test "in every list, a whole name picks its own member or tool, and part of two picks neither" {
   set_time_limit(120s)
   (address, button, typed, shown) = each(
     (mower_page, "Lend Lawn mower #1", " wen zhao ", "Wen Zhao borrowed"),
-    (mower_page, "Lend Lawn mower #1", "wen z", "Owen Zhao borrowed"),
+    (mower_page, "Lend Lawn mower #1", "wen z", "On the shelf"),
     (mower_page, "Join the line", "wen zhao", "Wen Zhao joined"),
     (priya_page, "Borrow or wait", "saw", "Priya Nair borrowed Saw #1"),
     (mower_page, "Find", "wen zhao", "555-0134"),
@@ -135,4 +135,46 @@ test "whatever part of a name is typed in any list, Enter records that name or n
       expect tab.has_text(css("dialog [role=alert]"), "Choose one")
     }
   }
+}
+
+fn active(tab: BrowserTab) -> List<Text> { tab.texts(css("[aria-selected=true] span")) }
+
+test "a name is marked just when Enter would pick it, and typing forgets the arrow keys" {
+  tab = with_owen()
+  tab.visit(mower_page)
+  tab.click("Lend Lawn mower #1")
+  tab.hover(css("[role=option]", showing: "Dev Patel"))
+  expect active(tab).is_empty()
+  for _ in 0..4 { tab.press("down") }
+  expect active(tab) == ["June Okafor"]  // Hal comes fourth, but can't borrow.
+  tab.type("Member", "wen zhao")
+  expect active(tab) == ["Wen Zhao"]
+  tab.press("down")
+  expect active(tab) == ["Owen Zhao"]
+  for key in ["backspace", "enter"] { tab.press(key) }
+  expect active(tab).is_empty() and tab.has_text(role(:alert), "Choose one")
+  for key in ["down", "escape"] { tab.press(key) }
+  expect tab.count(css("dialog")) == 0 and tab.texts(css(".copies .place")) == ["On the shelf"]
+}
+
+test "a click on a name that's refused picks nobody" {
+  tab = open_tab(mower_page)
+  tab.click("Lend Lawn mower #1")
+  tab.fire_event(css("[role=option]", showing: "Hal Lindqvist"), "click")
+  expect tab.count(css("dialog")) == 1 and tab.stored(:local, "practice") is none
+}
+
+test "a name that another tab adds makes Enter a guess, but doesn't move the arrow keys' choice" {
+  (tab, other) = (open_tab(mower_page), open_tab("/"))
+  tab.click("Lend Lawn mower #1")
+  is_chosen = each(false, true)
+  tab.type("Member", if is_chosen { "sa" } else { "sam" })
+  if is_chosen {
+    for _ in 0..2 { tab.press("down") }
+  }
+
+  add_member(other, "Bassam Ali")
+  tab.press("enter")
+  expect tab.texts(css(".copies .place"))
+    == [if is_chosen { "With Sam Rivers · due Thu, Mar 4" } else { "On the shelf" }]
 }
