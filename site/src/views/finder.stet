@@ -56,6 +56,9 @@ fn job_for(id: ItemId) -> Command<Target>? {
 }
 
 fn go_to(target: Target) {
+  // Whatever is chosen here only leads to a page or a form.
+  claim never uses Storage.set
+
   match target {
     :member(id) => router.push("/members/{Int(id)}")
     :kind(id) => router.push("/tools/{Int(id)}")

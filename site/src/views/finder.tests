@@ -1,5 +1,6 @@
-import test_tabs { css, open_tab }
-import ./helpers { hold_key, pick, priya_page, rows, sam_page }
+import random
+import test_tabs { css, open_tab, role }
+import ./helpers { add_member, add_tool, hold_key, mower_page, pick, priya_page, rows, sam_page }
 
 with test_tabs
 
@@ -52,4 +53,35 @@ test "a hand-over asks first, and an Enter that's held down doesn't answer" {
   expect rows(tab, ".at-lent").has("Step ladder #1: With Sam Rivers · due Sat, Mar 6")
   tab.click("Undo")
   expect rows(tab, ".at-aside").has(for_sam)
+}
+
+test "spare spaces, in what's typed or in a name on file, change no list that's searched" {
+  set_time_limit(180s)
+  (address, button) = each(
+    (mower_page, "Find"),
+    (mower_page, "Lend Lawn mower #1"),
+    (mower_page, "Join the line"),
+    (priya_page, "Borrow or wait"),
+  )
+  tab = open_tab("/")
+  add_member(tab, "Jo  Ann Tent")
+  add_tool(tab, "Jo  Ann saw")
+  tab.visit(address)
+  tab.click(button)
+  var rng = random.new(1)
+  spaces: List<Text> = [" ", "   ", "\u{a0}", " \u{3000}"]
+  for plain in ["", "tent", "jo ann", "sam rivers", "step ladder", "a n", "ladder #1 to sam"] {
+    tab.type(css("dialog input"), plain)
+    listed = tab.texts(role(:option))
+    if plain == "jo ann" {
+      expect listed.size == if button == "Find" { 2 } else { 1 }
+    }
+
+    for _ in 0..3 {
+      ends = List.filled_by(2, _ => spaces[rng.below(spaces.size)].repeat(rng.below(2)))
+      middle = plain.replace(" ", spaces[rng.below(spaces.size)])
+      tab.type(css("dialog input"), "{ends[0]}{middle}{ends[1]}")
+      expect tab.texts(role(:option)) == listed
+    }
+  }
 }
