@@ -22,8 +22,10 @@ pub fn is_out_of_date(command: Command, seen: Records, now: Records) -> Bool {
         seen.item(id, number)?.place != now.item(id, number)?.place
       :leave(member) | :pause(member, _) | :resume(member) =>
         wait_of(seen, id, member) != wait_of(now, id, member)
+      :lend(number, member) => seen.item(id, number)?.place.holder() == member
+        and now.item(id, number)?.place.holder() != member
       :mark_told(_, _) | :call_off(_) | :tell_new_date(_) => false
-      :join(_) | :lend(_, _) | :add_item(_) | :retire(_) => false
+      :join(_) | :add_item(_) | :retire(_) => false
     }
     :add_closure(_) | :remove_closure(_) => false
     :turn_to(_) | :add_member(_) | :add_kind(_, _, _) => false

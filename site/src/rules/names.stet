@@ -2,6 +2,12 @@
 import text_search
 import unicode
 
+// The words of `text`, with one plain space between them.
+pub fn tidy(text: Str) -> Text { unicode.words(text).join(" ") }
+
+// Whether a list that's searched for `typed` shows this name.
+pub fn contains(name: Str, typed: Str) -> Bool { text_search.contains(tidy(name), tidy(typed)) }
+
 // The position of the one listed name that `typed` can be taken for, without guessing.
 pub fn meant(listed: [Text], typed: Str) -> Int? {
   claim if result is some(at) { 0 <= at < listed.size }
@@ -13,7 +19,7 @@ pub fn meant(listed: [Text], typed: Str) -> Int? {
 
   // However names are ranked, part of one is never taken for it while there's another.
   claim if result is some(at) and listed.size > 1 {
-    text_search.fold(listed[at]) == text_search.fold(typed)
+    text_search.fold(tidy(listed[at])) == text_search.fold(tidy(typed))
   }
 
   ranks = listed.map(name => closeness(name, typed))
@@ -24,8 +30,9 @@ pub fn meant(listed: [Text], typed: Str) -> Int? {
 
 // This is 2 for the whole name, 1 for the whole name with other accents, and 0 for anything else.
 fn closeness(name: Str, typed: Str) -> Int {
-  if text_search.fold(name) != text_search.fold(typed) { return 0 }
-  if unicode.name_key(name) == unicode.name_key(typed) { 2 } else { 1 }
+  (whole, asked) = (tidy(name), tidy(typed))
+  if text_search.fold(whole) != text_search.fold(asked) { return 0 }
+  if unicode.name_key(whole) == unicode.name_key(asked) { 2 } else { 1 }
 }
 
 test meant {
@@ -36,5 +43,6 @@ test meant {
   ["Renée", "René", "Rene"], "RENE" => some(2)
   ["Renée", "René"], "rene"         => some(1)
   ["Zoé", "Zoë"], "zoe"             => none
-  ["Sam", "Sam"], "Sam"             => none
+  ["Al Bo Jr", "Al  Bo"], " al bo " => some(1)
+  ["Al Bo", "Al  Bo"], "Al Bo"      => none
 }

@@ -11,6 +11,7 @@ import ../state { Snapshot }
 import ./check_in { CheckIn }
 import ./due_date { DueDateForm }
 import ./finder { Finder }
+import ./hand_over { HandOver }
 import ./members { MemberForm }
 import ./opening_days { ClosureForm, WeekdaysForm }
 import ./pegboard { Whereabouts }
@@ -23,6 +24,7 @@ pub type Form =
   | check_in(ItemId, borrower: MemberId?)
   | renewal(ItemId, MemberId)
   | due_date(ItemId, Loan)
+  | hand_over(ItemId, MemberId)
   | lend(ItemId)
   | join(KindId)
   | borrow(MemberId)
@@ -77,6 +79,7 @@ pub view OpenDialog() {
     some(:check_in(id, borrower)) => <CheckIn id={id} borrower={borrower}/>
     some(:renewal(id, borrower)) => <Renewal id={id} borrower={borrower}/>
     some(:due_date(id, loan)) => <DueDateForm id={id} loan={loan}/>
+    some(:hand_over(id, member)) => <HandOver id={id} member={member}/>
     some(:lend(id)) => <LendPicker id={id}/>
     some(:join(id)) => <JoinPicker id={id}/>
     some(:borrow(member)) => <ToolPicker member={member}/>

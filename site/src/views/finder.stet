@@ -1,9 +1,10 @@
 // Finds a member, a tool or a job by typing, for when the counter is busy.
 import router
-import widgets/shortcuts { Command, Palette }
-import ../counter
+import widgets/combobox { Combobox }
+import widgets/dialog { Dialog }
 import ../rules/agenda { ItemId }
 import ../rules/basics { KindId, MemberId }
+import ../rules/names
 import ../rules/words
 import ../state
 import ./dialogs
@@ -14,41 +15,56 @@ type Target =
   | check_in(ItemId, MemberId)
   | hand_over(ItemId, MemberId)
 
-pub view Finder() {
-  live commands = pages() + jobs()
+data Entry { target: Target, label: Text }
 
-  <Palette commands={@commands} on.run={go_to(value)} on.close={dialogs.close()}/>
+pub view Finder() {
+  var typed = ""
+  live entries = pages() + jobs()
+  live listed = @entries.filter(entry => names.contains(entry.label, @typed))
+
+  <Dialog class="palette" aria-label="Commands" on.close={dialogs.close()}>
+    <Combobox
+      aria-label="Commands"
+      placeholder="Search commands"
+      popup_label="Commands"
+      mode={:always_open}
+      text={@typed}
+      options={@listed}
+      on.input={@typed = value}
+      on.pick={go_to(value.target)}
+    >
+      view row(entry) { {entry.label} }
+    </Combobox>
+  </Dialog>
 }
 
-fn pages() -> List<Command<Target>> {
-  members = state.member_ids.map(id => Command {
-    id: Target.member(id),
-    label: words.name(state.records, id),
-  })
+fn pages() -> List<Entry> {
+  members =
+    state.member_ids.map(id => Entry { target: :member(id), label: words.name(state.records, id) })
 
-  tools = state.kind_ids.map(id => Command {
-    id: Target.kind(id),
+  tools = state.kind_ids.map(id => Entry {
+    target: :kind(id),
     label: state.records.kinds[id].details.name,
   })
 
   // Enter picks the first match, so a name has to come before any that contains it.
-  (members + tools).sorted_by(page => page.label.char_count())
+  (members + tools).sorted_by(page => names.tidy(page.label).char_count())
 }
 
-fn jobs() -> List<Command<Target>> {
+fn jobs() -> List<Entry> {
   (agenda.loans(state.records) + agenda.pickups(state.records)).filter_map(id => job_for(id))
 }
 
-fn job_for(id: ItemId) -> Command<Target>? {
+fn job_for(id: ItemId) -> Entry? {
   kind = state.records.kinds[id.kind]
   tag = words.tag(kind, id.number)
   match kind.stock.items[id.number].place {
-    :lent(loan) => Command {
-      id: Target.check_in(id, loan.member),
+    :lent(loan) => Entry {
+      target: :check_in(id, loan.member),
       label: "Check in {tag} from {words.name(state.records, loan.member)}",
     }
-    :set_aside(hold) => Command {
-      id: Target.hand_over(id, hold.member),
+    :set_aside(hold) => Entry {
+      target: :hand_over(id, hold.member),
       label: "Hand {tag} to {words.name(state.records, hold.member)}",
     }
     :shelf | :repair(_) => none
@@ -59,10 +75,11 @@ fn go_to(target: Target) {
   // Whatever is chosen here only leads to a page or a form.
   claim never uses Storage.set
 
+  dialogs.close()
   match target {
     :member(id) => router.push("/members/{Int(id)}")
     :kind(id) => router.push("/tools/{Int(id)}")
     :check_in(id, member) => dialogs.open(:check_in(id, member))
-    :hand_over(id, member) => counter.ask(id.kind, :lend(id.number, member))
+    :hand_over(id, member) => dialogs.open(:hand_over(id, member))
   }
 }

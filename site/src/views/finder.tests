@@ -1,6 +1,9 @@
 import random
 import test_tabs { css, open_tab, role }
-import ./helpers { add_member, add_tool, hold_key, mower_page, pick, priya_page, rows, sam_page }
+import ./helpers {
+  add_member, add_tool, expect_held_back, hold_key, ladder_page, mower_page, pick, priya_page, rows,
+  sam_page, verdict,
+}
 
 with test_tabs
 
@@ -18,6 +21,7 @@ test "a copy is handed over, and that's undone, from the keyboard" {
   tab = open_tab("/")
   tab.press("/")
   pick(tab, css("dialog input"), "to sam")
+  tab.press("enter")
   expect rows(tab, ".at-lent").has("Step ladder #1: With Sam Rivers · due Sat, Mar 6")
   tab.press("ctrl+z")
   expect rows(tab, ".at-lent").size == 8
@@ -46,6 +50,7 @@ test "a hand-over asks first, and an Enter that's held down doesn't answer" {
     tab.type(css("dialog input"), "Step ladder #1")
     hold_key(tab, "enter")
     expect tab.texts(css("dialog h2")) == ["Hand Step ladder #1 to Sam Rivers?"]
+    expect verdict(tab)[0] == "It will be due Sat, Mar 6"
     expect tab.stored(:local, "practice") is none
     tab.click(answer)
   }
@@ -84,4 +89,22 @@ test "spare spaces, in what's typed or in a name on file, change no list that's 
       expect tab.texts(role(:option)) == listed
     }
   }
+}
+
+test "a hand-over is held back once another tab has ended that pickup" {
+  (tab, other) = (open_tab("/"), open_tab(ladder_page))
+  tab.click("Find")
+  pick(tab, css("dialog input"), "to sam")
+
+  // The ladder ends up on the shelf, where Sam could otherwise borrow it.
+  for target in ["Remove June Okafor", "Pass on Step ladder #1"] { other.click(target) }
+  expect_held_back(tab)
+}
+
+test "a hand-over to a member who has fallen overdue says why it can't be made" {
+  tab = open_tab("/")
+  for target in ["Pass on Step ladder #1", "Skip a day", "Skip a day", "Find"] { tab.click(target) }
+  pick(tab, css("dialog input"), "to june")
+  expect verdict(tab)
+    == ["Not this time", "They can't borrow while they're suspended or have something overdue."]
 }

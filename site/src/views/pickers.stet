@@ -1,5 +1,4 @@
 // Dialogs that pair a member with a tool, for a loan or a place in line.
-import text_search
 import widgets/combobox
 import ../rules/agenda { ItemId }
 import ../rules/basics { KindId, MemberId }
@@ -44,10 +43,10 @@ pub view ToolPicker(member: MemberId) {
 
 view Picker(title: Str, label: Str, choices: [Choice]) {
   var typed = ""
-  live matches = matching(choices, @typed.trim())
+  live matches = matching(choices, @typed)
   live listed = copy @matches[..min(@matches.size, max_listed)]
   live refused = @listed.filter(choice => choice.refusal() is not none)
-  live is_sure = meant(@matches, @typed.trim()) is some(choice) and not @refused.has(choice)
+  live is_sure = meant(@matches, @typed) is some(choice) and not @refused.has(choice)
 
   // Enter picks the active choice. With `:suggest` there's none until an arrow key is pressed.
   live list = combobox.choices(
@@ -113,7 +112,7 @@ view ChoiceList(list: combobox.choices<Choice>) {
 
 // The choice that's meant comes first, and stands alone if it's refused.
 fn matching(choices: [Choice], typed: Str) -> List<Choice> {
-  found = choices.filter(choice => text_search.contains(choice.name, typed))
+  found = choices.filter(choice => names.contains(choice.name, typed))
   named = meant(found, typed) else return found
   if named.refusal() is not none { return [named] }
   found.sorted_by(choice => choice != named)
