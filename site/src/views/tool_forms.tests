@@ -190,3 +190,28 @@ test "a saved list keeps its names, even two that differ only in their capitals"
   tab.click("Save")
   expect tab.texts(css(".pieces"))[0] == "Battery, Charger, battery, Case, Battery 2"
 }
+
+test "a piece with an inch mark has its own box at check-in, and so does each one after it" {
+  tab = open_tab("/tools")
+  tab.click("Add a tool")
+  tab.type("Name", "Tile cutter")
+  tab.type("Loose pieces", `10" blade, Guard, Wrench,`)
+  for target in ["Save", css(".plate strong", text: "Tile cutter"), "Lend Tile cutter #1"] {
+    tab.click(target)
+  }
+
+  pick(tab, "Member", "noor")
+  tab.click("Check in Tile cutter #1")
+  expect tab.texts(css(".checklist label")) == [`10" blade`, "Guard", "Wrench"]
+  for target in [`10" blade`, "Wrench", "Send for repair"] { tab.click(target) }
+  expect tab.texts(css(".copies .place")) == ["Missing: Guard · in repair since today"]
+}
+
+test "inch marks don't pair up, whether they're pasted or typed" {
+  tab = open_tab("/tools")
+  tab.click("Add a tool")
+  tab.paste("Loose pieces", `1/2" socket, 3/8" socket, 6" extension, Ratchet, Case,`)
+  expect chips(tab) == [`1/2" socket`, `3/8" socket`, `6" extension`, "Ratchet", "Case"]
+  tab.type("Loose pieces", `6" bit, 6" bit,`)
+  expect chips(tab)[5..] == [`6" bit`, `6" bit 2`]
+}
