@@ -215,3 +215,32 @@ test "inch marks don't pair up, whether they're pasted or typed" {
   tab.type("Loose pieces", `6" bit, 6" bit,`)
   expect chips(tab)[5..] == [`6" bit`, `6" bit 2`]
 }
+
+test "in any form, each separator ends a piece at once, whatever marks the names have" {
+  set_time_limit(180s)
+  (address, clicks, count_before) = piece_forms[each(0..piece_forms.size)]
+  var rng = random.new(each(0..3)), entered = List<Text>()
+  tab = open_tab(address)
+  for target in clicks { tab.click(target) }
+  marks: List<Text> = ["", `"`, `"`, `""`, "'", "”", `\`, "(", ")", "<"]
+  for _ in 0..5 {
+    is_typed = rng.below(2) == 0
+    separators: List<Text> = if is_typed {
+      [",", ", ", ";"]
+    } else {
+      [",", ";", "\t", "\n", "\r\n"]
+    }
+
+    var text = ""
+    for _ in 0..2 + rng.below(3) {
+      name = "{marks[rng.below(marks.size)]}{entered.size}{marks[rng.below(marks.size)]} bit"
+      if not text.is_empty() { text.add(separators[rng.below(separators.size)]) }
+      text.add(name)
+      entered.push(name)
+    }
+
+    if is_typed { tab.type("Loose pieces", "{text},") } else { tab.paste("Loose pieces", text) }
+    expect chips(tab)[count_before..] == entered
+    expect tab.value("Loose pieces") == ""
+  }
+}
