@@ -1,6 +1,15 @@
 // Naming a copy's pieces. They're checked off by name, so each needs one of its own.
 import unicode { name_key }
 
+pub fn is_separator(letter: Char) -> Bool { letter is ',' | ';' | '\t' | '\n' | '\r' }
+
+// The pieces that `text` names. Nothing quotes a separator, since a quotation mark may mean inches.
+pub fn split(text: Str) -> List<Text> {
+  unicode.split_where(text, is_separator)
+    .map(part => Text(unicode.trim(part)))
+    .filter(name => not name.is_empty())
+}
+
 // The names to list for `entered`. One that's taken gets the lowest number from 2 that's free.
 pub fn new_names(listed: [Text], entered: [Text]) -> List<Text> {
   claim result.size == entered.size
@@ -40,3 +49,5 @@ spec fn are_new(listed: [Text], names: [Text]) -> Bool {
 
 expect new_names(["Bit", "bit 3"], ["BIT", "Bit", "Bit 2", "Case"])
   == ["BIT 2", "Bit 4", "Bit 2 2", "Case"]
+
+expect split(" 10\" blade,,\"Guard;\tNut\"\r\nCase ") == [`10" blade`, `"Guard`, `Nut"`, "Case"]

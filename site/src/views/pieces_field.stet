@@ -1,26 +1,26 @@
-// The field for a copy's loose pieces. MultiSelect drops a repeated name without a word, so most of
-// this is about keeping one.
+// The field for a copy's loose pieces. MultiSelect drops a repeated name without a word, and takes
+// an inch mark for the start of a quotation, so most of this is about keeping every piece.
 import browser
 import unicode
 import widgets/combobox { MultiSelect, Option }
-import ../rules/pieces { new_names }
+import ../rules/pieces { is_separator, new_names, split }
 
 pub view PiecesField(edit listed: List<Text>) {
-  // The names that the latest paste or key has ended, read before MultiSelect drops their repeats.
+  // The names that the latest paste or key has ended, read before MultiSelect gets to them.
   var ended = List<Text>()
 
   // MultiSelect trims what's entered, so it never finds a new name among these.
   live chips = @listed.map(piece => Option { value: " {piece}", label: " {piece}" })
 
   fn listen(frame: HTMLElement) {
-    frame.on_input(input => @ended = ended_names(text_of(input)), capture: true)
-    frame.on_paste(paste => @ended = ended_names("{text_after(paste)}\n"), capture: true)
+    frame.on_input(input => @ended = end_names(input), capture: true)
+    frame.on_paste(paste => @ended = split(text_after(paste)), capture: true)
   }
 
   fn update(chosen: [Option]) {
     kept = chosen.filter(chip => @chips.has(chip)).map(chip => Text(chip.value[1..]))
     added = chosen.filter(chip => not @chips.has(chip)).map(chip => chip.value)
-    entered = if @ended.size > added.size { @ended } else { added }
+    entered = if added.is_empty() or @ended.is_empty() { added } else { @ended }
 
     // A name that's been corrected keeps its place.
     at = chosen.find_where(chip => not @chips.has(chip)) else kept.size
@@ -42,7 +42,19 @@ pub view PiecesField(edit listed: List<Text>) {
   </div>
 }
 
-fn text_of(input: Event) -> Text { input.target?.as<HTMLInputElement>()?.value else "" }
+// Returns the names that a change to the field has ended. Their quotation marks are swapped for
+// apostrophes there, so that MultiSelect takes them out of the field too.
+fn end_names(input: Event) -> List<Text> {
+  field = input.target?.as<HTMLInputElement>() else return []
+  var text = field.value
+
+  // A list that's pasted needs no separator after its last name.
+  is_pasted = input.as<InputEvent>()?.input_type == "insertFromPaste"
+  if is_pasted and text.chars.any(is_separator) { text.add(",") }
+  (done, rest) = unicode.split_suffix_where(text, letter => not is_separator(letter))
+  if not done.is_empty() { field.value = done.replace(`"`, "'") + rest }
+  split(done)
+}
 
 fn text_after(paste: ClipboardEvent) -> Text {
   field = paste.target?.as<HTMLInputElement>() else return ""
@@ -50,21 +62,4 @@ fn text_after(paste: ClipboardEvent) -> Text {
   pasted = paste.clipboard_data?.get_data("text/plain") else ""
   typed = field.value
   String.slice(typed, 0, from) + pasted + String.slice(typed, to, typed.utf16_size())
-}
-
-// Splits text where MultiSelect does, leaving out what's after the last separator.
-fn ended_names(text: Str) -> List<Text> {
-  var names = List<Text>(), name = "", is_quoted = false
-  for letter in text.chars {
-    if letter is '\n' | '\r' or (letter is ',' | ';' | '\t' and not is_quoted) {
-      names.push(unicode.trim(name))
-      name = ""
-      is_quoted = false
-    } else {
-      name.push_char(letter)
-      if letter == '"' { is_quoted = not is_quoted }
-    }
-  }
-
-  names.filter(found => not found.is_empty())
 }

@@ -1,3 +1,4 @@
+import json
 import random
 import test_tabs { BrowserTab, css, open_tab }
 import ./helpers { drill_page, mower_page, pick, rows, verdict }
@@ -162,14 +163,36 @@ test "repeats are kept when they're quoted, or pasted into the middle of what's 
   tab.press("left")
   tab.paste("Loose pieces", "tui, Étui; \"a,\tb\", \"a,\tb\", 6\"  bit\n6\"  bit\nBit, Bi")
   expect chips(tab)[4..]
-    == ["Étui", "Étui 2", `"a, b"`, `"a, b" 2`, `6" bit`, `6" bit 2`, "Bit", "Bit 2"]
+    == ["Étui", "Étui 2", `"a`, `b"`, `"a 2`, `b" 2`, `6" bit`, `6" bit 2`, "Bit", "Bit 2"]
+}
+
+// Saves the first drill with an older list, which has this name in place of its bit set.
+fn drill_pieces_with(name: Str) -> BrowserTab {
+  tab = drill_pieces()
+  tab.click("Save")
+  text = tab.stored(:local, "practice") else panic("nothing was saved")
+  tab.store(:local, "practice", text.replace(`"Bit set"`, json.encode(Text(name))))
+  for target in ["More for Cordless drill #1", "Change its pieces"] { tab.click(target) }
+  tab
 }
 
 test "repeats are kept when one key ends several names" {
-  tab = drill_pieces()
-  tab.type("Loose pieces", `"Bit, Bit, Bit`)
-  for key in ["home", "delete", "enter"] { tab.press(key) }
-  expect chips(tab)[4..] == ["Bit", "Bit 2", "Bit 3"]
+  tab = drill_pieces_with(`6" bit, Bit, Bit, Bit,`)
+  tab.click(`6" bit, Bit, Bit, Bit,`)
+  for key in ["end", "space"] { tab.press(key) }
+  expect chips(tab)[2..] == [`6" bit`, "Bit", "Bit 2", "Bit 3", "Case"]
+}
+
+test "a saved name keeps its commas until it's corrected" {
+  run_together = `10" blade, Guard, Wrench,`
+  tab = drill_pieces_with(run_together)
+  tab.type("Loose pieces", "Manual,")
+  tab.click(run_together)
+  for target in ["Save", "More for Cordless drill #1", "Change its pieces"] { tab.click(target) }
+  expect chips(tab) == ["Battery", "Charger", run_together, "Case", "Manual"]
+  tab.click(run_together)
+  for key in ["end", "space"] { tab.press(key) }
+  expect chips(tab) == ["Battery", "Charger", `10" blade`, "Guard", "Wrench", "Case", "Manual"]
 }
 
 test "a piece that's corrected keeps its place, and isn't a repeat of itself" {
@@ -181,11 +204,7 @@ test "a piece that's corrected keeps its place, and isn't a repeat of itself" {
 }
 
 test "a saved list keeps its names, even two that differ only in their capitals" {
-  tab = drill_pieces()
-  tab.click("Save")
-  text = tab.stored(:local, "practice") else panic("nothing was saved")
-  tab.store(:local, "practice", text.replace("Bit set", "battery"))
-  for target in ["More for Cordless drill #1", "Change its pieces"] { tab.click(target) }
+  tab = drill_pieces_with("battery")
   tab.type("Loose pieces", "Battery")
   tab.click("Save")
   expect tab.texts(css(".pieces"))[0] == "Battery, Charger, battery, Case, Battery 2"
