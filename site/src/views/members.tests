@@ -1,5 +1,7 @@
-import test_tabs { css, open_tab }
-import ./helpers { ladder_page, priya_page, rows, sam_page, toggle_suspension, verdict }
+import test_tabs { css, open_tab, role }
+import ./helpers {
+  add_member, add_tool, ladder_page, pick, priya_page, rows, sam_page, toggle_suspension, verdict,
+}
 
 with test_tabs
 
@@ -26,6 +28,38 @@ test "a new member needs a name of their own" {
   }
 
   expect tab.texts(css("tbody .name"))[..2] == ["Abe Ito", "Amira Haddad"]
+}
+
+test "a doubled space doesn't make a name new" {
+  tab = open_tab("/members/7")
+  match each("add Hal", "add Priya", "rename Noor", "add a ladder") {
+    "add Hal" => add_member(tab, "Hal  Lindqvist")
+    "add Priya" => add_member(tab, "priya  nair")
+    "rename Noor" => {
+      tab.click("Edit")
+      pick(tab, "Full name", "Sam  Rivers")
+    }
+    else => add_tool(tab, "Step  ladder")
+  }
+
+  expect tab.texts(role(:alert)) == ["That name is already in use."]
+  expect tab.stored(:local, "practice") is none
+}
+
+test "older records with two Hals still open, and either can be suspended or renamed" {
+  tab = open_tab("/")
+  add_member(tab, "Second Hal")
+  text = tab.stored(:local, "practice") else panic("nothing was saved")
+  tab.store(:local, "practice", text.replace("Second Hal", "Hal  Lindqvist"))
+  tab.reload()
+  expect tab.count(css("tbody .name", showing: "Lindqvist")) == 2
+  page = each("/members/4", "/members/25")
+  toggle_suspension(tab, page)
+  tab.visit(page)
+  expect tab.has_text(css("main"), "This membership is suspended.")
+  tab.click("Edit")
+  pick(tab, "Full name", "Hal Lindqvist Jr")
+  expect tab.texts(css("h1")) == ["Hal Lindqvist Jr"]
 }
 
 test "a member with a loan can be suspended, but not removed" {
