@@ -65,15 +65,26 @@ spec fn is_unwanted(kind: Kind) -> Bool {
   kind.line.waits.is_empty() and every _, item in kind.stock.items { item.place is not :lent(_) }
 }
 
-// A name mustn't be blank, or be that of any record but its own.
+// A name mustn't be blank, or read like another record's. Older records may have two that do, so
+// one that's left as it is needn't differ.
 spec fn may_name_member(records: Records, own: MemberId?, name: Str) -> Bool {
+  is_kept = own is some(known) and records.members.get(known)?.name == name
   not name.is_blank() and every id, member in records.members {
-    own == id or unicode.name_key(member.name) != unicode.name_key(name)
+    is_kept or own == id or not read_alike(member.name, name)
   }
 }
 
 spec fn may_name_kind(records: Records, own: KindId?, name: Str) -> Bool {
+  is_kept = own is some(known) and records.kinds.get(known)?.details.name == name
   not name.is_blank() and every id, kind in records.kinds {
-    own == id or unicode.name_key(kind.details.name) != unicode.name_key(name)
+    is_kept or own == id or not read_alike(kind.details.name, name)
   }
+}
+
+// Whether they have the same words, apart from capitals.
+pub spec fn read_alike(a: Str, b: Str) -> Bool {
+  opaque
+  (first, second) = (unicode.words(a), unicode.words(b))
+  first.size == second.size
+    and every i in 0..first.size { unicode.name_key(first[i]) == unicode.name_key(second[i]) }
 }

@@ -1,5 +1,6 @@
 // Adding, correcting and removing the records of members and tools.
 import unicode
+import ./allowed
 import ./basics { KindId, MemberId }
 import ./kinds { Details, Kind }
 import ./records { Member, Records }
@@ -79,4 +80,8 @@ fn check_kind_name(records: Records, id: KindId, name: Str) {
   }
 }
 
-fn is_same_name(a: Str, b: Str) -> Bool { unicode.name_key(a) == unicode.name_key(b) }
+fn is_same_name(a: Str, b: Str) -> Bool {
+  claim result == allowed.read_alike(a, b)
+
+  unicode.name_key(a) == unicode.name_key(b)
+}

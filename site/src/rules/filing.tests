@@ -1,3 +1,4 @@
+import ./commands { Command }
 import ./helpers { ann, ask, bo, busy_desk, complete, cy, drill, ladder, place_of, small_desk }
 import ./items { Hold, Inspection, Repair }
 
@@ -40,4 +41,44 @@ test "a piece is missing from when it's listed until it's struck off, and the co
   expect place_of(desk, drill, 1) == :repair(Repair { since: 0, missing: ["Cord"], fault: none })
   ask(edit desk, drill, [:set_pieces(1, [])])
   expect place_of(desk, drill, 1) == :repair(Repair { since: 0, missing: [], fault: none })
+}
+
+type Word = al | bo | albo
+
+table Gap  | text: Str {
+  one      | " "
+  two      | "  "
+  tab      | "\t"
+  no_break | "\u{a0}"
+  thin     | "\u{2009} "
+  wide     | "\u{3000}"
+}
+
+data Spelling { first: Word, rest: List<(Gap, Word)>, is_upper: Bool } where rest.size <= 2
+
+fn Spelling.words(self) -> List<Word> { [@first] + @rest.map(((_, word)) => word) }
+
+fn Spelling.name(self) -> Text {
+  name = "X{@first.name}{@rest.map(((gap, word)) => "{gap.text}{word.name}").join("")}"
+  if @is_upper { name.upper_ascii() } else { name }
+}
+
+test "a name is taken just when another has the same words, however they're spaced" (
+  spellings: List<Spelling>,
+) {
+  var desk = small_desk(), taken = List<List<Word>>()
+  for spelling in spellings {
+    (member, details) = (Member { name: spelling.name() }, Details { name: spelling.name() })
+    is_taken = taken.has(spelling.words())
+    for command in [Command.change_member(ann, member), :change_kind(drill, details)] {
+      var trial = copy desk
+      if is_taken { expect trial.apply(command) fails :name_taken } else { trial.apply(command) }
+    }
+
+    for command in [Command.add_member(member), :add_kind(details, [], 1)] {
+      if is_taken { expect desk.apply(command) fails :name_taken } else { desk.apply(command) }
+    }
+
+    taken.push(spelling.words())
+  }
 }

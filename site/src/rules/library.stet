@@ -6,6 +6,7 @@ import ./commands { Command }
 import ./conflicts
 import ./desk { Desk }
 import ./logbook { Entry, Note }
+import ./promises
 import ./records { Records }
 import ./refusals { Refusal }
 
@@ -22,6 +23,7 @@ pub fn Library.apply(edit self, command: Command) -> ignorable List<Note> {
   claim terminates
   claim succeeds == allowed.is_allowed(old @desk.records, command)
   claim if fails { identical(self, old self) } else { @log.size <= max_entries }
+  claim promises.has_no_new_namesakes(old @desk.records, @desk.records)
 
   before = copy @desk.records
   @desk.apply(command)

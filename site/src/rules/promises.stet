@@ -1,5 +1,6 @@
 // What the desk promises its members. Only claims use these. They repeat some of the code on
 // purpose, so that a slip there can't also change what's claimed.
+import ./allowed
 import ./basics { Day, KindId, MemberId }
 import ./commands { Command, Request }
 import ./items { Inspection, Item }
@@ -331,4 +332,23 @@ pub spec fn has_nothing(records: Records, member: MemberId) -> Bool {
   every _, kind in records.kinds {
     not kind.stock.is_lent_to(member) and not kind.line.has(member)
   }
+}
+
+// Two members, or two tools, have names that read alike only if both had those names before.
+pub spec fn has_no_new_namesakes(before: Records, after: Records) -> Bool {
+  (every a, first in after.members {
+    every b, second in after.members {
+      if a != b and allowed.read_alike(first.name, second.name) {
+        before.members.get(a)?.name == first.name and before.members.get(b)?.name == second.name
+      }
+    }
+  })
+    and every a, first in after.kinds {
+      every b, second in after.kinds {
+        if a != b and allowed.read_alike(first.details.name, second.details.name) {
+          before.kinds.get(a)?.details.name == first.details.name
+            and before.kinds.get(b)?.details.name == second.details.name
+        }
+      }
+    }
 }
