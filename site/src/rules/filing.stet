@@ -1,8 +1,7 @@
 // Adding, correcting and removing the records of members and tools.
-import unicode
-import ./allowed
 import ./basics { KindId, MemberId }
 import ./kinds { Details, Kind }
+import ./names
 import ./records { Member, Records }
 import ./refusals { Refusal }
 
@@ -65,23 +64,20 @@ fn unused_id(records: Records) -> Int {
   records.next_id
 }
 
-// Volunteers pick members and tools by name, so no two may share one.
+// Volunteers pick members and tools by name, so no two may come to share one. Older records may
+// have two that do, and their other details can still be changed.
 fn check_member_name(records: Records, id: MemberId, name: Str) {
   if name.is_blank() { fail Refusal.name_blank }
-  if records.members.any((other, member) => other != id and is_same_name(member.name, name)) {
+  if records.members.get(id)?.name == name { return }
+  if records.members.any((other, member) => other != id and names.are_same(member.name, name)) {
     fail Refusal.name_taken
   }
 }
 
 fn check_kind_name(records: Records, id: KindId, name: Str) {
   if name.is_blank() { fail Refusal.name_blank }
-  if records.kinds.any((other, kind) => other != id and is_same_name(kind.details.name, name)) {
+  if records.kinds.get(id)?.details.name == name { return }
+  if records.kinds.any((other, kind) => other != id and names.are_same(kind.details.name, name)) {
     fail Refusal.name_taken
   }
-}
-
-fn is_same_name(a: Str, b: Str) -> Bool {
-  claim result == allowed.read_alike(a, b)
-
-  unicode.name_key(a) == unicode.name_key(b)
 }

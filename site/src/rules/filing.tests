@@ -82,3 +82,17 @@ test "a name is taken just when another has the same words, however they're spac
     taken.push(spelling.words())
   }
 }
+
+test "one of an older pair can change its details, or take a new name, but not the other's" {
+  var records = small_desk().records
+  records.members[ann].name = "Bo  Li"
+  records.members[bo].name = "Bo Li"
+  records.kinds[drill].details.name = "Step  ladder"
+  records.kinds[ladder].details.name = "Step ladder"
+  change_member(edit records, ann, Member { name: "Bo  Li", is_suspended: true })
+  change_kind(edit records, ladder, Details { name: "Step ladder", loan_days: 9 })
+  expect change_member(edit records, ann, Member { name: "Bo Li" }) fails :name_taken
+  expect change_kind(edit records, ladder, Details { name: "step ladder" }) fails :name_taken
+  change_kind(edit records, ladder, Details { name: "Tall ladder" })
+  change_kind(edit records, drill, Details { name: "Step ladder" })
+}

@@ -1,6 +1,16 @@
-// Matching what a volunteer types with the names of members and tools.
+// Comparing the names of members and tools, with each other and with what a volunteer types.
 import text_search
 import unicode
+import ./allowed
+
+// Whether they differ only in capitals, or in the number or kind of spaces.
+pub fn are_same(a: Str, b: Str) -> Bool {
+  claim result == allowed.read_alike(a, b)
+
+  word_keys(a) == word_keys(b)
+}
+
+fn word_keys(name: Str) -> List<Text> { unicode.words(name).map(word => unicode.name_key(word)) }
 
 // The words of `text`, with one plain space between them.
 pub fn tidy(text: Str) -> Text { unicode.words(text).join(" ") }
@@ -30,9 +40,8 @@ pub fn meant(listed: [Text], typed: Str) -> Int? {
 
 // This is 2 for the whole name, 1 for the whole name with other accents, and 0 for anything else.
 fn closeness(name: Str, typed: Str) -> Int {
-  (whole, asked) = (tidy(name), tidy(typed))
-  if text_search.fold(whole) != text_search.fold(asked) { return 0 }
-  if unicode.name_key(whole) == unicode.name_key(asked) { 2 } else { 1 }
+  if text_search.fold(tidy(name)) != text_search.fold(tidy(typed)) { return 0 }
+  if are_same(name, typed) { 2 } else { 1 }
 }
 
 test meant {

@@ -178,3 +178,13 @@ test "a name that another tab adds makes Enter a guess, but doesn't move the arr
   expect tab.texts(css(".copies .place"))
     == [if is_chosen { "With Sam Rivers · due Thu, Mar 4" } else { "On the shelf" }]
 }
+
+test "Enter doesn't choose between two older records that have one name" {
+  tab = with_owen()
+  text = tab.stored(:local, "practice") else panic("nothing was saved")
+  tab.store(:local, "practice", text.replace("Owen Zhao", "Hal  Lindqvist"))
+  tab.visit(mower_page)
+  tab.click("Lend Lawn mower #1")
+  pick(tab, "Member", each("Hal Lindqvist", "Hal  Lindqvist"))
+  expect tab.count(role(:option)) == 2 and tab.texts(css(".copies .place")) == ["On the shelf"]
+}
