@@ -112,6 +112,28 @@ test "a tab in the background holds a form back, though its record has come to l
   expect_held_back(tab)
 }
 
+test "so does a tab that was frozen meanwhile, and heard nothing" {
+  set_time_limit(180s)
+  (tab, other) = (open_tab(drill_page, browser: "mine"), open_tab(drill_page, browser: "theirs"))
+  form = each("check in", "renew", "due date", "pause")
+  if form == "pause" {
+    tab.click("Pause June Okafor")
+    pause_until(other, "June Okafor", "2027-03-10")
+    other.click("Resume June Okafor")
+  } else {
+    for each_tab in [tab, other] {
+      lend_sander_again(each_tab, "noor")
+      change_due(each_tab, sander, "2027-03-02")
+    }
+
+    begin_loan_form(tab, form)
+    lend_sander_again(other, "noor")
+    change_due(other, sander, "2027-03-02")
+  }
+
+  expect is_held_back(tab, other, false)
+}
+
 test "reporting a problem doesn't take a copy from a member that another tab set it aside for" {
   (tab, other) = (open_tab(mower_page, browser: "mine"), open_tab(mower_page, browser: "theirs"))
   for target in ["More for Lawn mower #1", "Report a problem", "Safety key"] { tab.click(target) }
