@@ -5,7 +5,6 @@ import storage
 import extra/undo
 import ./rules/basics { Day }
 import ./rules/commands { Command }
-import ./rules/conflicts
 import ./rules/desk { Desk }
 import ./rules/library { Library }
 import ./rules/logbook { Note }
@@ -21,7 +20,7 @@ data Saved { library: Library, days_skipped: u16 = 0 }
 Saved is Json
 
 // The open library, as it was when a form was filled from it.
-pub type Snapshot { desk: Desk, days_skipped: u16 }
+pub type Snapshot { desk: Desk, days_skipped: u16, last_serial: Int }
 
 pub type Outcome = accepted(Records) | refused(Refusal)
 
@@ -65,18 +64,20 @@ pub live kind_ids = by_name(@records.kinds.map((id, kind) => (id, kind.details.n
 task keep_first_mode { @mode.set(@mode.value) }
 
 pub fn snapshot() -> Snapshot {
-  Snapshot { desk: @open_library.desk, days_skipped: @days_skipped }
+  last_serial = @open_library.log.last()?.serial else 0
+  Snapshot { desk: @open_library.desk, days_skipped: @days_skipped, last_serial }
 }
 
 // Whether a form would replace a change that this tab has heard of.
 pub fn is_out_of_date(command: Command, seen: Snapshot) -> Bool {
-  conflicts.is_out_of_date(command, seen.records_on(@followed_day), @records)
+  @open_library.has_overtaken(command, seen.records_on(@followed_day), seen.last_serial)
 }
 
 // If the command comes from a form, `seen` is what it was filled from.
 pub fn apply(command: Command, seen: Snapshot?) -> List<Note> {
   step(calendar_day(), it => match seen {
-    some(earlier) => it.library.save_form(command, earlier.records_on(it.last_followed()))
+    some(earlier) =>
+      it.library.save_form(command, earlier.records_on(it.last_followed()), earlier.last_serial)
     none => it.library.apply(command)
   })
 }

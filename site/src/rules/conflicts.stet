@@ -4,6 +4,7 @@ import ./basics { KindId, MemberId }
 import ./commands { Command }
 import ./items { Inspection }
 import ./lines { Wait }
+import ./logbook { Note }
 import ./records { Records }
 
 // Whether a command would replace something that has changed since the records were `seen`. Every
@@ -29,6 +30,20 @@ pub fn is_out_of_date(command: Command, seen: Records, now: Records) -> Bool {
     }
     :add_closure(_) | :remove_closure(_) => false
     :turn_to(_) | :add_member(_) | :add_kind(_, _, _) => false
+  }
+}
+
+// Whether a note tells of a change to the loan or the wait that a form's command is about. Only the
+// log can tell a loan from an earlier one with the same member and dates.
+pub fn is_overtaken_by(command: Command, note: Note) -> Bool {
+  :for_kind(id, request) = command else return false
+  note.kind == id and match request {
+    :renew(number, _)
+      | :change_due(number, _, _)
+      | :take_back(number, _, _)
+      | :inspect(number, _) => note.loan_of == number
+    :pause(member, _) => note.topic is :lines and note.member == member
+    else => false
   }
 }
 

@@ -37,10 +37,14 @@ pub fn Library.apply(edit self, command: Command) -> ignorable List<Note> {
   notes
 }
 
-// The same for a form that was filled from the records `seen`.
-pub fn Library.save_form(edit self, command: Command, seen: Records) -> List<Note> {
+// The same for a form that was filled from the records `seen`, when the log ended at `last_seen`.
+pub fn Library.save_form(edit self, command: Command, seen: Records, last_seen: Int) -> List<Note> {
   claim if fails { identical(self, old self) }
-  claim if identical(seen, old @desk.records) { succeeds == allowed.is_allowed(seen, command) }
+  claim if identical(seen, old @desk.records)
+      and (old @log).all(entry => entry.serial <= last_seen) {
+    succeeds == allowed.is_allowed(seen, command)
+  }
+
   claim conflicts.kept_unseen_details(seen, old @desk.records, @desk.records)
 
   // The calendar and the opening days move loans and end pauses as they find them.
@@ -49,8 +53,15 @@ pub fn Library.save_form(edit self, command: Command, seen: Records) -> List<Not
       and conflicts.kept_unseen_pauses(seen, old @desk.records, @desk.records)
   }
 
-  if conflicts.is_out_of_date(command, seen, @desk.records) { fail Refusal.changed_meanwhile }
+  if @has_overtaken(command, seen, last_seen) { fail Refusal.changed_meanwhile }
   @apply(command)
+}
+
+pub fn Library.has_overtaken(self, command: Command, seen: Records, last_seen: Int) -> Bool {
+  conflicts.is_out_of_date(command, seen, @desk.records)
+    or @log.any(
+      entry => entry.serial > last_seen and conflicts.is_overtaken_by(command, entry.note)
+    )
 }
 
 // Only a log that was edited by hand can have used the last number, and it's numbered afresh.

@@ -12,7 +12,15 @@ import ./words
 
 pub type Topic = loans | pickups | lines | repairs | records
 
-pub data Note { topic: Topic, text: Text, member: MemberId? = none, kind: KindId? = none }
+pub data Note {
+  topic: Topic,
+  text: Text,
+  member: MemberId? = none,
+  kind: KindId? = none,
+  // The number of the copy whose loan a volunteer made, changed or ended.
+  loan_of: Int? = none,
+}
+
 pub data Entry { key serial: Int, day: Day, note: Note }
 pub Entry is Json
 
@@ -44,6 +52,7 @@ fn command_note(before: Records, after: Records, command: Command) -> Note? {
     :for_kind(id, request) => return Note {
       ..request_note(after, before.kinds[id], after.kinds[id], request),
       kind: id,
+      loan_of: loan_of(request),
     }
     :change_member(id, member) => {
       change = match (before.members[id].is_suspended, member.is_suspended) {
@@ -66,6 +75,14 @@ fn command_note(before: Records, after: Records, command: Command) -> Note? {
   }
 
   Note { topic: :records, text }
+}
+
+fn loan_of(request: Request) -> Int? {
+  match request {
+    :lend(number, _) | :renew(number, _) | :change_due(number, _, _) | :take_back(number, _, _) =>
+      number
+    else => none
+  }
 }
 
 fn with_reason(closure: Closure, today: Day) -> Text {

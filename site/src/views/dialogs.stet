@@ -99,7 +99,7 @@ pub view Frame(title: Str, watched: Command? = none, on.submit, children: view()
   live is_out_of_date =
     watched is some(command) and @at_opening is some(seen) and state.is_out_of_date(command, seen)
 
-  // Saving checks this too, but can't tell a loan from a new one with the same member and dates.
+  // Saving checks this too, but can't see a change that Undo has taken back.
   task notice_changes {
     run while @is_out_of_date
 
