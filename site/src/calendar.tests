@@ -3,7 +3,7 @@ import json
 import test_tabs { BrowserTab, css, open_blank_tab, open_tab, wait }
 import ./rules/basics { Day }
 import ./rules/sample
-import ./views/helpers { choose_backup, drill_page, pick, rows }
+import ./views/helpers { choose_backup, drill_page, loan_of, pick, rows, sander, verdict }
 
 with test_tabs
 
@@ -161,4 +161,15 @@ test "an old backup is restored as it is, and can be downloaded again before the
   expect dates_asked(tab) == dates("March 1, 2027", "February 7, 2027")
   for target in ["Settings", "Download a backup"] { tab.click(target) }
   expect tab.downloads()[0].text().contains(json.encode(sample.practice_library(march_1 - 22)))
+}
+
+test "Renew gives its answer while the date is in doubt, but isn't saved" {
+  tab = reopened_after(22)
+  tab.click("Renew {sander}")
+  expect verdict(tab)[0] == "Yes, until Mon, Mar 8"
+  tab.click("Renew the loan")
+  expect tab.texts(css("dialog .alert"))
+    == ["Nothing can be changed until the device's date is confirmed or corrected."]
+  tab.click("Cancel")
+  expect loan_of(tab, sander) == "With Rosa Delgado · due Thu, Mar 4"
 }

@@ -1,6 +1,6 @@
 import test_tabs { css, open_tab }
 import ./helpers {
-  expect_held_back, lend_sander_again, loan_of, rows, sander, sander_page, verdict,
+  drill_page, expect_held_back, lend_sander_again, loan_of, rows, sander, sander_page, verdict,
 }
 
 with test_tabs
@@ -104,4 +104,24 @@ test "a check-in isn't stopped by another loan's" {
   for target in ["Check in Wheelbarrow #1", "Put it on the shelf"] { second.click(target) }
   first.click("Put it on the shelf")
   expect first.texts(css(".copies .place"))[0] == "On the shelf"
+}
+
+test "a copy that has a fault with no words to it needs repair" {
+  tab = open_tab("/")
+  for target in ["Check in Wheelbarrow #1", "Something is wrong with it", "Send for repair"] {
+    tab.click(target)
+  }
+
+  expect rows(tab, ".at-repair").has("Wheelbarrow #1: Needs repair · in repair since today")
+}
+
+test "a copy whose missing piece is taken off its list needs checking before it goes out" {
+  tab = open_tab(drill_page)
+  for target in ["More for Cordless drill #3", "Change its pieces", "Remove: Charger", "Save"] {
+    tab.click(target)
+  }
+
+  expect tab.texts(css(".copies .place"))[2] == "Needs checking · in repair since Sat, Feb 27"
+  tab.click("Check over Cordless drill #3")
+  expect verdict(tab)[0] == "For Priya Nair"
 }

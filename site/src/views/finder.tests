@@ -108,3 +108,14 @@ test "a hand-over to a member who has fallen overdue says why it can't be made" 
   expect verdict(tab)
     == ["Not this time", "They can't borrow while they're suspended or have something overdue."]
 }
+
+test "a double click on a hand-over only asks, and one click then answers" {
+  tab = open_tab("/")
+  tab.click("Find")
+  tab.type(css("dialog input"), "to sam")
+  tab.double_click(role(:option))
+  expect tab.texts(css("dialog h2")) == ["Hand Step ladder #1 to Sam Rivers?"]
+  expect rows(tab, ".at-aside")[1].starts_with("Step ladder #1: For Sam Rivers")
+  tab.click("Hand it over")
+  expect rows(tab, ".at-lent").has("Step ladder #1: With Sam Rivers · due Sat, Mar 6")
+}

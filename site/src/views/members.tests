@@ -1,6 +1,7 @@
 import test_tabs { css, open_tab, role }
 import ./helpers {
-  add_member, add_tool, ladder_page, pick, priya_page, rows, sam_page, toggle_suspension, verdict,
+  add_member, add_tool, changed_elsewhere, ladder_page, pick, priya_page, rows, sam_page,
+  toggle_suspension, verdict,
 }
 
 with test_tabs
@@ -108,4 +109,16 @@ test "whoever gets a suspended member's copy keeps it while they're only overdue
 
   tab.click("Hand over Step ladder #1")
   expect rows(tab, ".at-lent").has("Step ladder #1: With June Okafor · due Mon, Mar 8")
+}
+
+test "a member's form says that another tab changed them only on saving, and keeps what was typed" {
+  (tab, other) = (open_tab(priya_page), open_tab(priya_page))
+  for each_tab in [tab, other] { each_tab.click("Edit") }
+  tab.type("Full name", "Priya Rao")
+  pick(other, "Phone or email", "555-0999")
+  expect not tab.has_text(css("dialog"), changed_elsewhere) and tab.is_enabled("Save")
+  tab.click("Save")
+  expect tab.texts(role(:alert)) == [changed_elsewhere] and tab.value("Full name") == "Priya Rao"
+  tab.click("Cancel")
+  expect tab.texts(css("main hgroup > *")) == ["Priya Nair", "555-0999"]
 }

@@ -188,3 +188,24 @@ test "Enter doesn't choose between two older records that have one name" {
   pick(tab, "Member", each("Hal Lindqvist", "Hal  Lindqvist"))
   expect tab.count(role(:option)) == 2 and tab.texts(css(".copies .place")) == ["On the shelf"]
 }
+
+test "a list stops at 50 names, and typing finds the rest" {
+  set_time_limit(180s)
+  tab = open_tab("/members")
+  for number in 1..=39 {
+    tab.click("Add a member")
+    pick(tab, "Full name", "Member {number}")
+  }
+
+  tab.visit(mower_page)
+  tab.click("Lend Lawn mower #1")
+  listed = tab.texts(css("[role=option] span"))
+  expect listed.size == 50 and listed.last() == "Tomás Silva"
+  expect tab.is_visible("Keep typing to find the rest.")
+  tab.type("Member", "nobody")
+  expect tab.is_visible("No matches")
+  tab.type("Member", "member 1")
+  expect tab.count(role(:option)) == 11
+  tab.press("enter")
+  expect tab.texts(css(".copies .place")) == ["With Member 1 · due Thu, Mar 4"]
+}

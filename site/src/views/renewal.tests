@@ -1,5 +1,8 @@
-import test_tabs { open_tab }
-import ./helpers { change_due, expect_held_back, loan_of, rows, sander, verdict }
+import test_tabs { css, open_tab }
+import ./helpers {
+  change_due, changed_elsewhere, enter_due, expect_held_back, hal_page, loan_of, pick, rows, sander,
+  toggle_suspension, verdict,
+}
 
 with test_tabs
 
@@ -46,4 +49,52 @@ test "a renewal that was left open doesn't replace a newer due date" {
   expect_held_back(first)
   first.click("Cancel")
   expect loan_of(first, sander) == "With Rosa Delgado · due tomorrow"
+}
+
+test "a refused renewal is held back once another tab ends the loan, even if that's undone" {
+  (tab, other) = (open_tab("/"), open_tab("/"))
+  tab.click("Renew Cordless drill #1")
+  expect verdict(tab)[0] == "Not this time" and tab.texts(css("dialog button")) == ["Close"]
+  for target in ["Check in Cordless drill #1", "Battery", "Charger", "Bit set", "Case"] {
+    other.click(target)
+  }
+
+  for target in ["Set it aside", "Undo"] {
+    other.click(target)
+    expect verdict(tab) == ["This can't be saved", changed_elsewhere]
+    expect tab.texts(css("dialog button")) == ["Cancel", "Renew the loan"]
+    expect tab.is_disabled("Renew the loan")
+  }
+}
+
+test "a suspension is the reason given before who's waiting or what's overdue, but after a bad date" {
+  tab = open_tab("/")
+  toggle_suspension(tab, hal_page)
+  tab.click("Renew Circular saw #1")
+  expect verdict(tab)[1] == "Their membership is suspended."
+  tab.click("Close")
+  enter_due(tab, "Circular saw #1", "2027-03-05")
+  expect verdict(tab)[1] == "A later date counts as a renewal. Their membership is suspended."
+  tab.type("New due date", "2028-03-01")
+  expect verdict(tab)[1] == "Choose a day that's no more than 365 days from today."
+  tab.visit(hal_page)
+  expect tab.texts(css(".reasons")) == [
+    "Copies pass over you while your membership is suspended. You keep your place, 2nd in line.",
+  ]
+}
+
+test "a member who'd go without is the reason given before a full period that's left" {
+  tab = open_tab("/tools/19")
+  change_due(tab, "Wheelbarrow #1", "2027-03-20")
+  for (member, why) in [
+    ("noor", "This loan already has a full period to run."),
+    ("wen", "It would leave Wen Zhao waiting without a copy."),
+  ] {
+    tab.click("Join the line")
+    pick(tab, "Member", member)
+    expect rows(tab, ".line")[0] == "Noor Aziz: #2 is set aside until Thu, Mar 4"
+    tab.click("Renew Wheelbarrow #1")
+    expect verdict(tab) == ["Not this time", why]
+    tab.click("Close")
+  }
 }
