@@ -1,5 +1,5 @@
 import test_tabs { BrowserTab, css, open_blank_tab, open_tab, wait }
-import ./views/helpers { pick, rows }
+import ./views/helpers { pick, rows, take_work }
 
 with test_tabs
 
@@ -95,10 +95,9 @@ test "neither Undo nor a stale button overwrites a change that this tab hasn't h
   (tab, other) = (open_tab("/"), open_tab("/", browser: "other"))
   other.click("Pass on Pressure washer #1")
   tab.click("Told about Step ladder #1")
-  theirs = other.stored(:local, "practice")
-  tab.store(:local, "practice", theirs, is_heard: false)
+  take_work(tab, other, false)
   tab.click(each("Undo", "Hand over Pressure washer #1"))
-  expect tab.stored(:local, "practice") == theirs
+  expect tab.stored(:local, "practice") == other.stored(:local, "practice")
 }
 
 test "days skipped in practice don't reach the real library" {

@@ -1,6 +1,7 @@
 import test_tabs { css, open_tab }
 import ./helpers {
-  drill_page, expect_held_back, lend_sander_again, loan_of, rows, sander, sander_page, verdict,
+  changed_elsewhere, drill_page, expect_refusal, lend_sander_again, loan_of, rows, sander,
+  sander_page, verdict,
 }
 
 with test_tabs
@@ -72,7 +73,7 @@ test "two volunteers can't both check in the same copy" {
   for tab in [first, second] { tab.click("Check in Wheelbarrow #1") }
   expect verdict(first) == ["Back on the shelf", "Nobody is waiting for one."]
   first.click("Put it on the shelf")
-  expect_held_back(second)
+  expect_refusal(second, changed_elsewhere)
 }
 
 test "a check that was left open doesn't erase a fault that's been reported since" {
@@ -82,7 +83,7 @@ test "a check that was left open doesn't erase a fault that's been reported sinc
   second.type("What's wrong?", "Smokes")
   second.click("Send for repair")
   first.click("Charger")
-  expect_held_back(first)
+  expect_refusal(first, changed_elsewhere)
   expect rows(second, ".at-repair")[0]
     == "Cordless drill #3: Missing: Charger · Smokes · in repair since Sat, Feb 27"
 }
@@ -91,7 +92,7 @@ test "a check-in that was left open doesn't end the borrower's next loan" {
   (first, second) = (open_tab("/"), open_tab("/"))
   for target in ["Check in {sander}", "Dust bag"] { first.click(target) }
   lend_sander_again(second, "rosa")
-  expect_held_back(first)
+  expect_refusal(first, changed_elsewhere)
   first.click("Cancel")
   expect loan_of(first, sander) == "With Rosa Delgado · due Mon, Mar 8"
   for target in ["Check in {sander}", "Dust bag", "Put it on the shelf"] { first.click(target) }

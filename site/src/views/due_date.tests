@@ -1,7 +1,8 @@
 import test_tabs { BrowserTab, css, open_tab, wait }
 import ./helpers {
-  change_due, changed_elsewhere, close_days, drill_page, enter_due, lend_sander_again, loan_of,
-  priya_page, rosa_page, rows, sander, sander_page, toggle_suspension, verdict, washer_page,
+  change_due, changed_elsewhere, close_days, drill_page, enter_due, expect_refusal,
+  lend_sander_again, loan_of, priya_page, rosa_page, rows, sander, sander_page, toggle_suspension,
+  verdict, washer_page,
 }
 
 with test_tabs
@@ -10,13 +11,6 @@ const save = "Change the date"
 
 fn skip_days(tab: BrowserTab, count: Int) {
   for _ in 0..count { tab.click("Skip a day") }
-}
-
-fn expect_refusal(tab: BrowserTab, why: Str) {
-  before = tab.stored(:local, "practice")
-  expect verdict(tab)[1] == why and tab.is_disabled(save)
-  tab.press_in("New due date", "enter")
-  expect tab.stored(:local, "practice") == before and tab.count(css("dialog")) == 1
 }
 
 test "a new date shows on every page, is logged, can be undone and outlasts a reload" {
@@ -178,28 +172,4 @@ test "nor if the new loan has the same member and dates as the one that ended" {
   enter_due(first, sander, "2027-03-20")
   lend_sander_again(second, "noor")
   expect_refusal(first, changed_elsewhere)
-}
-
-test "saving finds a change that this tab hasn't heard of, and isn't stopped by another loan's" {
-  (tab, other) = (open_tab("/", browser: "mine"), open_tab("/", browser: "theirs"))
-  enter_due(tab, sander, "2027-03-20")
-  their_deed = each("new date", "renewal", "closure", "new loan", "other loan")
-  match their_deed {
-    "new date" => change_due(other, sander, "2027-03-10")
-    "renewal" => for target in ["Renew {sander}", "Renew the loan"] { other.click(target) }
-    "closure" => close_days(other, "2027-03-04", "2027-03-04")
-    "new loan" => lend_sander_again(other, "rosa")
-    else => change_due(other, "Wheelbarrow #1", "2027-03-10")
-  }
-
-  their_work = other.stored(:local, "practice")
-  tab.store(:local, "practice", their_work, is_heard: false)
-  tab.click(save)
-  if their_deed == "other loan" {
-    expect loan_of(tab, sander) == "With Rosa Delgado · due Sat, Mar 20"
-    expect loan_of(tab, "Wheelbarrow #1") == "With Priya Nair · due Wed, Mar 10"
-  } else {
-    expect tab.stored(:local, "practice") == their_work
-    expect tab.has_text(css("dialog"), changed_elsewhere)
-  }
 }

@@ -1,8 +1,8 @@
 import random
 import test_tabs { css, open_tab, role }
 import ./helpers {
-  add_member, add_tool, expect_held_back, hold_key, ladder_page, mower_page, pick, priya_page, rows,
-  sam_page, verdict,
+  add_member, add_tool, changed_elsewhere, expect_refusal, hold_key, ladder_page, mower_page, pick,
+  priya_page, rows, sam_page, verdict,
 }
 
 with test_tabs
@@ -98,7 +98,7 @@ test "a hand-over is held back once another tab has ended that pickup" {
 
   // The ladder ends up on the shelf, where Sam could otherwise borrow it.
   for target in ["Remove June Okafor", "Pass on Step ladder #1"] { other.click(target) }
-  expect_held_back(tab)
+  expect_refusal(tab, changed_elsewhere)
 }
 
 test "a hand-over to a member who has fallen overdue says why it can't be made" {

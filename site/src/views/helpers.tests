@@ -100,12 +100,26 @@ pub fn pause_until(tab: BrowserTab, member: Str, day: Str) {
   tab.click("Pause the wait")
 }
 
-// Tries to save the open form, which has to say why it can't be.
-pub fn expect_held_back(tab: BrowserTab) {
+// The open form has to say why it can't be saved, and to stay open however that's tried. It says so
+// on its tag with its button disabled, unless it only finds out `on_saving`.
+pub fn expect_refusal(tab: BrowserTab, why: Str, on_saving: Bool = false) {
+  (button, date_field) = (css("dialog .primary"), css("dialog input[type=date]"))
   before = tab.stored(:local, "practice")
-  if tab.is_enabled(css("dialog .primary")) { tab.click(css("dialog .primary")) }
-  expect tab.stored(:local, "practice") == before
-  expect tab.has_text(css("dialog"), changed_elsewhere)
+  if on_saving {
+    tab.click(button)
+  } else {
+    expect verdict(tab)[1] == why and tab.is_disabled(button)
+  }
+
+  if tab.is_enabled(button) { tab.click(button) }
+  if tab.count(date_field) == 1 { tab.press_in(date_field, "enter") }
+  expect tab.stored(:local, "practice") == before and tab.has_text(css("dialog"), why)
+}
+
+// Gives a tab the practice library that one in another browser has saved, as if they shared it. A
+// tab that's frozen doesn't hear of that.
+pub fn take_work(tab: BrowserTab, other: BrowserTab, is_heard: Bool) {
+  tab.store(:local, "practice", other.stored(:local, "practice"), is_heard: is_heard)
 }
 
 pub fn add_member(tab: BrowserTab, name: Str) {

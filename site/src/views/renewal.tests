@@ -1,6 +1,6 @@
 import test_tabs { css, open_tab }
 import ./helpers {
-  change_due, changed_elsewhere, enter_due, expect_held_back, hal_page, loan_of, pick, rows, sander,
+  change_due, changed_elsewhere, enter_due, expect_refusal, hal_page, loan_of, pick, rows, sander,
   toggle_suspension, verdict,
 }
 
@@ -46,7 +46,7 @@ test "a renewal that was left open doesn't replace a newer due date" {
   (first, second) = (open_tab("/"), open_tab("/"))
   first.click("Renew {sander}")
   change_due(second, sander, "2027-03-02")
-  expect_held_back(first)
+  expect_refusal(first, changed_elsewhere)
   first.click("Cancel")
   expect loan_of(first, sander) == "With Rosa Delgado · due tomorrow"
 }
