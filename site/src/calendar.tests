@@ -3,7 +3,9 @@ import json
 import test_tabs { BrowserTab, css, open_blank_tab, open_tab, wait }
 import ./rules/basics { Day }
 import ./rules/sample
-import ./views/helpers { choose_backup, drill_page, loan_of, pick, rows, sander, verdict }
+import ./views/helpers {
+  choose_backup, drill_page, loan_of, pick, rows, sander, verdict, wait_past_midnight,
+}
 
 with test_tabs
 
@@ -75,7 +77,7 @@ test "after a long jump either way, neither time nor any press changes either li
   }
 }
 
-test "nor does a tab that was left open, even before it has noticed the jump" {
+test "a tab that was left open changes nothing after a long jump, even before it has noticed it" {
   set_time_limit(120s)
   tab = open_tab("/")
   tab.click("Told about Step ladder #1")
@@ -138,9 +140,7 @@ test "a refused press says why, and the question goes by itself once the dates a
 test "a yes only counts for the date that was shown" {
   text = saved_on(march_1 - 22)
   tab = open_saved(text)
-  wait(30s)
-  tab.reload()
-  wait(15h - 20s)  // It's just past midnight, which the page has yet to notice.
+  wait_past_midnight(tab)
   tab.click(confirm)
   expect dates_asked(tab) == dates("March 2, 2027", "February 7, 2027")
   expect both_libraries(tab) == [text, text]

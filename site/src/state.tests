@@ -1,5 +1,5 @@
 import test_tabs { BrowserTab, css, open_blank_tab, open_tab, wait }
-import ./views/helpers { pick, rows, take_work }
+import ./views/helpers { edit_saved, pick, rows, take_work, wait_past_midnight }
 
 with test_tabs
 
@@ -20,21 +20,16 @@ test "a press just after midnight is judged by the new day, before the screen ha
   tab = open_blank_tab()
   tab.set_time_zone("Asia/Tokyo")
   tab.visit("/")
-  wait(30s)
-  tab.reload()  // The page now looks at the calendar on each half minute.
-  wait(6h - 20s)
+  wait_past_midnight(tab, day_left: 6h)
   expect rows(tab, ".at-aside").has(for_rosa)
   tab.click("Hand over Pressure washer #1")
   expect rows(tab, ".at-aside").has(for_amira)
 }
 
-// Takes a step on Monday, and waits until ten seconds past midnight. The page still shows Monday.
+// A tab that took this step on Monday, and still shows Monday just after midnight.
 fn after_midnight(step: Str) -> BrowserTab {
   tab = open_tab("/")
-  wait(30s)
-  tab.reload()
-  tab.click(step)
-  wait(15h - 20s)
+  wait_past_midnight(tab, clicks: [step])
   expect tab.texts(css("h1")) == ["Monday, March 1"]
   tab
 }
@@ -53,7 +48,7 @@ test "whatever is pressed first after midnight, the volunteer hears what passed 
   expect tab.has_text(css(".toast"), "Pressure washer #1 is set aside for Amira Haddad until Fri")
 }
 
-test "a tool also passes on while the page is closed" {
+test "an uncollected tool passes on while the page is closed" {
   tab = open_tab("/")
   tab.click("Told about Step ladder #1")
   tab.close()
@@ -64,9 +59,8 @@ test "a tool also passes on while the page is closed" {
 test "a suspended member's pickup in older records passes on as they're opened, on the same day" {
   tab = open_tab("/")
   tab.click("Hand over Pressure washer #1")
-  text = tab.stored(:local, "practice") else panic("nothing was saved")
   of_sam = `"555-0176","is_suspended":`
-  tab.store(:local, "practice", text.replace(of_sam + "false", of_sam + "true"))
+  edit_saved(tab, of_sam + "false", of_sam + "true")
   tab.reload()
   expect rows(tab, ".at-aside")
     == ["Step ladder #1: For June Okafor · until Thu, Mar 4 · tell them at june@example.org"]

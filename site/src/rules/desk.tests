@@ -241,7 +241,7 @@ test "older records with a pickup for a suspended member are read, and it passes
   expect older.records.kinds[drill].line == desk.records.kinds[drill].line
 }
 
-test "if that member was told, they get a reminder, which the log doesn't take for a pause" {
+test "in older records, a suspended member who was told gets a reminder, and no pause is logged" {
   var desk = busy_desk()
   ask(edit desk, ladder, [:join(bo), :mark_told(bo, true)])
   of_bo = `"Bo","contact":"","is_suspended":`

@@ -80,14 +80,14 @@ fn crowded_desk(edit rng: random.Rng) -> Desk {
   desk
 }
 
-test "it also comes true for a crowd, with several copies that are due on different days" (
+test "the forecast comes true for a crowd, with several copies that are due on different days" (
   seed: u16,
 ) {
   var rng = random.new(seed)
   expect_true_forecast(crowded_desk(edit rng))
 }
 
-test "and for a crowd at a desk that's only used on its open days" (seed: u16) {
+test "the forecast comes true for a crowd at a desk that's only used on its open days" (seed: u16) {
   var rng = random.new(seed), desk = crowded_desk(edit rng)
   desk.apply(:set_weekdays([Weekday.all[rng.below(7)], Weekday.all[rng.below(7)]]))
   for _ in 0..2 {

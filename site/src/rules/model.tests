@@ -404,12 +404,17 @@ test "the desk agrees with the model through weeks of random use" (seed: u16) {
   for member_count in [4, 12] { _ = play(seed, member_count) }
 }
 
-test "it also agrees as days are closed and reopened, and the date is put back" (seed: u16) {
+test "the desk agrees with the model as days are closed and reopened, and the date is put back" (
+  seed: u16,
+) {
   set_time_limit(120s)
   for member_count in [4, 12] { _ = play(seed, member_count, has_closed_days: true) }
 }
 
-test "it also agrees as volunteers choose due dates" (seed: u16, has_closed_days: Bool) {
+test "the desk agrees with the model as volunteers choose due dates" (
+  seed: u16,
+  has_closed_days: Bool,
+) {
   set_time_limit(120s)
   for member_count in [4, 12] {
     _ = play(seed, member_count, has_closed_days: has_closed_days, has_chosen_dates: true)

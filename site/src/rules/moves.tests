@@ -78,7 +78,7 @@ test "a new date is no longer to be told once the pickup isn't marked as told" {
   expect agenda.new_dates(desk.records).is_empty() and agenda.reminders(desk.records).is_empty()
 }
 
-test "losing the copy meanwhile brings the usual reminder instead" {
+test "a member who loses their copy before hearing its new date gets the usual reminder instead" {
   var desk = owed_desk()
   ask(edit desk, ladder, [:retire(2)])
   expect agenda.new_dates(desk.records).is_empty()

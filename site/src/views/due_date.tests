@@ -166,7 +166,7 @@ test "the form isn't saved once another tab has lent that copy to someone else" 
   expect loan_of(first, sander) == "With Noor Aziz · due Mon, Mar 8"
 }
 
-test "nor if the new loan has the same member and dates as the one that ended" {
+test "the form isn't saved for a new loan with the same member and dates as the one that ended" {
   (first, second) = (open_tab("/"), open_tab("/"))
   lend_sander_again(second, "noor")
   enter_due(first, sander, "2027-03-20")

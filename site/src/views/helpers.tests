@@ -1,5 +1,5 @@
 // Page tests begin on Monday, March 1, 2027, with the library that rules/sample.stet describes.
-import test_tabs { BrowserTab, css }
+import test_tabs { BrowserTab, css, wait }
 
 pub const drill_page = "/tools/13"
 pub const washer_page = "/tools/14"
@@ -44,6 +44,22 @@ pub fn hold_key(tab: BrowserTab, key: Str) {
 pub fn toggle_suspension(tab: BrowserTab, member_page: Str) {
   tab.visit(member_page)
   for target in ["Edit", "Membership is suspended", "Save", "Today"] { tab.click(target) }
+}
+
+// Edits the practice library's saved text, to make records such as an older page wrote.
+pub fn edit_saved(tab: BrowserTab, from: Str, to: Str) {
+  text = tab.stored(:local, "practice") else panic("nothing was saved")
+  expect text.contains(from)
+  tab.store(:local, "practice", text.replace(from, to))
+}
+
+// Makes these clicks on Monday, and waits until ten seconds past midnight, which the page has yet
+// to notice. `day_left` is how much of Monday is left as a test begins, in the tab's time zone.
+pub fn wait_past_midnight(tab: BrowserTab, clicks: [Str] = [], day_left: Duration = 15h) {
+  wait(30s)
+  tab.reload()  // The page now looks at the calendar on each half minute.
+  for target in clicks { tab.click(target) }
+  wait(day_left - 20s)
 }
 
 pub fn choose_backup(tab: BrowserTab, contents: [u8]) {

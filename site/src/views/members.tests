@@ -1,7 +1,7 @@
 import test_tabs { css, open_tab, role }
 import ./helpers {
-  add_member, add_tool, changed_elsewhere, ladder_page, pick, priya_page, rows, sam_page,
-  toggle_suspension, verdict,
+  add_member, add_tool, changed_elsewhere, edit_saved, ladder_page, pick, priya_page, rows,
+  sam_page, toggle_suspension, verdict,
 }
 
 with test_tabs
@@ -50,8 +50,7 @@ test "a doubled space doesn't make a name new" {
 test "older records with two Hals still open, and either can be suspended or renamed" {
   tab = open_tab("/")
   add_member(tab, "Second Hal")
-  text = tab.stored(:local, "practice") else panic("nothing was saved")
-  tab.store(:local, "practice", text.replace("Second Hal", "Hal  Lindqvist"))
+  edit_saved(tab, "Second Hal", "Hal  Lindqvist")
   tab.reload()
   expect tab.count(css("tbody .name", showing: "Lindqvist")) == 2
   page = each("/members/4", "/members/25")

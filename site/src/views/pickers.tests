@@ -2,7 +2,7 @@ import random
 import test_tabs { BrowserTab, css, open_tab, role }
 import text_search
 import unicode
-import ./helpers { add_member, add_tool, hold_key, mower_page, pick, priya_page }
+import ./helpers { add_member, add_tool, edit_saved, hold_key, mower_page, pick, priya_page }
 
 with test_tabs
 
@@ -82,7 +82,8 @@ test "Enter doesn't choose between Sam and Bassam, or Hal and Michal, but the ar
 // These overlap each other, and the practice library's names.
 const alike: List<Text> = ["Ash", "Nash", "Ashley Nash", "Halle", "René", "Rene", "Zoë", "Zoé"]
 
-// The ticket's rule, for when no arrow key has been pressed.
+// The name that Enter should pick if no arrow key has been pressed: the only one that was typed
+// whole, or else whole but for its accents, or else the only one that's listed.
 fn named(listed: [Text], typed: Str) -> Text? {
   for candidates in [
     listed.filter(name => unicode.lower(name) == unicode.lower(typed)),
@@ -181,8 +182,7 @@ test "a name that another tab adds makes Enter a guess, but doesn't move the arr
 
 test "Enter doesn't choose between two older records that have one name" {
   tab = with_owen()
-  text = tab.stored(:local, "practice") else panic("nothing was saved")
-  tab.store(:local, "practice", text.replace("Owen Zhao", "Hal  Lindqvist"))
+  edit_saved(tab, "Owen Zhao", "Hal  Lindqvist")
   tab.visit(mower_page)
   tab.click("Lend Lawn mower #1")
   pick(tab, "Member", each("Hal Lindqvist", "Hal  Lindqvist"))

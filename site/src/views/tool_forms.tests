@@ -1,7 +1,7 @@
 import json
 import random
 import test_tabs { BrowserTab, css, open_tab }
-import ./helpers { drill_page, mower_page, pick, rows, verdict }
+import ./helpers { drill_page, edit_saved, mower_page, pick, rows, verdict }
 
 with test_tabs
 
@@ -170,8 +170,7 @@ test "repeats are kept when they're quoted, or pasted into the middle of what's 
 fn drill_pieces_with(name: Str) -> BrowserTab {
   tab = drill_pieces()
   tab.click("Save")
-  text = tab.stored(:local, "practice") else panic("nothing was saved")
-  tab.store(:local, "practice", text.replace(`"Bit set"`, json.encode(Text(name))))
+  edit_saved(tab, `"Bit set"`, json.encode(Text(name)))
   for target in ["More for Cordless drill #1", "Change its pieces"] { tab.click(target) }
   tab
 }
