@@ -6,14 +6,14 @@ import ./rules/logbook { Note }
 import ./rules/refusals { Refusal }
 import ./state { Snapshot }
 
-// Fails if the desk refuses. `seen` is what a form was filled from.
-pub fn attempt(command: Command, seen: Snapshot?) {
+// Fails if the desk refuses. Only a command that comes from a form has a snapshot.
+pub fn attempt(command: Command, filled_from: Snapshot?) {
   catch_up()
-  announce(state.apply(command, seen))
+  announce(state.apply(command, filled_from))
 }
 
-pub fn run(command: Command, seen: Snapshot? = none) {
-  attempt(command, seen) catch refusal { explain(refusal) }
+pub fn run(command: Command, filled_from: Snapshot? = none) {
+  attempt(command, filled_from) catch refusal { explain(refusal) }
 }
 
 pub fn ask(kind: KindId, request: Request) { run(:for_kind(kind, request)) }

@@ -5,6 +5,7 @@ import storage
 import extra/undo
 import ./rules/basics { Day }
 import ./rules/commands { Command }
+import ./rules/conflicts { Baseline, Subject }
 import ./rules/desk { Desk }
 import ./rules/library { Library }
 import ./rules/logbook { Note }
@@ -68,16 +69,15 @@ pub fn snapshot() -> Snapshot {
   Snapshot { desk: @open_library.desk, days_skipped: @days_skipped, last_serial }
 }
 
-// Whether a form would replace a change that this tab has heard of.
-pub fn is_out_of_date(command: Command, seen: Snapshot) -> Bool {
-  @open_library.has_overtaken(command, seen.records_on(@followed_day), seen.last_serial)
+// Whether the records that this tab has heard of would hold back a form about `subject`.
+pub fn has_heard_of_change(subject: Subject, since: Snapshot) -> Bool {
+  conflicts.has_changed(subject, since.baseline_on(@followed_day), @records, @open_library.log)
 }
 
-// If the command comes from a form, `seen` is what it was filled from.
-pub fn apply(command: Command, seen: Snapshot?) -> List<Note> {
-  step(calendar_day(), it => match seen {
-    some(earlier) =>
-      it.library.save_form(command, earlier.records_on(it.last_followed()), earlier.last_serial)
+// Only a command that comes from a form has a snapshot.
+pub fn apply(command: Command, filled_from: Snapshot?) -> List<Note> {
+  step(calendar_day(), it => match filled_from {
+    some(earlier) => it.library.save_form(command, earlier.baseline_on(it.last_followed()))
     none => it.library.apply(command)
   })
 }
@@ -211,13 +211,13 @@ fn Saved.follow_calendar(edit self, day: Day) -> List<Note> {
 }
 
 // What midnight does to the records, such as ending a pickup, is no other tab's work.
-fn Snapshot.records_on(self, day: Int) -> Records {
+fn Snapshot.baseline_on(self, day: Int) -> Baseline {
   var desk = copy @desk
   if desk.records.today != day + @days_skipped {
     desk.apply(:turn_to(day + @days_skipped)) catch _ { panic("no day is refused") }
   }
 
-  desk.records
+  Baseline { records: desk.records, last_serial: @last_serial }
 }
 
 fn by_name<T: Copy + Owned>(take named: List<(T, Text)>) -> List<T> {

@@ -3,7 +3,7 @@ import json { Json }
 import ./allowed
 import ./closing
 import ./commands { Command }
-import ./conflicts
+import ./conflicts { Baseline }
 import ./desk { Desk }
 import ./logbook { Entry, Note }
 import ./promises
@@ -37,31 +37,28 @@ pub fn Library.apply(edit self, command: Command) -> ignorable List<Note> {
   notes
 }
 
-// The same for a form that was filled from the records `seen`, when the log ended at `last_seen`.
-pub fn Library.save_form(edit self, command: Command, seen: Records, last_seen: Int) -> List<Note> {
+// The same for a form, which is refused if what it would replace has changed since it was filled.
+pub fn Library.save_form(edit self, command: Command, baseline: Baseline) -> List<Note> {
   claim if fails { identical(self, old self) }
-  claim if identical(seen, old @desk.records)
-      and (old @log).all(entry => entry.serial <= last_seen) {
-    succeeds == allowed.is_allowed(seen, command)
+  claim if identical(baseline.records, old @desk.records)
+      and (old @log).all(entry => entry.serial <= baseline.last_serial) {
+    succeeds == allowed.is_allowed(baseline.records, command)
   }
 
-  claim conflicts.kept_unseen_details(seen, old @desk.records, @desk.records)
+  claim conflicts.kept_unseen_details(baseline.records, old @desk.records, @desk.records)
 
   // The calendar and the opening days move loans and end pauses as they find them.
   claim if command is not :turn_to(_) and not closing.changes_opening(command) {
-    conflicts.kept_unseen_loans(seen, old @desk.records, @desk.records)
-      and conflicts.kept_unseen_pauses(seen, old @desk.records, @desk.records)
+    conflicts.kept_unseen_loans(baseline.records, old @desk.records, @desk.records)
+      and conflicts.kept_unseen_pauses(baseline.records, old @desk.records, @desk.records)
   }
 
-  if @has_overtaken(command, seen, last_seen) { fail Refusal.changed_meanwhile }
-  @apply(command)
-}
+  if conflicts.subject_of(command) is some(subject)
+      and conflicts.has_changed(subject, baseline, @desk.records, @log) {
+    fail Refusal.changed_meanwhile
+  }
 
-pub fn Library.has_overtaken(self, command: Command, seen: Records, last_seen: Int) -> Bool {
-  conflicts.is_out_of_date(command, seen, @desk.records)
-    or @log.any(
-      entry => entry.serial > last_seen and conflicts.is_overtaken_by(command, entry.note)
-    )
+  @apply(command)
 }
 
 // Only a log that was edited by hand can have used the last number, and it's numbered afresh.

@@ -2,12 +2,13 @@
 import ../rules/agenda { ItemId }
 import ../rules/basics { MemberId }
 import ../rules/commands { Command }
+import ../rules/conflicts { Subject }
 import ../rules/items { Inspection, Place }
 import ../rules/positions
 import ../rules/records { Records }
 import ../rules/words
 import ../state
-import ./dialogs { Footer, Frame, HeldBack, Verdict }
+import ./dialogs { CantBeSaved, Footer, Frame, UnlessChanged, Verdict }
 import ./pictures { ToolPicture }
 
 // There's no borrower if the copy is already in the library, as it is after a repair.
@@ -22,14 +23,11 @@ pub view CheckIn(id: ItemId, borrower: MemberId?) {
   kind = state.records.kinds.get(id.kind) else return
   pieces = kind.stock.items.get(id.number)?.pieces else []
   verb = if borrower is none { "Check over" } else { "Check in" }
+  subject: Subject = if borrower is none { :condition(id) } else { :loan(id) }
   is_unchecked =
     borrower is not none and not pieces.is_empty() and @found.is_empty() and not @has_fault
 
-  <Frame
-    title="{verb} {words.tag(kind, id.number)}"
-    watched={@command}
-    on.submit={dialogs.submit(@command)}
-  >
+  <Frame title="{verb} {words.tag(kind, id.number)}" on.submit={dialogs.submit(@command)}>
     <div class="bench">
       <ToolPicture picture={kind.details.picture}/>
       <Checklist pieces={pieces} found={edit @found}/>
@@ -40,24 +38,27 @@ pub view CheckIn(id: ItemId, borrower: MemberId?) {
     if @has_fault {
       <label>"What's wrong?" <input value={edit @fault}/></label>
     }
-    if not dialogs.has_changed
-        and @outcome is :accepted(after)
-        and after.item(id.kind, id.number) is some(checked) {
-      if is_unchecked {
-        <Verdict color={none} heading="Check its pieces">
-          <p>"Tick each one that's here. If they're all missing, send it for repair."</p>
-        </Verdict>
-        // Enter doesn't press this, since nothing has yet been said to be wrong.
-        <Footer>
-          <button type="button" on.click={dialogs.submit(@command)}>"Send for repair"</button>
-        </Footer>
-      } else {
-        <Destination after={after} id={id} place={checked.place}/>
-        <Footer><button class="primary">{button_label(checked.place)}</button></Footer>
+    <UnlessChanged subject={subject} button={verb}>
+      match @outcome {
+        :refused(refusal) => {
+          <CantBeSaved why={refusal.message}/>
+          <Footer/>
+        }
+        :accepted(_) if is_unchecked => {
+          <Verdict color={none} heading="Check its pieces">
+            <p>"Tick each one that's here. If they're all missing, send it for repair."</p>
+          </Verdict>
+          // Enter doesn't press this, since nothing has yet been said to be wrong.
+          <Footer>
+            <button type="button" on.click={dialogs.submit(@command)}>"Send for repair"</button>
+          </Footer>
+        }
+        :accepted(after) => if after.item(id.kind, id.number) is some(checked) {
+          <Destination after={after} id={id} place={checked.place}/>
+          <Footer><button class="primary">{button_label(checked.place)}</button></Footer>
+        }
       }
-    } else {
-      <HeldBack button={verb}/>
-    }
+    </UnlessChanged>
   </Frame>
 }
 

@@ -5,6 +5,7 @@ import ../counter
 import ../rules/agenda { ItemId }
 import ../rules/basics { KindId, MemberId }
 import ../rules/commands { Command }
+import ../rules/conflicts { Subject }
 import ../rules/items { Loan }
 import ../rules/refusals { Refusal }
 import ../state { Snapshot }
@@ -40,14 +41,14 @@ var current: Form? = none
 var at_opening: Snapshot? = none
 var problem = ""
 
-// Whether another tab has changed the record that the form watches, even if it's been changed back.
-pub var has_changed = false
+// Once `UnlessChanged` has set this, it stays set even if the change is undone.
+var is_held_back = false
 
 pub fn open(form: Form) {
   @current = form
   @at_opening = state.snapshot()
   @problem = ""
-  @has_changed = false
+  @is_held_back = false
 }
 
 pub fn close() { @current = none }
@@ -55,9 +56,10 @@ pub fn close() { @current = none }
 // Says what's wrong, until the form is next changed.
 pub fn complain(message: Str) { @problem = message }
 
-// Closes the dialog if the desk accepts the command, and otherwise shows why it didn't.
+// Closes the dialog if the desk accepts the command, and otherwise shows why it didn't. No form is
+// saved over another tab's work, whether or not it uses `UnlessChanged`.
 pub fn submit(command: Command) -> ignorable Bool {
-  if @has_changed { return false }
+  if @is_held_back { return false }
   counter.attempt(command, @at_opening) catch refusal {
     @problem = refusal.message
     return false
@@ -93,20 +95,8 @@ pub view OpenDialog() {
   }
 }
 
-// A click outside doesn't close this, so that a slip of the hand loses nothing. The form watches
-// the record that the command `watched` would replace.
-pub view Frame(title: Str, watched: Command? = none, on.submit, children: view()) {
-  live is_out_of_date =
-    watched is some(command) and @at_opening is some(seen) and state.is_out_of_date(command, seen)
-
-  // Saving checks this too, but can't see a change that Undo has taken back.
-  task notice_changes {
-    run while @is_out_of_date
-
-    @has_changed = true
-    @problem = ""
-  }
-
+// A click outside doesn't close this, so that a slip of the hand loses nothing.
+pub view Frame(title: Str, on.submit, children: view()) {
   <dialog.AlertDialog aria-label={title} on.close={close()}>
     <form class="stack" on.submit={on.submit()} on.input={@problem = ""}>
       <h2>{title}</h2>
@@ -123,12 +113,35 @@ pub view Footer(cancel: Str = "Cancel", children: view()) {
   </footer>
 }
 
-// Takes the place of a form's answer and its footer once `has_changed`.
-pub view HeldBack(button: Str) {
-  <Verdict color={:repair} heading="This can't be saved">
-    <p>{Refusal.changed_meanwhile.message}</p>
-  </Verdict>
-  <Footer><button class="primary" disabled>{button}</button></Footer>
+// Put a form's answer and its footer in this to hold the form back as soon as another tab changes
+// its subject. They then give way to a tag that says so, and a disabled `button`.
+pub view UnlessChanged(subject: Subject, button: Str, children: view()) {
+  live has_changed = @at_opening is some(snapshot) and state.has_heard_of_change(subject, snapshot)
+
+  // Saving checks this too, but can't see a change that Undo has taken back.
+  task hold_back {
+    run while @has_changed
+
+    @is_held_back = true
+    @problem = ""
+  }
+
+  if @has_changed or @is_held_back {
+    <CantBeSaved why={Refusal.changed_meanwhile.message}/>
+    <Footer><button class="primary" disabled>{button}</button></Footer>
+  } else {
+    children()
+  }
+}
+
+pub view CantBeSaved(why: Str) {
+  <Verdict color={:repair} heading="This can't be saved"><p>{why}</p></Verdict>
+}
+
+// The answer and the footer of a question that the desk says no to.
+pub view NotThisTime(why: Str, cancel: Str = "Cancel") {
+  <Verdict color={:repair} heading="Not this time"><p>{why}</p></Verdict>
+  <Footer cancel={cancel}/>
 }
 
 // What the desk has decided, drawn as the paper tag that would be tied to the tool. It has no color

@@ -8,25 +8,28 @@ import ../rules/kinds { Kind }
 import ../rules/loans
 import ../rules/refusals { Refusal }
 import ../rules/words
-import ../state { Outcome }
-import ./dialogs { Footer, Frame, Verdict }
+import ../state
+import ./dialogs { CantBeSaved, Footer, Frame, UnlessChanged, Verdict }
 import ./renewal
+
+const save_label = "Change the date"
 
 // `loan` is as it was when the form was opened.
 pub view DueDateForm(id: ItemId, loan: Loan) {
   var chosen: time.Date? = none
   live day = @chosen?.day_number()
-  live command = @day.map(it => change_to(it))
-  live outcome = outcome_of(@command)
 
-  fn change_to(due: Day) -> Command { :for_kind(id.kind, :change_due(id.number, loan.member, due)) }
+  // There's no command until a day has been chosen.
+  live command =
+    @day.map(due => Command.for_kind(id.kind, :change_due(id.number, loan.member, due)))
+  live outcome = @command.map(asked => state.preview(asked))
+  live can_save = @outcome is some(:accepted(_)) and not state.is_date_in_doubt
 
   kind = state.records.kinds.get(id.kind) else return
   latest = days_after(state.today, loans.most_days_ahead)
 
   <Frame
     title="Change the due date of {words.tag(kind, id.number)}"
-    watched={change_to(loan.due)}
     on.submit={if @command is some(asked) { dialogs.submit(asked) }}
   >
     <p class="present-loan">
@@ -44,20 +47,18 @@ pub view DueDateForm(id: ItemId, loan: Loan) {
         value={edit @chosen}
       />
     </label>
-    match @outcome {
-      none => <Verdict color={none} heading="Choose a day">
-        <p>"It can be from today to {words.exact(latest, state.today)}."</p>
-      </Verdict>
-      some(:refused(refusal)) => <Verdict color={:repair} heading="This can't be saved">
-        <p>{why_refused(kind, refusal, @day)}</p>
-      </Verdict>
-      some(:accepted(_)) => if @day is some(asked) { <NewDate day={asked} was={loan.due}/> }
-    }
-    <Footer>
-      <button class="primary" disabled={@outcome is not some(:accepted(_))}>
-        "Change the date"
-      </button>
-    </Footer>
+    <UnlessChanged subject={:loan(id)} button={save_label}>
+      match @outcome {
+        // The days to choose from count from today, so they mean nothing until that's settled.
+        _ if state.is_date_in_doubt => <CantBeSaved why={Refusal.date_unconfirmed.message}/>
+        none => <Verdict color={none} heading="Choose a day">
+          <p>"It can be from today to {words.exact(latest, state.today)}."</p>
+        </Verdict>
+        some(:refused(refusal)) => <CantBeSaved why={why_refused(kind, refusal, @day)}/>
+        some(:accepted(_)) => if @day is some(asked) { <NewDate day={asked} was={loan.due}/> }
+      }
+      <Footer><button class="primary" disabled={not @can_save}>{save_label}</button></Footer>
+    </UnlessChanged>
   </Frame>
 }
 
@@ -70,13 +71,6 @@ view NewDate(day: Day, was: Day) {
       "That's {words.days((@due - was).abs())} {if @due > was { "later" } else { "earlier" }} than before."
     </p>
   </Verdict>
-}
-
-// There's no command until a day has been chosen.
-fn outcome_of(command: Command?) -> Outcome? {
-  if dialogs.has_changed { return :refused(:changed_meanwhile) }
-  if state.is_date_in_doubt { return :refused(:date_unconfirmed) }
-  state.preview(try command)
 }
 
 fn why_refused(kind: Kind, refusal: Refusal, day: Day?) -> Text {

@@ -4,7 +4,9 @@ import ../rules/basics { MemberId }
 import ../rules/commands { Command }
 import ../rules/words
 import ../state
-import ./dialogs { Footer, Frame, HeldBack, Verdict }
+import ./dialogs { Footer, Frame, NotThisTime, UnlessChanged, Verdict }
+
+const save_label = "Hand it over"
 
 pub view HandOver(id: ItemId, member: MemberId) {
   live command = Command.for_kind(id.kind, :lend(id.number, member))
@@ -14,12 +16,12 @@ pub view HandOver(id: ItemId, member: MemberId) {
 
   <Frame
     title="Hand {words.tag(kind, id.number)} to {words.name(state.records, member)}?"
-    watched={@command}
     on.submit={dialogs.submit(@command)}
   >
-    match @outcome {
-      _ if dialogs.has_changed => <HeldBack button="Hand it over"/>
-      :accepted(_) => {
+    <UnlessChanged subject={:pickup(id, member)} button={save_label}>
+      if @outcome is :refused(refusal) {
+        <NotThisTime why={refusal.message}/>
+      } else {
         due = words.when(state.records.due_day(kind), state.today)
         <Verdict color={:lent} heading="It will be due {due}">
           <p>"This records the loan, so say yes only if they're taking it now."</p>
@@ -31,14 +33,10 @@ pub view HandOver(id: ItemId, member: MemberId) {
             autofocus
             on.click={if event.click_count > 1 { event.prevent_default() }}
           >
-            "Hand it over"
+            {save_label}
           </button>
         </Footer>
       }
-      :refused(refusal) => {
-        <Verdict color={:repair} heading="Not this time"><p>{refusal.message}</p></Verdict>
-        <Footer/>
-      }
-    }
+    </UnlessChanged>
   </Frame>
 }

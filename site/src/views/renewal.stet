@@ -7,7 +7,9 @@ import ../rules/positions
 import ../rules/refusals { Refusal }
 import ../rules/words
 import ../state
-import ./dialogs { Footer, Frame, HeldBack, Verdict }
+import ./dialogs { Footer, Frame, NotThisTime, UnlessChanged, Verdict }
+
+const save_label = "Renew the loan"
 
 pub view Renewal(id: ItemId, borrower: MemberId) {
   live command = Command.for_kind(id.kind, :renew(id.number, borrower))
@@ -15,26 +17,17 @@ pub view Renewal(id: ItemId, borrower: MemberId) {
 
   kind = state.records.kinds.get(id.kind) else return
 
-  <Frame
-    title="Renew {words.tag(kind, id.number)}"
-    watched={@command}
-    on.submit={dialogs.submit(@command)}
-  >
+  <Frame title="Renew {words.tag(kind, id.number)}" on.submit={dialogs.submit(@command)}>
     <p>"May {words.name(state.records, borrower)} keep it for longer?"</p>
-    match @outcome {
-      _ if dialogs.has_changed => <HeldBack button="Renew the loan"/>
-      :accepted(_) => {
+    <UnlessChanged subject={:loan(id)} button={save_label}>
+      if @outcome is :refused(refusal) {
+        <NotThisTime why={why_refused(kind, refusal)} cancel="Close"/>
+      } else {
         due = words.when(state.records.due_day(kind), state.today)
         <Verdict color={:shelf} heading="Yes, until {due}"><p>{why_allowed(kind)}</p></Verdict>
-        <Footer><button class="primary" autofocus>"Renew the loan"</button></Footer>
+        <Footer><button class="primary" autofocus>{save_label}</button></Footer>
       }
-      :refused(refusal) => {
-        <Verdict color={:repair} heading="Not this time">
-          <p>{why_refused(kind, refusal)}</p>
-        </Verdict>
-        <Footer cancel="Close"/>
-      }
-    }
+    </UnlessChanged>
   </Frame>
 }
 

@@ -65,7 +65,7 @@ view PickupDays() {
   // The field starts over at any change that this tab hears of, so it has seen all of those.
   fn save() {
     if @days is some(chosen) {
-      counter.run(:set_pickup_days(chosen), seen: state.snapshot())
+      counter.run(:set_pickup_days(chosen), filled_from: state.snapshot())
     }
   }
 

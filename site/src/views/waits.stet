@@ -6,8 +6,10 @@ import ../rules/commands { Command }
 import ../rules/positions { Position }
 import ../rules/words
 import ../state
-import ./dialogs { Footer, Frame, HeldBack }
+import ./dialogs { Footer, Frame, UnlessChanged }
 import ./item_rows { RowButton }
+
+const save_label = "Pause the wait"
 
 pub view WaitButtons(kind: KindId, position: Position, subject: Str) {
   <div class="buttons">
@@ -40,11 +42,7 @@ pub view PauseForm(id: KindId, member: MemberId) {
 
   kind = state.records.kinds.get(id) else return
 
-  <Frame
-    title="Pause the wait for {kind.details.name}"
-    watched={@command}
-    on.submit={dialogs.submit(@command)}
-  >
+  <Frame title="Pause the wait for {kind.details.name}" on.submit={dialogs.submit(@command)}>
     <p>
       "{words.name(state.records, member)} keeps their place. Copies pass over them until they're back."
     </p>
@@ -56,10 +54,8 @@ pub view PauseForm(id: KindId, member: MemberId) {
       <input type="date" aria-label="Back on" value={edit @back_on}/>
       <small>"Leave this blank to pause until they say so."</small>
     </label>
-    if dialogs.has_changed {
-      <HeldBack button="Pause the wait"/>
-    } else {
-      <Footer><button class="primary">"Pause the wait"</button></Footer>
-    }
+    <UnlessChanged subject={:wait(id, member)} button={save_label}>
+      <Footer><button class="primary">{save_label}</button></Footer>
+    </UnlessChanged>
   </Frame>
 }
