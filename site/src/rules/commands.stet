@@ -222,8 +222,7 @@ fn answer(edit kind: Kind, request: Request, records: Records) {
     :pause(member, none) => kind.line.set_pause(member, :until_resumed)
     :resume(member) => kind.line.set_pause(member, none)
     :lend(number, member) => loans.lend(edit kind, number, member, today, records.due_day(kind))
-    :renew(number, member) =>
-      loans.renew(edit kind, number, member, records.cleared(), records.due_day(kind))
+    :renew(number, member) => loans.renew(edit kind, number, member, records)
     :change_due(number, member, day) => loans.change_due(edit kind, number, member, day, records)
     :take_back(number, member, seen) => loans.take_back(edit kind, number, member, seen, today)
     :inspect(number, seen) => loans.inspect(edit kind, number, seen, today)
@@ -243,7 +242,8 @@ fn answer(edit kind: Kind, request: Request, records: Records) {
   }
 }
 
-// What stands in the way of the member who's asking. Where the copy is may still refuse them.
+// What stands in the way of a member who asks to borrow, or about their wait. Where the copy is may
+// still refuse them, and loans.stet decides who may keep one longer.
 pub fn refusal_for(kind: Kind, request: Request, records: Records) -> Refusal? {
   match request {
     :join(member) if not records.members.has(member) => :gone
@@ -253,7 +253,6 @@ pub fn refusal_for(kind: Kind, request: Request, records: Records) -> Refusal? {
       :not_waiting
     :pause(_, some(day)) if day <= records.today => :pause_already_over
     :lend(_, member) if not records.may_borrow(member) => :not_in_good_standing
-    :renew(_, member) if records.members.get(member)?.is_suspended == true => :suspended
     :call_off(member) if not kind.line.has_reminder(member) => :no_reminder
     else => none
   }

@@ -249,3 +249,11 @@ test "in older records, a suspended member who was told gets a reminder, and no 
   expect older.apply(:turn_to(each(0, 9))).map(note => note.text)
     == ["Bo has to be told that Ladder is no longer ready.", "Ladder #1 goes back on the shelf."]
 }
+
+test "a renewal of a copy that isn't theirs is refused for a suspension first, and the line last" {
+  var desk = busy_desk()
+  expect ask(edit desk, drill, [:renew(1, bo)]) fails :not_lent
+  desk.apply(:change_member(bo, Member { name: "Bo", is_suspended: true }))
+  expect ask(edit desk, drill, [:renew(1, bo)]) fails :suspended
+  expect ask(edit desk, drill, [:change_due(1, bo, 9)]) fails :not_lent
+}

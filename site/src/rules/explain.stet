@@ -45,7 +45,7 @@ pub fn position_of(records: Records, kind: Kind, line: [Position], mine: Positio
 
 // Why a member who may not borrow can't.
 fn obstacle(records: Records, member: MemberId) -> Text {
-  if records.members.get(member)?.is_suspended != false { return "your membership is suspended" }
+  if records.is_suspended(member) { return "your membership is suspended" }
   late = records.kinds.values().filter(kind => kind.stock.has_overdue(member, records.today))
   "your {words.list(late.map(kind => kind.details.name))} {is_or_are(late.size)} overdue"
 }

@@ -19,18 +19,16 @@ pub fn lend(edit kind: Kind, number: Int, member: MemberId, today: Day, due: Day
   kind.line.leave(member)
 }
 
-// Why a loan can't be renewed, or none if it can. Other copies that are out on loan count for
-// nothing, since nobody can be sure that they'll come back on time.
-pub fn renewal_refusal(kind: Kind, loan: Loan, cleared: Set<MemberId>, due: Day) -> Refusal? {
-  if kind.line.waits.any(wait => kind.is_unserved(wait, cleared)) { return :others_waiting }
-  if loan.due >= due { return :full_period_left }
-  none
-}
+// A renewal runs from today, so renewing twice gains nothing.
+pub fn renew(edit kind: Kind, number: Int, member: MemberId, records: Records) {
+  // A suspension is the first reason given, even to a member who doesn't have that copy.
+  loan = loan_to(kind, number, member) else {
+    fail if records.is_suspended(member) { Refusal.suspended } else { Refusal.not_lent }
+  }
 
-// `due` is that of a loan made today, so renewing twice gains nothing.
-pub fn renew(edit kind: Kind, number: Int, member: MemberId, cleared: Set<MemberId>, due: Day) {
-  loan = loan_to(kind, number, member) else fail Refusal.not_lent
-  if renewal_refusal(kind, loan, cleared, due) is some(refusal) { fail refusal }
+  check_may_keep_longer(kind, member, records)
+  due = records.due_day(kind)
+  if loan.due >= due { fail Refusal.full_period_left }
   kind.stock.move(number, :lent(Loan { ..loan, due }))
 }
 
@@ -41,12 +39,16 @@ pub fn change_due(edit kind: Kind, number: Int, member: MemberId, day: Day, reco
   if day > records.today + most_days_ahead { fail Refusal.due_too_far }
   due = records.opening.next_open(day)
   if due == loan.due { fail Refusal.due_unchanged }
-  if due > loan.due {
-    if records.is_suspended(member) { fail Refusal.suspended }
-    if renewal_refusal(kind, loan, records.cleared_in(kind), due) is some(refusal) { fail refusal }
-  }
-
+  if due > loan.due { check_may_keep_longer(kind, member, records) }
   kind.stock.move(number, :lent(Loan { ..loan, due }))
+}
+
+// Other copies that are out on loan count for nothing, since nobody can be sure that they'll come
+// back on time.
+fn check_may_keep_longer(kind: Kind, borrower: MemberId, records: Records) {
+  if records.is_suspended(borrower) { fail Refusal.suspended }
+  cleared = records.cleared_in(kind)
+  if kind.line.waits.any(wait => kind.is_unserved(wait, cleared)) { fail Refusal.others_waiting }
 }
 
 pub fn take_back(edit kind: Kind, number: Int, member: MemberId, seen: Inspection, today: Day) {

@@ -2,6 +2,7 @@ import ./helpers { ann, bo, cy, everyone }
 import ./holds
 import ./items { Repair }
 import ./kinds { Details }
+import ./records { Member }
 
 // Ann has had the first of two saws since day 0, and it's due on day 7.
 fn saws() -> Kind {
@@ -9,6 +10,12 @@ fn saws() -> Kind {
   for _ in 0..2 { kind.stock.add(["Blade", "Fence"]) }
   lend(edit kind, 1, ann, 0, 7)
   kind
+}
+
+// Ann, Bo and Cy are on file, and may borrow unless they're `suspended`.
+fn on_day(today: Day, suspended: MemberId? = none) -> Records {
+  members = Map.of([ann, bo, cy], id => (id, Member { name: "", is_suspended: id == suspended }))
+  Records { today, members }
 }
 
 test "a copy that's lent, or set aside for someone else, can't be taken" {
@@ -23,19 +30,19 @@ test "a copy that's lent, or set aside for someone else, can't be taken" {
 
 test "a renewal changes only the due date, and can't be stacked" {
   var kind = saws()
-  renew(edit kind, 1, ann, everyone(), 12)
+  renew(edit kind, 1, ann, on_day(5))
   expect loan_to(kind, 1, ann) == Loan { member: ann, since: 0, due: 12 }
-  expect renew(edit kind, 1, ann, everyone(), 12) fails :full_period_left
+  expect renew(edit kind, 1, ann, on_day(5)) fails :full_period_left
 }
 
 test "only an eligible member with no copy stops a renewal" {
   var kind = saws()
   for member in [bo, cy] { kind.line.join(member, 0) }
   holds.offer(edit kind, everyone(), 3)
-  expect renew(edit kind, 1, ann, everyone(), 8) fails :others_waiting
-  renew(edit kind, 1, ann, Set.of([ann, bo]), 8)
+  expect renew(edit kind, 1, ann, on_day(1)) fails :others_waiting
+  renew(edit kind, 1, ann, on_day(1, suspended: cy))
   kind.line.set_pause(cy, :until_resumed)
-  renew(edit kind, 1, ann, everyone(), 9)
+  renew(edit kind, 1, ann, on_day(2))
 }
 
 test "a copy stays in repair until every piece is back" {

@@ -58,7 +58,7 @@ pub fn in_line(records: Records, kind: Kind) -> List<Position> {
 spec fn is_true(status: Status, records: Records, kind: Kind, at: Int) -> Bool {
   wait = kind.line.waits.get(at) else return false
   is_asking = wait.pause is none and not kind.stock.has_hold_for(wait.member)
-  is_suspended = records.members.get(wait.member)?.is_suspended != false
+  is_suspended = records.members.get(wait.member)?.is_suspended == true
   match status {
     :ready(number, hold) =>
       hold.member == wait.member and kind.stock.items.get(number)?.place == :set_aside(hold)
@@ -83,7 +83,7 @@ fn status_of(records: Records, kind: Kind, wait: Wait, next_turn: Int) -> Status
 
   if wait.pause is some(pause) { return :paused(pause) }
   if records.may_borrow(wait.member) { return :waiting(next_turn) }
-  if records.members.get(wait.member)?.is_suspended == false { :overdue } else { :suspended }
+  if records.is_suspended(wait.member) { :suspended } else { :overdue }
 }
 
 // Those ahead of a member who aren't eligible, and so don't hold them up.
