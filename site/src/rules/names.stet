@@ -18,12 +18,15 @@ pub fn tidy(text: Str) -> Text { unicode.words(text).join(" ") }
 // Whether a list that's searched for `typed` shows this name.
 pub fn contains(name: Str, typed: Str) -> Bool { text_search.contains(tidy(name), tidy(typed)) }
 
+// How well what's typed fits a name, from the worst to the best.
+type Closeness = not_whole | whole_but_for_accents | whole
+
 // The position of the one listed name that `typed` can be taken for, without guessing.
 pub fn meant(listed: [Text], typed: Str) -> Int? {
   claim if result is some(at) { 0 <= at < listed.size }
   claim every at in 0..listed.size {
     (result == at) == every other in 0..listed.size {
-      other == at or closeness(listed[other], typed) < closeness(listed[at], typed)
+      other == at or Int(closeness(listed[other], typed)) < Int(closeness(listed[at], typed))
     }
   }
 
@@ -32,16 +35,15 @@ pub fn meant(listed: [Text], typed: Str) -> Int? {
     text_search.fold(tidy(listed[at])) == text_search.fold(tidy(typed))
   }
 
-  ranks = listed.map(name => closeness(name, typed))
+  ranks = listed.map(name => Int(closeness(name, typed)))
   best = try ranks.max()
   at = try ranks.find(best)
   if ranks[at + 1..].has(best) { none } else { at }
 }
 
-// This is 2 for the whole name, 1 for the whole name with other accents, and 0 for anything else.
-fn closeness(name: Str, typed: Str) -> Int {
-  if text_search.fold(tidy(name)) != text_search.fold(tidy(typed)) { return 0 }
-  if are_same(name, typed) { 2 } else { 1 }
+fn closeness(name: Str, typed: Str) -> Closeness {
+  if text_search.fold(tidy(name)) != text_search.fold(tidy(typed)) { return :not_whole }
+  if are_same(name, typed) { :whole } else { :whole_but_for_accents }
 }
 
 test meant {

@@ -8,6 +8,7 @@ import ../rules/names
 import ../rules/words
 import ../state
 import ./dialogs
+import ./links
 
 type Target =
   | member(MemberId)
@@ -77,8 +78,8 @@ fn go_to(target: Target) {
 
   dialogs.close()
   match target {
-    :member(id) => router.push("/members/{Int(id)}")
-    :kind(id) => router.push("/tools/{Int(id)}")
+    :member(id) => router.push(links.to_member(id))
+    :kind(id) => router.push(links.to_kind(id))
     :check_in(id, member) => dialogs.open(:check_in(id, member))
     :hand_over(id, member) => dialogs.open(:hand_over(id, member))
   }

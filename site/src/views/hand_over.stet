@@ -4,6 +4,7 @@ import ../rules/basics { MemberId }
 import ../rules/commands { Command }
 import ../rules/words
 import ../state
+import ./clicks
 import ./dialogs { Footer, Frame, NotThisTime, UnlessChanged, Verdict }
 
 const save_label = "Hand it over"
@@ -26,12 +27,11 @@ pub view HandOver(id: ItemId, member: MemberId) {
         <Verdict color={:lent} heading="It will be due {due}">
           <p>"This records the loan, so say yes only if they're taking it now."</p>
         </Verdict>
-        // The second half of a double click in Find may land here, and is no answer.
         <Footer>
           <button
             class="primary"
             autofocus
-            on.click={if event.click_count > 1 { event.prevent_default() }}
+            on.click={if clicks.is_repeat(event) { event.prevent_default() }}
           >
             {save_label}
           </button>

@@ -6,6 +6,7 @@ import ../rules/basics { Day, MemberId }
 import ../rules/items { Hold, Loan, Place, Repair }
 import ../rules/words
 import ../state
+import ./clicks
 import ./dialogs
 import ./links { KindLink, MemberLink }
 import ./pictures { ToolPicture }
@@ -96,7 +97,7 @@ view LoanButtons(id: ItemId, tag: Str, loan: Loan) {
     class="small ghost icon"
     data-tip="Change the due date"
     aria-label="Change the due date of {tag}"
-    on.click={if event.click_count < 2 { dialogs.open(:due_date(id, loan)) }}
+    on.click={if not clicks.is_repeat(event) { dialogs.open(:due_date(id, loan)) }}
   >
     <Icon name={icons.calendar_days}/>
   </button>
@@ -134,14 +135,13 @@ view HoldButtons(id: ItemId, tag: Str, hold: Hold) {
   />
 }
 
-// A press changes the list, so the second half of a double click would land on someone else's row.
 pub view RowButton(label: Str, subject: Str, is_quiet: Bool = false, tip: Str? = none, on.press) {
   <button
     class="small"
     class.ghost={is_quiet}
     data-tip={tip}
     aria-label="{label} {subject}"
-    on.click={if event.click_count < 2 { on.press() }}
+    on.click={if not clicks.is_repeat(event) { on.press() }}
   >
     {label}
   </button>

@@ -10,6 +10,7 @@ import ../rules/records { Member, Records }
 import ../state
 import ./dialogs { Footer, Frame }
 import ./layout { Layout }
+import ./links
 
 data Row {
   id: Int,
@@ -46,7 +47,7 @@ view Members() at "/members" in Layout {
     <DataTable table={@table} label="Members" empty="Nobody has joined yet.">
       view cell(row, field) {
         match field {
-          "name" => <a class="row-link person" href="/members/{row.id}">
+          "name" => <a class="row-link person" href={links.to_member(MemberId(row.id))}>
             <Avatar name={row.name}/><span class="name">{row.name}</span>
           </a>
           "standing" => <span class="status {if state.records.may_borrow(MemberId(row.id)) { "success" } else { "danger" }}">

@@ -6,6 +6,7 @@ import ../rules/kinds { Kind }
 import ../state
 import ./dialogs
 import ./layout { Layout }
+import ./links
 import ./pictures { ToolPicture }
 
 // A Place without its details.
@@ -80,7 +81,7 @@ pub view Pegboard(ids: [KindId], is_strip: Bool = false) {
 }
 
 view Peg(id: KindId, kind: Kind) {
-  <a class="peg" href="/tools/{Int(id)}">
+  <a class="peg" href={links.to_kind(id)}>
     <ToolPicture picture={kind.details.picture}/>
     <span class="plate">
       <strong>{kind.details.name}</strong>

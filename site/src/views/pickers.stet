@@ -7,6 +7,7 @@ import ../rules/names
 import ../rules/refusals { Refusal }
 import ../rules/words
 import ../state
+import ./clicks
 import ./dialogs { Footer, Frame }
 
 const max_listed = 50
@@ -102,7 +103,7 @@ view ChoiceList(list: combobox.choices<Choice>) {
         role="option"
         aria-selected={list.active == i}
         aria-disabled={list.is_disabled(choice)}
-        on.click={if event.click_count < 2 { list.pick(i) }}
+        on.click={if not clicks.is_repeat(event) { list.pick(i) }}
       >
         <span>{choice.name}</span> <small>{choice.hint()}</small>
       </div>

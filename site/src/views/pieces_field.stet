@@ -9,7 +9,8 @@ pub view PiecesField(edit listed: List<Text>) {
   // The names that the latest paste or key has ended, read before MultiSelect gets to them.
   var ended = List<Text>()
 
-  // MultiSelect trims what's entered, so it never finds a new name among these.
+  // Each piece has the chip at its own position. MultiSelect trims what's entered, so the leading
+  // space keeps it from ever finding a new name among these.
   live chips = @listed.map(piece => Option { value: " {piece}", label: " {piece}" })
 
   fn listen(frame: HTMLElement) {
@@ -18,7 +19,7 @@ pub view PiecesField(edit listed: List<Text>) {
   }
 
   fn update(chosen: [Option]) {
-    kept = chosen.filter(chip => @chips.has(chip)).map(chip => Text(chip.value[1..]))
+    kept = chosen.filter_map(chip => @listed[try @chips.find(chip)])
     added = chosen.filter(chip => not @chips.has(chip)).map(chip => chip.value)
     entered = if added.is_empty() or @ended.is_empty() { added } else { @ended }
 

@@ -6,6 +6,7 @@ import ../rules/opening { Opening }
 import ../rules/records { Records }
 import ../rules/words
 import ../state
+import ./links
 import ./pegboard { Tag }
 
 // A little of the past is shown, so that a loan that ends today still has a bar.
@@ -82,7 +83,7 @@ view BarLink(bar: Bar, span: Span) {
 
   <a
     class="bar stage-{bar.stage.name}"
-    href="/members/{Int(bar.member)}"
+    href={links.to_member(bar.member)}
     data-tip="{@name} {bar.stage.label}: {words.date(bar.from)} to {words.date(bar.to)}"
     style.left="{span.percent(left)}%"
     style.right="{100.0 - span.percent(bar.to)}%"

@@ -14,6 +14,7 @@ import ./dialogs
 import ./history { Lately }
 import ./item_rows { PlaceButtons, PlaceLine }
 import ./layout { Layout }
+import ./links
 import ./pegboard { Tag }
 import ./pictures { ToolPicture }
 import ./timeline { Timeline }
@@ -110,7 +111,7 @@ view WaitingLine(id: KindId, kind: Kind) {
           <span class="muted number">"{position.place}"</span>
           <Avatar name={name}/>
           <div class="about">
-            <a class="title-link" href="/members/{Int(position.member)}">{name}</a>
+            <a class="title-link" href={links.to_member(position.member)}>{name}</a>
             <p class="place">{outlook(position)}</p>
           </div>
           <WaitButtons kind={id} position={position} subject={name}/>
