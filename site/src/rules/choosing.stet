@@ -1,9 +1,5 @@
 // What a due date that a volunteer chooses may never do to anyone. Only claims use these.
-import ./allowed
 import ./basics { KindId, MemberId }
-import ./changes
-import ./closing
-import ./commands { Command }
 import ./lines { same_order }
 import ./promises
 import ./records { Records }
@@ -42,26 +38,4 @@ pub spec fn keeps_nobody_waiting(before: Records, after: Records) -> Bool {
       }
     }
   }
-}
-
-// These are steps toward those.
-pub proof fn nobody_is_harmed(before: Records, command: Command, after: Records) {
-  require command is :for_kind(_, :change_due(_, _, _)) and allowed.is_allowed(before, command)
-  require promises.has_no_expired_hold(before)
-  require every _, kind in before.kinds { promises.has_no_closed_date(before, kind) }
-  require changes.filed_as_asked(before, after, command)
-  require changes.lent_as_asked(before, after, command)
-  require changes.has_full_pickups(before, after, command)
-  require promises.no_loan_was_lost(before, after, command)
-  require promises.no_copy_was_lost(before, after, command)
-  require promises.no_hold_was_cut_short(before, after, command)
-  require promises.everyone_kept_their_place(before, after)
-  claim if command is :for_kind(id, :change_due(number, _, _)) {
-    harms_nobody(before, after, id, number)
-  }
-}
-
-pub proof fn nobody_is_kept_waiting(before: Records, command: Command, after: Records) {
-  require allowed.is_allowed(before, command) and changes.lent_as_asked(before, after, command)
-  claim keeps_nobody_waiting(before, after)
 }

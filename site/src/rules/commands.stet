@@ -10,12 +10,11 @@ import ./items { Inspection }
 import ./kinds { Details, Kind }
 import ./loans
 import ./moves
-import ./next_up
 import ./opening { Closure, Weekday }
 import ./promises
 import ./records { Member, Records }
 import ./refusals { Refusal }
-import ./reminders
+import ./steps
 
 pub type Command =
   | turn_to(Day)
@@ -73,7 +72,7 @@ pub fn carry_out(edit records: Records, command: Command) {
   claim if succeeds { promises.stocked_as_asked(old records, records, command) }
   claim promises.no_hold_was_cut_short(old records, records, command)
   claim every id, kind in records.kinds {
-    if (old records).kinds.get(id) is some(earlier) { has_no_new_hold(earlier, kind) }
+    if (old records).kinds.get(id) is some(earlier) { steps.has_no_new_hold(earlier, kind) }
   }
 
   claim if command is not :for_kind(_, :join(_) | :leave(_) | :lend(_, _)) {
@@ -84,7 +83,7 @@ pub fn carry_out(edit records: Records, command: Command) {
     promises.lines_changed_as_asked(old records, records, command)
   }
 
-  claim if command is not :turn_to(_) { next_up.is_ready_to_settle(old records, records) }
+  claim if command is not :turn_to(_) { steps.is_ready_to_settle(old records, records) }
 
   claim if command is :for_kind(id, :renew(number, member)) {
     succeeds == promises.may_renew(old records, id, number, member)
@@ -104,27 +103,27 @@ pub fn carry_out(edit records: Records, command: Command) {
     }
   }
 
-  claim if succeeds { changes.is_unsettled(old records, records, command) }
-  claim if succeeds { reminders.are_unsettled(old records, records, command) }
-  claim if command is :turn_to(_) { changes.has_same_waits(old records, records) }
+  claim if succeeds { steps.is_unsettled(old records, records, command) }
+  claim if succeeds { steps.has_unsettled_reminders(old records, records, command) }
+  claim if command is :turn_to(_) { steps.has_same_waits(old records, records) }
 
-  prove every _, kind in records.kinds { next_up.is_up_to_date(kind, records.today) }
+  prove every _, kind in records.kinds { steps.is_up_to_date(kind, records.today) }
   match command {
     :turn_to(day) => {
       records.today = day
       moves.leave_closed_days(edit records)  // If the date went back, a closed day may come again.
-      proof closing.moving_keeps(old records, command, records)
+      proof steps.moving_keeps(old records, command, records)
     }
     :set_pickup_days(days) => records.pickup_days = days
     :set_weekdays(weekdays) => {
       records.opening.set_weekdays(weekdays)
       moves.leave_closed_days(edit records)
-      proof closing.moving_keeps(old records, command, records)
+      proof steps.moving_keeps(old records, command, records)
     }
     :add_closure(closure) => {
       records.opening.add_closure(closure, records.today)
       moves.leave_closed_days(edit records)
-      proof closing.moving_keeps(old records, command, records)
+      proof steps.moving_keeps(old records, command, records)
     }
     :remove_closure(closure) => records.opening.remove_closure(closure)
     :add_member(member) => filing.add_member(edit records, member)
@@ -141,12 +140,7 @@ pub fn carry_out(edit records: Records, command: Command) {
         records.has_overdue(wait.member) == (old records).has_overdue(wait.member)
       }
 
-      proof next_up.standing_is_kept(
-        old records,
-        (old records).kinds[id],
-        records,
-        records.kinds[id],
-      )
+      proof steps.standing_is_kept(old records, (old records).kinds[id], records, records.kinds[id])
     }
   }
 }
@@ -155,27 +149,25 @@ fn answer(edit kind: Kind, request: Request, records: Records) {
   proved require promises.has_no_closed_date(records, kind)
   claim promises.has_no_closed_date(records, kind)
   claim if succeeds {
-    changes.has_holds_after(old kind, request, kind, records.opening)
+    steps.has_holds_after(old kind, request, kind, records.opening)
   }
 
   claim succeeds == allowed.may_ask(records, old kind, request)
   claim if succeeds { promises.is_line_after(old kind.line, request, kind.line) }
   claim if succeeds { changes.has_loans_after(old kind, request, kind, records) }
   claim if succeeds { changes.has_pauses_after(old kind.line, request, kind.line) }
-  claim if succeeds { reminders.are_kept(old kind.line, request, kind.line) }
+  claim if succeeds { steps.keeps_reminders(old kind.line, request, kind.line) }
   claim if succeeds { promises.has_copies_after(old kind, request, kind) }
   claim if succeeds { promises.is_stocked_after(old kind, request, kind) }
   claim promises.has_repairs_after(old kind, request, kind)
-  claim changes.has_no_shelved_hold(old kind, kind)
+  claim steps.has_no_shelved_hold(old kind, kind)
   claim kind.details == old kind.details
-  claim has_no_new_hold(old kind, kind)
-  claim next_up.has_same_holders(old kind, kind)
-  claim if next_up.is_up_to_date(old kind, records.today) {
-    next_up.is_up_to_date(kind, records.today)
-  }
+  claim steps.has_no_new_hold(old kind, kind)
+  claim steps.has_same_holders(old kind, kind)
+  claim if steps.is_up_to_date(old kind, records.today) { steps.is_up_to_date(kind, records.today) }
 
-  claim if next_up.has_no_free_copy(records, old kind) {
-    next_up.stays_next(records, old kind, records, kind)
+  claim if steps.has_no_free_copy(records, old kind) {
+    steps.stays_next(records, old kind, records, kind)
   }
 
   claim if promises.has_no_waiting_borrower(old kind) {
@@ -216,7 +208,7 @@ fn answer(edit kind: Kind, request: Request, records: Records) {
     :join(member) => kind.line.join(member, today)
     :leave(member) => {
       kind.line.leave(member)
-      proof next_up.leaving_keeps_next(records, old kind, kind, member)
+      proof steps.leaving_keeps_next(records, old kind, kind, member)
     }
     :pause(member, some(day)) => kind.line.set_pause(member, :until(day))
     :pause(member, none) => kind.line.set_pause(member, :until_resumed)
@@ -235,10 +227,10 @@ fn answer(edit kind: Kind, request: Request, records: Records) {
     :retire(number) => kind.stock.retire(number)
   }
 
-  prove if next_up.has_no_free_copy(records, old kind) and request is not :leave(_) {
-    next_up.stays_next(records, old kind, records, kind)
+  prove if steps.has_no_free_copy(records, old kind) and request is not :leave(_) {
+    steps.stays_next(records, old kind, records, kind)
   } by {
-    next_up.same_needs_keep_next(records, old kind, kind)
+    steps.same_needs_keep_next(records, old kind, kind)
   }
 }
 
@@ -255,11 +247,5 @@ pub fn refusal_for(kind: Kind, request: Request, records: Records) -> Refusal? {
     :lend(_, member) if not records.may_borrow(member) => :not_in_good_standing
     :call_off(member) if not kind.line.has_reminder(member) => :no_reminder
     else => none
-  }
-}
-
-pub spec fn has_no_new_hold(before: Kind, after: Kind) -> Bool {
-  every member: MemberId {
-    if after.stock.has_hold_for(member) { before.stock.has_hold_for(member) }
   }
 }

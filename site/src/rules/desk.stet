@@ -12,7 +12,8 @@ import ./next_up
 import ./promises
 import ./records { Records }
 import ./reminders
-import ./stocks { Stock, same_loans_and_repairs }
+import ./steps
+import ./stocks { Stock }
 
 pub type Desk { pub readonly records: Records }
   // No copy is on the shelf while an eligible member waits without one.
@@ -101,31 +102,31 @@ pub fn Desk.apply(edit self, command: Command) {
   var next = copy @records
   commands.carry_out(edit next, command)
   @records = settled(next, @records)
-  proof changes.settling_keeps(old @records, command, next, @records)
-  proof changes.settling_keeps_holds(old @records, command, next, @records)
-  proof changes.settling_keeps_lines(old @records, command, next, @records)
+  proof steps.settling_keeps(old @records, command, next, @records)
+  proof steps.settling_keeps_holds(old @records, command, next, @records)
+  proof steps.settling_keeps_lines(old @records, command, next, @records)
   proof if closing.may_move_loans(old @records, command) {
-    closing.settling_keeps_moves(old @records, next, @records)
+    steps.settling_keeps_moves(old @records, next, @records)
   }
 
   proof if closing.changes_opening(command) {
-    closing.nobody_is_harmed(old @records, command, @records)
+    steps.closing_is_harmless(old @records, command, @records)
   }
 
   proof if command is :for_kind(_, :change_due(_, _, _)) {
-    choosing.nobody_is_harmed(old @records, command, @records)
+    steps.new_due_date_is_harmless(old @records, command, @records)
   }
 
   proof if not closing.may_move_loans(old @records, command) {
-    choosing.nobody_is_kept_waiting(old @records, command, @records)
+    steps.nobody_is_kept_waiting(old @records, command, @records)
   }
 
-  proof reminders.both_stages_remind(old @records, command, next, @records)
-  proof reminders.leaves_nobody_out(old @records, command, @records)
+  proof steps.both_stages_remind(old @records, command, next, @records)
+  proof steps.leaves_nobody_out(old @records, command, @records)
   prove if command is not :turn_to(_) and promises.has_no_suspended_holder(old @records) {
     next_up.was_served(old @records, @records)
   } by {
-    next_up.both_stages_serve(old @records, next, @records)
+    steps.both_stages_serve(old @records, next, @records)
   }
 }
 
@@ -152,14 +153,14 @@ fn settled(records: Records, before: Records) -> Records {
   claim every id, kind in records.kinds {
     result.kinds.get(id) is some(later)
       and same_order(later.line, kind.line)
-      and same_loans_and_repairs(later.stock, kind.stock)
-      and holds.kept_unless_suspended(records, kind, later)
+      and steps.same_loans_and_repairs(later.stock, kind.stock)
+      and steps.kept_unless_suspended(records, kind, later)
       and later.details == kind.details
       and changes.has_pauses_on(records.today, records.members, kind, later.line)
-      and changes.has_new_holds_until(changes.new_last_day(records), kind, later)
-      and next_up.gives_to_next(records, kind, later)
+      and steps.has_new_holds_until(changes.new_last_day(records), kind, later)
+      and steps.gives_to_next(records, kind, later)
       and if before.kinds.get(id) is some(earlier) {
-        reminders.are_settled(kind.line, earlier.stock, later)
+        steps.has_settled_reminders(kind.line, earlier.stock, later)
       }
   }
 
@@ -178,7 +179,7 @@ fn settled(records: Records, before: Records) -> Records {
 
     spec unsettled = kind
     holds.settle(edit kind, records, cleared, until, before.kinds.get(kind_id)?.stock else Stock())
-    proof next_up.settling_serves(records, cleared, unsettled, kind)
+    proof steps.settling_serves(records, cleared, unsettled, kind)
   }
 
   // Settling touches no loan, so it can't change who is eligible.

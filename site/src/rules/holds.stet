@@ -4,28 +4,10 @@ import ./changes
 import ./items { Hold }
 import ./kinds { Kind }
 import ./lines { Line, same_order }
-import ./next_up
 import ./promises
 import ./records { Records }
-import ./reminders
-import ./stocks { Stock, same_loans_and_repairs }
-
-// Whether no copy sits on the shelf while an eligible member goes without.
-pub fn is_shared_out(kind: Kind, cleared: Set<MemberId>) -> Bool {
-  kind.stock.items.all((_, item) => item.place is not :shelf)
-    or kind.line.waits.all(wait => not kind.is_unserved(wait, cleared))
-}
-
-// Whoever has just been given a copy is eligible, and nobody eligible ahead of them is unserved.
-pub spec fn served_in_order(before: Kind, after: Kind, cleared: Set<MemberId>) -> Bool {
-  every i, wait in after.line.waits {
-    if after.stock.has_hold_for(wait.member) and not before.stock.has_hold_for(wait.member) {
-      wait.pause is none
-        and cleared.has(wait.member)
-        and every ahead in 0..i { not after.is_unserved(after.line.waits[ahead], cleared) }
-    }
-  }
-}
+import ./steps
+import ./stocks { Stock }
 
 // Whether a hold still stands: it hasn't run out, and its member hasn't paused or left the line.
 pub fn is_current(hold: Hold, line: Line, today: Day) -> Bool {
@@ -36,26 +18,6 @@ pub fn are_all_current(kind: Kind, today: Day) -> Bool {
   kind.stock.items.all((_, item) => {
     if item.place is :set_aside(hold) { is_current(hold, kind.line, today) } else { true }
   })
-}
-
-pub spec fn still_holds(kind: Kind, number: Int, hold: Hold) -> Bool {
-  kind.stock.items.get(number)?.place == :set_aside(hold) and kind.line.has_active(hold.member)
-}
-
-pub spec fn kept_current_holds(before: Kind, after: Kind, today: Day) -> Bool {
-  every number, item in before.stock.items {
-    if item.place is :set_aside(hold) and is_current(hold, before.line, today) {
-      still_holds(after, number, hold)
-    }
-  }
-}
-
-pub spec fn kept_unless_suspended(records: Records, before: Kind, after: Kind) -> Bool {
-  every number, item in before.stock.items {
-    if item.place is :set_aside(hold) and is_current(hold, before.line, records.today) {
-      records.is_suspended(hold.member) or still_holds(after, number, hold)
-    }
-  }
 }
 
 // Brings one kind's holds up to date. `cleared` has the members who may borrow, `until` is the last
@@ -69,22 +31,22 @@ pub fn settle(
 ) {
   proved require records.today <= until
   proved require every id: MemberId { not (cleared.has(id) and records.is_suspended(id)) }
-  claim is_shared_out(kind, cleared) and are_all_current(kind, records.today)
+  claim steps.is_shared_out(kind, cleared) and are_all_current(kind, records.today)
   claim promises.is_held_for_nobody_suspended(records, kind)
   claim kind.details == old kind.details
   claim changes.has_pauses_on(records.today, records.members, old kind, kind.line)
-  claim changes.has_new_holds_until(until, old kind, kind)
+  claim steps.has_new_holds_until(until, old kind, kind)
   claim promises.has_no_stale_pause(kind, records.today)
-  claim if next_up.is_up_to_date(old kind, records.today) {
+  claim if steps.is_up_to_date(old kind, records.today) {
     every i, wait in kind.line.waits { wait.pause == (old kind).line.waits[i].pause }
   }
 
   claim if promises.has_no_waiting_borrower(old kind) { promises.has_no_waiting_borrower(kind) }
-  claim served_in_order(old kind, kind, cleared)
+  claim steps.served_in_order(old kind, kind, cleared)
   claim same_order(kind.line, old kind.line)
-  claim same_loans_and_repairs(kind.stock, old kind.stock)
-  claim kept_unless_suspended(records, old kind, kind)
-  claim reminders.are_settled(old kind.line, earlier, kind)
+  claim steps.same_loans_and_repairs(kind.stock, old kind.stock)
+  claim steps.kept_unless_suspended(records, old kind, kind)
+  claim steps.has_settled_reminders(old kind.line, earlier, kind)
 
   // This comes first, so that a suspended member never counts as having missed a pickup.
   kind.stock.keep_holds(hold => not records.is_suspended(hold.member))
@@ -110,7 +72,7 @@ fn remind(edit kind: Kind, earlier: Stock, today: Day) {
 // come straight back to them.
 fn pause_no_shows(edit kind: Kind, today: Day) {
   claim same_order(kind.line, old kind.line) and identical(kind.stock.items, old kind.stock.items)
-  claim kept_current_holds(old kind, kind, today)
+  claim steps.kept_current_holds(old kind, kind, today)
   claim every i, wait in kind.line.waits {
     if promises.has_missed_pickup(kind, wait.member, today) {
       wait.pause is some(:missed_pickup(_))
@@ -129,7 +91,7 @@ fn pause_no_shows(edit kind: Kind, today: Day) {
 // Frees each copy whose hold no longer stands, and no other.
 fn release(edit kind: Kind, today: Day) {
   claim are_all_current(kind, today)
-  claim same_loans_and_repairs(kind.stock, old kind.stock)
+  claim steps.same_loans_and_repairs(kind.stock, old kind.stock)
   claim identical(kind.line, old kind.line)
   claim every number, item in old kind.stock.items {
     if item.place is :set_aside(hold) and not is_current(hold, kind.line, today) {
@@ -145,14 +107,14 @@ fn release(edit kind: Kind, today: Day) {
 // Sets the shelf's copies aside for the eligible members who are nearest the front.
 pub fn offer(edit kind: Kind, cleared: Set<MemberId>, until: Day) {
   claim identical(kind.line, old kind.line)
-  claim is_shared_out(kind, cleared)
-  claim changes.has_new_holds_until(until, old kind, kind)
-  claim same_loans_and_repairs(kind.stock, old kind.stock)
+  claim steps.is_shared_out(kind, cleared)
+  claim steps.has_new_holds_until(until, old kind, kind)
+  claim steps.same_loans_and_repairs(kind.stock, old kind.stock)
   claim every day: Day {
     if day <= until and are_all_current(old kind, day) { are_all_current(kind, day) }
   }
 
-  claim served_in_order(old kind, kind, cleared)
+  claim steps.served_in_order(old kind, kind, cleared)
 
   // A copy that's lent, in repair or promised to someone else is never given away.
   claim every number, item in old kind.stock.items {

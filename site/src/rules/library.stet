@@ -7,7 +7,6 @@ import ./conflicts { Baseline }
 import ./desk { Desk }
 import ./logbook { Entry, Note }
 import ./promises
-import ./records { Records }
 import ./refusals { Refusal }
 
 // A browser has little room, so the oldest entries make way for new ones.

@@ -1,14 +1,14 @@
 // Moves due dates and last days to collect off the days that are closed.
 import ./agenda { ItemId }
 import ./basics { Day, MemberId }
-import ./closing
 import ./records { Records }
+import ./steps
 
 pub data Move { id: ItemId, member: MemberId, is_pickup: Bool, from: Day, to: Day }
 
 pub fn leave_closed_days(edit records: Records) {
   claim identical(records, Records { ..old records, kinds: records.kinds })
-  claim closing.are_moved(old records.kinds, records.kinds, records.opening, records.today)
+  claim steps.are_moved(old records.kinds, records.kinds, records.opening, records.today)
 
   for _, edit kind in records.kinds { kind.stock.leave_closed_days(records.opening, records.today) }
 }

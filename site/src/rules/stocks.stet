@@ -1,10 +1,10 @@
 // All the copies of one kind of tool.
 import json { Json }
 import ./basics { Day, MemberId }
-import ./closing
 import ./items { Hold, Item, Place }
 import ./opening { Opening }
 import ./refusals { Refusal }
+import ./steps
 
 // Each copy is kept under the number that's painted on it.
 pub type Stock { pub readonly items: Map<Int, Item>, next_number: Int }
@@ -66,19 +66,6 @@ pub fn Stock.first_on_shelf(self) -> Int? {
   }
 
   none
-}
-
-// Whether two stocks differ only in which of their complete, free copies are set aside.
-pub spec fn same_loans_and_repairs(a: Stock, b: Stock) -> Bool {
-  carries_over(a, b) and carries_over(b, a)
-}
-
-spec fn carries_over(from: Stock, to: Stock) -> Bool {
-  every number, item in from.items {
-    to.items.get(number) is some(other)
-      and other.pieces == item.pieces
-      and (item.place is :shelf | :set_aside(_) or other == item)
-  }
 }
 
 pub spec fn Stock.numbers_left(self) -> Int { Int.max_value() - @next_number }
@@ -160,7 +147,7 @@ pub fn Stock.keep_holds(edit self, should_keep: pure fn(Hold) -> Bool) {
 }
 
 pub fn Stock.leave_closed_days(edit self, opening: Opening, today: Day) {
-  claim closing.is_moved(old self, self, opening, today)
+  claim steps.is_moved(old self, self, opening, today)
 
   for _, edit item in @items { item.place = item.place.on_open_day(opening, today) }
 }
