@@ -1,11 +1,7 @@
 // What a volunteer can do at the desk, and the direct effect of each. None of these sets a copy
 // aside, which the desk does for itself afterward.
-import ./allowed
 import ./basics { Day, KindId, MemberId, Period }
-import ./changes
-import ./closing
 import ./filing
-import ./holds
 import ./items { Inspection }
 import ./kinds { Details, Kind }
 import ./loans
@@ -51,7 +47,10 @@ pub type Request =
 // The claims here and on `answer` are steps toward those on `Desk.apply`.
 pub fn carry_out(edit records: Records, command: Command) {
   proved require promises.is_next_id_unused(records)
-  proved require every _, kind in records.kinds { holds.are_all_current(kind, records.today) }
+  proved require every _, kind in records.kinds {
+    promises.has_only_current_holds(kind, records.today)
+  }
+
   proved require every _, kind in records.kinds { promises.has_no_idle_copy(records, kind) }
   proved require every _, kind in records.kinds { promises.has_no_stale_pause(kind, records.today) }
   proved require promises.has_no_stranger(records)
@@ -59,11 +58,11 @@ pub fn carry_out(edit records: Records, command: Command) {
   proved require every _, kind in records.kinds { promises.has_no_closed_date(records, kind) }
   claim every _, kind in records.kinds { promises.has_no_closed_date(records, kind) }
   claim every _, kind in records.kinds { promises.has_no_waiting_borrower(kind) }
-  claim succeeds == allowed.is_allowed(old records, command)
+  claim succeeds == promises.is_allowed(old records, command)
   claim promises.is_next_id_unused(records)
   claim promises.has_no_stranger(records)
   claim promises.newcomers_have_nothing(old records, records)
-  claim if not closing.may_move_loans(old records, command) {
+  claim if not promises.may_move_loans(old records, command) {
     promises.no_loan_was_lost(old records, records, command)
   }
 
@@ -94,12 +93,12 @@ pub fn carry_out(edit records: Records, command: Command) {
     promises.was_sorted(old records, records, id, number, seen)
   }
 
-  claim if succeeds { changes.filed_as_asked(old records, records, command) }
+  claim if succeeds { promises.filed_as_asked(old records, records, command) }
   claim if succeeds {
-    if closing.may_move_loans(old records, command) {
-      closing.loans_moved(old records, records)
+    if promises.may_move_loans(old records, command) {
+      promises.loans_moved(old records, records)
     } else {
-      changes.lent_as_asked(old records, records, command)
+      promises.lent_as_asked(old records, records, command)
     }
   }
 
@@ -152,10 +151,10 @@ fn answer(edit kind: Kind, request: Request, records: Records) {
     steps.has_holds_after(old kind, request, kind, records.opening)
   }
 
-  claim succeeds == allowed.may_ask(records, old kind, request)
+  claim succeeds == promises.may_ask(records, old kind, request)
   claim if succeeds { promises.is_line_after(old kind.line, request, kind.line) }
-  claim if succeeds { changes.has_loans_after(old kind, request, kind, records) }
-  claim if succeeds { changes.has_pauses_after(old kind.line, request, kind.line) }
+  claim if succeeds { promises.has_loans_after(old kind, request, kind, records) }
+  claim if succeeds { promises.has_pauses_after(old kind.line, request, kind.line) }
   claim if succeeds { steps.keeps_reminders(old kind.line, request, kind.line) }
   claim if succeeds { promises.has_copies_after(old kind, request, kind) }
   claim if succeeds { promises.is_stocked_after(old kind, request, kind) }

@@ -1,17 +1,10 @@
 // The library's records, and the promises that they always keep. Every change goes through `apply`.
 import json { Json }
-import ./allowed
 import ./basics { Day, MemberId }
-import ./changes
-import ./choosing
-import ./closing
 import ./commands { Command }
 import ./holds
-import ./lines { same_order }
-import ./next_up
 import ./promises
 import ./records { Records }
-import ./reminders
 import ./steps
 import ./stocks { Stock }
 
@@ -19,7 +12,7 @@ pub type Desk { pub readonly records: Records }
   // No copy is on the shelf while an eligible member waits without one.
   claim every _, kind in @records.kinds { promises.has_no_idle_copy(@records, kind) }
   // No copy stays set aside past its last day, or for someone who has paused or left the line.
-  claim every _, kind in @records.kinds { holds.are_all_current(kind, @records.today) }
+  claim every _, kind in @records.kinds { promises.has_only_current_holds(kind, @records.today) }
   claim promises.has_no_expired_hold(@records)
   // No loan is to fall due, and no pickup to run out, on a closed day.
   claim every _, kind in @records.kinds { promises.has_no_closed_date(@records, kind) }
@@ -36,11 +29,11 @@ pub fn Desk.new(today: Day) -> Desk { Desk { records: Records { today } } }
 pub fn Desk.apply(edit self, command: Command) {
   claim never panics
   claim terminates
-  claim succeeds == allowed.is_allowed(old @records, command)
+  claim succeeds == promises.is_allowed(old @records, command)
   claim if fails { identical(self, old self) }
   claim promises.nobody_jumped(old @records, @records)
   claim promises.newcomers_have_nothing(old @records, @records)
-  claim if not closing.may_move_loans(old @records, command) {
+  claim if not promises.may_move_loans(old @records, command) {
     promises.no_loan_was_lost(old @records, @records, command)
   }
 
@@ -65,7 +58,7 @@ pub fn Desk.apply(edit self, command: Command) {
   // A new day is left out, since it can end a pause or make a loan overdue, and so change who's
   // next. So are older records with a pickup for a suspended member, which frees a second copy.
   claim if command is not :turn_to(_) and promises.has_no_suspended_holder(old @records) {
-    next_up.was_served(old @records, @records)
+    promises.next_up_was_served(old @records, @records)
   }
 
   claim if command is :for_kind(id, :renew(number, member)) {
@@ -77,27 +70,30 @@ pub fn Desk.apply(edit self, command: Command) {
     promises.was_sorted(old @records, @records, id, number, seen)
   }
 
-  claim if succeeds { changes.filed_as_asked(old @records, @records, command) }
+  claim if succeeds { promises.filed_as_asked(old @records, @records, command) }
   claim if succeeds {
-    if closing.may_move_loans(old @records, command) {
-      closing.loans_moved(old @records, @records)
+    if promises.may_move_loans(old @records, command) {
+      promises.loans_moved(old @records, @records)
     } else {
-      changes.lent_as_asked(old @records, @records, command)
+      promises.lent_as_asked(old @records, @records, command)
     }
   }
 
-  claim if closing.changes_opening(command) { closing.harms_nobody(old @records, @records) }
+  claim if promises.changes_opening(command) {
+    promises.closing_harms_nobody(old @records, @records)
+  }
+
   claim if succeeds and command is :for_kind(id, :change_due(number, _, _)) {
-    choosing.harms_nobody(old @records, @records, id, number)
+    promises.new_due_date_harms_nobody(old @records, @records, id, number)
   }
 
-  claim if succeeds and not closing.may_move_loans(old @records, command) {
-    choosing.keeps_nobody_waiting(old @records, @records)
+  claim if succeeds and not promises.may_move_loans(old @records, command) {
+    promises.keeps_nobody_waiting(old @records, @records)
   }
 
-  claim if succeeds { changes.paused_as_asked(old @records, @records, command) }
-  claim if succeeds { reminders.changed_as_asked(old @records, @records, command) }
-  claim if succeeds { changes.has_full_pickups(old @records, @records, command) }
+  claim if succeeds { promises.paused_as_asked(old @records, @records, command) }
+  claim if succeeds { promises.reminded_as_asked(old @records, @records, command) }
+  claim if succeeds { promises.has_full_pickups(old @records, @records, command) }
 
   var next = copy @records
   commands.carry_out(edit next, command)
@@ -105,11 +101,11 @@ pub fn Desk.apply(edit self, command: Command) {
   proof steps.settling_keeps(old @records, command, next, @records)
   proof steps.settling_keeps_holds(old @records, command, next, @records)
   proof steps.settling_keeps_lines(old @records, command, next, @records)
-  proof if closing.may_move_loans(old @records, command) {
+  proof if promises.may_move_loans(old @records, command) {
     steps.settling_keeps_moves(old @records, next, @records)
   }
 
-  proof if closing.changes_opening(command) {
+  proof if promises.changes_opening(command) {
     steps.closing_is_harmless(old @records, command, @records)
   }
 
@@ -117,14 +113,14 @@ pub fn Desk.apply(edit self, command: Command) {
     steps.new_due_date_is_harmless(old @records, command, @records)
   }
 
-  proof if not closing.may_move_loans(old @records, command) {
+  proof if not promises.may_move_loans(old @records, command) {
     steps.nobody_is_kept_waiting(old @records, command, @records)
   }
 
   proof steps.both_stages_remind(old @records, command, next, @records)
   proof steps.leaves_nobody_out(old @records, command, @records)
   prove if command is not :turn_to(_) and promises.has_no_suspended_holder(old @records) {
-    next_up.was_served(old @records, @records)
+    promises.next_up_was_served(old @records, @records)
   } by {
     steps.both_stages_serve(old @records, next, @records)
   }
@@ -140,7 +136,7 @@ fn settled(records: Records, before: Records) -> Records {
   claim every _, kind in result.kinds { promises.has_no_waiting_borrower(kind) }
   claim identical(result, Records { ..records, kinds: result.kinds })
   claim every _, kind in result.kinds { promises.has_no_idle_copy(result, kind) }
-  claim every _, kind in result.kinds { holds.are_all_current(kind, records.today) }
+  claim every _, kind in result.kinds { promises.has_only_current_holds(kind, records.today) }
   claim every _, kind in result.kinds { promises.has_no_stale_pause(kind, records.today) }
   claim promises.has_no_suspended_holder(result)
   claim promises.nobody_jumped(records, result)
@@ -152,12 +148,12 @@ fn settled(records: Records, before: Records) -> Records {
   claim every id, _ in result.kinds { records.kinds.has(id) }
   claim every id, kind in records.kinds {
     result.kinds.get(id) is some(later)
-      and same_order(later.line, kind.line)
+      and promises.same_order(later.line, kind.line)
       and steps.same_loans_and_repairs(later.stock, kind.stock)
       and steps.kept_unless_suspended(records, kind, later)
       and later.details == kind.details
-      and changes.has_pauses_on(records.today, records.members, kind, later.line)
-      and steps.has_new_holds_until(changes.new_last_day(records), kind, later)
+      and promises.has_pauses_on(records.today, records.members, kind, later.line)
+      and steps.has_new_holds_until(promises.new_last_day(records), kind, later)
       and steps.gives_to_next(records, kind, later)
       and if before.kinds.get(id) is some(earlier) {
         steps.has_settled_reminders(kind.line, earlier.stock, later)
@@ -173,7 +169,7 @@ fn settled(records: Records, before: Records) -> Records {
         and if _rest.has(id) {
           identical(later, was)
         } else {
-          changes.has_pauses_on(records.today, records.members, was, later.line)
+          promises.has_pauses_on(records.today, records.members, was, later.line)
         }
     }
 

@@ -1,9 +1,8 @@
 // Decides who gets each free copy, and passes uncollected ones down the line.
 import ./basics { Day, MemberId }
-import ./changes
 import ./items { Hold }
 import ./kinds { Kind }
-import ./lines { Line, same_order }
+import ./lines { Line }
 import ./promises
 import ./records { Records }
 import ./steps
@@ -12,12 +11,6 @@ import ./stocks { Stock }
 // Whether a hold still stands: it hasn't run out, and its member hasn't paused or left the line.
 pub fn is_current(hold: Hold, line: Line, today: Day) -> Bool {
   today <= hold.until and line.has_active(hold.member)
-}
-
-pub fn are_all_current(kind: Kind, today: Day) -> Bool {
-  kind.stock.items.all((_, item) => {
-    if item.place is :set_aside(hold) { is_current(hold, kind.line, today) } else { true }
-  })
 }
 
 // Brings one kind's holds up to date. `cleared` has the members who may borrow, `until` is the last
@@ -31,10 +24,10 @@ pub fn settle(
 ) {
   proved require records.today <= until
   proved require every id: MemberId { not (cleared.has(id) and records.is_suspended(id)) }
-  claim steps.is_shared_out(kind, cleared) and are_all_current(kind, records.today)
+  claim steps.is_shared_out(kind, cleared) and promises.has_only_current_holds(kind, records.today)
   claim promises.is_held_for_nobody_suspended(records, kind)
   claim kind.details == old kind.details
-  claim changes.has_pauses_on(records.today, records.members, old kind, kind.line)
+  claim promises.has_pauses_on(records.today, records.members, old kind, kind.line)
   claim steps.has_new_holds_until(until, old kind, kind)
   claim promises.has_no_stale_pause(kind, records.today)
   claim if steps.is_up_to_date(old kind, records.today) {
@@ -43,7 +36,7 @@ pub fn settle(
 
   claim if promises.has_no_waiting_borrower(old kind) { promises.has_no_waiting_borrower(kind) }
   claim steps.served_in_order(old kind, kind, cleared)
-  claim same_order(kind.line, old kind.line)
+  claim promises.same_order(kind.line, old kind.line)
   claim steps.same_loans_and_repairs(kind.stock, old kind.stock)
   claim steps.kept_unless_suspended(records, old kind, kind)
   claim steps.has_settled_reminders(old kind.line, earlier, kind)
@@ -71,7 +64,8 @@ fn remind(edit kind: Kind, earlier: Stock, today: Day) {
 // Someone who didn't collect in time keeps their place. Their wait is paused, or the copy would
 // come straight back to them.
 fn pause_no_shows(edit kind: Kind, today: Day) {
-  claim same_order(kind.line, old kind.line) and identical(kind.stock.items, old kind.stock.items)
+  claim promises.same_order(kind.line, old kind.line)
+    and identical(kind.stock.items, old kind.stock.items)
   claim steps.kept_current_holds(old kind, kind, today)
   claim every i, wait in kind.line.waits {
     if promises.has_missed_pickup(kind, wait.member, today) {
@@ -90,7 +84,7 @@ fn pause_no_shows(edit kind: Kind, today: Day) {
 
 // Frees each copy whose hold no longer stands, and no other.
 fn release(edit kind: Kind, today: Day) {
-  claim are_all_current(kind, today)
+  claim promises.has_only_current_holds(kind, today)
   claim steps.same_loans_and_repairs(kind.stock, old kind.stock)
   claim identical(kind.line, old kind.line)
   claim every number, item in old kind.stock.items {
@@ -111,7 +105,9 @@ pub fn offer(edit kind: Kind, cleared: Set<MemberId>, until: Day) {
   claim steps.has_new_holds_until(until, old kind, kind)
   claim steps.same_loans_and_repairs(kind.stock, old kind.stock)
   claim every day: Day {
-    if day <= until and are_all_current(old kind, day) { are_all_current(kind, day) }
+    if day <= until and promises.has_only_current_holds(old kind, day) {
+      promises.has_only_current_holds(kind, day)
+    }
   }
 
   claim steps.served_in_order(old kind, kind, cleared)

@@ -1,7 +1,5 @@
 // A desk with its logbook. This is what's saved, backed up and undone.
 import json { Json }
-import ./allowed
-import ./closing
 import ./commands { Command }
 import ./conflicts { Baseline }
 import ./desk { Desk }
@@ -20,7 +18,7 @@ pub Library is Json
 pub fn Library.apply(edit self, command: Command) -> ignorable List<Note> {
   claim never panics
   claim terminates
-  claim succeeds == allowed.is_allowed(old @desk.records, command)
+  claim succeeds == promises.is_allowed(old @desk.records, command)
   claim if fails { identical(self, old self) } else { @log.size <= max_entries }
   claim promises.has_no_new_namesakes(old @desk.records, @desk.records)
 
@@ -41,15 +39,15 @@ pub fn Library.save_form(edit self, command: Command, baseline: Baseline) -> Lis
   claim if fails { identical(self, old self) }
   claim if identical(baseline.records, old @desk.records)
       and (old @log).all(entry => entry.serial <= baseline.last_serial) {
-    succeeds == allowed.is_allowed(baseline.records, command)
+    succeeds == promises.is_allowed(baseline.records, command)
   }
 
-  claim conflicts.kept_unseen_details(baseline.records, old @desk.records, @desk.records)
+  claim promises.kept_unseen_details(baseline.records, old @desk.records, @desk.records)
 
   // The calendar and the opening days move loans and end pauses as they find them.
-  claim if command is not :turn_to(_) and not closing.changes_opening(command) {
-    conflicts.kept_unseen_loans(baseline.records, old @desk.records, @desk.records)
-      and conflicts.kept_unseen_pauses(baseline.records, old @desk.records, @desk.records)
+  claim if command is not :turn_to(_) and not promises.changes_opening(command) {
+    promises.kept_unseen_loans(baseline.records, old @desk.records, @desk.records)
+      and promises.kept_unseen_pauses(baseline.records, old @desk.records, @desk.records)
   }
 
   if conflicts.subject_of(command) is some(subject)

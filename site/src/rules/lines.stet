@@ -1,6 +1,7 @@
 // The waiting list for one kind of tool.
 import json { Json }
 import ./basics { Day, MemberId }
+import ./promises
 
 pub type Pause =
   | until_resumed
@@ -45,15 +46,6 @@ pub fn Line.has_reminder(self, member: MemberId) -> Bool {
   @waits.any(wait => wait.member == member and wait.reminder is not none)
 }
 
-// Who is in the line, from the front.
-pub spec fn members_of(line: Line) -> [MemberId] { line.waits.map(wait => wait.member) }
-
-// Whether both lines have the same people in the same places.
-pub spec fn same_order(a: Line, b: Line) -> Bool {
-  a.waits.size == b.waits.size
-    and every i in 0..a.waits.size { a.waits[i].member == b.waits[i].member }
-}
-
 // A newcomer goes to the back, and someone who's already waiting stays where they are.
 pub fn Line.join(edit self, member: MemberId, today: Day) {
   claim if old @has(member) {
@@ -67,7 +59,7 @@ pub fn Line.join(edit self, member: MemberId, today: Day) {
 
 pub fn Line.leave(edit self, member: MemberId) {
   claim @waits == (old @waits).filter(wait => wait.member != member)
-  claim members_of(self) == members_of(old self).filter(other => other != member)
+  claim promises.members_of(self) == promises.members_of(old self).filter(other => other != member)
   claim every other: MemberId {
     other == member or @has_active(other) == (old self).has_active(other)
   }
@@ -81,8 +73,8 @@ pub fn Line.set_pause(edit self, member: MemberId, pause: Pause?) {
     other == member or @has_active(other) == (old self).has_active(other)
   }
 
-  claim members_of(self) == members_of(old self)
-  claim same_order(self, old self)
+  claim promises.members_of(self) == promises.members_of(old self)
+  claim promises.same_order(self, old self)
   claim every i, wait in old @waits {
     @waits[i].pause == if wait.member == member { pause } else { wait.pause }
   }
@@ -91,7 +83,7 @@ pub fn Line.set_pause(edit self, member: MemberId, pause: Pause?) {
 }
 
 pub fn Line.end_pauses(edit self, today: Day) {
-  claim same_order(self, old self)
+  claim promises.same_order(self, old self)
   claim every i, wait in old @waits {
     has_ended = wait.pause is some(:until(day)) and day <= today
     if has_ended { @waits[i].pause is none } else { @waits[i].pause == wait.pause }
@@ -104,8 +96,8 @@ pub fn Line.end_pauses(edit self, today: Day) {
 
 // Nobody's place or pause changes.
 pub fn Line.set_reminders(edit self, reminder_for: pure fn(Wait) -> Day?) {
-  claim members_of(self) == members_of(old self)
-  claim same_order(self, old self)
+  claim promises.members_of(self) == promises.members_of(old self)
+  claim promises.same_order(self, old self)
   claim every member: MemberId { @has_active(member) == (old self).has_active(member) }
   claim every i, wait in old @waits {
     @waits[i].pause == wait.pause and @waits[i].reminder == reminder_for(wait)

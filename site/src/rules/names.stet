@@ -1,11 +1,11 @@
 // Comparing the names of members and tools, with each other and with what a volunteer types.
 import text_search
 import unicode
-import ./allowed
+import ./promises
 
 // Whether they differ only in capitals, or in the number or kind of spaces.
 pub fn are_same(a: Str, b: Str) -> Bool {
-  claim result == allowed.read_alike(a, b)
+  claim result == promises.read_alike(a, b)
 
   word_keys(a) == word_keys(b)
 }

@@ -1,6 +1,7 @@
 // The days on which the library is open, and the dates that follow from them.
 import json { Json }
 import ./basics { Day, Period, days_after, last_day }
+import ./promises
 import ./refusals { Refusal }
 
 // A closure has to end within this many days.
@@ -35,31 +36,17 @@ pub fn weekday_of(day: Day) -> Weekday { Weekday.all[(day + 3).floor_mod(7)] }
 fn Closure.covers(self, day: Day) -> Bool { @first <= day <= @last }
 
 pub fn Opening.is_open(self, day: Day) -> Bool {
-  claim result == @is_open_day(day)
+  claim result == promises.is_open_day(self, day)
 
   day == last_day
     or (@weekdays.has(weekday_of(day)) and not @closures.any(closure => closure.covers(day)))
-}
-
-spec fn Opening.is_open_day(self, day: Day) -> Bool {
-  opaque
-  is_in_closure = any closure in @closures { closure.first <= day <= closure.last }
-  day == last_day or (@weekdays.has(weekday_of(day)) and not is_in_closure)
-}
-
-// Whether every day is closed from `from` until the day before `to`.
-spec fn Opening.is_closed_between(self, from: Int, to: Int) -> Bool {
-  opaque
-  every day: Day {
-    if from <= day < to { not @is_open(day) }
-  }
 }
 
 // The first open day that's `from` or later.
 pub fn Opening.next_open(self, from: Day) -> Day {
   claim never panics
   claim terminates
-  claim from <= result and @is_open(result) and @is_closed_between(from, result)
+  claim from <= result and @is_open(result) and promises.is_closed_between(self, from, result)
   claim if @is_open(from) { result == from }
 
   var day = from
@@ -86,7 +73,7 @@ pub fn Opening.reasons(self, day: Day) -> List<Text> {
 // The day on which a loan that's made or renewed today is due.
 pub fn Opening.due_day(self, today: Day, days: Period) -> Day {
   spec end = min(today + days, last_day)
-  claim end <= result and @is_open(result) and @is_closed_between(end, result)
+  claim end <= result and @is_open(result) and promises.is_closed_between(self, end, result)
 
   @next_open(days_after(today, days))
 }
@@ -96,40 +83,19 @@ pub fn Opening.last_to_collect(self, today: Day, days: Period) -> Day {
   claim never panics
   claim terminates
   claim today <= result and @is_open(result)
-  claim @open_days(today, result) == days
-    or (result == last_day and @open_days(today, result) < days)
+  claim promises.open_days(self, today, result) == days
+    or (result == last_day and promises.open_days(self, today, result) < days)
 
   var day = today
   for counted in 0..days {
     invariant today <= day and (counted == 0 or @is_open(day))
-    invariant @open_days(today, day) == counted
-      or (day == last_day and @open_days(today, day) < counted)
+    invariant promises.open_days(self, today, day) == counted
+      or (day == last_day and promises.open_days(self, today, day) < counted)
 
     day = @next_open(days_after(day, 1))
   }
 
   day
-}
-
-// How many days are open after `today`, up to and including `last`.
-spec fn Opening.open_days(self, today: Day, last: Day) -> Int {
-  opaque
-
-  decreases last - today
-
-  if last <= today {
-    0
-  } else {
-    @open_days(today, last - 1) + if @is_open(last) { 1 } else { 0 }
-  }
-}
-
-// A library that's open every day has the dates that it had before there were opening days.
-pub proof fn daily_dates_are_plain(opening: Opening, today: Day, days: Period) {
-  require opening.closures.is_empty() and every weekday: Weekday { opening.weekdays.has(weekday) }
-  claim opening.is_open(today) and opening.next_open(today) == today
-  claim opening.due_day(today, days) == min(today + days, last_day)
-  claim opening.last_to_collect(today, days) == min(today + days, last_day)
 }
 
 pub fn Opening.set_weekdays(edit self, weekdays: List<Weekday>) {

@@ -1,5 +1,6 @@
 // Naming a copy's pieces. They're checked off by name, so each needs one of its own.
 import unicode { name_key }
+import ./promises
 
 pub fn is_separator(letter: Char) -> Bool { letter is ',' | ';' | '\t' | '\n' | '\r' }
 
@@ -13,7 +14,7 @@ pub fn split(text: Str) -> List<Text> {
 // The names to list for `entered`. One that's taken gets the lowest number from 2 that's free.
 pub fn new_names(listed: [Text], entered: [Text]) -> List<Text> {
   claim result.size == entered.size
-  claim are_new(listed, result)
+  claim promises.are_new_names(listed, result)
 
   var taken = Set.of(listed.map(name => name_key(name))), names = List<Text>()
   for typed in entered {
@@ -38,13 +39,6 @@ fn first_free(typed: Str, taken: Set<Text>) -> Text {
   }
 
   name
-}
-
-spec fn are_new(listed: [Text], names: [Text]) -> Bool {
-  every i, name in names {
-    every other in listed { name_key(other) != name_key(name) }
-      and every earlier in 0..i { name_key(names[earlier]) != name_key(name) }
-  }
 }
 
 expect new_names(["Bit", "bit 3"], ["BIT", "Bit", "Bit 2", "Case"])

@@ -4,7 +4,7 @@ import ./forecast
 import ./items { Hold }
 import ./kinds { Kind }
 import ./lines { Pause, Wait }
-import ./promises { goes_without, is_next_up }
+import ./promises
 import ./records { Records }
 
 pub type Status =
@@ -25,11 +25,11 @@ pub fn in_line(records: Records, kind: Kind) -> List<Position> {
     result[i].member == wait.member and result[i].place == i + 1 and result[i].since == wait.since
   }
 
-  claim every i, position in result { is_true(position.status, records, kind, i) }
+  claim every i, position in result { promises.is_true_status(position.status, records, kind, i) }
 
   // `Desk.apply` claims that the member who's next up gets the next copy.
   claim every i, position in result {
-    (position.status == :waiting(1)) == is_next_up(records, kind, i)
+    (position.status == :waiting(1)) == promises.is_next_up(records, kind, i)
   }
 
   cleared = records.cleared_in(kind)
@@ -37,12 +37,17 @@ pub fn in_line(records: Records, kind: Kind) -> List<Position> {
   var found = List<Position>(), next_turn = 1
   for i, wait in kind.line.waits {
     invariant found.size == i
-    invariant next_turn == 1 + rivals(records, kind, i)
-    invariant (next_turn == 1)
-      == every ahead in 0..i { not goes_without(records, kind, kind.line.waits[ahead]) }
-    invariant every at, position in found { is_true(position.status, records, kind, at) }
+    invariant next_turn == 1 + promises.rivals(records, kind, i)
+    invariant (next_turn == 1) == every ahead in 0..i {
+      not promises.goes_without(records, kind, kind.line.waits[ahead])
+    }
+
     invariant every at, position in found {
-      (position.status == :waiting(1)) == is_next_up(records, kind, at)
+      promises.is_true_status(position.status, records, kind, at)
+    }
+
+    invariant every at, position in found {
+      (position.status == :waiting(1)) == promises.is_next_up(records, kind, at)
     }
 
     status = status_of(records, kind, wait, next_turn)
@@ -52,28 +57,6 @@ pub fn in_line(records: Records, kind: Kind) -> List<Position> {
   }
 
   found
-}
-
-// Whether a status tells the truth about the wait at this index of the line.
-spec fn is_true(status: Status, records: Records, kind: Kind, at: Int) -> Bool {
-  wait = kind.line.waits.get(at) else return false
-  is_asking = wait.pause is none and not kind.stock.has_hold_for(wait.member)
-  is_suspended = records.members.get(wait.member)?.is_suspended == true
-  match status {
-    :ready(number, hold) =>
-      hold.member == wait.member and kind.stock.items.get(number)?.place == :set_aside(hold)
-    :paused(pause) => wait.pause == pause and not kind.stock.has_hold_for(wait.member)
-    :suspended => is_asking and is_suspended
-    :overdue => is_asking and not is_suspended and not records.may_borrow(wait.member)
-    :waiting(turn) => goes_without(records, kind, wait) and turn == 1 + rivals(records, kind, at)
-  }
-}
-
-// How many eligible members wait without a copy, ahead of this index.
-spec fn rivals(records: Records, kind: Kind, at: Int) -> Int {
-  require 0 <= at <= kind.line.waits.size
-
-  kind.line.waits[..at].count(wait => goes_without(records, kind, wait))
 }
 
 fn status_of(records: Records, kind: Kind, wait: Wait, next_turn: Int) -> Status {

@@ -4,21 +4,15 @@
 // A command has two stages. `commands.carry_out` turns the records `before` into those `between`,
 // and settling the lines turns those into the records `after`. The spec functions here say what one
 // stage does, and the lemmas join the stages up.
-import ./allowed
 import ./basics { Day, KindId, MemberId }
-import ./changes
-import ./choosing
-import ./closing
 import ./commands { Command, Request }
 import ./holds
 import ./items { Hold, Loan }
 import ./kinds { Kind }
-import ./lines { Line, same_order }
-import ./next_up
+import ./lines { Line }
 import ./opening { Opening }
 import ./promises
 import ./records { Records }
-import ./reminders
 import ./stocks { Stock }
 
 part steps/commands, steps/settling, steps/both_stages

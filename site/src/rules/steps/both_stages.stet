@@ -2,7 +2,8 @@
 part of steps
 
 pub proof fn settling_keeps(before: Records, command: Command, between: Records, after: Records) {
-  require closing.may_move_loans(before, command) or changes.lent_as_asked(before, between, command)
+  require promises.may_move_loans(before, command)
+    or promises.lent_as_asked(before, between, command)
   require is_unsettled(before, between, command)
   require promises.stocked_as_asked(before, between, command)
   require if command is :turn_to(day) {
@@ -14,15 +15,15 @@ pub proof fn settling_keeps(before: Records, command: Command, between: Records,
   require after.today == between.today and identical(after.opening, between.opening)
   require every id, later in after.kinds {
     between.kinds.get(id) is some(kind)
-      and same_order(later.line, kind.line)
+      and promises.same_order(later.line, kind.line)
       and same_loans_and_repairs(later.stock, kind.stock)
-      and changes.has_pauses_on(after.today, after.members, kind, later.line)
-      and has_new_holds_until(changes.new_last_day(after), kind, later)
+      and promises.has_pauses_on(after.today, after.members, kind, later.line)
+      and has_new_holds_until(promises.new_last_day(after), kind, later)
   }
 
-  claim closing.may_move_loans(before, command) or changes.lent_as_asked(before, after, command)
-  claim changes.paused_as_asked(before, after, command)
-  claim changes.has_full_pickups(before, after, command)
+  claim promises.may_move_loans(before, command) or promises.lent_as_asked(before, after, command)
+  claim promises.paused_as_asked(before, after, command)
+  claim promises.has_full_pickups(before, after, command)
   claim promises.stocked_as_asked(before, after, command)
 
   prove every id, later in after.kinds {
@@ -34,19 +35,19 @@ pub proof fn settling_keeps(before: Records, command: Command, between: Records,
   }
 
   prove every id, later in after.kinds {
-    if before.kinds.has(id) and not closing.may_move_loans(before, command) {
-      changes.has_loans_after(before.kinds[id], promises.request_for(command, id), later, before)
+    if before.kinds.has(id) and not promises.may_move_loans(before, command) {
+      promises.has_loans_after(before.kinds[id], promises.request_for(command, id), later, before)
     }
   }
 
   prove every id, later in after.kinds {
     if before.kinds.has(id) {
-      changes.has_pickups_after(
+      promises.has_pickups_after(
         before.kinds[id],
         promises.request_for(command, id),
         later,
         after.opening,
-        changes.new_last_day(after),
+        promises.new_last_day(after),
       )
     }
   } by {
@@ -56,7 +57,7 @@ pub proof fn settling_keeps(before: Records, command: Command, between: Records,
       between.kinds[id],
       later,
       after.opening,
-      changes.new_last_day(after),
+      promises.new_last_day(after),
     )
   }
 }
@@ -78,7 +79,7 @@ proof fn pickups_are_kept(
   require has_holds_after(earlier, request, kind, opening) and has_no_shelved_hold(earlier, kind)
   require same_loans_and_repairs(later.stock, kind.stock)
     and has_new_holds_until(until, kind, later)
-  claim changes.has_pickups_after(earlier, request, later, opening, until)
+  claim promises.has_pickups_after(earlier, request, later, opening, until)
 }
 
 pub proof fn settling_keeps_holds(
@@ -105,7 +106,7 @@ pub proof fn settling_keeps_lines(
 ) {
   require promises.lines_changed_as_asked(before, between, command)
   require every id, later in after.kinds {
-    between.kinds.get(id) is some(kind) and same_order(later.line, kind.line)
+    between.kinds.get(id) is some(kind) and promises.same_order(later.line, kind.line)
   }
 
   claim promises.lines_changed_as_asked(before, after, command)

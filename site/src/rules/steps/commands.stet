@@ -4,7 +4,7 @@ part of steps
 pub spec fn is_unsettled(before: Records, between: Records, command: Command) -> Bool {
   every id, kind in between.kinds {
     if before.kinds.get(id) is some(earlier) {
-      changes.has_pauses_after(earlier.line, promises.request_for(command, id), kind.line)
+      promises.has_pauses_after(earlier.line, promises.request_for(command, id), kind.line)
         and has_no_shelved_hold(earlier, kind)
         and has_holds_after(earlier, promises.request_for(command, id), kind, between.opening)
     }
@@ -21,7 +21,7 @@ pub spec fn has_holds_after(
   every number, item in kind.stock.items {
     if item.place is :set_aside(hold) {
       earlier.stock.items.get(number)?.place is some(:set_aside(was))
-        and hold == closing.moved_hold(changes.marked(was, request), opening)
+        and hold == promises.moved_hold(promises.marked(was, request), opening)
     }
   }
 }

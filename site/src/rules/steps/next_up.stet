@@ -79,13 +79,13 @@ pub spec fn has_same_holders(earlier: Kind, kind: Kind) -> Bool {
 
 pub proof fn settling_serves(records: Records, cleared: Set<MemberId>, kind: Kind, later: Kind) {
   require every id: MemberId { cleared.has(id) == records.may_borrow(id) }
-  require same_order(later.line, kind.line)
+  require promises.same_order(later.line, kind.line)
   require if is_up_to_date(kind, records.today) {
     every i, wait in later.line.waits { wait.pause == kind.line.waits[i].pause }
   }
 
   require same_loans_and_repairs(later.stock, kind.stock)
-  require is_shared_out(later, cleared) and holds.are_all_current(later, records.today)
+  require is_shared_out(later, cleared) and promises.has_only_current_holds(later, records.today)
   require served_in_order(kind, later, cleared)
   require kept_unless_suspended(records, kind, later)
   require promises.is_held_for_nobody_suspended(records, later)
@@ -105,7 +105,7 @@ pub proof fn leaving_keeps_next(records: Records, earlier: Kind, kind: Kind, lea
 
 // If one copy is freed while nobody moves, and the same people go without, the same member is next.
 pub proof fn same_needs_keep_next(records: Records, earlier: Kind, kind: Kind) {
-  require has_no_free_copy(records, kind) or same_order(kind.line, earlier.line)
+  require has_no_free_copy(records, kind) or promises.same_order(kind.line, earlier.line)
   require every number, _ in kind.stock.items {
     if is_free(records, kind, number) { is_only_free_copy(records, kind, number) }
   }
@@ -130,7 +130,7 @@ pub proof fn standing_is_kept(before: Records, earlier: Kind, after: Records, ki
 
 pub proof fn both_stages_serve(before: Records, between: Records, after: Records) {
   require every _, kind in before.kinds {
-    promises.has_no_idle_copy(before, kind) and holds.are_all_current(kind, before.today)
+    promises.has_no_idle_copy(before, kind) and promises.has_only_current_holds(kind, before.today)
   }
 
   require promises.has_no_suspended_holder(before) and is_ready_to_settle(before, between)
@@ -141,5 +141,5 @@ pub proof fn both_stages_serve(before: Records, between: Records, after: Records
       and kept_unless_suspended(between, kind, later)
   }
 
-  claim next_up.was_served(before, after)
+  claim promises.next_up_was_served(before, after)
 }

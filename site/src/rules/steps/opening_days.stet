@@ -8,7 +8,7 @@ pub spec fn is_moved(stock: Stock, later: Stock, opening: Opening, today: Day) -
       later.items.get(number) is some(other) and other.pieces == item.pieces and match item.place {
         :lent(loan) if today <= loan.due =>
           other.place == :lent(Loan { ..loan, due: opening.next_open(loan.due) })
-        :set_aside(hold) => other.place == :set_aside(closing.moved_hold(hold, opening))
+        :set_aside(hold) => other.place == :set_aside(promises.moved_hold(hold, opening))
         else => other.place == item.place
       }
     }
@@ -43,7 +43,7 @@ pub proof fn moving_keeps(before: Records, command: Command, after: Records) {
   require promises.has_no_stranger(before)
   require every _, kind in before.kinds { promises.has_no_closed_date(before, kind) }
   require every _, kind in before.kinds { is_up_to_date(kind, before.today) }
-  require every _, kind in before.kinds { holds.are_all_current(kind, before.today) }
+  require every _, kind in before.kinds { promises.has_only_current_holds(kind, before.today) }
   require every _, kind in before.kinds { promises.has_no_waiting_borrower(kind) }
   claim every id, _ in after.kinds { before.kinds.has(id) }
   claim every id: KindId {
@@ -55,14 +55,15 @@ pub proof fn moving_keeps(before: Records, command: Command, after: Records) {
   claim promises.has_no_stranger(after)
   claim promises.no_repair_was_skipped(before, after, command)
   claim promises.lines_changed_as_asked(before, after, command)
-  claim closing.may_move_loans(before, command) or promises.no_loan_was_lost(before, after, command)
+  claim promises.may_move_loans(before, command)
+    or promises.no_loan_was_lost(before, after, command)
   claim promises.no_copy_was_lost(before, after, command)
   claim promises.stocked_as_asked(before, after, command)
   claim promises.no_hold_was_cut_short(before, after, command)
   claim promises.everyone_kept_their_place(before, after)
   claim every id, kind in after.kinds { has_no_new_hold(before.kinds[id], kind) }
-  claim closing.loans_moved(before, after)
-  claim closing.may_move_loans(before, command) or changes.lent_as_asked(before, after, command)
+  claim promises.loans_moved(before, after)
+  claim promises.may_move_loans(before, command) or promises.lent_as_asked(before, after, command)
   claim is_unsettled(before, after, command)
   claim has_unsettled_reminders(before, after, command)
   claim if command is :turn_to(_) { has_same_waits(before, after) }
@@ -70,20 +71,20 @@ pub proof fn moving_keeps(before: Records, command: Command, after: Records) {
 }
 
 pub proof fn settling_keeps_moves(before: Records, between: Records, after: Records) {
-  require closing.loans_moved(before, between)
+  require promises.loans_moved(before, between)
   require after.today == between.today and identical(after.opening, between.opening)
   require every id, kind in between.kinds {
     after.kinds.get(id) is some(later) and same_loans_and_repairs(later.stock, kind.stock)
   }
 
-  claim closing.loans_moved(before, after)
+  claim promises.loans_moved(before, after)
 }
 
 pub proof fn closing_is_harmless(before: Records, command: Command, after: Records) {
-  require closing.changes_opening(command)
-  require promises.has_no_expired_hold(before) and changes.filed_as_asked(before, after, command)
-  require promises.stocked_as_asked(before, after, command) and closing.loans_moved(before, after)
+  require promises.changes_opening(command)
+  require promises.has_no_expired_hold(before) and promises.filed_as_asked(before, after, command)
+  require promises.stocked_as_asked(before, after, command) and promises.loans_moved(before, after)
   require promises.no_hold_was_cut_short(before, after, command)
-  require changes.has_full_pickups(before, after, command)
-  claim closing.harms_nobody(before, after)
+  require promises.has_full_pickups(before, after, command)
+  claim promises.closing_harms_nobody(before, after)
 }

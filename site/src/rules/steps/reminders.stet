@@ -13,7 +13,7 @@ pub spec fn has_unsettled_reminders(before: Records, between: Records, command: 
 pub spec fn keeps_reminders(earlier: Line, request: Request?, line: Line) -> Bool {
   opaque
   every wait in line.waits {
-    (wait.reminder is not none) == reminders.keeps_reminder(earlier, request, wait.member)
+    (wait.reminder is not none) == promises.keeps_reminder(earlier, request, wait.member)
   }
 }
 
@@ -36,13 +36,13 @@ pub proof fn both_stages_remind(
   require has_unsettled_reminders(before, between, command)
   require every id, later in after.kinds {
     between.kinds.get(id) is some(kind)
-      and same_order(later.line, kind.line)
+      and promises.same_order(later.line, kind.line)
       and if before.kinds.get(id) is some(earlier) {
         has_settled_reminders(kind.line, earlier.stock, later)
       }
   }
 
-  claim reminders.changed_as_asked(before, after, command)
+  claim promises.reminded_as_asked(before, after, command)
 }
 
 // A member who didn't collect or leave is still in the line.
@@ -55,12 +55,12 @@ proof fn stays_in_line(earlier: Line, request: Request?, line: Line, member: Mem
 }
 
 pub proof fn leaves_nobody_out(before: Records, command: Command, after: Records) {
-  require every _, kind in before.kinds { holds.are_all_current(kind, before.today) }
+  require every _, kind in before.kinds { promises.has_only_current_holds(kind, before.today) }
   require every id, kind in before.kinds { after.kinds.has(id) or kind.line.waits.is_empty() }
   require promises.lines_changed_as_asked(before, after, command)
-  require changes.paused_as_asked(before, after, command)
+  require promises.paused_as_asked(before, after, command)
   require if command is :turn_to(day) { after.today == day }
-  require reminders.changed_as_asked(before, after, command)
+  require promises.reminded_as_asked(before, after, command)
   claim promises.nobody_comes_for_nothing(before, after, command)
 
   prove every id, kind in before.kinds {

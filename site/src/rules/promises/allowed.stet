@@ -1,11 +1,6 @@
 // Just which commands the desk accepts. A desk that refused everything would keep all of its other
-// promises. Only claims use these.
-import unicode
-import ./basics { KindId, MemberId }
-import ./commands { Command, Request }
-import ./kinds { Kind }
-import ./promises
-import ./records { Records }
+// promises.
+part of promises
 
 pub spec fn is_allowed(records: Records, command: Command) -> Bool {
   has_id_left = records.next_id < Int.max_value()
@@ -17,7 +12,7 @@ pub spec fn is_allowed(records: Records, command: Command) -> Bool {
     :add_member(member) => has_id_left and may_name_member(records, none, member.name)
     :change_member(id, member) =>
       records.members.has(id) and may_name_member(records, id, member.name)
-    :remove_member(id) => records.members.has(id) and promises.has_nothing(records, id)
+    :remove_member(id) => records.members.has(id) and has_nothing(records, id)
     :add_kind(details, _, count) =>
       has_id_left and count < Int.max_value() and may_name_kind(records, none, details.name)
     :change_kind(id, details) => records.kinds.has(id) and may_name_kind(records, id, details.name)
@@ -40,13 +35,12 @@ pub spec fn may_ask(records: Records, kind: Kind, request: Request) -> Bool {
       some(:set_aside(hold)) => hold.member == member
       else => false
     }
-    :renew(number, member) => promises.is_renewable(records, kind, number, member)
+    :renew(number, member) => is_renewable(records, kind, number, member)
     :change_due(number, member, day) => records.today <= day <= records.today + 365
       and items.get(number)?.place is some(:lent(loan))
       and loan.member == member
       and (records.opening.next_open(day) < loan.due
-        or (records.opening.next_open(day) > loan.due
-          and promises.may_keep_longer(records, kind, member)))
+        or (records.opening.next_open(day) > loan.due and may_keep_longer(records, kind, member)))
     :take_back(number, member, _) =>
       items.get(number)?.place is some(:lent(loan)) and loan.member == member
     :inspect(number, _) | :retire(number) =>
@@ -63,28 +57,4 @@ pub spec fn may_ask(records: Records, kind: Kind, request: Request) -> Bool {
 
 spec fn is_unwanted(kind: Kind) -> Bool {
   kind.line.waits.is_empty() and every _, item in kind.stock.items { item.place is not :lent(_) }
-}
-
-// A name mustn't be blank, or read like another record's. Older records may have two that do, so
-// one that's left as it is needn't differ.
-spec fn may_name_member(records: Records, own: MemberId?, name: Str) -> Bool {
-  is_kept = own is some(known) and records.members.get(known)?.name == name
-  not name.is_blank() and every id, member in records.members {
-    is_kept or own == id or not read_alike(member.name, name)
-  }
-}
-
-spec fn may_name_kind(records: Records, own: KindId?, name: Str) -> Bool {
-  is_kept = own is some(known) and records.kinds.get(known)?.details.name == name
-  not name.is_blank() and every id, kind in records.kinds {
-    is_kept or own == id or not read_alike(kind.details.name, name)
-  }
-}
-
-// Whether they have the same words, apart from capitals.
-pub spec fn read_alike(a: Str, b: Str) -> Bool {
-  opaque
-  (first, second) = (unicode.words(a), unicode.words(b))
-  first.size == second.size
-    and every i in 0..first.size { unicode.name_key(first[i]) == unicode.name_key(second[i]) }
 }
