@@ -56,44 +56,29 @@ pub fn carry_out(edit records: Records, command: Command) {
   proved require promises.has_no_stranger(records)
   proved require every _, kind in records.kinds { promises.has_no_waiting_borrower(kind) }
   proved require every _, kind in records.kinds { promises.has_no_closed_date(records, kind) }
-  claim every _, kind in records.kinds { promises.has_no_closed_date(records, kind) }
-  claim every _, kind in records.kinds { promises.has_no_waiting_borrower(kind) }
   claim succeeds == promises.is_allowed(old records, command)
+
+  // What's on file.
   claim promises.is_next_id_unused(records)
   claim promises.has_no_stranger(records)
+  claim if succeeds { promises.filed_as_asked(old records, records, command) }
   claim promises.newcomers_have_nothing(old records, records)
-  claim if not promises.may_move_loans(old records, command) {
-    promises.no_loan_was_lost(old records, records, command)
-  }
 
-  claim promises.no_repair_was_skipped(old records, records, command)
-  claim if succeeds { promises.no_copy_was_lost(old records, records, command) }
+  // Copies.
   claim if succeeds { promises.stocked_as_asked(old records, records, command) }
-  claim promises.no_hold_was_cut_short(old records, records, command)
-  claim every id, kind in records.kinds {
-    if (old records).kinds.get(id) is some(earlier) { steps.has_no_new_hold(earlier, kind) }
-  }
-
-  claim if command is not :for_kind(_, :join(_) | :leave(_) | :lend(_, _)) {
-    promises.everyone_kept_their_place(old records, records)
-  }
-
-  claim if succeeds {
-    promises.lines_changed_as_asked(old records, records, command)
-  }
-
-  claim if command is not :turn_to(_) { steps.is_ready_to_settle(old records, records) }
-
-  claim if command is :for_kind(id, :renew(number, member)) {
-    succeeds == promises.may_renew(old records, id, number, member)
-  }
-
+  claim if succeeds { promises.no_copy_was_lost(old records, records, command) }
+  claim promises.no_repair_was_skipped(old records, records, command)
   claim if succeeds
       and command is :for_kind(id, :take_back(number, _, seen) | :inspect(number, seen)) {
     promises.was_sorted(old records, records, id, number, seen)
   }
 
-  claim if succeeds { promises.filed_as_asked(old records, records, command) }
+  // Loans and opening days.
+  claim every _, kind in records.kinds { promises.has_no_closed_date(records, kind) }
+  claim if not promises.may_move_loans(old records, command) {
+    promises.no_loan_was_lost(old records, records, command)
+  }
+
   claim if succeeds {
     if promises.may_move_loans(old records, command) {
       promises.loans_moved(old records, records)
@@ -102,9 +87,31 @@ pub fn carry_out(edit records: Records, command: Command) {
     }
   }
 
+  // Lines.
+  claim every _, kind in records.kinds { promises.has_no_waiting_borrower(kind) }
+  claim if succeeds {
+    promises.lines_changed_as_asked(old records, records, command)
+  }
+
+  claim if command is not :for_kind(_, :join(_) | :leave(_) | :lend(_, _)) {
+    promises.everyone_kept_their_place(old records, records)
+  }
+
+  claim if command is :turn_to(_) { steps.has_same_waits(old records, records) }
+
+  // Pickups and reminders.
+  claim promises.no_hold_was_cut_short(old records, records, command)
+  claim every id, kind in records.kinds {
+    if (old records).kinds.get(id) is some(earlier) { steps.has_no_new_hold(earlier, kind) }
+  }
+
   claim if succeeds { steps.is_unsettled(old records, records, command) }
   claim if succeeds { steps.has_unsettled_reminders(old records, records, command) }
-  claim if command is :turn_to(_) { steps.has_same_waits(old records, records) }
+
+  // Turns.
+  claim if command is not :turn_to(_) { steps.is_ready_to_settle(old records, records) } by {
+    cases command
+  }
 
   prove every _, kind in records.kinds { steps.is_up_to_date(kind, records.today) }
   match command {
@@ -146,35 +153,53 @@ pub fn carry_out(edit records: Records, command: Command) {
 
 fn answer(edit kind: Kind, request: Request, records: Records) {
   proved require promises.has_no_closed_date(records, kind)
-  claim promises.has_no_closed_date(records, kind)
-  claim if succeeds {
-    steps.has_holds_after(old kind, request, kind, records.opening)
+  claim succeeds == promises.may_ask(records, old kind, request)
+
+  // What's on file.
+  claim kind.details == old kind.details
+  claim if promises.is_for_members(records, old kind) { promises.is_for_members(records, kind) }
+
+  // Copies.
+  claim if succeeds { promises.is_stocked_after(old kind, request, kind) }
+  claim if succeeds { promises.has_copies_after(old kind, request, kind) }
+  claim promises.has_repairs_after(old kind, request, kind)
+  claim if succeeds and request is :take_back(number, _, seen) | :inspect(number, seen) {
+    (old kind).stock.items.get(number) is some(item)
+      and kind.stock.items.get(number) is some(checked)
+      and promises.is_sorted(item, seen, checked)
   }
 
-  claim succeeds == promises.may_ask(records, old kind, request)
-  claim if succeeds { promises.is_line_after(old kind.line, request, kind.line) }
+  // Loans and opening days.
+  claim promises.has_no_closed_date(records, kind)
   claim if succeeds { promises.has_loans_after(old kind, request, kind, records) }
+  claim every number, item in old kind.stock.items {
+    if item.place is :lent(_) and kind.stock.items.get(number)?.place != item.place {
+      request is :renew(which, _) | :change_due(which, _, _) | :take_back(which, _, _)
+        and which == number
+    }
+  }
+
+  // Lines and turns.
+  claim if succeeds { promises.is_line_after(old kind.line, request, kind.line) }
   claim if succeeds { promises.has_pauses_after(old kind.line, request, kind.line) }
-  claim if succeeds { steps.keeps_reminders(old kind.line, request, kind.line) }
-  claim if succeeds { promises.has_copies_after(old kind, request, kind) }
-  claim if succeeds { promises.is_stocked_after(old kind, request, kind) }
-  claim promises.has_repairs_after(old kind, request, kind)
-  claim steps.has_no_shelved_hold(old kind, kind)
-  claim kind.details == old kind.details
-  claim steps.has_no_new_hold(old kind, kind)
-  claim steps.has_same_holders(old kind, kind)
   claim if steps.is_up_to_date(old kind, records.today) { steps.is_up_to_date(kind, records.today) }
+  claim if promises.has_no_waiting_borrower(old kind) { promises.has_no_waiting_borrower(kind) }
+  claim if promises.has_no_waiting_borrower(old kind) {
+    every wait in kind.line.waits { not (old kind).stock.is_lent_to(wait.member) }
+  }
 
   claim if steps.has_no_free_copy(records, old kind) {
     steps.stays_next(records, old kind, records, kind)
   }
 
-  claim if promises.has_no_waiting_borrower(old kind) {
-    every wait in kind.line.waits { not (old kind).stock.is_lent_to(wait.member) }
+  // Pickups and reminders.
+  claim if succeeds {
+    steps.has_holds_after(old kind, request, kind, records.opening)
   }
 
-  claim if promises.has_no_waiting_borrower(old kind) { promises.has_no_waiting_borrower(kind) }
-  claim if promises.is_for_members(records, old kind) { promises.is_for_members(records, kind) }
+  claim steps.has_no_shelved_hold(old kind, kind)
+  claim steps.has_no_new_hold(old kind, kind)
+  claim steps.has_same_holders(old kind, kind)
   claim every number, item in old kind.stock.items {
     if item.place is :set_aside(hold) and (old kind).line.has_active(hold.member) {
       promises.concerns(request, number, hold.member)
@@ -184,22 +209,7 @@ fn answer(edit kind: Kind, request: Request, records: Records) {
     cases request
   }
 
-  claim every number, item in old kind.stock.items {
-    if item.place is :lent(_) and kind.stock.items.get(number)?.place != item.place {
-      request is :renew(which, _) | :change_due(which, _, _) | :take_back(which, _, _)
-        and which == number
-    }
-  }
-
-  claim if request is :renew(number, member) {
-    succeeds == promises.is_renewable(records, old kind, number, member)
-  }
-
-  claim if succeeds and request is :take_back(number, _, seen) | :inspect(number, seen) {
-    (old kind).stock.items.get(number) is some(item)
-      and kind.stock.items.get(number) is some(checked)
-      and promises.is_sorted(item, seen, checked)
-  }
+  claim if succeeds { steps.keeps_reminders(old kind.line, request, kind.line) }
 
   if refusal_for(kind, request, records) is some(refusal) { fail refusal }
   today = records.today

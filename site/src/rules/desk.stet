@@ -16,6 +16,7 @@ pub type Desk { pub readonly records: Records }
   claim promises.has_no_expired_hold(@records)
   // No loan is to fall due, and no pickup to run out, on a closed day.
   claim every _, kind in @records.kinds { promises.has_no_closed_date(@records, kind) }
+  // No id is given out twice, and every loan, pickup and wait belongs to a member on file.
   claim promises.is_next_id_unused(@records)
   claim promises.has_no_stranger(@records)
   // No pause outlasts its date, and nobody is in the line for a tool that they have on loan.
@@ -26,78 +27,87 @@ pub Desk is Json
 
 pub fn Desk.new(today: Day) -> Desk { Desk { records: Records { today } } }
 
+// These are the desk's promises, in the order of the subjects in promises/.
 pub fn Desk.apply(edit self, command: Command) {
+  // A command is either carried out or refused, and a refusal changes nothing.
   claim never panics
   claim terminates
   claim succeeds == promises.is_allowed(old @records, command)
   claim if fails { identical(self, old self) }
-  claim promises.nobody_jumped(old @records, @records)
+
+  // What's on file changes only as it's asked to.
+  claim if succeeds { promises.filed_as_asked(old @records, @records, command) }
   claim promises.newcomers_have_nothing(old @records, @records)
-  claim if not promises.may_move_loans(old @records, command) {
-    promises.no_loan_was_lost(old @records, @records, command)
-  }
 
-  claim promises.no_repair_was_skipped(old @records, @records, command)
-  claim if succeeds { promises.no_copy_was_lost(old @records, @records, command) }
+  // Copies come and go only as they're asked to, and an incomplete one stays in repair.
   claim if succeeds { promises.stocked_as_asked(old @records, @records, command) }
-  claim promises.no_hold_was_cut_short(old @records, @records, command)
-  claim promises.nobody_comes_for_nothing(old @records, @records, command)
-
-  // This isn't a claim of the type, since older records that break it must still load.
-  claim if succeeds { promises.has_no_suspended_holder(@records) }
-
-  // Only joining, leaving and collecting change a line. Pausing and missing a pickup don't.
-  claim if command is not :for_kind(_, :join(_) | :leave(_) | :lend(_, _)) {
-    promises.everyone_kept_their_place(old @records, @records)
-  }
-
-  claim if succeeds {
-    promises.lines_changed_as_asked(old @records, @records, command)
-  }
-
-  // A new day is left out, since it can end a pause or make a loan overdue, and so change who's
-  // next. So are older records with a pickup for a suspended member, which frees a second copy.
-  claim if command is not :turn_to(_) and promises.has_no_suspended_holder(old @records) {
-    promises.next_up_was_served(old @records, @records)
-  }
-
-  claim if command is :for_kind(id, :renew(number, member)) {
-    succeeds == promises.may_renew(old @records, id, number, member)
-  }
-
+  claim if succeeds { promises.no_copy_was_lost(old @records, @records, command) }
+  claim promises.no_repair_was_skipped(old @records, @records, command)
   claim if succeeds
       and command is :for_kind(id, :take_back(number, _, seen) | :inspect(number, seen)) {
     promises.was_sorted(old @records, @records, id, number, seen)
   }
 
-  claim if succeeds { promises.filed_as_asked(old @records, @records, command) }
-  claim if succeeds {
-    if promises.may_move_loans(old @records, command) {
-      promises.loans_moved(old @records, @records)
-    } else {
-      promises.lent_as_asked(old @records, @records, command)
-    }
+  // Loans change only as they're asked to, and get longer at nobody's cost. `is_allowed`, above,
+  // says just who may renew.
+  claim if not promises.may_move_loans(old @records, command) {
+    promises.no_loan_was_lost(old @records, @records, command)
   }
 
-  claim if promises.changes_opening(command) {
-    promises.closing_harms_nobody(old @records, @records)
-  }
-
-  claim if succeeds and command is :for_kind(id, :change_due(number, _, _)) {
-    promises.new_due_date_harms_nobody(old @records, @records, id, number)
+  claim if succeeds and not promises.may_move_loans(old @records, command) {
+    promises.lent_as_asked(old @records, @records, command)
   }
 
   claim if succeeds and not promises.may_move_loans(old @records, command) {
     promises.keeps_nobody_waiting(old @records, @records)
   }
 
+  claim if succeeds and command is :for_kind(id, :change_due(number, _, _)) {
+    promises.new_due_date_harms_nobody(old @records, @records, id, number)
+  }
+
+  // The opening days move only the dates that are closed, and harm nobody.
+  claim if succeeds and promises.may_move_loans(old @records, command) {
+    promises.loans_moved(old @records, @records)
+  }
+
+  claim if promises.changes_opening(command) {
+    promises.closing_harms_nobody(old @records, @records)
+  }
+
+  // Lines change only by joining, leaving and collecting. Pausing and missing a pickup move nobody.
+  claim if succeeds {
+    promises.lines_changed_as_asked(old @records, @records, command)
+  }
+
   claim if succeeds { promises.paused_as_asked(old @records, @records, command) }
-  claim if succeeds { promises.reminded_as_asked(old @records, @records, command) }
+  claim if command is not :for_kind(_, :join(_) | :leave(_) | :lend(_, _)) {
+    promises.everyone_kept_their_place(old @records, @records)
+  }
+
+  // Turns go in order, and a freed copy to whoever was next up. The second leaves out a new day,
+  // which can end a pause or make a loan overdue, and so change who's next. It also leaves out
+  // older records with a pickup for a suspended member, which frees a second copy.
+  claim promises.nobody_jumped(old @records, @records)
+  claim if command is not :turn_to(_) and promises.has_no_suspended_holder(old @records) {
+    promises.next_up_was_served(old @records, @records)
+  }
+
+  // Pickups last their full time, unless their member is suspended. The last of these isn't a claim
+  // of the type, since older records that break it must still load.
   claim if succeeds { promises.has_full_pickups(old @records, @records, command) }
+  claim promises.no_hold_was_cut_short(old @records, @records, command)
+  claim if succeeds { promises.has_no_suspended_holder(@records) }
+
+  // Reminders go to just those who were told of a copy and then lost it.
+  claim if succeeds { promises.reminded_as_asked(old @records, @records, command) }
+  claim promises.nobody_comes_for_nothing(old @records, @records, command)
 
   var next = copy @records
   commands.carry_out(edit next, command)
   @records = settled(next, @records)
+
+  // The rest is only proof.
   proof steps.settling_keeps(old @records, command, next, @records)
   proof steps.settling_keeps_holds(old @records, command, next, @records)
   proof steps.settling_keeps_lines(old @records, command, next, @records)
@@ -128,7 +138,7 @@ pub fn Desk.apply(edit self, command: Command) {
 
 // Brings every line up to date. A change to one kind of tool can matter to all the others, as when
 // someone returns an overdue drill and so becomes eligible for a ladder. `before` has the records
-// as they were before the command.
+// as they were before the command. The claims are steps toward those on `Desk.apply`.
 fn settled(records: Records, before: Records) -> Records {
   proved require every _, kind in records.kinds { promises.has_no_waiting_borrower(kind) }
   proved require every _, kind in records.kinds { promises.has_no_closed_date(records, kind) }

@@ -1,4 +1,5 @@
-// Decides who gets each free copy, and passes uncollected ones down the line.
+// Decides who gets each free copy, and passes uncollected ones down the line. The claims here are
+// steps toward those on `Desk.apply`.
 import ./basics { Day, MemberId }
 import ./items { Hold }
 import ./kinds { Kind }

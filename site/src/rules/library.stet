@@ -24,6 +24,12 @@ pub fn Library.apply(edit self, command: Command) -> ignorable List<Note> {
 
   before = copy @desk.records
   @desk.apply(command)
+
+  // The log looks up the copy that was renewed.
+  prove if command is :for_kind(id, :renew(number, _)) {
+    @desk.records.item(id, number) is not none
+  }
+
   notes = logbook.notes(before, @desk.records, command)
   for note in notes {
     serial = next_serial(edit @log)

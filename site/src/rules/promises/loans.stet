@@ -45,11 +45,7 @@ pub spec fn has_loans_after(earlier: Kind, request: Request?, kind: Kind, before
   }
 }
 
-pub spec fn may_renew(records: Records, id: KindId, number: Int, member: MemberId) -> Bool {
-  records.kinds.get(id) is some(kind) and is_renewable(records, kind, number, member)
-}
-
-pub spec fn is_renewable(records: Records, kind: Kind, number: Int, member: MemberId) -> Bool {
+spec fn is_renewable(records: Records, kind: Kind, number: Int, member: MemberId) -> Bool {
   kind.stock.items.get(number)?.place is some(:lent(loan))
     and loan.member == member
     and loan.due < records.opening.due_day(records.today, kind.details.loan_days)
