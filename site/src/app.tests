@@ -1,11 +1,11 @@
 import json
-import test_tabs { css, open_blank_tab, open_tab }
+import test_tabs { css, open_blank_tab, open_tab, wait }
 import ./rules/basics { KindId, MemberId }
 import ./rules/items { Loan }
 import ./rules/kinds { Details, Kind }
 import ./rules/logbook { Entry, Note }
 import ./rules/records { Member, Records }
-import ./views/helpers { drill_page, hold_key, mower_page, priya_page, verdict, washer_page }
+import ./views/helpers { drill_page, hold_key, mower_page, priya_page, rows, verdict, washer_page }
 
 with test_tabs
 
@@ -17,6 +17,29 @@ test "each link in the frame opens its screen, in a full library and an empty on
     expect tab.texts(css("header [aria-current=page]")) == [name]
     expect tab.title() == if name == "Today" { "Lending Desk" } else { "{name} · Lending Desk" }
   }
+}
+
+test "the example in README.md runs as shown, on any weekday and around a new year or a leap day" {
+  set_time_limit(120s)
+  wait(24h * each(0, 1, 2, 3, 4, 5, 6, 306, 365))
+  tab = open_tab("/")
+  tab.click("Renew Cordless drill #1")
+  expect verdict(tab) == [
+    "Not this time",
+    "It would leave Priya Nair, June Okafor and Wen Zhao waiting without a copy.",
+  ]
+  for target in ["Close", "Check in Cordless drill #1", "Battery", "Charger", "Bit set", "Case"] {
+    tab.click(target)
+  }
+
+  expect verdict(tab)[0] == "For Priya Nair"
+  expect verdict(tab)[2]
+    == "It passes over Marcus Webb (paused) and Hal Lindqvist (has a tool overdue)."
+  tab.click("Set it aside")
+  expect rows(tab, ".at-aside")
+    .any(row => row.starts_with("Cordless drill #1: For Priya Nair") and row.ends_with("555-0105"))
+  tab.visit(drill_page)
+  expect tab.texts(css(".line .title-link"))[..3] == ["Marcus Webb", "Hal Lindqvist", "Priya Nair"]
 }
 
 test "every screen fits a phone" {
