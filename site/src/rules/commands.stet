@@ -209,7 +209,7 @@ fn answer(edit kind: Kind, request: Request, records: Records) {
     cases request
   }
 
-  claim if succeeds { steps.keeps_reminders(old kind.line, request, kind.line) }
+  claim if succeeds { steps.only_ticks_off(old kind.line, request, kind.line) }
 
   if refusal_for(kind, request, records) is some(refusal) { fail refusal }
   today = records.today

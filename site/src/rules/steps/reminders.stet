@@ -5,12 +5,12 @@ part of steps
 pub spec fn has_unsettled_reminders(before: Records, between: Records, command: Command) -> Bool {
   every id, kind in between.kinds {
     if before.kinds.get(id) is some(earlier) {
-      keeps_reminders(earlier.line, promises.request_for(command, id), kind.line)
+      only_ticks_off(earlier.line, promises.request_for(command, id), kind.line)
     }
   }
 }
 
-pub spec fn keeps_reminders(earlier: Line, request: Request?, line: Line) -> Bool {
+pub spec fn only_ticks_off(earlier: Line, request: Request?, line: Line) -> Bool {
   opaque
   every wait in line.waits {
     (wait.reminder is not none) == promises.keeps_reminder(earlier, request, wait.member)

@@ -2,7 +2,7 @@
 part of steps
 
 // Whether no copy sits on the shelf while an eligible member goes without.
-pub fn is_shared_out(kind: Kind, cleared: Set<MemberId>) -> Bool {
+pub spec fn is_shared_out(kind: Kind, cleared: Set<MemberId>) -> Bool {
   kind.stock.items.all((_, item) => item.place is not :shelf)
     or kind.line.waits.all(wait => not kind.is_unserved(wait, cleared))
 }
